@@ -1,0 +1,203 @@
+// Reads a patch file. README.md describes the syntax.
+import graph
+import shlex
+import ./audio { Format }
+
+// A filter is known by its position in `filters`, and so is the signal that it writes.
+pub data Patch { format: Format, filters: List<Filter>, output: Size }
+
+pub data Filter {
+  name: Text,
+  // The program and its arguments, with a gap wherever the path of a named pipe goes.
+  words: List<List<Piece>>,
+  // There is one input for each gap, in order, and then one for standard input if that's used.
+  inputs: List<Input>,
+  // How many bytes of silence come before the filter's own output.
+  silence: Size = 0,
+}
+
+pub type Piece = text(Text) | pipe(input: Size)
+pub data Input { source: Size, is_named: Bool }
+
+// A mistake in a patch file. It has no line if it's about the patch as a whole.
+pub data Mistake { line: Int?, message: Text }
+
+// A line that isn't blank. It's `name(inputs) = words` for a filter, and otherwise just words.
+data Line { number: Int, heading: Heading?, words: List<Text> }
+data Heading { name: Text, inputs: List<Text> }
+
+const name_characters = ascii_set_where(c => c is 'a'..='z' | 'A'..='Z' | '0'..='9' | '_' | '-')
+
+pub fn parse(text: Str) -> Patch {
+  lines = split_lines(text)
+  names = number_filters(lines)
+  var filters = List<Filter>()
+  for line in lines {
+    if line.heading is some(heading) { filters.push(parse_filter(line, heading, names)) }
+  }
+
+  settings = lines.filter(line => line.heading is none)
+  format = parse_format(settings)
+  var output: Size? = none, seen = Set<Text>()
+  for line in settings {
+    subject = match line.words.map(word => word[..]) {
+      ["rate", _] | ["channels", _] => line.words[0]
+      ["output", name] => {
+        output = line.find(name, names)
+        "output"
+      }
+      ["prime", name, length] => {
+        filters[line.find(name, names)].silence = format.parse_length(length)
+          else fail line.mistake("{length} isn't a length such as 250ms, 1.5s or 64f")
+        "prime {name}"
+      }
+      else => fail line.mistake("expected NAME = COMMAND, output, prime, rate or channels")
+    }
+
+    if seen.has(subject) { fail line.mistake("there's already a line for {subject}") }
+    seen.add(subject)
+  }
+
+  rendered = output else fail Mistake { line: none, message: "there's no output line" }
+  patch = Patch { format, filters, output: rendered }
+  patch.check_all_are_heard(lines)
+  patch
+}
+
+fn Line.mistake(self, message: Str) -> Mistake { Mistake { line: @number, message } }
+
+fn Line.find(self, name: Str, names: Map<Text, Size>) -> Size {
+  names.get(name) else fail @mistake("no filter is named {name}")
+}
+
+fn is_name(text: Str) -> Bool {
+  not text.is_empty() and text.skip(0, name_characters) == text.size
+}
+
+fn split_lines(text: Str) -> List<Line> {
+  var lines = List<Line>()
+  for index, source in text.lines() {
+    var line = Line { number: index + 1, heading: none, words: [] }, rest = source
+    if source.cut('=') is (before, some(command)) and not before.has('#') {
+      line.heading = parse_heading(before.trim())
+        else fail line.mistake("expected NAME or NAME(INPUT, ...) before the =")
+      rest = command
+    }
+
+    if rest.has(0) { fail line.mistake("a line can't hold a NUL character") }
+    line.words = shlex.split(rest, skip_comments: true)
+      else fail line.mistake("a quote or an escape isn't finished")
+    if line.heading is not none or not line.words.is_empty() { lines.push(line) }
+  }
+
+  lines
+}
+
+fn parse_heading(text: Str) -> Heading? {
+  (name, rest) = text.cut('(')
+  var heading = Heading { name: name.trim(), inputs: [] }
+  if rest is some(list) {
+    for input in (try list.strip_suffix(")")).split(',') { heading.inputs.push(input.trim()) }
+  }
+
+  if is_name(heading.name) and heading.inputs.all(input => is_name(input)) { heading } else { none }
+}
+
+fn number_filters(lines: [Line]) -> Map<Text, Size> {
+  var names = Map<Text, Size>()
+  for line in lines {
+    heading = line.heading else continue
+    if names.has(heading.name) {
+      fail line.mistake("there's already a filter named {heading.name}")
+    }
+
+    position = names.size
+    names[heading.name] = position
+  }
+
+  names
+}
+
+fn parse_format(settings: [Line]) -> Format {
+  var format = Format {}
+  for line in settings {
+    [keyword, value] = line.words else continue
+    if keyword == "rate" {
+      format.rate = parse_rate(value) else fail line.mistake("a rate is from 1 to 1000000")
+    } else if keyword == "channels" {
+      format.channels =
+        parse_channels(value) else fail line.mistake("there can be 1 to 1024 channels")
+    }
+  }
+
+  format
+}
+
+fn parse_rate(text: Str) -> audio.Rate? { audio.Rate.of(try text.to_int()) }
+fn parse_channels(text: Str) -> audio.Channels? { audio.Channels.of(try text.to_int()) }
+
+fn parse_filter(line: Line, heading: Heading, names: Map<Text, Size>) -> Filter {
+  if line.words.is_empty() { fail line.mistake("{heading.name} has no command") }
+  if Set.of(heading.inputs).size < heading.inputs.size {
+    fail line.mistake("an input is listed twice. List it once, and write \{NAME} twice")
+  }
+
+  var mentioned = List<Text>(), words = List<List<Piece>>(), inputs = List<Input>()
+  for word in line.words { words.push(split_word(word, heading.inputs, edit mentioned)) }
+  for name in mentioned {
+    inputs.push(Input { source: line.find(name, names), is_named: true })
+  }
+
+  match heading.inputs.filter(name => not mentioned.has(name)) {
+    [] => {}
+    [name] => inputs.push(Input { source: line.find(name, names), is_named: false })
+    [first, second, ..] => fail line.mistake(
+      "{first} and {second} can't both be standard input. Write \{{first}} where the command takes a file"
+    )
+  }
+
+  Filter { name: heading.name, words, inputs }
+}
+
+// Splits a word at each {input}, and adds those inputs to `mentioned`. Other braces, such as awk's,
+// are ordinary text.
+fn split_word(word: Str, inputs: [Text], edit mentioned: List<Text>) -> List<Piece> {
+  var pieces = List<Piece>(), text = "", rest = word
+  while rest.cut('{') is (before, some(inside)) {
+    text.add(before)
+    if inside.cut('}') is (name, some(after)) and inputs.any(input => input == name) {
+      pieces.push(:text(replace(edit text, "")))
+      pieces.push(:pipe(mentioned.size))
+      mentioned.push(name)
+      rest = after
+    } else {
+      text.push('{')
+      rest = inside
+    }
+  }
+
+  pieces.push(:text(text + rest))
+  pieces
+}
+
+// A filter that doesn't lead to the output is most likely a slip in the wiring.
+fn Patch.check_all_are_heard(self, lines: [Line]) {
+  heard = graph.reachable([@output], at => @filters[at].inputs.map(input => input.source))
+  for at, line in lines.filter(line => line.heading is not none) {
+    if not heard.has(at) {
+      fail line.mistake("{@filters[at].name} doesn't lead to the output")
+    }
+  }
+}
+
+// Returns the program and its arguments. `pipe_path` is given the position of a named input.
+pub fn Filter.command(self, pipe_path: fn(Size) -> Text) -> List<Text> {
+  @words.map(
+    word => word
+      .map(piece => match piece {
+        :text(text) => text
+        :pipe(input) => pipe_path(input)
+      })
+      .join("")
+  )
+}

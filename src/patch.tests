@@ -1,0 +1,69 @@
+const echo = `
+  # An echo. The = in this comment means nothing.
+  prime back 250ms
+  dry = cat 'my voice.raw'  # a source
+  wet(dry, back) = mix {dry} {back}
+  back (wet) = gain level=0.5
+  output wet
+  rate 8000
+  channels 2
+  `
+
+fn Filter.sample_command(self) -> List<Text> { @command(input => "pipe{input}") }
+
+fn mistake_in(text: Str) -> Text {
+  _ = parse(text) catch e { return "{e.line else 0}: {e.message}" }
+  "none"
+}
+
+test "reads a patch whose lines come in any order" {
+  patch = parse(echo)
+  expect patch.format == Format { rate: 8000, channels: 2 }
+  expect patch.output == 1
+  expect patch.filters.map(filter => filter.silence) == [0, 0, 8000]
+  expect patch.filters.map(filter => filter.sample_command().join("|"))
+    == ["cat|my voice.raw", "mix|pipe0|pipe1", "gain|level=0.5"]
+  expect patch.filters[1].inputs
+    == [Input { source: 0, is_named: true }, Input { source: 2, is_named: true }]
+  expect patch.filters[2].inputs == [Input { source: 1, is_named: false }]
+}
+
+test "each mention of an input is a pipe of its own, and other braces are left alone" {
+  patch = parse("a = x\nb = y\nc(a, b) = awk '\{print \{b}} \{' if=\{b}\noutput c")
+  expect patch.filters[2].sample_command() == ["awk", "\{print pipe0} \{", "if=pipe1"]
+  expect patch.filters[2].inputs.map(input => (input.source, input.is_named))
+    == [(1, true), (1, true), (0, false)]
+}
+
+test "a mistake is reported with its line" {
+  expect mistake_in("") == "0: there's no output line"
+  expect mistake_in("a = x\noutput b") == "2: no filter is named b"
+  expect mistake_in("a(b) = x") == "1: no filter is named b"
+  expect mistake_in("a = x\n\na = y") == "3: there's already a filter named a"
+  expect mistake_in("a = # nothing") == "1: a has no command"
+  expect mistake_in("a = 'x") == "1: a quote or an escape isn't finished"
+  expect mistake_in("a = x\0") == "1: a line can't hold a NUL character"
+  expect mistake_in("a = x\nb = y\noutput a") == "2: b doesn't lead to the output"
+  expect mistake_in("a = x\noutput a\noutput a") == "3: there's already a line for output"
+  expect mistake_in("a = x\nprime a 1s\nprime a 2s") == "3: there's already a line for prime a"
+  expect mistake_in("a = x\nprime a 5") == "2: 5 isn't a length such as 250ms, 1.5s or 64f"
+  expect mistake_in("rate 0") == "1: a rate is from 1 to 1000000"
+  expect mistake_in("channels two") == "1: there can be 1 to 1024 channels"
+  expect mistake_in("play a").starts_with("1: expected NAME = COMMAND")
+  expect mistake_in("a(a, a) = x").starts_with("1: an input is listed twice")
+  expect mistake_in("a = x\nb(a, b) = y").starts_with("2: a and b can't both be standard input")
+  expect mistake_in("{each("a b", "a(", "a()", "a(b,)", "", "../a")} = x")
+    == "1: expected NAME or NAME(INPUT, ...) before the ="
+}
+
+test "a damaged patch is refused, or only refers to filters that it has" (
+  position: u16,
+  new_byte: u8?,
+) {
+  var text = copy echo.bytes
+  index = Int(position) % text.size
+  if new_byte is some(byte) { text[index] = byte } else { text.truncate(index) }
+  patch = parse(text.utf8_lossy()) catch _ { return }
+  expect patch.output < patch.filters.size
+  expect patch.filters.all(f => f.inputs.all(input => input.source < patch.filters.size))
+}
