@@ -1,0 +1,53 @@
+import ./patch
+
+// The wires are 0: a -> b, 1: a -> c, 2: b -> c, and 3: c -> the render.
+const split = "a = x\nb(a) = x\nc(a, b) = x \{a}\noutput c\n"
+
+fn Board.front_of(self, wire: Size) -> Text { @wires[wire].buffer.front().utf8_lossy() }
+
+test "a split signal goes at the pace of its slowest reader" {
+  var board = Board(patch.parse(split), 2, 100)
+  expect board.inputs_of(2) == [1, 2] and board.appetite(0) == 2
+  board.receive(0, "ab")
+  board.deliver(0, 2)
+  expect board.appetite(0) == 1
+  board.receive(0, "c")
+  expect board.appetite(0) == 0 and board.wires[0].is_empty() and board.wires[1].is_full()
+  board.deliver(1, 1)
+  expect board.front_of(0) == "c" and board.front_of(1) == "bc"
+}
+
+test "a wire is drained only after its signal has ended and been delivered" {
+  var board = Board(patch.parse(split), 2, 100)
+  expect not board.is_drained(0)
+  board.receive(0, "a")
+  board.end_signal(0)
+  expect not board.is_drained(0) and board.appetite(0) == 0
+  board.deliver(0, 1)
+  expect board.is_drained(0) and not board.is_drained(1)
+}
+
+test "every reader of a primed signal starts with its silence" {
+  primed = patch.parse(split + "prime a 40000f")
+  board = Board(primed, 2, 160_008)
+  expect board.wires.map(wire => wire.buffer.size) == [80_000, 80_000, 0, 0]
+  expect board.wires[0].buffer.front().all(byte => byte == 0)
+  expect Board(primed, 2, 160_007) fails TooLarge {}
+}
+
+test "growth doubles one wire, up to the ceiling" {
+  var board = Board(patch.parse(split), 2, 11)
+  expect board.grow(1) and board.wires.map(wire => wire.capacity) == [2, 4, 2, 2]
+  expect board.grow(1) and board.wires.map(wire => wire.capacity) == [2, 5, 2, 2]
+  expect not board.grow(0)
+}
+
+test "a filter that's no longer heard stops holding up its source" {
+  var board = Board(patch.parse(split), 1, 4)
+  board.receive(0, "a")
+  board.deliver(1, 1)
+  board.receive(0, "b")
+  board.close(2)
+  expect board.wires.map(wire => wire.is_open()) == [false, true, false, true]
+  expect board.front_of(1) == "b" and board.appetite(1) == 0 and board.spare() == 2
+}
