@@ -226,6 +226,7 @@ fn Board.heard_filters(self) -> List<Bool> {
     if wire.is_open() and wire.reader is some(reader) { sources[reader].push(wire.source) }
   }
 
+  // allow(slow-guard): there is only one start to check.
   graph.Graph.of_lists(sources).reached([@wires[@render_wire()].source])
 }
 

@@ -1,0 +1,109 @@
+// One running filter. It has a process group of its own, and everything that it starts is tracked,
+// and is killed along with it.
+import exec
+import net
+import unix
+import ./failure
+
+// How long a process gets to exit, after it's told to or after its filter has.
+const grace = 1s
+
+pub type FilterProcess {
+  name: Text,
+  // Each of these is none once it has ended.
+  child: exec.Child?,
+  output: net.Conn?,
+}
+
+// Returns the end to read and the end to write.
+pub fn make_pipe() -> (net.Conn, net.Conn) {
+  match take Exec.pipe() {
+    :ok(reader, writer) => (reader, writer)
+    :failed(reason) => fail failure.broken("can't make a pipe: {reason}")
+  }
+}
+
+pub fn FilterProcess.start(
+  name: Str,
+  words: [Text],
+  folder: Path,
+  input: net.ConnId?,
+) -> FilterProcess {
+  (output, child_output) = make_pipe()
+  options = exec.Start {
+    input: if input is some(pipe) { :conn(pipe) } else { :discard },
+    output: :conn(child_output.id()),
+    error: :inherit,
+    folder,
+    group: :tree(grace),
+  }
+
+  started = exec.start(exec.any_program(words[0], words[1..]), options)
+  Net.close(child_output)
+  match take started {
+    :started(child) => FilterProcess { name, child, output }
+    :not_runnable => fail failure.broken("{name} can't start: {words[0]} isn't a program")
+    :failed(reason) => fail failure.broken("{name} can't start {words[0]}: {reason}")
+  }
+}
+
+// Returns what the filter has written, up to `max_bytes`, without waiting.
+pub fn FilterProcess.read(edit self, max_bytes: Size, edit into: List<u8>) {
+  into.clear()
+  pipe = @output else return
+  match Net.read_some(pipe, edit into, max_bytes) {
+    :ok(_) => {}
+    :closed => @output = none
+    :broken => fail failure.broken("can't read from {@name}")
+  }
+}
+
+// Returns true if the filter has just exited, and fails unless it did so cleanly.
+pub fn FilterProcess.check_exit(edit self) -> Bool {
+  child = @child else return false
+  if not Exec.has_ended(child) { return false }
+  left_processes = Exec.killed_leftovers(child)
+  match exec.wait_for_end(child) {
+    :exited(0) => {}
+    :exited(code) => fail failure.broken("{@name} failed with exit code {code}")
+    :killed(number) => fail failure.broken("{@name} was killed by {signal_name(number)}")
+    :gone | :timed_out => fail failure.broken("can't tell how {@name} ended")
+  }
+
+  // They may have had more to write, and how much they wrote would depend on timing.
+  if left_processes {
+    fail failure.broken("{@name} exited, but left processes running")
+  }
+
+  @child = none
+  true
+}
+
+fn signal_name(number: Int) -> Text {
+  kind = unix.SignalKind.of_number(number) else return "signal {number}"
+  "SIG{kind.name.upper_ascii()}"
+}
+
+// Whether the filter has exited cleanly, and all its output has been read. Only then does its
+// signal end, so no reader can take a failed filter's output for the whole.
+pub fn FilterProcess.is_finished(self) -> Bool { @child is none and @output is none }
+
+// Adds the events that would give us something to do for this filter.
+pub fn FilterProcess.add_events(self, wants_output: Bool, edit events: List<exec.Awaited>) {
+  if @child is some(child) { events.push(:child(child.id())) }
+  if wants_output and @output is some(pipe) { events.push(:readable(pipe.id())) }
+}
+
+// Asks all the filters to exit at once, and kills what's left after the grace period.
+pub fn stop_all(processes: [FilterProcess]) {
+  deadline = Clock.monotonic() + grace
+  for process in processes {
+    // This fails only for a filter that's gone, and `stop` deals with the rest anyway.
+    if process.child is some(child) { _ = Exec.signal(child, :term, true) }
+  }
+
+  for process in processes {
+    child = process.child else continue
+    _ = exec.stop(child, :term, max(deadline - Clock.monotonic(), 0s))
+  }
+}

@@ -1,0 +1,61 @@
+#!/bin/sh
+# Audio gets through pipes, named pipes and loops unchanged.
+set -eu
+. "$(dirname "$0")/common.sh"
+
+seq 100000 > numbers
+for buffer in 7 64K; do
+  render 0 --buffer $buffer <<'END'
+a = cat numbers
+b(a) = tr 0-9 a-j
+c(a, b) = paste {a} -
+output c
+END
+  tr 0-9 a-j < numbers | paste numbers - | cmp - out
+  says_nothing
+done
+
+# Named pipes that are opened late, never, or without blocking, and a signal that's empty.
+render 0 <<'END'
+a = printf one
+b = printf two
+c = true
+d = yes
+e(a, b, c, d) = sh -c 'sleep 0.2; cat {b} {c} {a}; : {d}'
+output e
+END
+renders twoone
+
+render 0 <<'END'
+a = sh -c 'sleep 0.3; printf late'
+b(a) = perl -MFcntl -e 'sysopen F, shift, O_RDONLY | O_NONBLOCK; fcntl F, F_SETFL, 0; print <F>' {a}
+output b
+END
+renders late
+
+# A reader that stops early doesn't break its source, or hold up the source's other readers.
+render 0 <<'END'
+a = cat numbers
+first(a) = head -n 1
+endless = yes
+some(endless) = head -n 1
+all(first, some, a) = cat {first} {some} {a}
+output all
+END
+{ echo 1; echo y; cat numbers; } | cmp - out
+says_nothing
+
+# A primed loop. The silence comes out first, and goes round until the loop has had enough.
+render 0 <<'END'
+loop(loop) = perl -e 'for (1..3) { sysread STDIN, $_, 2; tr/\0a-y/a-z/; syswrite STDOUT, $_ }'
+prime loop 1f
+output loop
+END
+printf '\0\0aabbcc' | cmp - out
+
+# Filters run in the patch's folder.
+mkdir folder
+printf here > folder/file
+printf 'a = cat file\noutput a\n' > folder/patch
+"$PROGRAM" render folder/patch -o out
+renders here
