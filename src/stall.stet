@@ -1,0 +1,253 @@
+// Works out why the render isn't growing, from the wires and from what each filter is doing.
+//
+// A filter is *stuck* if all that it waits for would have to come from filters that are stuck too.
+// If the render depends on one, there's a deadlock. Following the waits from the render then finds
+// either a full wire, which can grow, or a loop of empty ones, which no buffer would help.
+import graph
+import ./board { Board }
+
+pub type Activity =
+  // Audio went into or out of one of its wires while we were looking.
+  | moving
+  // It's computing or sleeping or has exited, or we can't tell.
+  | busy
+  // It won't wake until it can read one of these wires or, if `writes`, write its output.
+  | blocked(reads: List<Size>, writes: Bool)
+
+pub type Verdict =
+  // There's no deadlock. The render is waiting for these filters.
+  | waiting(List<Size>)
+  | grow(wire: Size)
+  // Each of these filters is waiting for the next one's signal, and the last for the first's.
+  | starved(List<Size>)
+
+// What a filter is waiting for. Any one of `needs` and `is_writing` would wake it.
+data Waits {
+  // The filters whose signals it has run out of.
+  needs: List<Size> = [],
+  is_writing: Bool = false,
+  // The full wires that hold back what it has written. Its signal moves only when they all do.
+  blockers: List<Blocker> = [],
+}
+
+data Blocker { wire: Size, reader: Size }
+
+fn Waits.is_blocked(self) -> Bool { @is_writing or not @needs.is_empty() }
+
+// `activities` has an entry for each filter.
+pub fn diagnose(board: Board, activities: [Activity]) -> Verdict {
+  require activities.size == board.signals.size
+
+  // A wire grows only if it's full, its source has more to give, and its reader is blocked.
+  claim if result is :grow(at) {
+    at < board.wires.size
+      and is_holding_back(board, at)
+      and has_blocked_reader(board, activities, at)
+  }
+
+  // A loop is called starved only if every filter in it is blocked on an empty wire from the next.
+  claim if result is :starved(members) {
+    members.size > 0 and every i in 0..members.size {
+      is_starved_by(
+        board,
+        activities,
+        members[i],
+        members[if i + 1 < members.size { i + 1 } else { 0 }],
+      )
+    }
+  }
+
+  filters = all_waits(board, activities)
+  stuck = find_stuck(filters)
+  output = board.wires[board.render_wire()].source
+  if not is_dry(filters, stuck, output) {
+    return :waiting(waited_for(filters, output, _ => true).filter_map(goal => match goal {
+      :run(filter) if not filters[filter].is_blocked() => filter
+      else => none
+    }))
+  }
+
+  if choose_wire(board, filters, stuck, output) is some(blocker) { return :grow(blocker.wire) }
+  :starved(find_loop(filters, output))
+}
+
+// Returns the smallest full wire that the output is waiting behind, and whose reader is stuck.
+// Choosing the smallest keeps the buffers bounded whenever any sizes would do (Parks, 1995).
+fn choose_wire(board: Board, filters: [Waits], stuck: [Bool], output: Size) -> Blocker? {
+  claim if result is some(chosen) { is_to_blame(filters, stuck, chosen) }
+
+  var smallest: Blocker? = none
+  for goal in waited_for(filters, output, reader => stuck[reader]) {
+    invariant if smallest is some(chosen) { is_to_blame(filters, stuck, chosen) }
+
+    :deliver(filter) = goal else continue
+    for blocker in filters[filter].blockers {
+      invariant if smallest is some(chosen) { is_to_blame(filters, stuck, chosen) }
+
+      capacity = board.wires[blocker.wire].capacity
+      is_smaller = smallest is not some(best) or capacity < board.wires[best.wire].capacity
+      if stuck[blocker.reader] and is_smaller { smallest = blocker }
+    }
+  }
+
+  smallest
+}
+
+spec fn is_to_blame(filters: [Waits], stuck: [Bool], blocker: Blocker) -> Bool {
+  blocker.reader < stuck.size
+    and stuck[blocker.reader]
+    and any waits in filters { waits.blockers.has(blocker) }
+}
+
+spec fn is_holding_back(board: Board, at: Int) -> Bool {
+  wire = board.wires[at]
+  0 < wire.capacity <= wire.buffer.size and board.signals[wire.source].held.size > 0
+}
+
+spec fn has_blocked_reader(board: Board, activities: [Activity], at: Int) -> Bool {
+  board.wires[at].reader is some(reader)
+    and reader < activities.size
+    and activities[reader] is :blocked(_, _)
+}
+
+spec fn is_starved_by(board: Board, activities: [Activity], filter: Int, source: Int) -> Bool {
+  0 <= filter < activities.size and activities[filter] is :blocked(reads, _) and any at in reads {
+    at < board.wires.size and board.wires[at].source == source and board.wires[at].buffer.size == 0
+  }
+}
+
+// Whether `waits` says nothing of a filter that the board and its activity don't bear out.
+spec fn is_borne_out(board: Board, activities: [Activity], filter: Int, waits: Waits) -> Bool {
+  0 <= filter < activities.size
+    and (activities[filter] is :blocked(_, _) or not waits.is_blocked())
+    and (every source in waits.needs { is_starved_by(board, activities, filter, source) })
+    and every blocker in waits.blockers {
+      blocker.wire < board.wires.size
+        and is_holding_back(board, blocker.wire)
+        and board.wires[blocker.wire].reader == blocker.reader
+    }
+}
+
+fn all_waits(board: Board, activities: [Activity]) -> List<Waits> {
+  claim result.size == activities.size
+  claim every filter, waits in result { is_borne_out(board, activities, filter, waits) }
+
+  List.filled_by(activities.size, filter => waits_of(board, activities, filter))
+}
+
+fn waits_of(board: Board, activities: [Activity], filter: Size) -> Waits {
+  claim is_borne_out(board, activities, filter, result)
+
+  activity = activities[filter]
+  var waits = Waits {}
+  if activity is :moving { return waits }
+  if not board.signals[filter].held.is_empty() {
+    for at, wire in board.wires {
+      invariant is_borne_out(board, activities, filter, waits)
+
+      if wire.source == filter and wire.is_full() {
+        // The render takes whatever it's given, so its wire is about to move.
+        reader = wire.reader else continue
+        waits.blockers.push(Blocker { wire: at, reader })
+      }
+    }
+
+    if waits.blockers.is_empty() { return waits }
+  }
+
+  // A filter that polls lists pipes that it may not be waiting for. Only these can be holding it.
+  if activity is :blocked(reads, writes) {
+    waits.is_writing = writes and not waits.blockers.is_empty()
+    for at in reads {
+      invariant is_borne_out(board, activities, filter, waits)
+
+      if board.wires[at].is_empty() { waits.needs.push(board.wires[at].source) }
+    }
+  }
+
+  waits
+}
+
+fn is_jammed(filters: [Waits], stuck: [Bool], filter: Size) -> Bool {
+  filters[filter].blockers.any(blocker => stuck[blocker.reader])
+}
+
+// Whether no more of a filter's signal can come.
+fn is_dry(filters: [Waits], stuck: [Bool], filter: Size) -> Bool {
+  if filters[filter].blockers.is_empty() {
+    stuck[filter]
+  } else {
+    is_jammed(filters, stuck, filter)
+  }
+}
+
+fn cannot_wake(filters: [Waits], stuck: [Bool], filter: Size) -> Bool {
+  waits = filters[filter]
+  waits.needs.all(source => is_dry(filters, stuck, source))
+    and (not waits.is_writing or is_jammed(filters, stuck, filter))
+}
+
+// Supposes that every blocked filter is stuck, and then clears those that another could wake.
+fn find_stuck(filters: [Waits]) -> List<Bool> {
+  claim result.size == filters.size
+  claim every at, is_stuck in result {
+    if is_stuck { filters[at].is_blocked() }
+  }
+
+  var stuck = filters.map(waits => waits.is_blocked())
+  loop {
+    var has_changed = false
+    for filter in 0..filters.size {
+      if stuck[filter] and not cannot_wake(filters, stuck, filter) {
+        stuck[filter] = false
+        has_changed = true
+      }
+    }
+
+    if not has_changed { return stuck }
+  }
+}
+
+// Something that has to happen: a filter has to run, or more of its signal has to be delivered.
+type Goal = run(Size) | deliver(Size)
+
+// All that the output's signal is waiting for, nearest first. It goes through a full wire only if
+// `follows` is true of its reader.
+fn waited_for(filters: [Waits], output: Size, follows: fn(Size) -> Bool) -> List<Goal> {
+  graph
+    .reachable([Goal.deliver(output)], goal => match goal {
+      :deliver(filter) if filters[filter].blockers.is_empty() => [Goal.run(filter)]
+      :deliver(filter) => {
+        filters[filter].blockers
+          .filter(each => follows(each.reader))
+          .map(each => Goal.run(each.reader))
+      }
+      :run(filter) => {
+        var goals = filters[filter].needs.map(source => Goal.deliver(source))
+        if filters[filter].is_writing { goals.push(:deliver(filter)) }
+        goals
+      }
+    })
+    .keys()
+}
+
+// Follows empty wires back from the output until they come round.
+fn find_loop(filters: [Waits], output: Size) -> List<Size> {
+  claim result.size > 0
+  claim every i in 0..result.size {
+    result[i] < filters.size
+      and filters[result[i]].needs.has(result[if i + 1 < result.size { i + 1 } else { 0 }])
+  }
+
+  var path: List<Size> = [output]
+  loop {
+    invariant path.size > 0
+    invariant every i in 1..path.size {
+      path[i - 1] < filters.size and filters[path[i - 1]].needs.has(path[i])
+    }
+
+    next = filters[path[path.size - 1]].needs.first() else panic("a stuck filter needs something")
+    if path.find(next) is some(start) { return copy path[start..] }
+    path.push(next)
+  }
+}

@@ -1,0 +1,71 @@
+import ./patch
+
+// A board whose wires each hold one byte. In `filled`, each filter has written one more than fits.
+fn board_of(text: Str, filled: [Size] = []) -> Board {
+  var board = Board(patch.parse(text), 1, 1000)
+  for filter in filled {
+    board.receive(filter, "a")
+    board.receive(filter, "b")
+  }
+
+  board
+}
+
+fn reading(wire: Size) -> Activity { :blocked([wire], false) }
+fn writing() -> Activity { :blocked([], true) }
+
+// The wires are 0: a -> b, 1: a -> c, and 2: b -> c.
+const split = "a = x\nb(a) = x\nc(a, b) = x \{a}\noutput c"
+
+// The wires are 0: a -> mix, 1: back -> mix, and 2: mix -> back.
+const echo = "a = x\nmix(a, back) = x \{a}\nback(mix) = x\noutput mix"
+
+// c has taken a's byte and wants another, while b is writing and hasn't taken its own.
+fn jammed_split() -> Board {
+  var board = board_of(split, filled: [0, 1])
+  board.deliver(1, 1)
+  board
+}
+
+test "a full wire on the cycle grows, even if its source has exited" {
+  source = each(writing(), Activity.busy)
+  expect diagnose(jammed_split(), [source, writing(), reading(1)]) == :grow(0)
+}
+
+test "the smallest wire on the cycle is the one that grows" {
+  var board = jammed_split()
+  expect board.grow(0)
+  board.deliver(1, 1)
+  board.receive(0, "c")
+  expect diagnose(board, [writing(), writing(), reading(1)]) == :grow(2)
+}
+
+test "nothing grows while a filter on the cycle is busy, or audio is moving" {
+  expect diagnose(jammed_split(), [writing(), :busy, reading(1)]) == :waiting([1])
+  expect diagnose(jammed_split(), [writing(), writing(), :busy]) == :waiting([2])
+  expect diagnose(jammed_split(), [:moving, writing(), reading(1)]) == :waiting([0])
+}
+
+test "a full wire that only holds back the end of its signal doesn't grow" {
+  var board = board_of(split, filled: [1])
+  board.receive(0, "a")
+  board.deliver(1, 1)
+  expect diagnose(board, [:busy, writing(), reading(1)]) == :waiting([0])
+}
+
+test "a starved loop is named, though the wire into it is full or its source is busy" {
+  board = board_of(echo, filled: [0])
+  expect diagnose(board, [each(writing(), Activity.busy), reading(1), reading(2)])
+    == :starved([1, 2])
+}
+
+test "a filter that waits for either of two signals is stuck only if both are dry" {
+  activities: List<Activity> = [:busy, :blocked([0, 1], false), reading(2)]
+  expect diagnose(board_of(echo), activities) == :waiting([0])
+}
+
+test "a starved loop that the render isn't waiting for stops nothing" {
+  board = board_of("a = x\nb(b) = x\nc(a, b) = x \{a}\noutput c")
+  expect diagnose(board, [:busy, reading(0), reading(1)]) == :waiting([0])
+  expect diagnose(board, [:busy, reading(0), reading(2)]) == :starved([1])
+}
