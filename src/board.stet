@@ -208,7 +208,7 @@ pub fn Board.close(edit self, wire: Size) {
   }
 
   @close_one(wire)
-  is_heard = @heard_filters()
+  is_heard = @heard_filters(_ => true)
   for at in 0..@wires.size {
     invariant @wires.size == old @wires.size
     invariant every i, each in @wires {
@@ -219,11 +219,13 @@ pub fn Board.close(edit self, wire: Size) {
   }
 }
 
-// For each filter, whether it leads to the render by open wires.
-fn Board.heard_filters(self) -> List<Bool> {
+// For each filter, whether it leads to the render by open wires whose readers pass `follows`.
+pub fn Board.heard_filters(self, follows: fn(Size) -> Bool) -> List<Bool> {
   var sources = List.filled(@signals.size, List<Int>())
   for wire in @wires {
-    if wire.is_open() and wire.reader is some(reader) { sources[reader].push(wire.source) }
+    if wire.is_open() and wire.reader is some(reader) and follows(reader) {
+      sources[reader].push(wire.source)
+    }
   }
 
   // allow(slow-guard): there is only one start to check.

@@ -67,30 +67,40 @@ pub fn diagnose(board: Board, activities: [Activity]) -> Verdict {
     }))
   }
 
-  if choose_wire(board, filters, stuck, output) is some(blocker) { return :grow(blocker.wire) }
-  :starved(find_loop(filters, output))
+  // Growing the smallest keeps the buffers bounded whenever any sizes would do (Parks, 1995).
+  to_blame = wires_to_blame(filters, stuck, output)
+  smallest = to_blame.min_by(blocker => board.wires[blocker.wire].capacity)
+    else return :starved(find_loop(filters, output))
+
+  // If a stuck reader is only heard by way of a filter that isn't stuck, that one may yet exit. The
+  // full wire would then be closed, and needn't have grown.
+  is_surely_heard = board.heard_filters(reader => stuck[reader])
+  if to_blame.all(blocker => is_surely_heard[blocker.reader]) { return :grow(smallest.wire) }
+  var busy = List<Size>()
+  for filter, waits in filters {
+    if not waits.is_blocked() and not board.signals[filter].has_ended { busy.push(filter) }
+  }
+
+  :waiting(busy)
 }
 
-// Returns the smallest full wire that the output is waiting behind, and whose reader is stuck.
-// Choosing the smallest keeps the buffers bounded whenever any sizes would do (Parks, 1995).
-fn choose_wire(board: Board, filters: [Waits], stuck: [Bool], output: Size) -> Blocker? {
-  claim if result is some(chosen) { is_to_blame(filters, stuck, chosen) }
+// Returns the full wires that the output is waiting behind, and whose readers are stuck.
+fn wires_to_blame(filters: [Waits], stuck: [Bool], output: Size) -> List<Blocker> {
+  claim every blocker in result { is_to_blame(filters, stuck, blocker) }
 
-  var smallest: Blocker? = none
+  var found = List<Blocker>()
   for goal in waited_for(filters, output, reader => stuck[reader]) {
-    invariant if smallest is some(chosen) { is_to_blame(filters, stuck, chosen) }
+    invariant every blocker in found { is_to_blame(filters, stuck, blocker) }
 
     :deliver(filter) = goal else continue
     for blocker in filters[filter].blockers {
-      invariant if smallest is some(chosen) { is_to_blame(filters, stuck, chosen) }
+      invariant every each in found { is_to_blame(filters, stuck, each) }
 
-      capacity = board.wires[blocker.wire].capacity
-      is_smaller = smallest is not some(best) or capacity < board.wires[best.wire].capacity
-      if stuck[blocker.reader] and is_smaller { smallest = blocker }
+      if stuck[blocker.reader] { found.push(blocker) }
     }
   }
 
-  smallest
+  found
 }
 
 spec fn is_to_blame(filters: [Waits], stuck: [Bool], blocker: Blocker) -> Bool {

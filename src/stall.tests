@@ -69,3 +69,12 @@ test "a starved loop that the render isn't waiting for stops nothing" {
   expect diagnose(board, [:busy, reading(0), reading(1)]) == :waiting([0])
   expect diagnose(board, [:busy, reading(0), reading(2)]) == :starved([1])
 }
+
+test "a full wire doesn't grow if a busy filter could still close it by exiting" {
+  // The wires are 0: a -> b, 1: b -> b, 2: b -> slow, 3: a -> c, and 4: slow -> c.
+  text = "a = x\nb(a, b) = x \{a}\nslow(b) = x\nc(a, slow) = x \{a}\noutput c"
+  var board = board_of(text, filled: [0])
+  board.deliver(3, 1)
+  expect diagnose(board, [writing(), reading(1), :busy, reading(3)]) == :waiting([2])
+  expect diagnose(board, [writing(), reading(1), reading(2), reading(3)]) == :grow(0)
+}

@@ -1,0 +1,179 @@
+// Runs made-up networks of tiny filters in two ways. One has endless buffers and no deadlock
+// detection. The other uses the real board and diagnosis, with small buffers and any schedule.
+import random
+import ./audio
+import ./board { Board }
+import ./patch { Filter, Input, Patch }
+import ./stall { Activity }
+
+// A filter reads a byte from one of its two inputs, or writes one that depends on all it has read.
+type Step = read_first | read_second | write
+data Design { first: u8, second: u8, steps: List<(Step, u8)>, silence: u8 }
+
+data Program { sources: List<Size>, steps: Deque<Step>, state: u8 = 1 }
+data Outcome { render: List<u8>, is_starved: Bool }
+
+// Repeats each step, so that one branch gets well ahead of another.
+fn program_of(design: Design, count: Size) -> Program {
+  var steps = Deque<Step>()
+  for (step, times) in design.steps.first_items(8) {
+    for _ in 0..=times % 6 { steps.push_back(step) }
+  }
+
+  Program { sources: [Int(design.first) % count, Int(design.second) % count], steps }
+}
+
+fn Program.wanted_input(self) -> Size? {
+  match try @steps.first() {
+    :read_first => 0
+    :read_second => 1
+    :write => none
+  }
+}
+
+// Takes the next step, which reads `byte` or the end of its input, or writes the result.
+fn Program.advance(edit self, byte: u8?) -> u8 {
+  @steps.pop_front()
+  @state = @state *% 31 +% (byte else 7)
+  @state
+}
+
+fn run_plainly(take programs: List<Program>, silences: [Size]) -> Outcome {
+  var signals = silences.map(size => List.filled(size, u8(0)))
+  var positions = List.filled(programs.size, [0, 0]), has_moved = true
+  while replace(edit has_moved, false) {
+    for at in 0..programs.size {
+      if programs[at].steps.is_empty() { continue }
+      if programs[at].wanted_input() is some(input) {
+        source = programs[at].sources[input]
+        byte: u8? = signals[source].get(positions[at][input])
+        if byte is none and not programs[source].steps.is_empty() { continue }
+        positions[at][input] += 1
+        _ = programs[at].advance(byte)
+      } else {
+        signals[at].push(programs[at].advance(none))
+      }
+
+      has_moved = true
+    }
+  }
+
+  Outcome { render: signals[0], is_starved: not programs[0].steps.is_empty() }
+}
+
+data Simulation { programs: List<Program>, board: Board, render: List<u8> = [] }
+
+fn Simulation.activity(self, at: Size) -> Activity {
+  program = @programs[at]
+  if program.steps.is_empty() { return :busy }
+  input = program.wanted_input() else {
+    return if @board.appetite(at) > 0 { :busy } else { :blocked([], true) }
+  }
+
+  wire = 2 * at + input
+  can_read = @board.wires[wire].buffer.size > 0 or @board.is_drained(wire)
+  if can_read and @board.wires[wire].is_open() { :busy } else { :blocked([wire], false) }
+}
+
+// Lets a filter take one step, and returns false if it can't.
+fn Simulation.step(edit self, at: Size) -> Bool {
+  if @board.signals[at].has_ended or @activity(at) is not :busy { return false }
+  if @programs[at].steps.is_empty() {
+    @board.end_signal(at)
+    for wire in @board.inputs_of(at) { @board.close(wire) }
+  } else if @programs[at].wanted_input() is some(input) {
+    byte: u8? = @board.wires[2 * at + input].buffer.front().first()
+    if byte is not none { @board.deliver(2 * at + input, 1) }
+    _ = @programs[at].advance(byte)
+  } else {
+    @board.receive(at, [@programs[at].advance(none)])
+  }
+
+  @drain()
+  true
+}
+
+fn Simulation.drain(edit self) {
+  wire = @board.render_wire()
+  while @board.wires[wire].buffer.front().first() is some(byte) {
+    @render.push(byte)
+    @board.deliver(wire, 1)
+  }
+}
+
+fn Simulation.is_complete(self) -> Bool { @board.is_drained(@board.render_wire()) }
+
+// Whether the render would go no further if every filter ran for as long as it could.
+fn Simulation.is_deadlocked(self) -> Bool {
+  var future = copy self, has_moved = true
+  while replace(edit has_moved, false) {
+    for at in 0..@programs.size {
+      if future.step(at) { has_moved = true }
+    }
+  }
+
+  future.render == @render and not future.is_complete()
+}
+
+fn run_on_board(
+  programs: List<Program>,
+  silences: [Size],
+  capacity: board.Capacity,
+  seed: u64,
+) -> Outcome {
+  filters = List.filled_by(programs.size, at => Filter {
+    name: "{at}",
+    words: [],
+    inputs: programs[at].sources.map(source => Input { source, is_named: true }),
+    silence: silences[at],
+  })
+
+  wires = Board(Patch { format: audio.Format {}, filters, output: 0 }, capacity, 10_000) catch _ {
+    panic("the ceiling is high")
+  }
+
+  var simulation = Simulation { programs, board: wires }, rng = random.new(seed)
+
+  // A real patch can't have filters that lead nowhere, so these are cut off from the start.
+  for at, is_heard in wires.heard_filters(_ => true) {
+    if not is_heard { simulation.board.close(2 * at) }
+  }
+
+  simulation.drain()
+  while not simulation.is_complete() {
+    match stall.diagnose(
+      simulation.board,
+      List.filled_by(programs.size, at => simulation.activity(at)),
+    ) {
+      :waiting(busy) => {
+        // If there were a deadlock, there would be nobody to wait for.
+        expect busy.any(at => {
+          var trial = copy simulation
+          trial.step(at)
+        })
+
+        _ = simulation.step(rng.below(programs.size))
+      }
+      :grow(wire) => {
+        expect simulation.is_deadlocked() and simulation.board.grow(wire)
+        simulation.drain()
+      }
+      :starved(_) => return Outcome { render: simulation.render, is_starved: true }
+    }
+  }
+
+  Outcome { render: simulation.render, is_starved: false }
+}
+
+test "any schedule and buffer size render what endless buffers would, and grow only in a deadlock" (
+  designs: [Design; 5],
+  count: u8,
+  capacity: u8,
+  seed: u64,
+) {
+  used = designs[..1 + Int(count) % 5]
+  programs = used.map(design => program_of(design, used.size))
+  silences: List<Size> = used.map(design => Int(design.silence) % 3)
+  expect run_on_board(programs, silences, 1 + Int(capacity) % 3, seed)
+    == run_plainly(programs, silences)
+}
