@@ -1,0 +1,27 @@
+fn on_x86(start: Str) -> Wait {
+  decode("{start} 0x0 0x7ffeb4ccda98 0x7f7d904152ad\n", :x86_64)
+}
+
+test "reads and writes name their descriptors" {
+  expect on_x86("0 0x3 0x7f7d90299000 0x20000 0x22 0xffffffff") == :transfer([3])
+  expect on_x86("1 0x1 0x7f7d90299000 0x20000 0x0 0x0") == :transfer([1])
+  expect on_x86("275 0x0 0x0 0x4 0x0 0x1000") == :transfer([0, 4])
+  expect decode("63 0x3 0x1 0x1 0x0 0x0 0x0 0x1 0x1", :aarch64) == :transfer([3])
+}
+
+test "a wait with a time limit is told from one without" {
+  expect on_x86("7 0x7f00 0x2 {each("0xffffffff", "0xffffffffffffffff")} 0x0 0x0") == :poll(false)
+  expect on_x86("7 0x7f00 0x2 0x64 0x0 0x0") == :poll(true)
+  expect on_x86("270 0x4 0x7f00 0x0 0x0 0x0") == :poll(false)
+  expect on_x86("270 0x0 0x0 0x0 0x0 0x7f00") == :timer
+  expect on_x86("232 0x3 0x7f00 0x40 0xfa 0x0") == :epoll(3, true)
+  expect on_x86("281 0x3 0x7f00 0x40 0xffffffff 0x0") == :epoll(3, false)
+  expect on_x86("202 0x7f00 0x189 0x0 0x0 0x0") == :colleague
+  expect on_x86("202 0x7f00 0x189 0x0 0x7f10 0x0") == :timer
+}
+
+test "anything else is never taken for a wait on a pipe" {
+  expect decode(each("running\n", "-1 0x7ffe 0x7f7d\n", ""), :x86_64) == :running
+  expect on_x86("{each("257", "-1", "x")} 0x3 0x0 0x0 0x0 0x0") == :unknown
+  expect on_x86("0 0x3 zero 0x0 0x0 0x0") == :unknown
+}
