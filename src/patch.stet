@@ -14,6 +14,8 @@ pub data Filter {
   inputs: List<Input>,
   // How many bytes of silence come before the filter's own output.
   silence: Size = 0,
+  // The patch's promise that once the filter waits for a pipe, no timer or socket gets it going.
+  waits_only_for_pipes: Bool = false,
 }
 
 pub type Piece = text(Text) | pipe(input: Size)
@@ -51,7 +53,12 @@ pub fn parse(text: Str) -> Patch {
           else fail line.mistake("{length} isn't a length such as 250ms, 1.5s or 64f")
         "prime {name}"
       }
-      else => fail line.mistake("expected NAME = COMMAND, output, prime, rate or channels")
+      ["only-pipes", name] => {
+        filters[line.find(name, names)].waits_only_for_pipes = true
+        "only-pipes {name}"
+      }
+      else =>
+        fail line.mistake("expected NAME = COMMAND, output, prime, only-pipes, rate or channels")
     }
 
     if seen.has(subject) { fail line.mistake("there's already a line for {subject}") }

@@ -5,6 +5,7 @@ const echo = `
   wet(dry, back) = mix {dry} {back}
   back (wet) = gain level=0.5
   output wet
+  only-pipes back
   rate 8000
   channels 2
   `
@@ -21,6 +22,7 @@ test "reads a patch whose lines come in any order" {
   expect patch.format == Format { rate: 8000, channels: 2 }
   expect patch.output == 1
   expect patch.filters.map(filter => filter.silence) == [0, 0, 8000]
+  expect patch.filters.map(filter => filter.waits_only_for_pipes) == [false, false, true]
   expect patch.filters.map(filter => filter.sample_command().join("|"))
     == ["cat|my voice.raw", "mix|pipe0|pipe1", "gain|level=0.5"]
   expect patch.filters[1].inputs

@@ -23,15 +23,18 @@ pub fn make_pipe() -> (net.Conn, net.Conn) {
   }
 }
 
-pub fn FilterProcess.start(
-  name: Str,
-  words: [Text],
-  folder: Path,
-  input: net.ConnId?,
-) -> FilterProcess {
-  (output, child_output) = make_pipe()
+// What a filter is started with. `output` is our end of its standard output.
+pub data Launch {
+  words: List<Text>,
+  child_input: net.Conn,
+  child_output: net.Conn,
+  output: net.Conn,
+}
+
+pub fn FilterProcess.start(name: Str, take launch: Launch, folder: Path) -> FilterProcess {
+  Launch { words, child_input, child_output, output } = take launch
   options = exec.Start {
-    input: if input is some(pipe) { :conn(pipe) } else { :discard },
+    input: :conn(child_input.id()),
     output: :conn(child_output.id()),
     error: :inherit,
     folder,
@@ -39,12 +42,18 @@ pub fn FilterProcess.start(
   }
 
   started = exec.start(exec.any_program(words[0], words[1..]), options)
+  Net.close(child_input)
   Net.close(child_output)
   match take started {
     :started(child) => FilterProcess { name, child, output }
     :not_runnable => fail failure.broken("{name} can't start: {words[0]} isn't a program")
     :failed(reason) => fail failure.broken("{name} can't start {words[0]}: {reason}")
   }
+}
+
+// Returns none once the filter has exited.
+pub fn FilterProcess.pid(self) -> Int? {
+  if @child is some(child) { Exec.pid(child) } else { none }
 }
 
 // Returns what the filter has written, up to `max_bytes`, without waiting.

@@ -1,13 +1,18 @@
 // Starts a patch's filters, and carries the audio between them until the render is complete.
+part stalls
+
 import exec
 import io
 import net
 import tasks
 import ./board { Board }
+import ./explain
 import ./failure
 import ./inlet { Inlet }
+import ./inspect { Inspector, Sighting }
 import ./patch { Patch }
-import ./process { FilterProcess }
+import ./process { FilterProcess, Launch }
+import ./stall { Activity }
 
 pub data Options {
   // Where the filters run.
@@ -17,28 +22,28 @@ pub data Options {
 }
 
 // No event tells us that a filter has opened a named pipe, so we look this often.
-const longest_wait = 5ms
+const time_between_opens = 5ms
 
 type Runner {
   patch: Patch,
   board: Board,
+  inspector: Inspector,
   // There's one for each filter that has started.
   processes: List<FilterProcess> = [],
-  // There's one for each of those filters' wires.
+  // There's one for each wire but the render's.
   inlets: List<Inlet> = [],
   chunk: List<u8> = [],
+  // The signals that have moved since the latest check began.
+  stirred: Set<Size> = Set(),
 }
 
 // Passes the whole render to `emit`, or fails. Either way, no process is left when it ends.
 pub fn render<E>(patch: Patch, options: Options, emit: fn([u8]) fails E) {
   wires = Board(patch, options.capacity, options.ceiling) catch board.TooLarge {} {
-    fail failure.Failure {
-      kind: :runaway,
-      message: "the buffers would start above the ceiling. Raise --ceiling, or lower --buffer or the priming",
-    }
+    fail explain.no_room_to_start(options.ceiling)
   }
 
-  var runner = Runner { patch, board: wires }
+  var runner = Runner { patch, board: wires, inspector: Inspector() }
   io.with_temp_folder(pipes => {
     runner.run(options, pipes, emit) catch e {
       process.stop_all(runner.processes)
@@ -56,43 +61,70 @@ fn fail_if_interrupted() {
 }
 
 fn Runner.run<E>(edit self, options: Options, pipes: Path, emit: fn([u8]) fails E) {
-  for at in 0..@patch.filters.size { @start_filter(at, options.folder, pipes) }
+  // All the pipes are made first, since starting a filter opens others that could be taken for
+  // them.
+  var launches = List<Launch>()
+  for at in 0..@patch.filters.size { launches.push(@make_pipes(at, pipes)) }
+  for launch in take launches {
+    fail_if_interrupted()
+    name = @patch.filters[@processes.size].name
+    @processes.push(FilterProcess.start(name, launch, options.folder))
+  }
+
+  var quiet = QuietSpell.begin()
   while not @board.is_drained(@board.render_wire()) {
     fail_if_interrupted()
     moved = @pump(pipes)
-    if not @drain_render(emit) and not moved { @wait(longest_wait) }
-  }
-}
-
-fn Runner.start_filter(edit self, at: Size, folder: Path, pipes: Path) {
-  fail_if_interrupted()
-  filter = @patch.filters[at]
-  var paths = List<Text>(), standard_input: net.Conn? = none
-  for input in filter.inputs {
-    if input.is_named {
-      name = @inlets.size
-      @inlets.push(Inlet.named(pipes, name))
-      paths.push(io.real_path("{pipes}/{name}"))
-    } else {
-      (reader, writer) = process.make_pipe()
-      @inlets.push(:open(writer))
-      standard_input = reader
+    if @drain_render(emit) {
+      quiet = QuietSpell.begin()
+    } else if Clock.monotonic() >= quiet.next_check {
+      @check(edit quiet, pipes)
+    } else if not moved {
+      @wait(quiet.next_check - Clock.monotonic())
     }
   }
 
-  words = filter.command(input => paths[input])
-  @processes.push(FilterProcess.start(filter.name, words, folder, standard_input?.id()))
+  @let_filters_settle()
+}
+
+fn Runner.make_pipes(edit self, at: Size, pipes: Path) -> Launch {
+  filter = @patch.filters[at]
+  var paths = List<Text>()
+  for input in filter.inputs {
+    if not input.is_named { continue }
+    wire = @inlets.size
+    @inlets.push(Inlet.named(pipes, wire))
+    @inspector.descriptors.add_newest_pipe(:wire(wire))
+    paths.push(io.real_path("{pipes}/{wire}"))
+  }
+
+  // A filter with no standard input gets a pipe that has ended.
+  (child_input, input) = process.make_pipe()
+  if paths.size < filter.inputs.size {
+    @inspector.descriptors.add_newest_pipe(:wire(@inlets.size))
+    @inlets.push(:open(input))
+  } else {
+    Net.close(input)
+  }
+
+  (output, child_output) = process.make_pipe()
+  @inspector.descriptors.add_newest_pipe(:output(at))
+  Launch { words: filter.command(position => paths[position]), child_input, child_output, output }
 }
 
 // Gives every pipe one turn, without waiting. Returns whether anything changed.
 fn Runner.pump(edit self, pipes: Path) -> Bool {
   var moved = false
   for filter in 0..@processes.size {
-    if @collect(filter) { moved = true }
+    if not @collect(filter) { continue }
+    @stirred.add(filter)
+    moved = true
   }
 
   for wire in 0..@inlets.size {
-    if @feed(wire, pipes) { moved = true }
+    if not @feed(wire, pipes) { continue }
+    @stirred.add(@board.wires[wire].source)
+    moved = true
   }
 
   moved
@@ -144,7 +176,11 @@ fn Runner.feed(edit self, wire: Size, pipes: Path) -> Bool {
 
 fn Runner.close(edit self, wire: Size) {
   @inlets[wire] = :closed
-  if @board.wires[wire].is_open() { @board.close(wire) }
+  if not @board.wires[wire].is_open() { return }
+  @board.close(wire)
+
+  // That can close other wires too, and so let any signal move.
+  for filter in 0..@processes.size { @stirred.add(filter) }
 }
 
 // Returns whether the render grew.
@@ -170,5 +206,9 @@ fn Runner.wait(self, limit: Duration) {
     }
   }
 
-  if tasks.limit_waits(limit, () => Exec.wait_for_any(events)) is :unknown { _ = tasks.sleep(1ms) }
+  is_opening = @inlets.any(each => each is :unopened(_, _))
+  duration = if is_opening { min(limit, time_between_opens) } else { limit }
+  if tasks.limit_waits(duration, () => Exec.wait_for_any(events)) is :unknown {
+    _ = tasks.sleep(1ms)
+  }
 }

@@ -1,0 +1,62 @@
+// The words for what the runner finds.
+import printf
+import ./board { Board }
+import ./failure { Failure }
+import ./inspect { Sighting }
+import ./patch { Patch }
+
+fn size(bytes: Int) -> Text { printf.format_size(bytes, :binary) }
+
+fn wire_name(patch: Patch, board: Board, at: Size) -> Text {
+  wire = board.wires[at]
+  reader = if wire.reader is some(filter) { patch.filters[filter].name[..] } else { "the render" }
+  "{patch.filters[wire.source].name} -> {reader}"
+}
+
+pub fn growth(patch: Patch, board: Board, wire: Size) -> Text {
+  "deadlock on a full buffer, so {wire_name(patch, board, wire)} now holds {size(board.wires[wire].capacity)}"
+}
+
+pub fn no_room_to_start(ceiling: Size) -> Failure {
+  Failure {
+    kind: :runaway,
+    message: """
+      the buffers and their silence don't fit under the ceiling of {size(ceiling)}
+        Raise --ceiling, lower --buffer, or prime with less.
+      """,
+  }
+}
+
+pub fn ceiling_reached(patch: Patch, board: Board, wire: Size) -> Failure {
+  largest = board.wires.find_max_by(each => each.capacity) else panic("a board has a wire")
+  var message = "the buffers have reached the ceiling of {size(board.ceiling)}, and {wire_name(patch, board, wire)} is still full"
+  message += "\n  The largest is {wire_name(patch, board, largest)}, at {size(board.wires[largest].capacity)}."
+  message += "\n  Its reader may be waiting for the end of an endless signal, or taking it more slowly than"
+  message += "\n  another branch does. If the patch really needs this much, raise --ceiling."
+  Failure { kind: :runaway, message }
+}
+
+// In `members` each filter is waiting for the next, which is against the flow of the audio.
+pub fn starved(patch: Patch, members: [Size]) -> Failure {
+  names = ([members[0]] + members.reversed()).map(filter => patch.filters[filter].name)
+  advice = if members.any(filter => patch.filters[filter].silence > 0) {
+    "Its priming has run out. Prime it with more than its filters hold back."
+  } else {
+    "It isn't primed. Give it some silence to start on, as in: prime {names[names.size - 2]} 100ms"
+  }
+
+  Failure {
+    kind: :starved,
+    message: "starved loop: {names.join(" -> ")}\n  Each is waiting for audio from the one before.\n  {advice}",
+  }
+}
+
+pub fn long_wait(name: Str, sighting: Sighting) -> Text {
+  excuse = sighting.excuse else inspect.Excuse.outside
+  var message = "still waiting for {name}, which {excuse.phrase}"
+  if excuse is :timer | :outside and (sighting.writes or not sighting.reads.is_empty()) {
+    message += "\n  It's waiting for its pipes too. If nothing else can get it going, add: only-pipes {name}"
+  }
+
+  message
+}

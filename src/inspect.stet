@@ -1,0 +1,161 @@
+// Looks in /proc at every thread of every process that a filter has started.
+import io
+import unix
+import ./descriptors { Descriptors, field }
+import ./failure
+import ./system_call { Processor }
+
+// Why a filter may get going again without the patch's help.
+pub table Excuse | phrase: Str {
+  running        | "is running"
+  stopped        | "has been stopped by a signal"
+  timer          | "is waiting for a timer"
+  outside        | "is waiting for something outside the patch"
+  hidden         | "can't be seen in /proc"
+}
+
+// What a filter was doing at one look. If two looks are equal and have no excuse, it slept through
+// all the time between them.
+pub data Sighting {
+  excuse: Excuse? = none,
+  reads: List<Size> = [],
+  writes: Bool = false,
+  // Each thread's id, and how many times it has left the processor.
+  switches: List<(Int, Int)> = [],
+}
+
+pub data Subject { filter: Size, pid: Int, waits_only_for_pipes: Bool }
+
+pub type Inspector { processor: Processor, pub descriptors: Descriptors }
+
+pub fn Inspector.new() -> Inspector {
+  :ok(machine) =
+    Process.uname(:machine) else fail failure.broken("can't tell what processor this is")
+  processor = Processor.from_name(machine)
+    else fail failure.broken("can't read the system calls of a {machine} processor")
+  _ = children_of(Process.pid(), Process.pid()) catch e {
+    fail failure.broken("this needs a /proc that lists each process's children: {e}")
+  }
+
+  Inspector { processor, descriptors: Descriptors() }
+}
+
+// Any doubt counts as an excuse. A later look will do better, and a wrong verdict can't be undone.
+pub fn Inspector.look(self, subject: Subject) -> Sighting {
+  var sighting = Sighting {}
+  @add_processes(edit sighting, subject) catch e {
+    // A process that's exiting makes its files vanish or fail.
+    return Sighting { excuse: if e.reason is :denied { :hidden } else { :running } }
+  }
+
+  sighting
+}
+
+fn Inspector.add_processes(self, edit sighting: Sighting, subject: Subject) {
+  // The filter's parent is the helper that tracks it, which also adopts its orphans.
+  tracker = number_in(read_status("/proc/{subject.pid}/status"), "PPid")
+  var pids = children_of(tracker, tracker)
+  if pids.is_empty() { sighting.excuse = :running }
+  while pids.pop() is some(pid) {
+    for thread in io.list_names("/proc/{pid}/task").filter_map(name => name.to_int()) {
+      pids.append(@add_thread(edit sighting, subject, pid, thread))
+      if sighting.excuse is some(:running) { return }
+    }
+  }
+}
+
+// Returns the thread's children.
+fn Inspector.add_thread(
+  self,
+  edit sighting: Sighting,
+  subject: Subject,
+  pid: Int,
+  thread: Int,
+) -> List<Int> {
+  // The count of switches is read after the call, so a thread that woke in between can't look idle.
+  call = io.read_text("/proc/{pid}/task/{thread}/syscall") catch e {
+    // Only root may read this file of a process that has exited.
+    if state_in(read_status("/proc/{pid}/task/{thread}/status")) == "Z" { return [] }
+    fail e
+  }
+
+  status = read_status("/proc/{pid}/task/{thread}/status")
+  children = children_of(pid, thread)
+  excuse: Excuse? = match state_in(status) {
+    "Z" => none
+    "T" | "t" => :stopped
+    "S" => match system_call.decode(call, @processor) {
+      :running => :running
+      :transfer(numbers) => @add_pipes(edit sighting, subject, pid, numbers, is_guess: false)
+      :poll(is_timed) => {
+        numbers = descriptors.all_of(pid)
+        or_timer(@add_pipes(edit sighting, subject, pid, numbers, is_guess: true), is_timed)
+      }
+      :epoll(epoll, is_timed) => {
+        numbers = descriptors.watched_by(pid, epoll)
+        or_timer(@add_pipes(edit sighting, subject, pid, numbers, is_guess: false), is_timed)
+      }
+      :timer => :timer
+      :colleague => none
+      // A shell waits for its children this way. Without any, it's likely waiting for an alarm.
+      :signal => if children.is_empty() { :timer } else { none }
+      :unknown => :outside
+    }
+    else => :running
+  }
+
+  // Such a filter's timers are housekeeping, so it doesn't count as waking when they tick.
+  if subject.waits_only_for_pipes and excuse is some(:timer | :outside) { return children }
+  if excuse is not none { sighting.excuse = excuse }
+  switches =
+    number_in(status, "voluntary_ctxt_switches") + number_in(status, "nonvoluntary_ctxt_switches")
+  sighting.switches.push((thread, switches))
+  children
+}
+
+fn or_timer(excuse: Excuse?, is_timed: Bool) -> Excuse? {
+  if is_timed { :timer } else { excuse }
+}
+
+// Adds those of the descriptors that are the filter's wires or its output. With `is_guess`, they
+// are all that the process has open, and it's only waiting for some.
+fn Inspector.add_pipes(
+  self,
+  edit sighting: Sighting,
+  subject: Subject,
+  pid: Int,
+  numbers: [Int],
+  is_guess: Bool,
+) -> Excuse? {
+  var excuse: Excuse? = none
+  for number in numbers {
+    match @descriptors.role_of(pid, number) {
+      :wire(wire) => sighting.reads.push_unique(wire)
+      :output(filter) => if filter == subject.filter {
+        sighting.writes = true
+      } else {
+        excuse = :outside
+      }
+      :private => {}
+      :standard_error => if not is_guess { excuse = :outside }
+      :outside => excuse = :outside
+    }
+  }
+
+  excuse
+}
+
+// A process's name is in there, and may be any bytes.
+fn read_status(path: Path) -> Text { io.read(path).utf8_lossy() }
+
+fn state_in(status: Str) -> Str {
+  (field(status, "State") else panic("a status has a state")).first_bytes(1)
+}
+
+fn number_in(status: Str, name: Str) -> Int {
+  field(status, name)?.to_int() else panic("a status has a number for {name}")
+}
+
+fn children_of(pid: Int, thread: Int) -> List<Int> {
+  io.read_text("/proc/{pid}/task/{thread}/children").words().filter_map(word => word.to_int())
+}

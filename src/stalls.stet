@@ -1,0 +1,94 @@
+// What the runner does when the render stops growing.
+part of runner
+
+// These only decide how soon a deadlock is noticed. No verdict depends on how long anything takes.
+const shortest_time_between_checks = 2ms
+const longest_time_between_checks = 200ms
+
+const time_before_notice = 5s
+const time_to_settle = 1s
+
+// The time since the render or a buffer last grew.
+data QuietSpell { start: MonotonicTime, next_check: MonotonicTime, is_reported: Bool = false }
+
+fn QuietSpell.begin() -> QuietSpell {
+  now = Clock.monotonic()
+  QuietSpell { start: now, next_check: now + shortest_time_between_checks }
+}
+
+// Backs off as the spell goes on, and keeps the checks of a large patch to a third of the time.
+fn QuietSpell.schedule_check(edit self, last_took: Duration) {
+  now = Clock.monotonic()
+  pause = ((now - @start) / 2).clamp(shortest_time_between_checks, longest_time_between_checks)
+  @next_check = now + max(pause, last_took * 2)
+}
+
+// Looks at every filter, tries every pipe, and looks again. A filter that slept all the while, and
+// whose wires didn't move, was blocked on the wires as they are now.
+fn Runner.check(edit self, edit quiet: QuietSpell, pipes: Path) {
+  started = Clock.monotonic()
+  before = List.filled_by(@processes.size, filter => @look(filter))
+  @stirred.clear()
+  _ = @pump(pipes)
+
+  // The render has something to take, so it isn't stalled any more.
+  if not @board.wires[@board.render_wire()].is_empty() { return }
+  match stall.diagnose(@board, @activities(before)) {
+    :grow(wire) => {
+      if not @board.grow(wire) { fail explain.ceiling_reached(@patch, @board, wire) }
+      io.print_error("patchrun: {explain.growth(@patch, @board, wire)}")
+      quiet = QuietSpell.begin()
+    }
+    :starved(members) => fail explain.starved(@patch, members)
+    :waiting(filters) => if not quiet.is_reported and started - quiet.start >= time_before_notice {
+      quiet.is_reported = true
+      for filter in filters {
+        sighting = before[filter] else continue
+        io.print_error("patchrun: {explain.long_wait(@patch.filters[filter].name, sighting)}")
+      }
+    }
+  }
+
+  quiet.schedule_check(Clock.monotonic() - started)
+}
+
+// Returns none if the filter has exited.
+fn Runner.look(self, filter: Size) -> Sighting? {
+  pid = try @processes[filter].pid()
+  waits_only_for_pipes = @patch.filters[filter].waits_only_for_pipes
+  @inspector.look(inspect.Subject { filter, pid, waits_only_for_pipes })
+}
+
+// Takes the second look at each filter that had no excuse at the first.
+fn Runner.activities(self, before: [Sighting?]) -> List<Activity> {
+  var is_moving = List.filled_by(before.size, filter => @stirred.has(filter))
+  for wire in @board.wires {
+    if wire.is_open() and @stirred.has(wire.source) and wire.reader is some(reader) {
+      is_moving[reader] = true
+    }
+  }
+
+  List.filled_by(before.size, filter => {
+    if is_moving[filter] { return Activity.moving }
+    sighting = before[filter] else return Activity.busy
+    is_blocked = sighting.excuse is none and @look(filter) == sighting
+    if is_blocked { :blocked(sighting.reads, sighting.writes) } else { :busy }
+  })
+}
+
+// The render is complete, but a filter that fed it may be just about to fail. So give those that
+// are still running a moment to exit, or to block on the pipes that we no longer serve.
+fn Runner.let_filters_settle(edit self) {
+  deadline = Clock.monotonic() + time_to_settle
+  loop {
+    var is_settled = true
+    for filter in 0..@processes.size {
+      _ = @processes[filter].check_exit()
+      if @look(filter) is some(sighting) and sighting.excuse is not none { is_settled = false }
+    }
+
+    if is_settled or Clock.monotonic() >= deadline { return }
+    _ = tasks.sleep(shortest_time_between_checks)
+    fail_if_interrupted()
+  }
+}
