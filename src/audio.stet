@@ -8,6 +8,9 @@ pub const sample_bytes = 2
 pub type Rate = Int where 1 <= it <= 1_000_000
 pub type Channels = Int where 1 <= it <= 1024
 
+pub fn parse_rate(text: Str) -> Rate? { Rate.of(try text.to_int()) }
+pub fn parse_channels(text: Str) -> Channels? { Channels.of(try text.to_int()) }
+
 pub data Format { rate: Rate = 44_100, channels: Channels = 1 }
 
 pub fn Format.frame_bytes(self) -> Size { @channels * sample_bytes }
@@ -23,6 +26,28 @@ pub fn Format.parse_length(self, text: Str) -> Size? {
   }
 
   Size.of(try frames.checked_mul(@frame_bytes()))
+}
+
+pub fn not_a_length(text: Str) -> Text { "{text} isn't a length such as 250ms, 1.5s or 64f" }
+
+pub fn decode(bytes: [u8]) -> List<i16> {
+  List.filled_by(
+    bytes.size / sample_bytes,
+    at => i16.wrap(Int(bytes[2 * at]) + Int(bytes[2 * at + 1]) * 256),
+  )
+}
+
+pub fn encode(samples: [i16]) -> List<u8> {
+  var bytes = List<u8>()
+  bytes.reserve(samples.size * sample_bytes)
+  for sample in samples { bytes.put_le16(u16.wrap(sample)) }
+  bytes
+}
+
+expect encode([1, -2]) == [1, 0, 0xfe, 0xff]
+
+test "samples read back as they were written" (samples: List<i16>) {
+  expect decode(encode(samples)) == samples
 }
 
 expect Format {}.parse_length("1s") == 88_200

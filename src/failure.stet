@@ -10,3 +10,4 @@ pub table Kind | exit_code: u8 {
 pub data Failure { kind: Kind, message: Text }
 
 pub fn broken(message: Str) -> Failure { Failure { kind: :broken, message } }
+pub fn mistake(message: Str) -> Failure { Failure { kind: :mistake, message } }

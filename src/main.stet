@@ -4,13 +4,15 @@ import io
 import settings
 import sockets
 import ./board
-import ./failure { Failure }
+import ./demo { Demo }
+import ./failure { Failure, mistake }
 import ./patch
 import ./runner
 
 // Connects audio filter commands into a patch, and renders it.
 type Patchrun =
   | render(patch: cli.File, Render)  // run a patch file
+  | filter(Demo)                     // run a demonstration filter, as @NAME in a patch does
 
 data Render {
   out: cli.File,           // where to save the render
@@ -26,8 +28,6 @@ Render is cli.Cli {
 
 // This is long enough to stop the filters and remove the unfinished files.
 const time_to_clean_up = 15s
-
-fn mistake(message: Str) -> Failure { Failure { kind: :mistake, message } }
 
 fn parse_size(option: Str, text: Str) -> board.Capacity {
   if settings.SizeBase.binary.parse_size(text) is some(bytes)
@@ -63,21 +63,24 @@ fn render(file: cli.File, request: Render) {
   })
 }
 
-fn report(problem: Failure) -> u8 {
-  io.print_error("patchrun: {problem.message}")
-  problem.kind.exit_code
+// Runs a command, and reports its failure.
+fn exit_code_of(command: fn() fails Failure | io.Error) -> u8 {
+  command() catch e {
+    problem = match e {
+      Failure(known) => known
+      io.Error(refused) => failure.broken(refused.unquoted())
+    }
+
+    io.print_error("patchrun: {problem.message}")
+    return problem.kind.exit_code
+  }
+
+  0
 }
 
 fn render_until_signal(file: cli.File, request: Render) -> u8 {
   (exit_code, received) = sockets.until_signal([:int, :term, :hup, :quit], time_to_clean_up, () => {
-    render(file, request) catch e {
-      return report(match e {
-        Failure(problem) => problem
-        io.Error(problem) => failure.broken(problem.unquoted())
-      })
-    }
-
-    0
+    exit_code_of(() => render(file, request))
   })
 
   if received is some(signal) { Signals.exit_with_signal(signal) }
@@ -87,5 +90,6 @@ fn render_until_signal(file: cli.File, request: Render) -> u8 {
 fn main() -> u8 {
   match cli.read<Patchrun>("patchrun") catch e { return cli.report(e) } {
     :render(file, request) => render_until_signal(file, request)
+    :filter(filter) => exit_code_of(() => demo.run(filter))
   }
 }

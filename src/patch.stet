@@ -49,8 +49,8 @@ pub fn parse(text: Str) -> Patch {
         "output"
       }
       ["prime", name, length] => {
-        filters[line.find(name, names)].silence = format.parse_length(length)
-          else fail line.mistake("{length} isn't a length such as 250ms, 1.5s or 64f")
+        filters[line.find(name, names)].silence =
+          format.parse_length(length) else fail line.mistake(audio.not_a_length(length))
         "prime {name}"
       }
       ["only-pipes", name] => {
@@ -130,18 +130,15 @@ fn parse_format(settings: [Line]) -> Format {
   for line in settings {
     [keyword, value] = line.words else continue
     if keyword == "rate" {
-      format.rate = parse_rate(value) else fail line.mistake("a rate is from 1 to 1000000")
+      format.rate = audio.parse_rate(value) else fail line.mistake("a rate is from 1 to 1000000")
     } else if keyword == "channels" {
       format.channels =
-        parse_channels(value) else fail line.mistake("there can be 1 to 1024 channels")
+        audio.parse_channels(value) else fail line.mistake("there can be 1 to 1024 channels")
     }
   }
 
   format
 }
-
-fn parse_rate(text: Str) -> audio.Rate? { audio.Rate.of(try text.to_int()) }
-fn parse_channels(text: Str) -> audio.Channels? { audio.Channels.of(try text.to_int()) }
 
 fn parse_filter(line: Line, heading: Heading, names: Map<Text, Size>) -> Filter {
   if line.words.is_empty() { fail line.mistake("{heading.name} has no command") }
@@ -163,8 +160,11 @@ fn parse_filter(line: Line, heading: Heading, names: Map<Text, Size>) -> Filter 
     )
   }
 
-  Filter { name: heading.name, words, inputs }
+  Filter { name: heading.name, words, inputs, waits_only_for_pipes: is_demo(line.words[0]) }
 }
+
+// The demonstration filters never wait for a timer, though their runtime has some.
+pub fn is_demo(program: Str) -> Bool { program.starts_with("@") }
 
 // Splits a word at each {input}, and adds those inputs to `mentioned`. Other braces, such as awk's,
 // are ordinary text.

@@ -3,7 +3,9 @@
 import exec
 import net
 import unix
+import ./audio { Format }
 import ./failure
+import ./patch
 
 // How long a process gets to exit, after it's told to or after its filter has.
 const grace = 1s
@@ -31,17 +33,26 @@ pub data Launch {
   output: net.Conn,
 }
 
-pub fn FilterProcess.start(name: Str, take launch: Launch, folder: Path) -> FilterProcess {
+pub fn FilterProcess.start(
+  name: Str,
+  take launch: Launch,
+  folder: Path,
+  format: Format,
+) -> FilterProcess {
   Launch { words, child_input, child_output, output } = take launch
   options = exec.Start {
     input: :conn(child_input.id()),
     output: :conn(child_output.id()),
     error: :inherit,
     folder,
+    env: [
+      exec.Variable { name: "PATCH_RATE", value: "{format.rate}" },
+      exec.Variable { name: "PATCH_CHANNELS", value: "{format.channels}" },
+    ],
     group: :tree(grace),
   }
 
-  started = exec.start(exec.any_program(words[0], words[1..]), options)
+  started = exec.start(command_for(words), options)
   Net.close(child_input)
   Net.close(child_output)
   match take started {
@@ -49,6 +60,15 @@ pub fn FilterProcess.start(name: Str, take launch: Launch, folder: Path) -> Filt
     :not_runnable => fail failure.broken("{name} can't start: {words[0]} isn't a program")
     :failed(reason) => fail failure.broken("{name} can't start {words[0]}: {reason}")
   }
+}
+
+// A demonstration filter is another copy of this program.
+fn command_for(words: [Text]) -> Command {
+  if not patch.is_demo(words[0]) { return exec.any_program(words[0], words[1..]) }
+  :ok(program) = Process.program_path() else fail failure.broken("can't find this program's file")
+  var arguments: List<Text> = ["filter", words[0][1..]]
+  arguments.extend(words[1..])
+  exec.any_program(program, arguments)
 }
 
 // Returns none once the filter has exited.

@@ -68,7 +68,7 @@ fn Runner.run<E>(edit self, options: Options, pipes: Path, emit: fn([u8]) fails 
   for launch in take launches {
     fail_if_interrupted()
     name = @patch.filters[@processes.size].name
-    @processes.push(FilterProcess.start(name, launch, options.folder))
+    @processes.push(FilterProcess.start(name, launch, options.folder, @patch.format))
   }
 
   var quiet = QuietSpell.begin()
