@@ -13,8 +13,16 @@ pub type Demo =
   | lowpass(hz: Hertz)   // dull what's above HZ in standard input
   | delay(length: Text)  // write LENGTH of silence, and then standard input
   | mix(files: Files)    // add the files together, until they have all ended
+  // copy SIGNAL, and wind it down once KEY has ended
+  | tail(key: cli.File, signal: cli.File, TailLengths)
+
+pub data TailLengths {
+  hold: Text = "1s",    // stop when it has been quiet for this long
+  limit: Text = "30s",  // or else fade out, and stop this long after KEY
+}
 
 pub Demo is cli.Cli
+pub TailLengths is cli.Cli { hold as "--hold LENGTH", limit as "--limit LENGTH" }
 
 type Notes = List<Text> where it.size > 0
 type Files = List<cli.File> where it.size > 0
@@ -35,7 +43,9 @@ pub fn run(demo: Demo) {
       generate(format, frames_in(format, length), _ => 0)
       transform(format, (edit _) => {})
     }
-    :mix(files) => mix(files.map(file => Input { reader: io.reader(file.path()), format }))
+    :mix(files) => mix(files.map(file => Input.open(file, format)))
+    :tail(key, signal, lengths) =>
+      wind_down(Input.open(key, format), Input.open(signal, format), lengths)
   }
 }
 
@@ -59,6 +69,10 @@ fn frames_in(format: Format, length: Str) -> Size {
 }
 
 type Input { reader: io.Reader, format: Format }
+
+fn Input.open(file: cli.File, format: Format) -> Input {
+  Input { reader: io.reader(file.path()), format }
+}
 
 // Waits for a frame, and returns how many have arrived. That's 0 only at the end.
 fn Input.wait(edit self) -> Size {
@@ -126,5 +140,28 @@ fn mix(take inputs: List<Input>) {
     var parts = List<List<i16>>()
     for edit input in inputs { parts.push(input.take_frames(count)) }
     write(effects.mix(parts, parts[0].size))
+  }
+}
+
+// The key is read in step with the signal, so the tail starts at the frame where the key ends, and
+// not at the moment when we hear of that.
+fn wind_down(take key: Input, take signal: Input, lengths: TailLengths) {
+  format = signal.format
+  var tail = effects.Tail(format, frames_in(format, lengths.hold), frames_in(format, lengths.limit))
+  loop {
+    keyed = key.wait()
+    if keyed == 0 { break }
+    frames = min(keyed, signal.wait())
+    if frames == 0 { return }
+    _ = key.take_frames(frames)
+    write(signal.take_frames(frames))
+  }
+
+  while not tail.is_over() {
+    frames = signal.wait()
+    if frames == 0 { return }
+    var samples = signal.take_frames(frames)
+    tail.apply(edit samples)
+    write(samples)
   }
 }

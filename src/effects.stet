@@ -69,3 +69,38 @@ pub fn Pluck.sample_at(self, frame: Size, rate: audio.Rate) -> i16 {
   damping = min(F64(@frames - frame) / F64(rate) / 0.01, 1.0)
   clip(level * damping * 9000.0)
 }
+
+// How a loop winds down once the signal that drives it has ended. It stops when it has been quiet
+// for `hold` frames, or at `limit` frames, fading out over the second half of those.
+pub type Tail {
+  channels: audio.Channels,
+  hold: Size,
+  limit: Size,
+  elapsed: Size = 0,
+  quiet: Size = 0,
+}
+
+// This is about 72 dB below full scale.
+const loudest_quiet_sample = 8
+
+pub fn Tail.new(format: Format, hold: Size, limit: Size) -> Tail {
+  Tail { channels: format.channels, hold, limit }
+}
+
+pub fn Tail.is_over(self) -> Bool { @quiet >= @hold or @elapsed >= @limit }
+
+// Fades whole frames, and drops those that come after the end.
+pub fn Tail.apply(edit self, edit samples: List<i16>) {
+  for first in 0..samples.size by @channels {
+    if @is_over() {
+      samples.truncate(first)
+      return
+    }
+
+    edit frame = samples[first..first + @channels]
+    is_quiet = frame.all(sample => Int(sample).abs() <= loudest_quiet_sample)
+    @quiet = if is_quiet { @quiet + 1 } else { 0 }
+    @elapsed += 1
+    amplify(edit frame, min(2.0 * F64(@limit - @elapsed) / F64(@limit), 1.0))
+  }
+}

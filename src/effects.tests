@@ -39,3 +39,31 @@ test "a plucked note starts and ends near silence" {
   levels = List.filled_by(4410, frame => Int(note.sample_at(frame, 44_100)).abs())
   expect levels[0] == 0 and levels[4409] < 50 and levels.any(level => level > 9000)
 }
+
+fn wound_down(take samples: List<i16>, hold: Size, limit: Size) -> List<i16> {
+  var tail = Tail(Format {}, hold, limit)
+  tail.apply(edit samples)
+  samples
+}
+
+test "a tail ends after an unbroken quiet stretch, or fades out at its limit" {
+  expect wound_down([0, 0, 9, 8, -8, 0, 500], hold: 3, limit: 100) == [0, 0, 9, 8, -8, 0]
+  expect wound_down(List.filled(9, 100), hold: 3, limit: 8) == [100, 100, 100, 100, 75, 50, 25, 0]
+  expect wound_down([100], hold: 3, limit: 0).is_empty()
+}
+
+test "a tail ends at the same frame however the audio is cut" (
+  frames: List<(i16, i16)>,
+  cut: u8,
+  hold: u8,
+  limit: u8,
+) {
+  var whole = List<i16>()
+  for (left, right) in frames { whole.extend([left, right]) }
+  var start = copy whole, once = Tail(Format { channels: 2 }, hold, limit), twice = copy once
+  var rest = start.split_off(2 * min(Int(cut), frames.size))
+  once.apply(edit whole)
+  twice.apply(edit start)
+  twice.apply(edit rest)
+  expect start + rest == whole and whole.size <= 2 * Int(limit)
+}

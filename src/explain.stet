@@ -36,6 +36,16 @@ pub fn ceiling_reached(patch: Patch, board: Board, wire: Size) -> Failure {
   Failure { kind: :runaway, message }
 }
 
+pub fn too_long(length: Str) -> Failure {
+  Failure {
+    kind: :runaway,
+    message: """
+      the render is longer than {length}
+        A loop goes on forever unless a filter such as @tail ends it. To allow more, set --max-length.
+      """,
+  }
+}
+
 // In `members` each filter is waiting for the next, which is against the flow of the audio.
 pub fn starved(patch: Patch, members: [Size]) -> Failure {
   names = ([members[0]] + members.reversed()).map(filter => patch.filters[filter].name)

@@ -3,8 +3,10 @@ import file_changes
 import io
 import settings
 import sockets
+import ./audio
 import ./board
 import ./demo { Demo }
+import ./explain
 import ./failure { Failure, mistake }
 import ./patch
 import ./runner
@@ -18,16 +20,30 @@ data Render {
   out: cli.File,           // where to save the render
   buffer: Text = "64K",    // how much each connection holds at first
   ceiling: Text = "256M",  // the most that all of them may hold together
+  max_length: Text?,       // give up on a longer render. With a loop, the default is 1h
 }
 
 Patchrun is cli.Cli
 
 Render is cli.Cli {
   out as "-o --out FILE", buffer as "--buffer SIZE", ceiling as "--ceiling SIZE"
+  max_length as "--max-length LENGTH"
 }
 
 // This is long enough to stop the filters and remove the unfinished files.
 const time_to_clean_up = 15s
+
+// A loop that never winds down needs no more memory, and would go on until the disk was full.
+const longest_loop_by_default = "1h"
+
+data LengthLimit { text: Text, bytes: Size }
+
+fn length_limit(given: Text?, loaded: patch.Patch) -> LengthLimit? {
+  if given is none and not loaded.has_loop() { return none }
+  text = given else longest_loop_by_default
+  bytes = loaded.format.parse_length(text) else fail mistake(audio.not_a_length(text))
+  LengthLimit { text, bytes }
+}
 
 fn parse_size(option: Str, text: Str) -> board.Capacity {
   if settings.SizeBase.binary.parse_size(text) is some(bytes)
@@ -54,12 +70,19 @@ fn render(file: cli.File, request: Render) {
   }
 
   loaded = load_patch(file)
+  limit = length_limit(request.max_length, loaded)
   out = request.out.path()
   if io.is_same_file(out, file.path()) { fail mistake("--out would overwrite the patch") }
 
   // The render goes to a hidden file, which takes the place of `out` only if all goes well.
   file_changes.save_by_writer(out, (edit draft) => {
-    runner.render(loaded, options, bytes => draft.add(bytes))
+    runner.render(loaded, options, bytes => {
+      if limit is some(most) and draft.position() + bytes.size > most.bytes {
+        fail explain.too_long(most.text)
+      }
+
+      draft.add(bytes)
+    })
   })
 }
 

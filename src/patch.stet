@@ -197,6 +197,11 @@ fn Patch.check_all_are_heard(self, lines: [Line]) {
   }
 }
 
+pub fn Patch.has_loop(self) -> Bool {
+  sources = @filters.map(filter => filter.inputs.map(input => Int(input.source)))
+  graph.Graph.of_lists(sources).cycles().any(cycle => cycle is not none)
+}
+
 // Returns the program and its arguments. `pipe_path` is given the position of a named input.
 pub fn Filter.command(self, pipe_path: fn(Size) -> Text) -> List<Text> {
   @words.map(

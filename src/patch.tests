@@ -20,7 +20,7 @@ fn mistake_in(text: Str) -> Text {
 test "reads a patch whose lines come in any order" {
   patch = parse(echo)
   expect patch.format == Format { rate: 8000, channels: 2 }
-  expect patch.output == 1
+  expect patch.output == 1 and patch.has_loop()
   expect patch.filters.map(filter => filter.silence) == [0, 0, 8000]
   expect patch.filters.map(filter => filter.waits_only_for_pipes) == [false, false, true]
   expect patch.filters.map(filter => filter.sample_command().join("|"))
@@ -32,6 +32,7 @@ test "reads a patch whose lines come in any order" {
 
 test "each mention of an input is a pipe of its own, and other braces are left alone" {
   patch = parse("a = x\nb = y\nc(a, b) = awk '\{print \{b}} \{' if=\{b}\noutput c")
+  expect not patch.has_loop()
   expect patch.filters[2].sample_command() == ["awk", "\{print pipe0} \{", "if=pipe1"]
   expect patch.filters[2].inputs.map(input => (input.source, input.is_named))
     == [(1, true), (1, true), (0, false)]

@@ -67,3 +67,38 @@ back(wet) = @gain 0.5
 output wet
 END
 says "starved loop: wet -> back -> wet"
+
+# An echo halves each time round. A quiet stretch in the source doesn't end it, and after the source
+# has ended it stops once it has been quiet for three frames.
+samples 1000 0 0 0 0 0 0 0 0 0 0 0 0 0 0 0 0 0 0 0 0 0 0 0 0 0 0 0 64 > clicks
+echoes() {
+  render "$1" --buffer "$2" --max-length 1000f <<END
+dry = cat clicks
+wet(dry, back) = @mix {dry} {back}
+heard(dry, wet) = $3
+back(heard) = @gain $4
+prime back 2f
+output heard
+END
+}
+
+for buffer in 1 64K; do
+  echoes 0 $buffer "@tail {dry} {wet} --hold 3f" 0.5
+  has_samples 1000 0 500 0 250 0 125 0 62 0 31 0 15 0 7 0 3 0 1 0 0 0 0 0 0 0 0 0 64 0 32 0 16 0 8 0
+done
+
+# A loop that gets louder is faded out, and one that nothing ends is given up.
+echoes 0 64K "@tail {dry} {wet} --limit 100f" 2
+[ "$(wc -c < out)" = 258 ] || die "the tail should have stopped 100 frames after its key"
+cp out before
+echoes 4 64K "sh -c 'cat {dry} > /dev/null & cat {wet}'" 0.5
+says "the render is longer than 1000f"
+cmp out before
+
+render 4 <<'END'
+rate 100
+loop(loop) = cat
+prime loop 1m
+output loop
+END
+says "the render is longer than 1h"
