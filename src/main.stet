@@ -1,14 +1,13 @@
 import cli
-import file_changes
 import io
 import settings
 import sockets
 import ./audio
 import ./board
 import ./demo { Demo }
-import ./explain
 import ./failure { Failure, mistake }
 import ./patch
+import ./recording { LengthLimit }
 import ./runner
 
 // Connects audio filter commands into a patch, and renders it.
@@ -17,7 +16,7 @@ type Patchrun =
   | filter(Demo)                     // run a demonstration filter, as @NAME in a patch does
 
 data Render {
-  out: cli.File,           // where to save the render
+  out: cli.File,           // where to save the render: a .wav file, or else bare samples
   buffer: Text = "64K",    // how much each connection holds at first
   ceiling: Text = "256M",  // the most that all of them may hold together
   max_length: Text?,       // give up on a longer render. With a loop, the default is 1h
@@ -26,7 +25,9 @@ data Render {
 Patchrun is cli.Cli
 
 Render is cli.Cli {
-  out as "-o --out FILE", buffer as "--buffer SIZE", ceiling as "--ceiling SIZE"
+  out as "-o --out FILE"
+  buffer as "--buffer SIZE"
+  ceiling as "--ceiling SIZE"
   max_length as "--max-length LENGTH"
 }
 
@@ -35,8 +36,6 @@ const time_to_clean_up = 15s
 
 // A loop that never winds down needs no more memory, and would go on until the disk was full.
 const longest_loop_by_default = "1h"
-
-data LengthLimit { text: Text, bytes: Size }
 
 fn length_limit(given: Text?, loaded: patch.Patch) -> LengthLimit? {
   if given is none and not loaded.has_loop() { return none }
@@ -73,17 +72,8 @@ fn render(file: cli.File, request: Render) {
   limit = length_limit(request.max_length, loaded)
   out = request.out.path()
   if io.is_same_file(out, file.path()) { fail mistake("--out would overwrite the patch") }
-
-  // The render goes to a hidden file, which takes the place of `out` only if all goes well.
-  file_changes.save_by_writer(out, (edit draft) => {
-    runner.render(loaded, options, bytes => {
-      if limit is some(most) and draft.position() + bytes.size > most.bytes {
-        fail explain.too_long(most.text)
-      }
-
-      draft.add(bytes)
-    })
-  })
+  is_wav = request.out.text().lower_ascii().ends_with(".wav")
+  recording.save(out, loaded, options, recording.Options { is_wav, limit })
 }
 
 // Runs a command, and reports its failure.

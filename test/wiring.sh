@@ -59,3 +59,17 @@ printf here > folder/file
 printf 'a = cat file\noutput a\n' > folder/patch
 "$PROGRAM" render folder/patch -o out
 renders here
+
+# A .wav file has the same samples, and a header that another program can read.
+printf 'rate 8000\nchannels 2\na = printf 12345678\noutput a\n' > patch
+"$PROGRAM" render patch -o out.wav
+python3 - <<'END'
+import wave
+with wave.open("out.wav") as file:
+    assert file.getparams()[:4] == (2, 2, 8000, 2) and file.readframes(9) == b"12345678"
+END
+cp out.wav good.wav
+printf 'a = printf 123\noutput a\n' > patch
+if "$PROGRAM" render patch -o out.wav 2> log; then die "half a frame was saved"; fi
+says "the render ends in the middle of a frame"
+cmp out.wav good.wav

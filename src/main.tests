@@ -1,0 +1,32 @@
+// The simulated machine has no /proc, so whole renders are tested by the scripts in test/.
+import server/scenarios { CommandResult, read_file, run_command }
+
+fn with_files(scene: fn()) {
+  files = [("good", "a = true\noutput a\n"), ("bad", "a = true\noutput b\n"), ("out", "old")]
+  scenarios.run(main, autostart: false, files: files.map(x => (x.0, x.1.bytes)), scene)
+}
+
+fn refusal(message: Str) -> CommandResult {
+  CommandResult { exit_code: 2, stderr: "patchrun: {message}\n" }
+}
+
+test "a mistake is refused before anything is touched" with scenarios {
+  with_files(() => {
+    expect run_command("render bad -o out") == refusal("bad:2: no filter is named b")
+    expect run_command("render gone -o out") == refusal("gone: no such file or folder")
+    expect run_command("render good -o good") == refusal("--out would overwrite the patch")
+    expect run_command("render good -o out --buffer 0")
+      == refusal("--buffer takes a size such as 4096, 64K or 1G")
+    expect run_command("render good -o out --max-length 5")
+      == refusal("5 isn't a length such as 250ms, 1.5s or 64f")
+    expect read_file("out") == "old"
+  })
+}
+
+test "a demonstration filter runs by itself" with scenarios {
+  with_files(() => {
+    expect run_command("filter delay 1f", input: "ab") == CommandResult { stdout: "\0\0ab" }
+    expect run_command("filter gain 2", input: "!!") == CommandResult { stdout: "BB" }
+    expect run_command("filter gain {each("nan", "inf", "x")}", input: "!!").exit_code == 2
+  })
+}

@@ -1,0 +1,60 @@
+// Saves a render, as bare samples or as a WAV file.
+import file_changes
+import ./audio { Format }
+import ./explain
+import ./failure
+import ./patch { Patch }
+import ./runner
+
+pub data Options { is_wav: Bool, limit: LengthLimit? }
+pub data LengthLimit { text: Text, bytes: Size }
+
+const wav_header_bytes = 44
+
+// The header's sizes have 32 bits, and the first counts all that comes after its own 8 bytes.
+const max_wav_bytes = 0xffff_ffff - (wav_header_bytes - 8)
+
+// The render goes to a hidden file, which takes the place of `out` only if `record` succeeds.
+pub fn save(out: Path, patch: Patch, run: runner.Options, options: Options) {
+  file_changes.save_by_writer(out, (edit draft) => record(edit draft, patch, run, options))
+}
+
+fn record(edit draft: file_changes.Writer, patch: Patch, run: runner.Options, options: Options) {
+  if options.is_wav { draft.add(wav_header(patch.format, 0)) }
+  var size = 0
+  runner.render(patch, run, bytes => {
+    size += bytes.size
+    if options.limit is some(most) and size > most.bytes { fail explain.too_long(most.text) }
+    if options.is_wav and size > max_wav_bytes {
+      fail failure.broken("a WAV file can't hold more than 4 GiB. Render to a .raw file")
+    }
+
+    draft.add(bytes)
+  })
+
+  if not options.is_wav { return }
+  if size % patch.format.frame_bytes() != 0 {
+    fail failure.broken("the render ends in the middle of a frame, so it can't be a WAV file")
+  }
+
+  draft.rewrite(0, wav_header(patch.format, u32(size)))
+}
+
+fn wav_header(format: Format, size: u32) -> List<u8> {
+  var header = copy "RIFF".bytes
+  header.put_le32(size + (wav_header_bytes - 8))
+  header.extend("WAVEfmt ")
+  header.put_le32(16)  // the size of this chunk
+  header.put_le16(1)   // PCM
+  header.put_le16(u16(format.channels))
+  header.put_le32(u32(format.rate))
+  header.put_le32(u32(format.rate * format.frame_bytes()))
+  header.put_le16(u16(format.frame_bytes()))
+  header.put_le16(8 * audio.sample_bytes)
+  header.extend("data")
+  header.put_le32(size)
+  header
+}
+
+expect wav_header(Format { rate: 1_000_000, channels: 1024 }, max_wav_bytes).size
+  == wav_header_bytes
