@@ -11,6 +11,7 @@ pub table Excuse | phrase: Str {
   stopped        | "has been stopped by a signal"
   timer          | "is waiting for a timer"
   outside        | "is waiting for something outside the patch"
+  opening        | "is waiting to open a named pipe. It can open each of its inputs only once"
   hidden         | "can't be seen in /proc"
 }
 
@@ -99,6 +100,7 @@ fn Inspector.add_thread(
       :colleague => none
       // A shell waits for its children this way. Without any, it's likely waiting for an alarm.
       :signal => if children.is_empty() { :timer } else { none }
+      :open => :opening
       :unknown => :outside
     }
     else => :running

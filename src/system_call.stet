@@ -13,6 +13,8 @@ pub type Wait =
   // Only another thread or a child can wake it.
   | colleague
   | signal
+  // It's opening a file, which only sleeps if that's a named pipe or a device.
+  | open
   | unknown
 
 // A call that a processor doesn't have is -1 here.
@@ -41,6 +43,8 @@ table Call        | x86_64: Int | aarch64: Int {
   waitid          | 247         | 95
   pause           | 34          | -1
   rt_sigsuspend   | 130         | 133
+  open            | 2           | -1
+  openat          | 257         | 56
 }
 
 fn Call.number(self, processor: Processor) -> Int {
@@ -73,6 +77,7 @@ pub fn decode(line: Str, processor: Processor) -> Wait {
     :futex => if d.is_null { :colleague } else { :timer }
     :wait4 | :waitid => :colleague
     :pause | :rt_sigsuspend => :signal
+    :open | :openat => :open
   }
 }
 

@@ -22,6 +22,7 @@ test "a wait with a time limit is told from one without" {
 
 test "anything else is never taken for a wait on a pipe" {
   expect decode(each("running\n", "-1 0x7ffe 0x7f7d\n", ""), :x86_64) == :running
-  expect on_x86("{each("257", "-1", "x")} 0x3 0x0 0x0 0x0 0x0") == :unknown
+  expect on_x86("{each("43", "-1", "x")} 0x3 0x0 0x0 0x0 0x0") == :unknown
+  expect on_x86("257 0xffffff9c 0x7f00 0x0 0x0 0x0") == :open
   expect on_x86("0 0x3 zero 0x0 0x0 0x0") == :unknown
 }
