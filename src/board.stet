@@ -38,6 +38,7 @@ pub type Board {
   claim @wires.sum(wire => wire.capacity) <= @ceiling
   claim every wire in @wires { wire.buffer.size <= wire.capacity }
   claim every wire in @wires { wire.source < @signals.size }
+  claim every method { @ceiling == old @ceiling }
 
 // The wires' first capacities already add up to more than the ceiling.
 pub data TooLarge {}
@@ -56,6 +57,8 @@ spec fn is_unchanged(after: Board, before: Board, wire: Int) -> Bool {
 
 // Each wire starts with `capacity`, and one that's primed has room for its silence as well.
 pub fn Board.new(patch: Patch, capacity: Capacity, ceiling: Size) -> Board {
+  claim if succeeds { result.ceiling == ceiling }
+
   var board = Board { wires: [], signals: List.filled(patch.filters.size, Signal {}), ceiling }
   for reader, filter in patch.filters {
     for input in filter.inputs {
@@ -125,6 +128,7 @@ pub fn Board.appetite(self, source: Size) -> Size {
 pub fn Board.receive(edit self, source: Size, bytes: [u8]) {
   require source < @signals.size, bytes.size <= @appetite(source)
   claim @wires.size == old @wires.size
+  claim every at, wire in old @wires { @wires[at].capacity == wire.capacity }
   claim every at, wire in old @wires {
     if wire.is_open() {
       @owed(at)
@@ -178,6 +182,7 @@ spec fn is_after_copy(after: Wire, before: Wire, source: Int, bytes: [u8]) -> Bo
 pub fn Board.deliver(edit self, wire: Size, count: Size) {
   require wire < @wires.size, count <= @wires[wire].buffer.front().size
   claim @wires.size == old @wires.size
+  claim every at, each in old @wires { @wires[at].capacity == each.capacity }
   claim every at, each in old @wires {
     if each.is_open() {
       @owed(at) == if at == wire { (old self).owed(at)[count..] } else { (old self).owed(at) }

@@ -39,6 +39,9 @@ type Runner {
 
 // Passes the whole render to `emit`, or fails. Either way, no process is left when it ends.
 pub fn render<E>(patch: Patch, options: Options, emit: fn([u8]) fails E) {
+  claim after Runner.run returned _ { process.stop_all called }
+  claim after Runner.run failed _ { process.stop_all called }
+
   wires = Board(patch, options.capacity, options.ceiling) catch board.TooLarge {} {
     fail explain.no_room_to_start(options.ceiling)
   }
@@ -132,6 +135,8 @@ fn Runner.pump(edit self, pipes: Path) -> Bool {
 
 // Takes what a filter has written, and notices when it ends.
 fn Runner.collect(edit self, filter: Size) -> Bool {
+  claim before Board.end_signal(_, _) { last FilterProcess.is_finished returned true }
+
   if @board.signals[filter].has_ended { return false }
   var moved = false
   if @processes[filter].check_exit() {
