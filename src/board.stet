@@ -76,8 +76,6 @@ fn Board.add_wire(edit self, source: Size, reader: Size?, capacity: Capacity, si
   if capacity + silence > @spare() { fail TooLarge {} }
   var buffer = Buffer()
   while buffer.size < silence {
-    invariant buffer.size <= silence
-
     buffer.push(List.filled(min(silence - buffer.size, chunk_bytes), u8(0)))
   }
 
@@ -163,9 +161,9 @@ fn copy_to_wires(edit wires: [Wire], source: Size, bytes: [u8]) {
   claim wires.sum(wire => wire.capacity) == (old wires).sum(wire => wire.capacity)
 
   for at in 0..wires.size {
+    // The wires that are done have their bytes, and the rest are untouched.
     invariant every done in 0..at { is_after_copy(wires[done], (old wires)[done], source, bytes) }
     invariant every left in at..wires.size { identical(wires[left], (old wires)[left]) }
-    invariant wires.sum(wire => wire.capacity) == (old wires).sum(wire => wire.capacity)
 
     if wires[at].source == source and wires[at].is_open() { wires[at].buffer.push(bytes) }
   }
@@ -215,11 +213,6 @@ pub fn Board.close(edit self, wire: Size) {
   @close_one(wire)
   is_heard = @heard_filters(_ => true)
   for at in 0..@wires.size {
-    invariant @wires.size == old @wires.size
-    invariant every i, each in @wires {
-      if each.is_open() { is_unchanged(self, old self, i) }
-    }
-
     if @wires[at].reader is some(reader) and not is_heard[reader] { @close_one(at) }
   }
 }

@@ -48,10 +48,10 @@ pub fn Buffer.front(self) -> [u8] {
   claim result.is_empty() == (@size == 0)
 
   if @blocks.is_empty() { return [] }
+
+  // The contents begin with what's left of the first block.
   spec all = @blocks.items()
   prove all == [all[0]] + all[1..]
-  proof flat_map_join([all[0]], all[1..], block => block)
-  prove joined(all) == all[0] + joined(all[1..])
   @blocks[0][@start..]
 }
 

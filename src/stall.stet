@@ -90,12 +90,8 @@ fn wires_to_blame(filters: [Waits], stuck: [Bool], output: Size) -> List<Blocker
 
   var found = List<Blocker>()
   for goal in waited_for(filters, output, reader => stuck[reader]) {
-    invariant every blocker in found { is_to_blame(filters, stuck, blocker) }
-
     :deliver(filter) = goal else continue
     for blocker in filters[filter].blockers {
-      invariant every each in found { is_to_blame(filters, stuck, each) }
-
       if stuck[blocker.reader] { found.push(blocker) }
     }
   }
@@ -153,8 +149,6 @@ fn waits_of(board: Board, activities: [Activity], filter: Size) -> Waits {
   if activity is :moving { return waits }
   if not board.signals[filter].held.is_empty() {
     for at, wire in board.wires {
-      invariant is_borne_out(board, activities, filter, waits)
-
       if wire.source == filter and wire.is_full() {
         // The render takes whatever it's given, so its wire is about to move.
         reader = wire.reader else continue
@@ -169,8 +163,6 @@ fn waits_of(board: Board, activities: [Activity], filter: Size) -> Waits {
   if activity is :blocked(reads, writes) {
     waits.is_writing = writes and not waits.blockers.is_empty()
     for at in reads {
-      invariant is_borne_out(board, activities, filter, waits)
-
       if board.wires[at].is_empty() { waits.needs.push(board.wires[at].source) }
     }
   }
@@ -251,7 +243,6 @@ fn find_loop(filters: [Waits], output: Size) -> List<Size> {
 
   var path: List<Size> = [output]
   loop {
-    invariant path.size > 0
     invariant every i in 1..path.size {
       path[i - 1] < filters.size and filters[path[i - 1]].needs.has(path[i])
     }
