@@ -23,6 +23,7 @@
 - A filter can open each named pipe once. To read a signal twice, mention it twice.
 - One deadlock may grow several buffers in turn, if they're all on the cycle. Buffers never shrink, and one that's no longer read gives its share of the ceiling back.
 - /proc doesn't say which descriptors a `poll` or `select` is waiting for, so such a filter is taken to wait for all that it has open. If that includes a file or a socket, it needs `only-pipes`.
+- A filter that's asleep on one of its pipes counts as blocked even if it has set an alarm signal, as `timeout` does.
 - A primed signal starts with its silence for every reader, including the render. A primed buffer starts with that much more room.
 - A WAV render has to end on a whole frame and be under 4 GiB. A bare one may have any bytes.
 - If the runner gets SIGKILL, its filters still end, but its named pipes and its hidden unfinished render stay behind.
