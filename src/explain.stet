@@ -64,7 +64,7 @@ pub fn starved(patch: Patch, members: [Size]) -> Failure {
 pub fn long_wait(name: Str, sighting: Sighting) -> Text {
   excuse = sighting.excuse else inspect.Excuse.outside
   var message = "still waiting for {name}, which {excuse.phrase}"
-  if excuse is :timer | :outside and (sighting.writes or not sighting.reads.is_empty()) {
+  if excuse is :timer | :outside and sighting.is_on_pipes() {
     message += "\n  It's waiting for its pipes too. If nothing else can get it going, add: only-pipes {name}"
   }
 

@@ -25,6 +25,8 @@ pub data Sighting {
   switches: List<(Int, Int)> = [],
 }
 
+pub fn Sighting.is_on_pipes(self) -> Bool { @writes or not @reads.is_empty() }
+
 pub data Subject { filter: Size, pid: Int, waits_only_for_pipes: Bool }
 
 pub type Inspector { processor: Processor, pub descriptors: Descriptors }

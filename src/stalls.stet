@@ -84,7 +84,11 @@ fn Runner.let_filters_settle(edit self) {
     var is_settled = true
     for filter in 0..@processes.size {
       _ = @processes[filter].check_exit()
-      if @look(filter) is some(sighting) and sighting.excuse is not none { is_settled = false }
+      sighting = @look(filter) else continue
+
+      // One look isn't enough, and nor is having no excuse, since that's true of a zombie too.
+      is_blocked = sighting.excuse is none and sighting.is_on_pipes() and @look(filter) == sighting
+      if not is_blocked { is_settled = false }
     }
 
     if is_settled or Clock.monotonic() >= deadline { return }

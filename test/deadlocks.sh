@@ -124,11 +124,14 @@ output a
 END
 says "don't fit under the ceiling"
 
-# A filter that fails counts, even if the render had all that it needed from it.
-render 1 <<'END'
-a = sh -c 'printf abc; sleep 0.1; exit 5'
+# A filter that fails counts, even if the render had all that it needed from it. The short pauses
+# have it exit at about the moment when the runner looks.
+for pause in 0.1 $(seq -f 0.00%g 0 9) $(seq -f 0.00%g5 0 9); do
+  render 1 <<END
+a = sh -c 'printf abc; sleep $pause; exit 5'
 b(a) = head -c 3
 output b
 END
-says "a failed with exit code 5"
-renders good
+  says "a failed with exit code 5"
+  renders good
+done
