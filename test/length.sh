@@ -1,0 +1,63 @@
+#!/bin/sh
+# The longest length applies to each signal on a loop, as far as the render needs it.
+set -eu
+. "$(dirname "$0")/common.sh"
+
+# The last filter writes nothing until its input has ended, which it never does.
+printf good > out
+render 4 --max-length 10s <<'END'
+dry = @pluck 200ms A3 C4 E4
+wet(dry, back) = @mix {dry} {back}
+back(wet) = @gain 0.5
+last(wet) = wc -c
+prime back 300ms
+output last
+END
+says "back is longer than 10s"
+says "A loop goes on forever unless a filter such as @tail ends it. To allow more, set --max-length."
+renders good
+
+render 4 <<'END'
+rate 100
+ring(ring) = cat
+copy(ring) = cat
+count(copy) = wc -c
+prime ring 1m
+output count
+END
+says "ring is longer than 1h"
+renders good
+
+# The loop has time to get far ahead of a reader that needs only its start.
+for buffer in 1 64K 8M; do
+  render 0 --max-length 1000f --buffer $buffer <<'END'
+ring(ring) = cat
+start(ring) = sh -c 'sleep 0.5; head -c 2000'
+prime ring 100f
+output start
+END
+  head -c 2000 /dev/zero | cmp - out
+done
+
+# This signal has four frames, with its priming.
+cat > four <<'END'
+loop(loop) = perl -e 'for (1..3) { sysread STDIN, $_, 2; tr/\0a-y/a-z/; syswrite STDOUT, $_ }'
+count(loop) = wc -c
+prime loop 1f
+output count
+END
+for buffer in 1 64K; do
+  render 0 --max-length 4f --buffer $buffer < four
+  echo 8 | cmp - out
+  render 4 --max-length 3f --buffer $buffer < four
+  says "loop is longer than 3f"
+  echo 8 | cmp - out
+done
+
+# A signal that's neither on a loop nor the render may be of any length.
+render 0 --max-length 1s <<'END'
+note = @pluck 3s A3
+count(note) = wc -c
+output count
+END
+echo 264600 | cmp - out
