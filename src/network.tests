@@ -6,12 +6,16 @@ import ./board { Board }
 import ./patch { Filter, Input, Patch }
 import ./stall { Activity }
 
+// This is far more than any of these filters writes.
+const no_limit = 1000
+
 // A filter reads a byte from one of its two inputs, or writes one that depends on all it has read.
 type Step = read_first | read_second | write
 data Design { first: u8, second: u8, steps: List<(Step, u8)>, silence: u8 }
 
 data Program { sources: List<Size>, steps: Deque<Step>, state: u8 = 1 }
-data Outcome { render: List<u8>, is_starved: Bool }
+type Ending = complete | starved | too_long(signal: Size)
+data Outcome { render: List<u8>, ending: Ending }
 
 // Repeats each step, so that one branch gets well ahead of another.
 fn program_of(design: Design, count: Size) -> Program {
@@ -38,7 +42,19 @@ fn Program.advance(edit self, byte: u8?) -> u8 {
   @state
 }
 
-fn run_plainly(take programs: List<Program>, silences: [Size]) -> Outcome {
+fn is_on_loop(programs: [Program], at: Size) -> Bool {
+  var upstream = copy programs[at].sources
+  for _ in programs {
+    upstream = Set.of(upstream.flat_map(each => programs[each].sources)).keys() + upstream
+  }
+
+  upstream.has(at)
+}
+
+// No filter gets more than `longest` bytes of a signal that's on a loop, and nor does the render.
+fn run_plainly(take programs: List<Program>, silences: [Size], longest: Size) -> Outcome {
+  allowed =
+    List.filled_by(programs.size, at => if is_on_loop(programs, at) { longest } else { no_limit })
   var signals = silences.map(size => List.filled(size, u8(0)))
   var positions = List.filled(programs.size, [0, 0]), has_moved = true
   while replace(edit has_moved, false) {
@@ -48,6 +64,7 @@ fn run_plainly(take programs: List<Program>, silences: [Size]) -> Outcome {
         source = programs[at].sources[input]
         byte: u8? = signals[source].get(positions[at][input])
         if byte is none and not programs[source].steps.is_empty() { continue }
+        if byte is not none and positions[at][input] >= allowed[source] { continue }
         positions[at][input] += 1
         _ = programs[at].advance(byte)
       } else {
@@ -58,7 +75,22 @@ fn run_plainly(take programs: List<Program>, silences: [Size]) -> Outcome {
     }
   }
 
-  Outcome { render: signals[0], is_starved: not programs[0].steps.is_empty() }
+  render = signals[0].first_items(longest)
+  if signals[0].size > longest { return Outcome { render, ending: :too_long(0) } }
+
+  // Follow the waits back from the render. A byte that's there, but wasn't read, is past the limit.
+  var at = 0
+  for _ in programs {
+    input = programs[at].wanted_input() else return Outcome { render, ending: :complete }
+    source = programs[at].sources[input]
+    if positions[at][input] < signals[source].size {
+      return Outcome { render, ending: :too_long(source) }
+    }
+
+    at = source
+  }
+
+  Outcome { render, ending: :starved }
 }
 
 data Simulation { programs: List<Program>, board: Board, render: List<u8> = [] }
@@ -118,6 +150,7 @@ fn Simulation.is_deadlocked(self) -> Bool {
 fn run_on_board(
   programs: List<Program>,
   silences: [Size],
+  longest: Size,
   capacity: board.Capacity,
   seed: u64,
 ) -> Outcome {
@@ -140,7 +173,16 @@ fn run_on_board(
   }
 
   simulation.drain()
-  while not simulation.is_complete() {
+  loop {
+    // This is src/recording's part.
+    if simulation.render.size > longest {
+      return Outcome { render: simulation.render[..longest], ending: :too_long(0) }
+    }
+
+    if simulation.is_complete() {
+      return Outcome { render: simulation.render, ending: :complete }
+    }
+
     match stall.diagnose(
       simulation.board,
       List.filled_by(programs.size, at => simulation.activity(at)),
@@ -158,11 +200,9 @@ fn run_on_board(
         expect simulation.is_deadlocked() and simulation.board.grow(wire)
         simulation.drain()
       }
-      :starved(_) => return Outcome { render: simulation.render, is_starved: true }
+      :starved(_) => return Outcome { render: simulation.render, ending: :starved }
     }
   }
-
-  Outcome { render: simulation.render, is_starved: false }
 }
 
 test "any schedule and buffer size render what endless buffers would, and grow only in a deadlock" (
@@ -174,6 +214,22 @@ test "any schedule and buffer size render what endless buffers would, and grow o
   used = designs[..1 + Int(count) % 5]
   programs = used.map(design => program_of(design, used.size))
   silences: List<Size> = used.map(design => Int(design.silence) % 3)
-  expect run_on_board(programs, silences, 1 + Int(capacity) % 3, seed)
-    == run_plainly(programs, silences)
+  expect run_on_board(programs, silences, no_limit, 1 + Int(capacity) % 3, seed)
+    == run_plainly(programs, silences, no_limit)
+}
+
+test "with any schedule and buffer size, a render stops just when it needs too much of a loop" (
+  designs: [Design; 5],
+  count: u8,
+  seed: u64,
+) {
+  used = designs[..1 + Int(count) % 5]
+  programs = used.map(design => program_of(design, used.size))
+  silences: List<Size> = used.map(design => Int(design.silence) % 5)
+  for longest in 0..10 {
+    for capacity in [1, 2, 100] {
+      expect run_on_board(programs, silences, longest, capacity, seed)
+        == run_plainly(programs, silences, longest)
+    }
+  }
 }
