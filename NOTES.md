@@ -1,18 +1,15 @@
 # Notes
 
-## Open questions
-- **Should a filter with a thread on a timer ever be taken for deadlocked?** /proc can't tell a runtime's housekeeping from a filter that's slow. We never guess, so a deadlock through a Go program, say, waits with a notice until the patch says `only-pipes`.
-- **Is a loop that never ends a "runaway"?** It needs no more memory, so the ceiling never stops it, and it would fill the disk. We give up on a patch with a loop after an hour of audio, unless `--max-length` says otherwise. The spec gives no such limit.
-- **Does the ceiling cover the filters' own memory?** We take it to cover only the runner's buffers, with their priming. The kernel's pipes, and one byte read ahead from each filter, aren't counted.
-
 ## Rules that must always hold
 1. **My patch always renders the same bytes,** whatever the timing or the buffer sizes. No connection loses, repeats or reorders a byte.
-2. **A slow filter is never mistaken for a deadlock.**
+2. **A slow filter is never mistaken for a deadlock.** One with a thread on a timer is never taken for deadlocked, unless the patch says `only-pipes`.
 3. **A buffer grows only when it's really blocking the render,** and only that buffer grows.
 4. **A starved loop is named, and the render stops.**
-5. **The buffers never pass the memory ceiling.** A patch that needs more stops, and says why.
+5. **The buffers never pass the memory ceiling.** A patch that needs more stops, and says why. The ceiling covers only the runner's own buffers, with their priming.
 6. **A good render is never overwritten** by one that failed or was interrupted.
 7. **No process is left behind,** however the render ends.
+8. **A loop that never ends, and that the render needs all of, is stopped with an explanation.** It's a runaway, and by default it gets an hour.
+9. **Whether a patch is stopped for its length never depends on timing or buffer sizes.**
 
 ## Other rules
 - A signal ends only when its filter has exited with 0. Closing standard output isn't enough, so no reader takes a failed filter's output for the whole.
@@ -20,10 +17,13 @@
 - A filter may stop reading an input early. Its source never gets SIGPIPE: one that nobody needs any more is left to block, and is stopped at the end.
 - When the output has ended, filters that are still busy get a second in which a failure counts. Then they get SIGTERM, and SIGKILL a second later.
 - Every filter has to lead to the output, or the patch is refused.
+- The render "needs" more of a loop's signal if it's waiting for a filter that's waiting to read more. So a filter that reads ahead of what it uses, as `sh -c 'cat | head -c 100'` does, needs all that it tries to read.
+- The signal that's named is the one that ran out. In an echo that's usually the primed one, even if the render is another signal of the same loop.
+- If a filter fails in a patch that's also too long, whichever is seen first is reported.
 - A filter can open each named pipe once. To read a signal twice, mention it twice.
 - One deadlock may grow several buffers in turn, if they're all on the cycle. Buffers never shrink, and one that's no longer read gives its share of the ceiling back.
-- /proc doesn't say which descriptors a `poll` or `select` is waiting for, so such a filter is taken to wait for all that it has open. If that includes a file or a socket, it needs `only-pipes`.
+- /proc doesn't say which descriptors a `poll` or `select` is waiting for, so such a filter is taken to wait for all that it has open. If that includes a file or a socket, it needs `only-pipes`. If it includes both a starved loop and a signal that's too long, the length is blamed.
 - A filter that's asleep on one of its pipes counts as blocked even if it has set an alarm signal, as `timeout` does.
-- A primed signal starts with its silence for every reader, including the render. A primed buffer starts with that much more room.
+- A primed signal starts with its silence for every reader, including the render. A primed buffer starts with that much more room. Silence past the longest length of a loop is never made.
 - A WAV render has to end on a whole frame and be under 4 GiB. A bare one may have any bytes.
 - If the runner gets SIGKILL, its filters still end, but its named pipes and its hidden unfinished render stay behind.

@@ -13,8 +13,8 @@ It needs Linux 5.14 or later, on x86-64. (It has arm64's system calls too, but h
 |-|-|-|
 | `-o FILE` | | The render: a WAV file if it ends in .wav, and otherwise bare samples. It's replaced only by a complete render |
 | `--buffer SIZE` | 64K | What each connection holds at first |
-| `--ceiling SIZE` | 256M | The most that all of them may hold together |
-| `--max-length LENGTH` | 1h with a loop, or else none | Give up on a render that's longer |
+| `--ceiling SIZE` | 256M | The most that all of them may hold together. It covers only patchrun's own buffers, and not the filters' memory or the kernel's pipes |
+| `--max-length LENGTH` | 1h with a loop, or else none | Give up on a render that's longer, or that needs more than this of a signal on a loop |
 
 It exits with 1 if a filter or a file fails, 2 for a mistake in the patch or the options, 3 for a starved loop, and 4 at the ceiling or the longest length. After an interrupt it cleans up, and ends by that signal.
 
@@ -47,25 +47,29 @@ Any program can be a filter, such as `cat voice.raw`. A command is quoted as in 
 
 **Tails.** A loop feeds itself, so it never ends unless a filter in it does. `@tail` copies its signal for as long as its key lasts, and the key is usually the dry source. It then lets the loop ring until it has been quiet for `--hold` (1s by default, and it should be longer than the loop's delay). A loop that doesn't die away is faded out, and ends `--limit` (30s) after the key. All this is counted in frames, so timing can't change it.
 
+**Runaways.** A signal that's on a loop is cut off at `--max-length`, counting its priming. Its readers get all of it up to there, and no end. If the render can be finished with that, it is. Otherwise patchrun names the signal and stops. A signal that's neither on a loop nor the render may be of any length.
+
 ## Stalls
 When the render stops growing, patchrun looks at every thread of every filter, tries every pipe, and looks again. A filter is blocked only if it slept throughout, waiting for nothing but the patch's pipes. Then patchrun follows the waits back from the output.
 
 - **If they lead to a filter that isn't blocked,** it waits, however long that takes. After five seconds it says which filter, and what that's doing.
 - **If they're held up by full buffers whose readers can never go on,** it doubles the smallest of those.
+- **If they lead to the last of a signal that was cut off,** the loop is a runaway. A full buffer whose reader is waiting for such a signal is dropped, and doesn't grow.
 - **If they only lead round a loop of empty buffers,** that loop is starved.
 
-A thread that waits for a timer, a socket or anything else might get its filter going again, so that filter never counts as blocked. Some runtimes, such as Go's, always have such a thread, and a deadlock through them is only reported as a long wait. `only-pipes NAME` tells patchrun to disregard those threads.
+A thread that waits for a timer, a socket or anything else might get its filter going again, so that filter never counts as blocked. Some runtimes, such as Go's, always have such a thread, and a deadlock through them, or their wait for a signal that was cut off, is only reported as a long wait. `only-pipes NAME` tells patchrun to disregard those threads.
 
 ## What's proved, and what's tested
 Proved:
-- The buffers give each reader the bytes that they were handed, in order, through any splitting and growth, until that reader's connection is closed. Moving those bytes in and out of the real pipes is only tested.
+- The buffers give each reader the bytes that they were handed, in order, through any splitting and growth, until that reader's connection is closed or the signal is cut off. Moving those bytes in and out of the real pipes is only tested.
 - No buffer holds more than its capacity, and the capacities never add up to more than the ceiling. A growth changes only the chosen buffer, at most doubles it, and is refused only at the ceiling.
-- A buffer is chosen to grow only if it's full, its source has more to give, and its reader was seen to be blocked.
+- A signal is cut off by the first byte that its filter writes past its allowance, and by no earlier one. It's then never taken to have ended, and only such a signal is named as too long. Working out the allowance, from the loops and the priming, is only tested.
+- A buffer is chosen to grow, or to be dropped, only if it's full, its source has more to give, and its reader was seen to be blocked.
 - A loop is called starved only if each filter in it was seen to be blocked on an empty buffer from the one before.
 - The step that stops the filters is run whether a render succeeds or fails. That it leaves no process is only tested.
 
 Only tested:
-- That every deadlock is found, that nothing grows unless the render couldn't otherwise go on, and that the result is what endless buffers would give. src/network.tests compares generated networks with a plain model, under random schedules.
+- That every deadlock is found, that nothing grows unless the render couldn't otherwise go on, and that the result is what endless buffers would give. Also that a render is stopped just when it needs too much of a loop. src/network.tests compares generated networks with a plain model, under random schedules.
 - Reading /proc, and so whether a filter really is blocked. The scripts in test/ use real shells, threads, polls, timers and signals.
 - That a failure or an interrupt keeps the old render.
 - Reading patches, priming, tails, WAV files and the demonstration filters.

@@ -27,6 +27,11 @@ pub type Signal {
   // how we know that a full wire is holding audio back, and not just the end of the signal.
   pub readonly held: List<u8> = [],
   pub readonly has_ended: Bool = false,
+  // How much more of it may be passed on. Only a signal that's on a loop has a limit.
+  pub readonly allowance: Size? = none,
+  // Its filter wrote more than that. Its readers still get all that was allowed, but never an end,
+  // so how far a loop has run ahead of them makes no difference to what they read.
+  pub readonly is_cut_off: Bool = false,
 }
 
 pub type Board {
@@ -55,18 +60,32 @@ spec fn is_unchanged(after: Board, before: Board, wire: Int) -> Bool {
     and after.owed(wire) == before.owed(wire)
 }
 
-// Each wire starts with `capacity`, and one that's primed has room for its silence as well.
-pub fn Board.new(patch: Patch, capacity: Capacity, ceiling: Size) -> Board {
+// Each wire starts with `capacity`, and one that's primed has room for its silence as well. A
+// signal that's on a loop is cut off after `longest` bytes, counting its silence.
+pub fn Board.new(patch: Patch, capacity: Capacity, ceiling: Size, longest: Size? = none) -> Board {
   claim if succeeds { result.ceiling == ceiling }
 
-  var board = Board { wires: [], signals: List.filled(patch.filters.size, Signal {}), ceiling }
-  for reader, filter in patch.filters {
-    for input in filter.inputs {
-      board.add_wire(input.source, reader, capacity, patch.filters[input.source].silence)
+  var signals = List.filled(patch.filters.size, Signal {})
+  var silences = patch.filters.map(filter => filter.silence)
+  for at, is_on_loop in patch.on_loop() {
+    if is_on_loop and longest is some(most) {
+      silences[at] = min(silences[at], most)
+      signals[at].allowance = most - silences[at]
     }
   }
 
-  board.add_wire(patch.output, none, capacity, patch.filters[patch.output].silence)
+  var board = Board { wires: [], signals, ceiling }
+  for reader, filter in patch.filters {
+    for input in filter.inputs {
+      board.add_wire(input.source, reader, capacity, silences[input.source])
+    }
+  }
+
+  board.add_wire(patch.output, none, capacity, silences[patch.output])
+  for at, filter in patch.filters {
+    if silences[at] < filter.silence { board.cut_off(at) }
+  }
+
   board
 }
 
@@ -117,25 +136,57 @@ fn room_for(wires: [Wire], source: Size) -> Size? {
 
 // How many bytes to take from a filter now. A filter that nobody listens to is left to block.
 pub fn Board.appetite(self, source: Size) -> Size {
-  if @signals[source].has_ended or not @signals[source].held.is_empty() { return 0 }
+  signal = @signals[source]
+  if signal.has_ended or signal.is_cut_off or not signal.held.is_empty() { return 0 }
   room = room_for(@wires, source) else return 0
-  max(min(room, chunk_bytes), 1)
+  max(min(min(room, signal.allowance else room), chunk_bytes), 1)
 }
 
-// Passes on what a filter has written.
+// Passes on what a filter has written, or cuts its signal off if that's more than it's allowed.
 pub fn Board.receive(edit self, source: Size, bytes: [u8]) {
   require source < @signals.size, bytes.size <= @appetite(source)
   claim @wires.size == old @wires.size
-  claim every at, wire in old @wires { @wires[at].capacity == wire.capacity }
-  claim every at, wire in old @wires {
-    if wire.is_open() {
-      @owed(at)
-        == if wire.source == source { (old self).owed(at) + bytes } else { (old self).owed(at) }
+  claim if not (old @signals[source]).is_overrun_by(bytes) {
+    every at, wire in old @wires { @wires[at].capacity == wire.capacity }
+  }
+
+  claim if not (old @signals[source]).is_overrun_by(bytes) {
+    every at, wire in old @wires {
+      if wire.is_open() {
+        @owed(at)
+          == if wire.source == source { (old self).owed(at) + bytes } else { (old self).owed(at) }
+      }
     }
+  }
+
+  // A signal is cut off only by a byte past its limit, and nothing that was owed is lost by that.
+  claim if (old @signals[source]).is_overrun_by(bytes) {
+    every at, wire in @wires {
+      if wire.is_open() { is_unchanged(self, old self, at) }
+    }
+  }
+
+  claim @signals[source].is_cut_off
+    == (old @signals[source].is_cut_off or (old @signals[source]).is_overrun_by(bytes))
+  claim if old @signals[source].allowance is some(left) {
+    @signals[source].allowance == max(left - bytes.size, 0)
+  }
+
+  if @signals[source].allowance is some(left) {
+    if bytes.size > left { return @cut_off(source) }
+    @signals[source].allowance = left - bytes.size
   }
 
   @signals[source].held.extend(bytes)
   @spread(source)
+}
+
+spec fn Signal.is_overrun_by(self, bytes: [u8]) -> Bool { @allowance == 0 and bytes.size > 0 }
+
+// Nothing more that the filter writes can count, so its inputs mustn't hold up any other reader.
+fn Board.cut_off(edit self, source: Size) {
+  @signals[source].is_cut_off = true
+  for wire in @inputs_of(source) { @close(wire) }
 }
 
 // Moves as much as fits from `held` to the wires.
@@ -196,10 +247,15 @@ pub fn Board.end_signal(edit self, source: Size) { @signals[source].has_ended = 
 // Whether a wire's reader has been given its whole signal.
 pub fn Board.is_drained(self, wire: Size) -> Bool {
   require wire < @wires.size
-  claim if result { @owed(wire).is_empty() }
+  claim if result {
+    @owed(wire).is_empty() and not @signals[@wires[wire].source].is_cut_off
+  }
 
   signal = @signals[@wires[wire].source]
-  signal.has_ended and signal.held.is_empty() and @wires[wire].buffer.size == 0
+  signal.has_ended
+    and not signal.is_cut_off
+    and signal.held.is_empty()
+    and @wires[wire].buffer.size == 0
 }
 
 // Closes a wire whose reader wants no more. That may cut other filters off from the render, and

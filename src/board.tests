@@ -51,3 +51,26 @@ test "a filter that's no longer heard stops holding up its source" {
   expect board.wires.map(wire => wire.is_open()) == [false, true, false, true]
   expect board.front_of(1) == "b" and board.appetite(1) == 0 and board.spare() == 2
 }
+
+// The wires are 0: a -> ring, 1: ring -> ring, 2: ring -> c, 3: a -> c, and 4: c -> the render.
+const ring = "a = x\nring(a, ring) = x \{a}\nc(ring, a) = x \{ring}\nprime ring 1f\noutput c\n"
+
+test "a signal on a loop is cut off by its first byte past the limit, and then never ends" {
+  var board = Board(patch.parse(ring), 10, 100, longest: 4)
+  expect board.appetite(0) == 10 and board.appetite(1) == 2 and board.appetite(2) == 10
+  board.receive(1, "ab")
+  expect not board.signals[1].is_cut_off and board.appetite(1) == 1
+  board.receive(1, "c")
+  expect board.front_of(2) == "\0\0ab" and board.appetite(1) == 0
+  expect board.wires.map(wire => wire.is_open()) == [false, false, true, true, true]
+  board.deliver(2, 4)
+  board.end_signal(1)
+  expect not board.is_drained(2)
+}
+
+test "priming counts toward the limit" {
+  longest = each(0..4)
+  board = Board(patch.parse(ring), 10, 100, longest)
+  expect board.wires[2].buffer.size == min(longest, 2)
+  expect board.signals[1].is_cut_off == (longest < 2)
+}

@@ -36,11 +36,24 @@ pub fn ceiling_reached(patch: Patch, board: Board, wire: Size) -> Failure {
   Failure { kind: :runaway, message }
 }
 
-pub fn too_long(length: Str) -> Failure {
+pub fn render_too_long(length: Str) -> Failure { too_long("the render is longer than {length}") }
+
+pub fn loop_too_long(patch: Patch, signal: Size, length: Str) -> Failure {
+  name = patch.filters[signal].name
+  too_long(
+    if signal == patch.output {
+      "{name} is longer than {length}, so the render is longer than {length} too"
+    } else {
+      "{name} is longer than {length}, and the render needs more of it"
+    }
+  )
+}
+
+fn too_long(finding: Str) -> Failure {
   Failure {
     kind: :runaway,
     message: """
-      the render is longer than {length}
+      {finding}
         A loop goes on forever unless a filter such as @tail ends it. To allow more, set --max-length.
       """,
   }

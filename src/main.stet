@@ -7,8 +7,8 @@ import ./board
 import ./demo { Demo }
 import ./failure { Failure, mistake }
 import ./patch
-import ./recording { LengthLimit }
-import ./runner
+import ./recording
+import ./runner { LengthLimit }
 
 // Connects audio filter commands into a patch, and renders it.
 type Patchrun =
@@ -19,7 +19,7 @@ data Render {
   out: cli.File,           // where to save the render: a .wav file, or else bare samples
   buffer: Text = "64K",    // how much each connection holds at first
   ceiling: Text = "256M",  // the most that all of them may hold together
-  max_length: Text?,       // give up on a longer render. With a loop, the default is 1h
+  max_length: Text?,       // give up on a longer render or loop. With a loop, the default is 1h
 }
 
 Patchrun is cli.Cli
@@ -62,18 +62,15 @@ fn load_patch(file: cli.File) -> patch.Patch {
 }
 
 fn render(file: cli.File, request: Render) {
-  options = runner.Options {
-    folder: "{file.setting().parent_folder()}",
-    capacity: parse_size("--buffer", request.buffer),
-    ceiling: parse_size("--ceiling", request.ceiling),
-  }
-
+  capacity = parse_size("--buffer", request.buffer)
+  ceiling = parse_size("--ceiling", request.ceiling)
   loaded = load_patch(file)
   limit = length_limit(request.max_length, loaded)
+  options = runner.Options { folder: "{file.setting().parent_folder()}", capacity, ceiling, limit }
   out = request.out.path()
   if io.is_same_file(out, file.path()) { fail mistake("--out would overwrite the patch") }
   is_wav = request.out.text().lower_ascii().ends_with(".wav")
-  recording.save(out, loaded, options, recording.Options { is_wav, limit })
+  recording.save(out, loaded, options, recording.Options { is_wav })
 }
 
 // Runs a command, and reports its failure.

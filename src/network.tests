@@ -161,7 +161,12 @@ fn run_on_board(
     silence: silences[at],
   })
 
-  wires = Board(Patch { format: audio.Format {}, filters, output: 0 }, capacity, 10_000) catch _ {
+  wires = Board(
+    Patch { format: audio.Format {}, filters, output: 0 },
+    capacity,
+    10_000,
+    longest,
+  ) catch _ {
     panic("the ceiling is high")
   }
 
@@ -200,6 +205,11 @@ fn run_on_board(
         expect simulation.is_deadlocked() and simulation.board.grow(wire)
         simulation.drain()
       }
+      :close(wire) => {
+        simulation.board.close(wire)
+        simulation.drain()
+      }
+      :too_long(signal) => return Outcome { render: simulation.render, ending: :too_long(signal) }
       :starved(_) => return Outcome { render: simulation.render, ending: :starved }
     }
   }

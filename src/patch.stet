@@ -197,10 +197,13 @@ fn Patch.check_all_are_heard(self, lines: [Line]) {
   }
 }
 
-pub fn Patch.has_loop(self) -> Bool {
+// For each filter, whether its signal comes back to it.
+pub fn Patch.on_loop(self) -> List<Bool> {
   sources = @filters.map(filter => filter.inputs.map(input => Int(input.source)))
-  graph.Graph.of_lists(sources).cycles().any(cycle => cycle is not none)
+  graph.Graph.of_lists(sources).cycles().map(cycle => cycle is not none)
 }
+
+pub fn Patch.has_loop(self) -> Bool { @on_loop().has(true) }
 
 // Returns the program and its arguments. `pipe_path` is given the position of a named input.
 pub fn Filter.command(self, pipe_path: fn(Size) -> Text) -> List<Text> {

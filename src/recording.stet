@@ -6,8 +6,7 @@ import ./failure
 import ./patch { Patch }
 import ./runner
 
-pub data Options { is_wav: Bool, limit: LengthLimit? }
-pub data LengthLimit { text: Text, bytes: Size }
+pub data Options { is_wav: Bool }
 
 const wav_header_bytes = 44
 
@@ -24,7 +23,7 @@ fn record(edit draft: file_changes.Writer, patch: Patch, run: runner.Options, op
   var size = 0
   runner.render(patch, run, bytes => {
     size += bytes.size
-    if options.limit is some(most) and size > most.bytes { fail explain.too_long(most.text) }
+    if run.limit is some(most) and size > most.bytes { fail explain.render_too_long(most.text) }
     if options.is_wav and size > max_wav_bytes {
       fail failure.broken("a WAV file can't hold more than 4 GiB. Render to a .raw file")
     }

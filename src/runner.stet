@@ -19,13 +19,18 @@ pub data Options {
   folder: Path,
   capacity: board.Capacity,
   ceiling: Size,
+  // The longest that the render may be, and the most that it may need of a signal on a loop.
+  limit: LengthLimit?,
 }
+
+pub data LengthLimit { text: Text, bytes: Size }
 
 // No event tells us that a filter has opened a named pipe, so we look this often.
 const time_between_opens = 5ms
 
 type Runner {
   patch: Patch,
+  limit: LengthLimit?,
   board: Board,
   inspector: Inspector,
   // There's one for each filter that has started.
@@ -42,11 +47,16 @@ pub fn render<E>(patch: Patch, options: Options, emit: fn([u8]) fails E) {
   claim after Runner.run returned _ { process.stop_all called }
   claim after Runner.run failed _ { process.stop_all called }
 
-  wires = Board(patch, options.capacity, options.ceiling) catch board.TooLarge {} {
+  wires = Board(
+    patch,
+    options.capacity,
+    options.ceiling,
+    options.limit?.bytes,
+  ) catch board.TooLarge {} {
     fail explain.no_room_to_start(options.ceiling)
   }
 
-  var runner = Runner { patch, board: wires, inspector: Inspector() }
+  var runner = Runner { patch, limit: options.limit, board: wires, inspector: Inspector() }
   io.with_temp_folder(pipes => {
     runner.run(options, pipes, emit) catch e {
       process.stop_all(runner.processes)
@@ -149,6 +159,7 @@ fn Runner.collect(edit self, filter: Size) -> Bool {
     @processes[filter].read(appetite, edit @chunk)
     @board.receive(filter, @chunk)
     if not @chunk.is_empty() { moved = true }
+    if @board.signals[filter].is_cut_off { @stir_all() }
   }
 
   if not @processes[filter].is_finished() { return moved }
@@ -183,8 +194,11 @@ fn Runner.close(edit self, wire: Size) {
   @inlets[wire] = :closed
   if not @board.wires[wire].is_open() { return }
   @board.close(wire)
+  @stir_all()
+}
 
-  // That can close other wires too, and so let any signal move.
+// Closing a wire can close others too, and so let any signal move.
+fn Runner.stir_all(edit self) {
   for filter in 0..@processes.size { @stirred.add(filter) }
 }
 

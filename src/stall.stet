@@ -2,7 +2,8 @@
 //
 // A filter is *stuck* if all that it waits for would have to come from filters that are stuck too.
 // If the render depends on one, there's a deadlock. Following the waits from the render then finds
-// either a full wire, which can grow, or a loop of empty ones, which no buffer would help.
+// a full wire, which can grow, or else what no buffer would help: a signal that has been cut off at
+// the longest length, or a loop of empty wires.
 import graph
 import ./board { Board }
 
@@ -18,6 +19,10 @@ pub type Verdict =
   // There's no deadlock. The render is waiting for these filters.
   | waiting(List<Size>)
   | grow(wire: Size)
+  // This full wire's reader is waiting for more of a signal that's cut off, and will never go on.
+  | close(wire: Size)
+  // The render needs more of this signal, which has been cut off.
+  | too_long(signal: Size)
   // Each of these filters is waiting for the next one's signal, and the last for the first's.
   | starved(List<Size>)
 
@@ -28,6 +33,8 @@ data Waits {
   is_writing: Bool = false,
   // The full wires that hold back what it has written. Its signal moves only when they all do.
   blockers: List<Blocker> = [],
+  // No more of its signal will come, whatever it does.
+  is_cut_off: Bool = false,
 }
 
 data Blocker { wire: Size, reader: Size }
@@ -38,11 +45,16 @@ fn Waits.is_blocked(self) -> Bool { @is_writing or not @needs.is_empty() }
 pub fn diagnose(board: Board, activities: [Activity]) -> Verdict {
   require activities.size == board.signals.size
 
-  // A wire grows only if it's full, its source has more to give, and its reader is blocked.
-  claim if result is :grow(at) {
+  // A wire grows or is closed only if it's full, its source has more to give, and its reader is
+  // blocked.
+  claim if result is :grow(at) | :close(at) {
     at < board.wires.size
       and is_holding_back(board, at)
       and has_blocked_reader(board, activities, at)
+  }
+
+  claim if result is :too_long(signal) {
+    signal < board.signals.size and board.signals[signal].is_cut_off
   }
 
   // A loop is called starved only if every filter in it is blocked on an empty wire from the next.
@@ -61,14 +73,19 @@ pub fn diagnose(board: Board, activities: [Activity]) -> Verdict {
   stuck = find_stuck(filters)
   output = board.wires[board.render_wire()].source
   if not is_dry(filters, stuck, output) {
-    return :waiting(waited_for(filters, output, _ => true).filter_map(goal => match goal {
+    return :waiting(waited_for(filters, :deliver(output), _ => true).filter_map(goal => match goal {
       :run(filter) if not filters[filter].is_blocked() => filter
       else => none
     }))
   }
 
-  // Growing the smallest keeps the buffers bounded whenever any sizes would do (Parks, 1995).
+  if find_cut_off(filters, :deliver(output)) is some(signal) { return :too_long(signal) }
   to_blame = wires_to_blame(filters, stuck, output)
+  for blocker in to_blame {
+    if find_cut_off(filters, :run(blocker.reader)) is not none { return :close(blocker.wire) }
+  }
+
+  // Growing the smallest keeps the buffers bounded whenever any sizes would do (Parks, 1995).
   smallest = to_blame.min_by(blocker => board.wires[blocker.wire].capacity)
     else return :starved(find_loop(filters, output))
 
@@ -84,12 +101,29 @@ pub fn diagnose(board: Board, activities: [Activity]) -> Verdict {
   :waiting(busy)
 }
 
+// Returns the nearest cut-off signal that a stuck goal is waiting for. Returns none if the goal is
+// waiting behind a full wire too, since it may get by without that signal once the wire has grown.
+fn find_cut_off(filters: [Waits], stuck_goal: Goal) -> Size? {
+  claim if result is some(signal) { signal < filters.size and filters[signal].is_cut_off }
+
+  // This only saves the search.
+  if not filters.any(waits => waits.is_cut_off) { return none }
+  var found: Size? = none
+  for goal in waited_for(filters, stuck_goal, _ => false) {
+    :deliver(signal) = goal else continue
+    if not filters[signal].blockers.is_empty() { return none }
+    if found is none and filters[signal].is_cut_off { found = signal }
+  }
+
+  found
+}
+
 // Returns the full wires that the output is waiting behind, and whose readers are stuck.
 fn wires_to_blame(filters: [Waits], stuck: [Bool], output: Size) -> List<Blocker> {
   claim every blocker in result { is_to_blame(filters, stuck, blocker) }
 
   var found = List<Blocker>()
-  for goal in waited_for(filters, output, reader => stuck[reader]) {
+  for goal in waited_for(filters, :deliver(output), reader => stuck[reader]) {
     :deliver(filter) = goal else continue
     for blocker in filters[filter].blockers {
       if stuck[blocker.reader] { found.push(blocker) }
@@ -125,6 +159,7 @@ spec fn is_starved_by(board: Board, activities: [Activity], filter: Int, source:
 // Whether `waits` says nothing of a filter that the board and its activity don't bear out.
 spec fn is_borne_out(board: Board, activities: [Activity], filter: Int, waits: Waits) -> Bool {
   0 <= filter < activities.size
+    and waits.is_cut_off == board.signals[filter].is_cut_off
     and (activities[filter] is :blocked(_, _) or not waits.is_blocked())
     and (every source in waits.needs { is_starved_by(board, activities, filter, source) })
     and every blocker in waits.blockers {
@@ -145,8 +180,8 @@ fn waits_of(board: Board, activities: [Activity], filter: Size) -> Waits {
   claim is_borne_out(board, activities, filter, result)
 
   activity = activities[filter]
-  var waits = Waits {}
-  if activity is :moving { return waits }
+  var waits = Waits { is_cut_off: board.signals[filter].is_cut_off }
+  if waits.is_cut_off or activity is :moving { return waits }
   if not board.signals[filter].held.is_empty() {
     for at, wire in board.wires {
       if wire.source == filter and wire.is_full() {
@@ -177,7 +212,7 @@ fn is_jammed(filters: [Waits], stuck: [Bool], filter: Size) -> Bool {
 // Whether no more of a filter's signal can come.
 fn is_dry(filters: [Waits], stuck: [Bool], filter: Size) -> Bool {
   if filters[filter].blockers.is_empty() {
-    stuck[filter]
+    stuck[filter] or filters[filter].is_cut_off
   } else {
     is_jammed(filters, stuck, filter)
   }
@@ -213,11 +248,12 @@ fn find_stuck(filters: [Waits]) -> List<Bool> {
 // Something that has to happen: a filter has to run, or more of its signal has to be delivered.
 type Goal = run(Size) | deliver(Size)
 
-// All that the output's signal is waiting for, nearest first. It goes through a full wire only if
-// `follows` is true of its reader.
-fn waited_for(filters: [Waits], output: Size, follows: fn(Size) -> Bool) -> List<Goal> {
+// All that a goal is waiting for, nearest first. It goes through a full wire only if `follows` is
+// true of its reader.
+fn waited_for(filters: [Waits], start: Goal, follows: fn(Size) -> Bool) -> List<Goal> {
   graph
-    .reachable([Goal.deliver(output)], goal => match goal {
+    .reachable([start], goal => match goal {
+      :deliver(filter) if filters[filter].is_cut_off => []
       :deliver(filter) if filters[filter].blockers.is_empty() => [Goal.run(filter)]
       :deliver(filter) => {
         filters[filter].blockers

@@ -1,8 +1,8 @@
 import ./patch
 
 // A board whose wires each hold one byte. In `filled`, each filter has written one more than fits.
-fn board_of(text: Str, filled: [Size] = []) -> Board {
-  var board = Board(patch.parse(text), 1, 1000)
+fn board_of(text: Str, filled: [Size] = [], longest: Size? = none) -> Board {
+  var board = Board(patch.parse(text), 1, 1000, longest)
   for filter in filled {
     board.receive(filter, "a")
     board.receive(filter, "b")
@@ -77,4 +77,33 @@ test "a full wire doesn't grow if a busy filter could still close it by exiting"
   board.deliver(3, 1)
   expect diagnose(board, [writing(), reading(1), :busy, reading(3)]) == :waiting([2])
   expect diagnose(board, [writing(), reading(1), reading(2), reading(3)]) == :grow(0)
+}
+
+// The wires are 0: ring -> ring, 1: ring -> both, 2: a -> both, 3: both -> c, and 4: a -> c. The
+// ring has been cut off, c has taken a's byte, and both hasn't.
+fn cut_ring() -> Board {
+  text = "ring(ring) = x\na = x\nboth(ring, a) = x \{ring}\nc(both, a) = x \{both}\noutput c"
+  var board = board_of(text, filled: [1], longest: 0)
+  board.receive(0, "a")
+  board.deliver(4, 1)
+  board
+}
+
+test "a signal that's cut off stops the render only once the render is waiting for it" {
+  ring = each(writing(), Activity.busy, Activity.moving)
+  expect diagnose(cut_ring(), [ring, writing(), reading(1), :busy]) == :waiting([3])
+  expect diagnose(cut_ring(), [ring, writing(), :busy, reading(3)]) == :waiting([2])
+  expect diagnose(cut_ring(), [ring, writing(), reading(1), reading(3)]) == :too_long(0)
+}
+
+test "a full wire is closed, and doesn't grow, if its reader needs more of a cut-off signal" {
+  var board = cut_ring()
+  expect diagnose(board, [:busy, writing(), reading(1), reading(4)]) == :close(2)
+
+  // A filter that waits for either of two signals may get by without the one that's cut off.
+  either = Activity.blocked([3, 4], false)
+  expect diagnose(board, [:busy, writing(), reading(1), either]) == :close(2)
+  board.close(2)
+  board.deliver(4, 1)
+  expect diagnose(board, [:busy, :busy, reading(1), either]) == :waiting([1])
 }

@@ -39,6 +39,15 @@ fn Runner.check(edit self, edit quiet: QuietSpell, pipes: Path) {
       io.print_error("patchrun: {explain.growth(@patch, @board, wire)}")
       quiet = QuietSpell.begin()
     }
+    // Its pipe stays open, so that its reader doesn't see a false end.
+    :close(wire) => {
+      @board.close(wire)
+      quiet = QuietSpell.begin()
+    }
+    :too_long(signal) => {
+      limit = @limit else panic("only a limit cuts a signal off")
+      fail explain.loop_too_long(@patch, signal, limit.text)
+    }
     :starved(members) => fail explain.starved(@patch, members)
     :waiting(filters) => if not quiet.is_reported and started - quiet.start >= time_before_notice {
       quiet.is_reported = true

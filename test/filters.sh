@@ -92,7 +92,7 @@ echoes 0 64K "@tail {dry} {wet} --limit 100f" 2
 [ "$(wc -c < out)" = 258 ] || die "the tail should have stopped 100 frames after its key"
 cp out before
 echoes 4 64K "sh -c 'cat {dry} > /dev/null & cat {wet}'" 0.5
-says "the render is longer than 1000f"
+says "back is longer than 1000f, and the render needs more of it"
 cmp out before
 
 render 4 <<'END'

@@ -61,3 +61,33 @@ count(note) = wc -c
 output count
 END
 echo 264600 | cmp - out
+
+# The render itself may not, with or without a loop.
+render 4 --max-length 1s <<'END'
+note = @pluck 3s A3
+output note
+END
+says "the render is longer than 1s"
+
+# The loop may be cut off while it's still busy, or before it has written anything.
+for line in "ring(ring) = sh -c 'printf 123456; sleep 600'" "ring(ring) = sleep 600
+prime ring 3f"; do
+  printf '%s\nlast(ring) = wc -c\noutput last\n' "$line" > busy
+  render 4 --max-length 2f < busy
+  says "ring is longer than 2f"
+done
+
+# The render needs the start of a mix, and then all of a long signal that the mix reads too. Once the
+# mix has run out of its loop, that signal mustn't pile up in front of it.
+for buffer in 1K 64K; do
+  render 0 --max-length 1000f --buffer $buffer --ceiling 1M <<'END'
+ring(ring) = cat
+long = head -c 5000000 /dev/zero
+both(ring, long) = @mix {ring} {long}
+last(both, long) = sh -c 'sleep 0.3; head -c 2000 {both} | wc -c; wc -c < {long}'
+prime ring 100f
+output last
+END
+  printf '2000\n5000000\n' | cmp - out
+  if grep -F "long -> both" log; then die "that buffer should have been closed, and not grown"; fi
+done
