@@ -1,5 +1,8 @@
 # Notes
 
+## Open questions
+- **Should a filter that's polling get the advice to add `only-pipes`, if it has a file or a socket open as well as an input?** /proc doesn't say which it's waiting for, so it wasn't quite seen waiting for something outside the patch. We say that it "may be", and give the advice, since a deadlock through it can't be found any other way.
+
 ## Rules that must always hold
 1. **My patch always renders the same bytes,** whatever the timing or the buffer sizes. No connection loses, repeats or reorders a byte.
 2. **A slow filter is never mistaken for a deadlock.** One with a thread on a timer is never taken for deadlocked, unless the patch says `only-pipes`.
@@ -10,6 +13,7 @@
 7. **No process is left behind,** however the render ends.
 8. **A loop that never ends, and that the render needs all of, is stopped with an explanation.** It's a runaway, and by default it gets an hour.
 9. **Whether a patch is stopped for its length never depends on timing or buffer sizes.**
+10. **A notice says only what's true of the filter that it names.** A filter is said to wait for a timer or for something outside the patch only if it was seen doing so. Only such a filter gets the advice to add `only-pipes`, and never one that has it already.
 
 ## Other rules
 - A signal ends only when its filter has exited with 0. Closing standard output isn't enough, so no reader takes a failed filter's output for the whole.
@@ -24,6 +28,8 @@
 - One deadlock may grow several buffers in turn, if they're all on the cycle. Buffers never shrink, and one that's no longer read gives its share of the ceiling back.
 - /proc doesn't say which descriptors a `poll` or `select` is waiting for, so such a filter is taken to wait for all that it has open. If that includes a file or a socket, it needs `only-pipes`. If it includes both a starved loop and a signal that's too long, the length is blamed.
 - A filter that's asleep on one of its pipes counts as blocked even if it has set an alarm signal, as `timeout` does.
+- A filter "is taking in audio" if it's known to have read some in the last half second. That comes before anything else that it's doing, such as waiting for a timer. Audio that only gathers in its pipe doesn't count.
+- A filter that's waiting only for its own threads, processes or pipes "is asleep". One in `pause` "is waiting for a signal", even if it has set an alarm.
 - A primed signal starts with its silence for every reader, including the render. A primed buffer starts with that much more room. Silence past the longest length of a loop is never made.
 - A WAV render has to end on a whole frame and be under 4 GiB. A bare one may have any bytes.
 - If the runner gets SIGKILL, its filters still end, but its named pipes and its hidden unfinished render stay behind.

@@ -52,7 +52,7 @@ Any program can be a filter, such as `cat voice.raw`. A command is quoted as in 
 ## Stalls
 When the render stops growing, patchrun looks at every thread of every filter, tries every pipe, and looks again. A filter is blocked only if it slept throughout, waiting for nothing but the patch's pipes. Then patchrun follows the waits back from the output.
 
-- **If they lead to a filter that isn't blocked,** it waits, however long that takes. After five seconds it says which filter, and what that's doing.
+- **If they lead to a filter that isn't blocked,** it waits, however long that takes. After five seconds it says which filter, and what that was seen doing, such as taking in audio, running or waiting for a timer.
 - **If they're held up by full buffers whose readers can never go on,** it doubles the smallest of those.
 - **If they lead to the last of a signal that was cut off,** the loop is a runaway. A full buffer whose reader is waiting for such a signal is dropped, and doesn't grow.
 - **If they only lead round a loop of empty buffers,** that loop is starved.
@@ -66,10 +66,11 @@ Proved:
 - A signal is cut off by the first byte that its filter writes past its allowance, and by no earlier one. It's then never taken to have ended, and only such a signal is named as too long. Working out the allowance, from the loops and the priming, is only tested.
 - A buffer is chosen to grow, or to be dropped, only if it's full, its source has more to give, and its reader was seen to be blocked.
 - A loop is called starved only if each filter in it was seen to be blocked on an empty buffer from the one before.
+- Given what was seen of a filter, the reason that's chosen for its notice is one that was seen. The advice to add `only-pipes` is never chosen for a filter that has it, or that's taking in audio. The seeing, and the notice's words, are only tested.
 - The step that stops the filters is run whether a render succeeds or fails. That it leaves no process is only tested.
 
 Only tested:
 - That every deadlock is found, that nothing grows unless the render couldn't otherwise go on, and that the result is what endless buffers would give. Also that a render is stopped just when it needs too much of a loop. src/network.tests compares generated networks with a plain model, under random schedules.
-- Reading /proc, and so whether a filter really is blocked. The scripts in test/ use real shells, threads, polls, timers and signals.
+- Reading /proc, and so whether a filter really is blocked, or is taking in audio. The scripts in test/ use real shells, threads, polls, timers and signals.
 - That a failure or an interrupt keeps the old render.
 - Reading patches, priming, tails, WAV files and the demonstration filters.

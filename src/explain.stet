@@ -2,7 +2,7 @@
 import printf
 import ./board { Board }
 import ./failure { Failure }
-import ./inspect { Sighting }
+import ./notice { Notice }
 import ./patch { Patch }
 
 fn size(bytes: Int) -> Text { printf.format_size(bytes, :binary) }
@@ -74,10 +74,15 @@ pub fn starved(patch: Patch, members: [Size]) -> Failure {
   }
 }
 
-pub fn long_wait(name: Str, sighting: Sighting) -> Text {
-  excuse = sighting.excuse else inspect.Excuse.outside
-  var message = "still waiting for {name}, which {excuse.phrase}"
-  if excuse is :timer | :outside and sighting.is_on_pipes() {
+pub fn long_wait(name: Str, found: Notice) -> Text {
+  phrase = match found.doing {
+    :taking_in_audio => "is taking in audio"
+    :excused(excuse) => excuse.phrase
+    :asleep => "is asleep"
+  }
+
+  var message = "still waiting for {name}, which {phrase}"
+  if found.suggests_only_pipes {
     message += "\n  It's waiting for its pipes too. If nothing else can get it going, add: only-pipes {name}"
   }
 

@@ -11,6 +11,8 @@ pub table Excuse | phrase: Str {
   stopped        | "has been stopped by a signal"
   timer          | "is waiting for a timer"
   outside        | "is waiting for something outside the patch"
+  maybe_outside  | "may be waiting for something outside the patch"
+  signal         | "is waiting for a signal"
   opening        | "is waiting to open a named pipe. It can open each of its inputs only once"
   hidden         | "can't be seen in /proc"
 }
@@ -19,6 +21,8 @@ pub table Excuse | phrase: Str {
 // all the time between them.
 pub data Sighting {
   excuse: Excuse? = none,
+  // What would have been an excuse, but for `only-pipes`.
+  disregarded: Excuse? = none,
   reads: List<Size> = [],
   writes: Bool = false,
   // Each thread's id, and how many times it has left the processor.
@@ -101,7 +105,7 @@ fn Inspector.add_thread(
       :timer => :timer
       :colleague => none
       // A shell waits for its children this way. Without any, it's likely waiting for an alarm.
-      :signal => if children.is_empty() { :timer } else { none }
+      :signal => if children.is_empty() { :signal } else { none }
       :open => :opening
       :unknown => :outside
     }
@@ -109,7 +113,11 @@ fn Inspector.add_thread(
   }
 
   // Such a filter's timers are housekeeping, so it doesn't count as waking when they tick.
-  if subject.waits_only_for_pipes and excuse is some(:timer | :outside) { return children }
+  if subject.waits_only_for_pipes and excuse is some(:timer | :outside | :maybe_outside | :signal) {
+    sighting.disregarded = excuse
+    return children
+  }
+
   if excuse is not none { sighting.excuse = excuse }
   switches =
     number_in(status, "voluntary_ctxt_switches") + number_in(status, "nonvoluntary_ctxt_switches")
@@ -131,10 +139,13 @@ fn Inspector.add_pipes(
   numbers: [Int],
   is_guess: Bool,
 ) -> Excuse? {
-  var excuse: Excuse? = none
+  var excuse: Excuse? = none, has_wire = false
   for number in numbers {
     match @descriptors.role_of(pid, number) {
-      :wire(wire) => sighting.reads.push_unique(wire)
+      :wire(wire) => {
+        sighting.reads.push_unique(wire)
+        has_wire = true
+      }
       :output(filter) => if filter == subject.filter {
         sighting.writes = true
       } else {
@@ -146,7 +157,8 @@ fn Inspector.add_pipes(
     }
   }
 
-  excuse
+  // It could just as well be polling only the wire.
+  if excuse is not none and is_guess and has_wire { :maybe_outside } else { excuse }
 }
 
 // A process's name is in there, and may be any bytes.

@@ -10,6 +10,8 @@ import ./explain
 import ./failure
 import ./inlet { Inlet }
 import ./inspect { Inspector, Sighting }
+import ./intake { Intake }
+import ./notice
 import ./patch { Patch }
 import ./process { FilterProcess, Launch }
 import ./stall { Activity }
@@ -37,6 +39,10 @@ type Runner {
   processes: List<FilterProcess> = [],
   // There's one for each wire but the render's.
   inlets: List<Inlet> = [],
+  // There's one for each wire.
+  intakes: List<Intake>,
+  // What each filter was doing at the latest check.
+  last_sightings: List<Sighting?>,
   chunk: List<u8> = [],
   // The signals that have moved since the latest check began.
   stirred: Set<Size> = Set(),
@@ -56,7 +62,15 @@ pub fn render<E>(patch: Patch, options: Options, emit: fn([u8]) fails E) {
     fail explain.no_room_to_start(options.ceiling)
   }
 
-  var runner = Runner { patch, limit: options.limit, board: wires, inspector: Inspector() }
+  var runner = Runner {
+    patch,
+    limit: options.limit,
+    board: wires,
+    inspector: Inspector(),
+    intakes: List.filled(wires.wires.size, Intake()),
+    last_sightings: List.filled(patch.filters.size, none),
+  }
+
   io.with_temp_folder(pipes => {
     runner.run(options, pipes, emit) catch e {
       process.stop_all(runner.processes)
@@ -182,7 +196,10 @@ fn Runner.feed(edit self, wire: Size, pipes: Path) -> Bool {
   if bytes.is_empty() { return false }
   match Net.write_some(pipe, bytes) {
     :sent(0) => return false
-    :sent(count) => @board.deliver(wire, count)
+    :sent(count) => {
+      @board.deliver(wire, count)
+      @intakes[wire].note_written(count, Clock.monotonic())
+    }
     :closed => @close(wire)
     :secured => panic("a pipe doesn't use TLS")
   }

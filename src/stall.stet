@@ -93,9 +93,11 @@ pub fn diagnose(board: Board, activities: [Activity]) -> Verdict {
   // full wire would then be closed, and needn't have grown.
   is_surely_heard = board.heard_filters(reader => stuck[reader])
   if to_blame.all(blocker => is_surely_heard[blocker.reader]) { return :grow(smallest.wire) }
+  is_heard = board.heard_filters(_ => true)
   var busy = List<Size>()
   for filter, waits in filters {
-    if not waits.is_blocked() and not board.signals[filter].has_ended { busy.push(filter) }
+    is_over = waits.is_cut_off or board.signals[filter].has_ended
+    if is_heard[filter] and not is_over and not waits.is_blocked() { busy.push(filter) }
   }
 
   :waiting(busy)

@@ -79,6 +79,16 @@ test "a full wire doesn't grow if a busy filter could still close it by exiting"
   expect diagnose(board, [writing(), reading(1), reading(2), reading(3)]) == :grow(0)
 }
 
+test "the render isn't said to wait for a filter that's no longer heard" {
+  // The wires are those of the last test, and 5: idle -> c.
+  text =
+    "a = x\nb(a, b) = x \{a}\nslow(b) = x\nc(a, slow, idle) = x \{a} \{slow}\nidle = x\noutput c"
+  var board = board_of(text, filled: [0])
+  board.deliver(3, 1)
+  board.close(5)
+  expect diagnose(board, [writing(), reading(1), :busy, reading(3), :busy]) == :waiting([2])
+}
+
 // The wires are 0: ring -> ring, 1: ring -> both, 2: a -> both, 3: both -> c, and 4: a -> c. The
 // ring has been cut off, c has taken a's byte, and both hasn't.
 fn cut_ring() -> Board {

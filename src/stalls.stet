@@ -28,12 +28,14 @@ fn QuietSpell.schedule_check(edit self, last_took: Duration) {
 fn Runner.check(edit self, edit quiet: QuietSpell, pipes: Path) {
   started = Clock.monotonic()
   before = List.filled_by(@processes.size, filter => @look(filter))
+  @note_empty_pipes(before, started)
   @stirred.clear()
   _ = @pump(pipes)
 
   // The render has something to take, so it isn't stalled any more.
   if not @board.wires[@board.render_wire()].is_empty() { return }
-  match stall.diagnose(@board, @activities(before)) {
+  activities = @activities(before)
+  match stall.diagnose(@board, activities) {
     :grow(wire) => {
       if not @board.grow(wire) { fail explain.ceiling_reached(@patch, @board, wire) }
       io.print_error("patchrun: {explain.growth(@patch, @board, wire)}")
@@ -50,15 +52,41 @@ fn Runner.check(edit self, edit quiet: QuietSpell, pipes: Path) {
     }
     :starved(members) => fail explain.starved(@patch, members)
     :waiting(filters) => if not quiet.is_reported and started - quiet.start >= time_before_notice {
-      quiet.is_reported = true
       for filter in filters {
         sighting = before[filter] else continue
-        io.print_error("patchrun: {explain.long_wait(@patch.filters[filter].name, sighting)}")
+        message = @describe_wait(filter, sighting, activities[filter]) else continue
+        io.print_error("patchrun: {message}")
+        quiet.is_reported = true
       }
     }
   }
 
   quiet.schedule_check(Clock.monotonic() - started)
+}
+
+fn Runner.note_empty_pipes(edit self, sightings: [Sighting?], now: MonotonicTime) {
+  for filter, sighting in sightings {
+    // A filter that polls lists pipes that it may not be reading, so it has to have woken as well.
+    if sighting is some(seen) and @last_sightings[filter] != sighting {
+      for wire in seen.reads { @intakes[wire].note_empty(now) }
+    }
+  }
+
+  @last_sightings = sightings
+}
+
+// Returns none if there's nothing sure to say yet.
+fn Runner.describe_wait(self, filter: Size, sighting: Sighting, activity: Activity) -> Text? {
+  now = Clock.monotonic()
+  seen = notice.Evidence {
+    sighting,
+    has_slept: activity is :blocked(_, _),
+    is_taking_in_audio: @board.inputs_of(filter)
+      .any(wire => @board.wires[wire].is_open() and @intakes[wire].is_flowing(now)),
+    has_only_pipes: @patch.filters[filter].waits_only_for_pipes,
+  }
+
+  explain.long_wait(@patch.filters[filter].name, try notice.of(seen))
 }
 
 // Returns none if the filter has exited.

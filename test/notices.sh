@@ -105,6 +105,12 @@ level(voice) = perl -MIO::Select -e 'open FILE, "<", "patch"; IO::Select->new(\*
 output level
 END
 
+notice deaf-polling "level, which may be waiting for something outside the patch|$advice" <<END
+voice = $trickle
+level(voice) = perl -MIO::Select -e '\$SIG{ALRM} = sub {}; alarm 7; open FIFO, "+<", "../fifo"; IO::Select->new(\\*FIFO)->can_read'
+output level
+END
+
 notice inward "level, which is asleep" <<'END'
 level = perl -e '$SIG{ALRM} = sub {}; alarm 7; pipe IN, OUT; sysread IN, $_, 1'
 output level
