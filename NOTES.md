@@ -28,6 +28,7 @@
 - One deadlock may grow several buffers in turn, if they're all on the cycle. Buffers never shrink, and one that's no longer read gives its share of the ceiling back.
 - /proc doesn't say which descriptors a `poll` or `select` is waiting for, so such a filter is taken to wait for all that it has open. If that includes a file or a socket, it needs `only-pipes`. If it includes both a starved loop and a signal that's too long, the length is blamed.
 - A filter that's asleep on one of its pipes counts as blocked even if it has set an alarm signal, as `timeout` does.
+- If audio moves after a notice, and then stands still for five seconds, there's a second notice. The same words aren't repeated until the render has grown, or a full buffer has been dealt with.
 - A filter "is taking in audio" if it's known to have read some in the last half second. That comes before anything else that it's doing, such as waiting for a timer. Audio that only gathers in its pipe doesn't count.
 - A filter that's waiting only for its own threads, processes or pipes "is asleep". One in `pause` "is waiting for a signal", even if it has set an alarm.
 - A primed signal starts with its silence for every reader, including the render. A primed buffer starts with that much more room. Silence past the longest length of a loop is never made.

@@ -9,11 +9,20 @@ const time_before_notice = 5s
 const time_to_settle = 1s
 
 // The time since the render or a buffer last grew.
-data QuietSpell { start: MonotonicTime, next_check: MonotonicTime, is_reported: Bool = false }
+data QuietSpell {
+  start: MonotonicTime,
+  next_check: MonotonicTime,
+  next_notice: MonotonicTime?,
+  reported: Set<Text> = Set(),
+}
 
 fn QuietSpell.begin() -> QuietSpell {
   now = Clock.monotonic()
-  QuietSpell { start: now, next_check: now + shortest_time_between_checks }
+  QuietSpell {
+    start: now,
+    next_check: now + shortest_time_between_checks,
+    next_notice: now + time_before_notice,
+  }
 }
 
 // Backs off as the spell goes on, and keeps the checks of a large patch to a third of the time.
@@ -29,6 +38,12 @@ fn Runner.check(edit self, edit quiet: QuietSpell, pipes: Path) {
   started = Clock.monotonic()
   before = List.filled_by(@processes.size, filter => @look(filter))
   @note_empty_pipes(before, started)
+
+  // A notice that was given while audio was flowing doesn't explain a standstill that comes later.
+  if not quiet.reported.is_empty() and not @stirred.is_empty() {
+    quiet.next_notice = started + time_before_notice
+  }
+
   @stirred.clear()
   _ = @pump(pipes)
 
@@ -51,12 +66,13 @@ fn Runner.check(edit self, edit quiet: QuietSpell, pipes: Path) {
       fail explain.loop_too_long(@patch, signal, limit.text)
     }
     :starved(members) => fail explain.starved(@patch, members)
-    :waiting(filters) => if not quiet.is_reported and started - quiet.start >= time_before_notice {
+    :waiting(filters) => if quiet.next_notice is some(due) and started >= due {
       for filter in filters {
         sighting = before[filter] else continue
         message = @describe_wait(filter, sighting, activities[filter]) else continue
-        io.print_error("patchrun: {message}")
-        quiet.is_reported = true
+        if not quiet.reported.has(message) { io.print_error("patchrun: {message}") }
+        quiet.reported.add(message)
+        quiet.next_notice = none
       }
     }
   }

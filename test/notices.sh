@@ -116,6 +116,26 @@ level = perl -e '$SIG{ALRM} = sub {}; alarm 7; pipe IN, OUT; sysread IN, $_, 1'
 output level
 END
 
+# A slow loop runs out only after the first notice. The last filter's timer leaves it in doubt
+# whether that needs any more, so the render waits, and has to say why.
+mkdir doubt
+cd doubt
+. "$helpers"
+cat > given <<END
+ring(ring) = perl -e 'syswrite STDOUT, "ab" and select undef, undef, undef, 0.01 for 1..1000'
+level(ring) = python3 -c '$ticking; all(iter(lambda: os.read(0, 4096), b""))'
+output level
+END
+env "$mark" "$PROGRAM" render given -o out --max-length 700f 2> log &
+wait_for grep -qs "add: only-pipes level" log
+kill $!
+wait $! || true
+[ "$(grep "still waiting" log)" = "patchrun: still waiting for level, which is taking in audio
+patchrun: still waiting for level, which is waiting for a timer" ] || die "expected two notices"
+echo "only-pipes level" >> given
+render 4 --max-length 10f < given
+says "ring is longer than 10f"
+
 failed=0
 for job in $jobs; do wait "$job" || failed=1; done
 exit $failed
