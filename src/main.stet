@@ -70,7 +70,7 @@ fn render(file: cli.File, request: Render) {
   out = request.out.path()
   if io.is_same_file(out, file.path()) { fail mistake("--out would overwrite the patch") }
   is_wav = request.out.text().lower_ascii().ends_with(".wav")
-  recording.save(out, loaded, options, recording.Options { is_wav })
+  recording.save(out, loaded, options, is_wav)
 }
 
 // Runs a command, and reports its failure.

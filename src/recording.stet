@@ -6,32 +6,30 @@ import ./failure
 import ./patch { Patch }
 import ./runner
 
-pub data Options { is_wav: Bool }
-
 const wav_header_bytes = 44
 
 // The header's sizes have 32 bits, and the first counts all that comes after its own 8 bytes.
 const max_wav_bytes = 0xffff_ffff - (wav_header_bytes - 8)
 
 // The render goes to a hidden file, which takes the place of `out` only if `record` succeeds.
-pub fn save(out: Path, patch: Patch, run: runner.Options, options: Options) {
-  file_changes.save_by_writer(out, (edit draft) => record(edit draft, patch, run, options))
+pub fn save(out: Path, patch: Patch, options: runner.Options, is_wav: Bool) {
+  file_changes.save_by_writer(out, (edit draft) => record(edit draft, patch, options, is_wav))
 }
 
-fn record(edit draft: file_changes.Writer, patch: Patch, run: runner.Options, options: Options) {
-  if options.is_wav { draft.add(wav_header(patch.format, 0)) }
+fn record(edit draft: file_changes.Writer, patch: Patch, options: runner.Options, is_wav: Bool) {
+  if is_wav { draft.add(wav_header(patch.format, 0)) }
   var size = 0
-  runner.render(patch, run, bytes => {
+  runner.render(patch, options, bytes => {
     size += bytes.size
-    if run.limit is some(most) and size > most.bytes { fail explain.render_too_long(most.text) }
-    if options.is_wav and size > max_wav_bytes {
+    if options.limit is some(most) and size > most.bytes { fail explain.render_too_long(most.text) }
+    if is_wav and size > max_wav_bytes {
       fail failure.broken("a WAV file can't hold more than 4 GiB. Render to a .raw file")
     }
 
     draft.add(bytes)
   })
 
-  if not options.is_wav { return }
+  if not is_wav { return }
   if size % patch.format.frame_bytes() != 0 {
     fail failure.broken("the render ends in the middle of a frame, so it can't be a WAV file")
   }
