@@ -91,3 +91,20 @@ END
   printf '2000\n5000000\n' | cmp - out
   if grep -F "long -> both" log; then die "that buffer should have been closed, and not grown"; fi
 done
+
+# This echo's render has 101 frames. Its primed signal has two more, which the render doesn't need.
+printf ab > click
+cat > echo <<'END'
+dry = cat click
+wet(dry, back) = @mix {dry} {back}
+heard(dry, wet) = @tail {dry} {wet} --limit 100f
+back(heard) = @gain 2
+prime back 2f
+output heard
+END
+for buffer in 1 7 64K; do
+  render 0 --max-length 101f --buffer $buffer < echo
+  [ "$(wc -c < out)" = 202 ] || die "the render should have 101 frames"
+  render 4 --max-length 100f --buffer $buffer < echo
+  says "longer than 100f"
+done
