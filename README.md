@@ -63,7 +63,7 @@ A thread that waits for a timer, a socket or anything else might get its filter 
 Proved:
 - The buffers give each reader the bytes that they were handed, in order, through any splitting and growth, until that reader's connection is closed or the signal is cut off. Moving those bytes in and out of the real pipes is only tested.
 - No buffer holds more than its capacity, and the capacities never add up to more than the ceiling. A growth changes only the chosen buffer, at most doubles it, and is refused only at the ceiling.
-- A signal is cut off by the first byte that its filter writes past its allowance, and by no earlier one. It's then never taken to have ended, and only such a signal is named as too long. Working out the allowance, from the loops and the priming, is only tested.
+- Each write by a filter counts against what's left of its signal's longest length, and cuts the signal off just if nothing was left. A signal that's cut off is never taken to have ended, and only such a signal is named as too long. Finding the loops, counting their priming, and keeping the count between writes are only tested.
 - A buffer is chosen to grow, or to be dropped, only if it's full, its source has more to give, and its reader was seen to be blocked.
 - A loop is called starved only if each filter in it was seen to be blocked on an empty buffer from the one before.
 - Given what was seen of a filter, the reason that's chosen for its notice is one that was seen. The advice to add `only-pipes` is never chosen for a filter that has it, or that's taking in audio. The seeing, and the notice's words, are only tested.
