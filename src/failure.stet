@@ -11,3 +11,4 @@ pub data Failure { kind: Kind, message: Text }
 
 pub fn broken(message: Str) -> Failure { Failure { kind: :broken, message } }
 pub fn mistake(message: Str) -> Failure { Failure { kind: :mistake, message } }
+pub fn interrupted() -> Failure { broken("interrupted") }

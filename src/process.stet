@@ -2,6 +2,8 @@
 // and is killed along with it.
 import exec
 import net
+import sockets
+import tasks
 import unix
 import ./audio { Format }
 import ./failure
@@ -125,6 +127,15 @@ pub fn FilterProcess.add_events(self, wants_output: Bool, edit events: List<exec
 
 // Asks all the filters to exit at once, and kills what's left after the grace period.
 pub fn stop_all(processes: [FilterProcess]) {
+  // A second Ctrl-C would end the runner at once, and leave its pipes and unfinished render behind.
+  if tasks.is_canceled() {
+    sockets.ignore_signals([:int], () => stop_each(processes))
+  } else {
+    stop_each(processes)
+  }
+}
+
+fn stop_each(processes: [FilterProcess]) {
   deadline = Clock.monotonic() + grace
   for process in processes {
     // This fails only for a filter that's gone, and `stop` deals with the rest anyway.

@@ -73,7 +73,10 @@ pub fn render<E>(patch: Patch, options: Options, emit: fn([u8]) fails E) {
 
   io.with_temp_folder(pipes => {
     runner.run(options, pipes, emit) catch e {
+      // An interrupt makes whatever was under way fail, such as starting a filter.
+      was_interrupted = tasks.is_canceled()
       process.stop_all(runner.processes)
+      if was_interrupted { fail failure.interrupted() }
       fail e
     }
 
@@ -84,7 +87,7 @@ pub fn render<E>(patch: Patch, options: Options, emit: fn([u8]) fails E) {
 }
 
 fn fail_if_interrupted() {
-  if not tasks.yield_now() { fail failure.broken("interrupted") }
+  if not tasks.yield_now() { fail failure.interrupted() }
 }
 
 fn Runner.run<E>(edit self, options: Options, pipes: Path, emit: fn([u8]) fails E) {

@@ -32,6 +32,8 @@ assert os.tcgetpgrp(terminal) == pid
 for action in actions:
     if action == "hang-up":
         os.close(terminal)
+    elif action == "pause":
+        time.sleep(0.3)
     else:
         os.write(terminal, keys[action])
 
@@ -79,3 +81,6 @@ b(a) = cat {a}
 output b
 END
 each_way
+
+# It takes a second to stop, and people press Ctrl-C again sooner than that.
+at_terminal INT ctrl-c pause ctrl-c
