@@ -43,7 +43,16 @@ pub type Board {
   claim @wires.sum(wire => wire.capacity) <= @ceiling
   claim every wire in @wires { wire.buffer.size <= wire.capacity }
   claim every wire in @wires { wire.source < @signals.size }
-  claim every method { @ceiling == old @ceiling }
+  claim every method { @ceiling == old @ceiling and has_same_wiring(self, old self) }
+  // Only a write counts toward a signal's longest length, or cuts it off.
+  claim every method except [receive] {
+    every at, signal in old @signals {
+      @signals[at].allowance == signal.allowance and @signals[at].is_cut_off == signal.is_cut_off
+    }
+  }
+  claim every method except [end_signal] {
+    every at, signal in old @signals { @signals[at].has_ended == signal.has_ended }
+  }
 
 // The wires' first capacities already add up to more than the ceiling.
 pub data TooLarge {}
@@ -54,51 +63,125 @@ pub spec fn Board.owed(self, wire: Int) -> [u8] {
   @wires[wire].buffer.contents() + @signals[@wires[wire].source].held
 }
 
-spec fn is_unchanged(after: Board, before: Board, wire: Int) -> Bool {
-  0 <= wire < min(after.wires.size, before.wires.size)
-    and after.wires[wire].capacity == before.wires[wire].capacity
-    and after.owed(wire) == before.owed(wire)
+// Whether each wire that's still open has the capacity and the audio that it had.
+spec fn keeps_open_wires(after: Board, before: Board) -> Bool {
+  after.wires.size == before.wires.size and every at, wire in after.wires {
+    if wire.is_open() {
+      wire.capacity == before.wires[at].capacity and after.owed(at) == before.owed(at)
+    }
+  }
+}
+
+// Whether the same wires join the same filters.
+spec fn has_same_wiring(after: Board, before: Board) -> Bool {
+  after.signals.size == before.signals.size
+    and after.wires.size == before.wires.size
+    and every at, wire in before.wires {
+      after.wires[at].source == wire.source and after.wires[at].reader == wire.reader
+    }
 }
 
 // Each wire starts with `capacity`, and one that's primed has room for its silence as well. A
 // signal that's on a loop is cut off after `longest` bytes, counting its silence.
 pub fn Board.new(patch: Patch, capacity: Capacity, ceiling: Size, longest: Size? = none) -> Board {
-  claim if succeeds { result.ceiling == ceiling }
+  claim if succeeds {
+    result.ceiling == ceiling and result.signals.size == patch.filters.size
+  }
+
+  claim if succeeds {
+    result.wires.map(wire => (wire.source, wire.reader)) == patch.connections()
+  }
+
+  // A wire starts with its signal's priming, and nothing else.
+  claim if succeeds and patch.on_loop() returns loops {
+    every at, wire in result.wires {
+      silence = patch.filters[wire.source].silence
+      priming = if loops[wire.source] and longest is some(most) {
+        min(silence, most)
+      } else {
+        silence
+      }
+
+      if wire.is_open() {
+        result.owed(at) == repeated_byte(0, priming) and wire.capacity == capacity + priming
+      }
+    }
+  }
+
+  // Just the signals on loops have a limit, and their priming counts against it.
+  claim if succeeds and patch.on_loop() returns loops {
+    every at, signal in result.signals {
+      silence = patch.filters[at].silence
+      if loops[at] and longest is some(most) {
+        signal.allowance == max(most - silence, 0) and signal.is_cut_off == (silence > most)
+      } else {
+        signal.allowance is none and not signal.is_cut_off
+      }
+    }
+  }
+
+  claim if succeeds { result.signals.all(signal => not signal.has_ended) }
 
   var signals = List.filled(patch.filters.size, Signal {})
   var silences = patch.filters.map(filter => filter.silence)
   for at, is_on_loop in patch.on_loop() {
     if is_on_loop and longest is some(most) {
+      signals[at].is_cut_off = silences[at] > most
       silences[at] = min(silences[at], most)
       signals[at].allowance = most - silences[at]
     }
   }
 
-  var board = Board { wires: [], signals, ceiling }
-  for reader, filter in patch.filters {
-    for input in filter.inputs {
-      board.add_wire(input.source, reader, capacity, silences[input.source])
-    }
-  }
+  prove every signal in signals { signal.held.is_empty() }
+  var board = Board { wires: primed_wires(patch, silences, capacity, ceiling), signals, ceiling }
+  spec primed = board
+  for at, signal in signals {
+    invariant has_same_wiring(board, primed) and keeps_open_wires(board, primed)
 
-  board.add_wire(patch.output, none, capacity, silences[patch.output])
-  for at, filter in patch.filters {
-    if silences[at] < filter.silence { board.cut_off(at) }
+    if signal.is_cut_off { board.close_inputs(at) }
   }
 
   board
 }
 
-fn Board.add_wire(edit self, source: Size, reader: Size?, capacity: Capacity, silence: Size) {
-  require source < @signals.size
-
-  if capacity + silence > @spare() { fail TooLarge {} }
-  var buffer = Buffer()
-  while buffer.size < silence {
-    buffer.push(List.filled(min(silence - buffer.size, chunk_bytes), u8(0)))
+fn primed_wires(patch: Patch, silences: [Size], capacity: Capacity, ceiling: Size) -> List<Wire> {
+  claim if succeeds {
+    result.sum(wire => wire.capacity) <= ceiling
+      and result.map(wire => (wire.source, wire.reader)) == patch.connections()
+      and every wire in result { is_primed(wire, silences, capacity) }
   }
 
-  @wires.push(Wire { source, reader, capacity: capacity + silence, buffer })
+  var wires = List<Wire>(), spare = ceiling
+  for (source, reader) in patch.connections() {
+    invariant wires.sum(wire => wire.capacity) + spare == ceiling
+    invariant every wire in wires { is_primed(wire, silences, capacity) }
+
+    room = capacity + silences[source]
+    if room > spare { fail TooLarge {} }
+    spare -= room
+    wires.push(Wire { source, reader, capacity: room, buffer: silent_buffer(silences[source]) })
+  }
+
+  wires
+}
+
+spec fn is_primed(wire: Wire, silences: [Size], capacity: Int) -> Bool {
+  wire.source < silences.size
+    and wire.capacity == capacity + silences[wire.source]
+    and wire.buffer.contents() == repeated_byte(0, silences[wire.source])
+}
+
+fn silent_buffer(size: Size) -> Buffer {
+  claim result.contents() == repeated_byte(0, size)
+
+  var buffer = Buffer()
+  while buffer.size < size {
+    invariant buffer.size <= size and buffer.contents() == repeated_byte(0, buffer.size)
+
+    buffer.push(List.filled(min(size - buffer.size, chunk_bytes), u8(0)))
+  }
+
+  buffer
 }
 
 // How much more the wires may grow, all together.
@@ -145,7 +228,6 @@ pub fn Board.appetite(self, source: Size) -> Size {
 // Passes on what a filter has written, or cuts its signal off if that's more than it's allowed.
 pub fn Board.receive(edit self, source: Size, bytes: [u8]) {
   require source < @signals.size, bytes.size <= @appetite(source)
-  claim @wires.size == old @wires.size
   claim if not (old @signals[source]).is_overrun_by(bytes) {
     every at, wire in old @wires { @wires[at].capacity == wire.capacity }
   }
@@ -160,20 +242,27 @@ pub fn Board.receive(edit self, source: Size, bytes: [u8]) {
   }
 
   // A signal is cut off only by a byte past its limit, and nothing that was owed is lost by that.
-  claim if (old @signals[source]).is_overrun_by(bytes) {
-    every at, wire in @wires {
-      if wire.is_open() { is_unchanged(self, old self, at) }
-    }
-  }
+  claim if (old @signals[source]).is_overrun_by(bytes) { keeps_open_wires(self, old self) }
 
   claim @signals[source].is_cut_off
     == (old @signals[source].is_cut_off or (old @signals[source]).is_overrun_by(bytes))
-  claim if old @signals[source].allowance is some(left) {
-    @signals[source].allowance == max(left - bytes.size, 0)
+  claim match old @signals[source].allowance {
+    some(left) => @signals[source].allowance == max(left - bytes.size, 0)
+    none => @signals[source].allowance is none
+  }
+
+  claim every at, signal in old @signals {
+    if at != source {
+      @signals[at].allowance == signal.allowance and @signals[at].is_cut_off == signal.is_cut_off
+    }
   }
 
   if @signals[source].allowance is some(left) {
-    if bytes.size > left { return @cut_off(source) }
+    if bytes.size > left {
+      @signals[source].is_cut_off = true
+      return @close_inputs(source)
+    }
+
     @signals[source].allowance = left - bytes.size
   }
 
@@ -183,20 +272,17 @@ pub fn Board.receive(edit self, source: Size, bytes: [u8]) {
 
 spec fn Signal.is_overrun_by(self, bytes: [u8]) -> Bool { @allowance == 0 and bytes.size > 0 }
 
-// Nothing more that the filter writes can count, so its inputs mustn't hold up any other reader.
-fn Board.cut_off(edit self, source: Size) {
-  @signals[source].is_cut_off = true
-  for wire in @inputs_of(source) { @close(wire) }
+// Nothing more that a cut-off filter writes can count, so its inputs mustn't hold up other readers.
+fn Board.close_inputs(edit self, reader: Size) {
+  claim keeps_open_wires(self, old self)
+
+  for wire in @inputs_of(reader) { @close(wire) }
 }
 
 // Moves as much as fits from `held` to the wires.
 fn Board.spread(edit self, source: Size) {
   require source < @signals.size
-  claim @wires.size == old @wires.size, @signals.size == old @signals.size
-  claim every at, wire in old @wires {
-    @wires[at].capacity == wire.capacity and @wires[at].source == wire.source
-  }
-
+  claim every at, wire in old @wires { @wires[at].capacity == wire.capacity }
   claim every at, wire in old @wires {
     if wire.is_open() { @owed(at) == (old self).owed(at) }
   }
@@ -223,6 +309,7 @@ fn copy_to_wires(edit wires: [Wire], source: Size, bytes: [u8]) {
 spec fn is_after_copy(after: Wire, before: Wire, source: Int, bytes: [u8]) -> Bool {
   added = if before.source == source and before.is_open() { bytes } else { [] }
   after.source == before.source
+    and after.reader == before.reader
     and after.capacity == before.capacity
     and after.buffer.contents() == before.buffer.contents() + added
 }
@@ -230,7 +317,6 @@ spec fn is_after_copy(after: Wire, before: Wire, source: Int, bytes: [u8]) -> Bo
 // Removes the bytes that a wire's reader has been given.
 pub fn Board.deliver(edit self, wire: Size, count: Size) {
   require wire < @wires.size, count <= @wires[wire].buffer.front().size
-  claim @wires.size == old @wires.size
   claim every at, each in old @wires { @wires[at].capacity == each.capacity }
   claim every at, each in old @wires {
     if each.is_open() {
@@ -242,7 +328,15 @@ pub fn Board.deliver(edit self, wire: Size, count: Size) {
   @spread(@wires[wire].source)
 }
 
-pub fn Board.end_signal(edit self, source: Size) { @signals[source].has_ended = true }
+pub fn Board.end_signal(edit self, source: Size) {
+  claim identical(@wires, old @wires)
+  claim every at, signal in old @signals {
+    @signals[at].held == signal.held
+      and @signals[at].has_ended == (signal.has_ended or at == source)
+  }
+
+  @signals[source].has_ended = true
+}
 
 // Whether a wire's reader has been given its whole signal.
 pub fn Board.is_drained(self, wire: Size) -> Bool {
@@ -261,10 +355,7 @@ pub fn Board.is_drained(self, wire: Size) -> Bool {
 // Closes a wire whose reader wants no more. That may cut other filters off from the render, and
 // then their inputs are closed too, so that they can't hold up a signal that's still wanted.
 pub fn Board.close(edit self, wire: Size) {
-  claim @wires.size == old @wires.size
-  claim every at, each in @wires {
-    if each.is_open() { is_unchanged(self, old self, at) }
-  }
+  claim keeps_open_wires(self, old self)
 
   @close_one(wire)
   is_heard = @heard_filters(_ => true)
@@ -288,10 +379,7 @@ pub fn Board.heard_filters(self, follows: fn(Size) -> Bool) -> List<Bool> {
 
 fn Board.close_one(edit self, wire: Size) {
   require wire < @wires.size
-  claim @wires.size == old @wires.size
-  claim every at, each in @wires {
-    if each.is_open() { is_unchanged(self, old self, at) }
-  }
+  claim keeps_open_wires(self, old self)
 
   if not @wires[wire].is_open() { return }
   source = @wires[wire].source
@@ -304,7 +392,6 @@ fn Board.close_one(edit self, wire: Size) {
 pub fn Board.grow(edit self, wire: Size) -> Bool {
   require wire < @wires.size, @wires[wire].is_open()
   claim result == (old @wires.sum(each => each.capacity) < @ceiling)
-  claim @wires.size == old @wires.size
   claim every at, each in old @wires {
     if result and at == wire {
       each.capacity < @wires[at].capacity <= 2 * each.capacity

@@ -197,6 +197,18 @@ fn Patch.check_all_are_heard(self, lines: [Line]) {
   }
 }
 
+// The source and reader of each filter's inputs, in order, and last the render's, which has no
+// reader.
+pub fn Patch.connections(self) -> List<(Size, Size?)> {
+  var found = List<(Size, Size?)>()
+  for reader, filter in @filters {
+    for input in filter.inputs { found.push((input.source, reader)) }
+  }
+
+  found.push((@output, none))
+  found
+}
+
 // For each filter, whether its signal comes back to it.
 pub fn Patch.on_loop(self) -> List<Bool> {
   sources = @filters.map(filter => filter.inputs.map(input => Int(input.source)))

@@ -28,6 +28,7 @@ test "reads a patch whose lines come in any order" {
   expect patch.filters[1].inputs
     == [Input { source: 0, is_named: true }, Input { source: 2, is_named: true }]
   expect patch.filters[2].inputs == [Input { source: 1, is_named: false }]
+  expect patch.connections() == [(0, 1), (2, 1), (1, 2), (1, none)]
 }
 
 test "each mention of an input is a pipe of its own, and other braces are left alone" {
