@@ -43,6 +43,13 @@ pub type Board {
   claim @wires.sum(wire => wire.capacity) <= @ceiling
   claim every wire in @wires { wire.buffer.size <= wire.capacity }
   claim every wire in @wires { wire.source < @signals.size }
+  // The render's wire is never closed, so none of its audio is ever dropped.
+  claim ends_with_render(@wires)
+  // Outside the buffers there's at most one byte of each signal, and only if it has nowhere to go.
+  claim every at, signal in @signals {
+    signal.held.is_empty()
+      or (signal.held.size == 1 and not signal.is_cut_off and has_no_room(@wires, at))
+  }
   claim every method { @ceiling == old @ceiling and has_same_wiring(self, old self) }
   // Only a write counts toward a signal's longest length, or cuts it off.
   claim every method except [receive] {
@@ -61,6 +68,18 @@ pub data TooLarge {}
 pub spec fn Board.owed(self, wire: Int) -> [u8] {
   if not 0 <= wire < @wires.size { return [] }
   @wires[wire].buffer.contents() + @signals[@wires[wire].source].held
+}
+
+spec fn ends_with_render(wires: [Wire]) -> Bool {
+  wires.size > 0
+    and wires[wires.size - 1].is_open()
+    and every at, wire in wires { (wire.reader is none) == (at == wires.size - 1) }
+}
+
+// Whether one of a signal's wires is full, or else none is open.
+spec fn has_no_room(wires: [Wire], source: Int) -> Bool {
+  (any wire in wires { wire.source == source and wire.is_full() })
+    or every wire in wires { wire.source != source or not wire.is_open() }
 }
 
 // Whether each wire that's still open has the capacity and the audio that it had.
@@ -134,25 +153,23 @@ pub fn Board.new(patch: Patch, capacity: Capacity, ceiling: Size, longest: Size?
 
   prove every signal in signals { signal.held.is_empty() }
   var board = Board { wires: primed_wires(patch, silences, capacity, ceiling), signals, ceiling }
-  spec primed = board
-  for at, signal in signals {
-    invariant has_same_wiring(board, primed) and keeps_open_wires(board, primed)
-
-    if signal.is_cut_off { board.close_inputs(at) }
-  }
-
+  board.close_cut_off_inputs()
   board
 }
 
 fn primed_wires(patch: Patch, silences: [Size], capacity: Capacity, ceiling: Size) -> List<Wire> {
   claim if succeeds {
     result.sum(wire => wire.capacity) <= ceiling
+      and ends_with_render(result)
       and result.map(wire => (wire.source, wire.reader)) == patch.connections()
       and every wire in result { is_primed(wire, silences, capacity) }
   }
 
   var wires = List<Wire>(), spare = ceiling
-  for (source, reader) in patch.connections() {
+  connections = patch.connections()
+  for at, (source, reader) in connections {
+    invariant wires.size == at
+    invariant every done, wire in wires { (wire.source, wire.reader) == connections[done] }
     invariant wires.sum(wire => wire.capacity) + spare == ceiling
     invariant every wire in wires { is_primed(wire, silences, capacity) }
 
@@ -204,6 +221,12 @@ fn room_for(wires: [Wire], source: Size) -> Size? {
   claim every wire in wires {
     if wire.source == source and wire.is_open() {
       result is some(room) and room <= max(wire.capacity - wire.buffer.size, 0)
+    }
+  }
+
+  claim if result is some(room) {
+    any wire in wires {
+      wire.source == source and wire.is_open() and room == max(wire.capacity - wire.buffer.size, 0)
     }
   }
 
@@ -260,37 +283,45 @@ pub fn Board.receive(edit self, source: Size, bytes: [u8]) {
   if @signals[source].allowance is some(left) {
     if bytes.size > left {
       @signals[source].is_cut_off = true
-      return @close_inputs(source)
+      return @close_cut_off_inputs()
     }
 
     @signals[source].allowance = left - bytes.size
   }
 
   @signals[source].held.extend(bytes)
-  @spread(source)
+  spread(edit @wires, source, edit @signals[source].held)
 }
 
 spec fn Signal.is_overrun_by(self, bytes: [u8]) -> Bool { @allowance == 0 and bytes.size > 0 }
 
 // Nothing more that a cut-off filter writes can count, so its inputs mustn't hold up other readers.
-fn Board.close_inputs(edit self, reader: Size) {
+fn Board.close_cut_off_inputs(edit self) {
   claim keeps_open_wires(self, old self)
 
-  for wire in @inputs_of(reader) { @close(wire) }
+  for at in 0..@render_wire() {
+    if @wires[at].is_open() and @wires[at].reader is some(reader) and @signals[reader].is_cut_off {
+      @close(at)
+    }
+  }
 }
 
-// Moves as much as fits from `held` to the wires.
-fn Board.spread(edit self, source: Size) {
-  require source < @signals.size
-  claim every at, wire in old @wires { @wires[at].capacity == wire.capacity }
-  claim every at, wire in old @wires {
-    if wire.is_open() { @owed(at) == (old self).owed(at) }
+// Moves as much as fits from what's `held` of a signal to its wires.
+fn spread(edit wires: [Wire], source: Size, edit held: List<u8>) {
+  proved require every wire in wires { wire.buffer.size <= wire.capacity }
+  claim held.size <= (old held).size and held == (old held)[(old held).size - held.size..]
+  claim every at, wire in old wires {
+    is_after_copy(wires[at], wire, source, (old held)[..(old held).size - held.size])
   }
 
-  room = room_for(@wires, source) else return
-  count = min(room, @signals[source].held.size)
-  copy_to_wires(edit @wires, source, @signals[source].held[..count])
-  @signals[source].held.remove_range(0, count)
+  claim every wire in wires { wire.buffer.size <= wire.capacity }
+  claim wires.sum(wire => wire.capacity) == (old wires).sum(wire => wire.capacity)
+  claim held.is_empty() or has_no_room(wires, source)
+
+  room = room_for(wires, source) else return
+  fitting = min(room, held.size)
+  copy_to_wires(edit wires, source, held[..fitting])
+  held.remove_range(0, fitting)
 }
 
 fn copy_to_wires(edit wires: [Wire], source: Size, bytes: [u8]) {
@@ -325,7 +356,8 @@ pub fn Board.deliver(edit self, wire: Size, count: Size) {
   }
 
   @wires[wire].buffer.remove_front(count)
-  @spread(@wires[wire].source)
+  source = @wires[wire].source
+  spread(edit @wires, source, edit @signals[source].held)
 }
 
 pub fn Board.end_signal(edit self, source: Size) {
@@ -338,12 +370,11 @@ pub fn Board.end_signal(edit self, source: Size) {
   @signals[source].has_ended = true
 }
 
-// Whether a wire's reader has been given its whole signal.
+// Whether an open wire's reader has been given its whole signal.
 pub fn Board.is_drained(self, wire: Size) -> Bool {
   require wire < @wires.size
-  claim if result {
-    @owed(wire).is_empty() and not @signals[@wires[wire].source].is_cut_off
-  }
+  spec source = @signals[@wires[wire].source]
+  claim result == (source.has_ended and not source.is_cut_off and @owed(wire).is_empty())
 
   signal = @signals[@wires[wire].source]
   signal.has_ended
@@ -355,6 +386,7 @@ pub fn Board.is_drained(self, wire: Size) -> Bool {
 // Closes a wire whose reader wants no more. That may cut other filters off from the render, and
 // then their inputs are closed too, so that they can't hold up a signal that's still wanted.
 pub fn Board.close(edit self, wire: Size) {
+  require wire < @render_wire()
   claim keeps_open_wires(self, old self)
 
   @close_one(wire)
@@ -378,13 +410,13 @@ pub fn Board.heard_filters(self, follows: fn(Size) -> Bool) -> List<Bool> {
 }
 
 fn Board.close_one(edit self, wire: Size) {
-  require wire < @wires.size
+  require wire < @render_wire()
   claim keeps_open_wires(self, old self)
 
   if not @wires[wire].is_open() { return }
   source = @wires[wire].source
   @wires[wire] = Wire { source, reader: @wires[wire].reader, capacity: 0 }
-  @spread(source)
+  spread(edit @wires, source, edit @signals[source].held)
 }
 
 // Doubles a wire's capacity, or comes as near as the ceiling allows. Returns false if the ceiling
@@ -407,6 +439,7 @@ pub fn Board.grow(edit self, wire: Size) -> Bool {
   more = min(@wires[wire].capacity, @spare())
   if more == 0 { return false }
   @wires[wire].capacity += more
-  @spread(@wires[wire].source)
+  source = @wires[wire].source
+  spread(edit @wires, source, edit @signals[source].held)
   true
 }

@@ -200,6 +200,9 @@ fn Patch.check_all_are_heard(self, lines: [Line]) {
 // The source and reader of each filter's inputs, in order, and last the render's, which has no
 // reader.
 pub fn Patch.connections(self) -> List<(Size, Size?)> {
+  claim result.size > 0 and result[result.size - 1].0 == @output
+  claim every at, (_, reader) in result { (reader is none) == (at == result.size - 1) }
+
   var found = List<(Size, Size?)>()
   for reader, filter in @filters {
     for input in filter.inputs { found.push((input.source, reader)) }
