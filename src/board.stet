@@ -1,5 +1,7 @@
 // The wires of a running patch, and the audio that's waiting in them. A wire carries one signal to
 // one reader, so a signal that's split has several. Nothing here touches the system.
+part closing
+
 import graph
 import ./buffer { Buffer }
 import ./patch { Patch }
@@ -44,7 +46,7 @@ pub type Board {
   claim every wire in @wires { wire.buffer.size <= wire.capacity }
   claim every wire in @wires { wire.source < @signals.size }
   // The render's wire is never closed, so none of its audio is ever dropped.
-  claim ends_with_render(@wires)
+  claim ends_with_render(@wires, @signals.size)
   // Outside the buffers there's at most one byte of each signal, and only if it has nowhere to go.
   claim every at, signal in @signals {
     signal.held.is_empty()
@@ -70,25 +72,20 @@ pub spec fn Board.owed(self, wire: Int) -> [u8] {
   @wires[wire].buffer.contents() + @signals[@wires[wire].source].held
 }
 
-spec fn ends_with_render(wires: [Wire]) -> Bool {
-  wires.size > 0
-    and wires[wires.size - 1].is_open()
-    and every at, wire in wires { (wire.reader is none) == (at == wires.size - 1) }
+// Whether each wire leads to a filter, except for the last, which is open.
+spec fn ends_with_render(wires: [Wire], filter_count: Int) -> Bool {
+  wires.size > 0 and wires[wires.size - 1].is_open() and every at, wire in wires {
+    match wire.reader {
+      some(filter) => filter < filter_count and at < wires.size - 1
+      none => at == wires.size - 1
+    }
+  }
 }
 
 // Whether one of a signal's wires is full, or else none is open.
 spec fn has_no_room(wires: [Wire], source: Int) -> Bool {
   (any wire in wires { wire.source == source and wire.is_full() })
     or every wire in wires { wire.source != source or not wire.is_open() }
-}
-
-// Whether each wire that's still open has the capacity and the audio that it had.
-spec fn keeps_open_wires(after: Board, before: Board) -> Bool {
-  after.wires.size == before.wires.size and every at, wire in after.wires {
-    if wire.is_open() {
-      wire.capacity == before.wires[at].capacity and after.owed(at) == before.owed(at)
-    }
-  }
 }
 
 // Whether the same wires join the same filters.
@@ -141,6 +138,15 @@ pub fn Board.new(patch: Patch, capacity: Capacity, ceiling: Size, longest: Size?
 
   claim if succeeds { result.signals.all(signal => not signal.has_ended) }
 
+  // Every wire starts open, unless a signal's silence alone was too long.
+  claim if succeeds {
+    result.wires.all(wire => wire.is_open()) or result.signals.any(signal => signal.is_cut_off)
+  }
+
+  claim if succeeds {
+    every at, wire in result.wires { wire.is_open() or is_unwanted(result, at) }
+  }
+
   var signals = List.filled(patch.filters.size, Signal {})
   var silences = patch.filters.map(filter => filter.silence)
   for at, is_on_loop in patch.on_loop() {
@@ -160,7 +166,7 @@ pub fn Board.new(patch: Patch, capacity: Capacity, ceiling: Size, longest: Size?
 fn primed_wires(patch: Patch, silences: [Size], capacity: Capacity, ceiling: Size) -> List<Wire> {
   claim if succeeds {
     result.sum(wire => wire.capacity) <= ceiling
-      and ends_with_render(result)
+      and ends_with_render(result, patch.filters.size)
       and result.map(wire => (wire.source, wire.reader)) == patch.connections()
       and every wire in result { is_primed(wire, silences, capacity) }
   }
@@ -264,8 +270,12 @@ pub fn Board.receive(edit self, source: Size, bytes: [u8]) {
     }
   }
 
-  // A signal is cut off only by a byte past its limit, and nothing that was owed is lost by that.
-  claim if (old @signals[source]).is_overrun_by(bytes) { keeps_open_wires(self, old self) }
+  // A signal is cut off only by a byte past its limit, and its readers lose nothing by that.
+  claim if (old @signals[source]).is_overrun_by(bytes) {
+    keeps_open_wires(self, old self) and every at, wire in old @wires {
+      if wire.is_open() { @wires[at].is_open() or is_unwanted(self, at) }
+    }
+  }
 
   claim @signals[source].is_cut_off
     == (old @signals[source].is_cut_off or (old @signals[source]).is_overrun_by(bytes))
@@ -294,17 +304,6 @@ pub fn Board.receive(edit self, source: Size, bytes: [u8]) {
 }
 
 spec fn Signal.is_overrun_by(self, bytes: [u8]) -> Bool { @allowance == 0 and bytes.size > 0 }
-
-// Nothing more that a cut-off filter writes can count, so its inputs mustn't hold up other readers.
-fn Board.close_cut_off_inputs(edit self) {
-  claim keeps_open_wires(self, old self)
-
-  for at in 0..@render_wire() {
-    if @wires[at].is_open() and @wires[at].reader is some(reader) and @signals[reader].is_cut_off {
-      @close(at)
-    }
-  }
-}
 
 // Moves as much as fits from what's `held` of a signal to its wires.
 fn spread(edit wires: [Wire], source: Size, edit held: List<u8>) {
@@ -381,42 +380,6 @@ pub fn Board.is_drained(self, wire: Size) -> Bool {
     and not signal.is_cut_off
     and signal.held.is_empty()
     and @wires[wire].buffer.size == 0
-}
-
-// Closes a wire whose reader wants no more. That may cut other filters off from the render, and
-// then their inputs are closed too, so that they can't hold up a signal that's still wanted.
-pub fn Board.close(edit self, wire: Size) {
-  require wire < @render_wire()
-  claim keeps_open_wires(self, old self)
-
-  @close_one(wire)
-  is_heard = @heard_filters(_ => true)
-  for at in 0..@wires.size {
-    if @wires[at].reader is some(reader) and not is_heard[reader] { @close_one(at) }
-  }
-}
-
-// For each filter, whether it leads to the render by open wires whose readers pass `follows`.
-pub fn Board.heard_filters(self, follows: fn(Size) -> Bool) -> List<Bool> {
-  var sources = List.filled(@signals.size, List<Int>())
-  for wire in @wires {
-    if wire.is_open() and wire.reader is some(reader) and follows(reader) {
-      sources[reader].push(wire.source)
-    }
-  }
-
-  // allow(slow-guard): there is only one start to check.
-  graph.Graph.of_lists(sources).reached([@wires[@render_wire()].source])
-}
-
-fn Board.close_one(edit self, wire: Size) {
-  require wire < @render_wire()
-  claim keeps_open_wires(self, old self)
-
-  if not @wires[wire].is_open() { return }
-  source = @wires[wire].source
-  @wires[wire] = Wire { source, reader: @wires[wire].reader, capacity: 0 }
-  spread(edit @wires, source, edit @signals[source].held)
 }
 
 // Doubles a wire's capacity, or comes as near as the ceiling allows. Returns false if the ceiling

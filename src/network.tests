@@ -173,7 +173,7 @@ fn run_on_board(
   var simulation = Simulation { programs, board: wires }, rng = random.new(seed)
 
   // A real patch can't have filters that lead nowhere, so these are cut off from the start.
-  for at, is_heard in wires.heard_filters(_ => true) {
+  for at, is_heard in wires.heard_filters() {
     if not is_heard { simulation.board.close(2 * at) }
   }
 

@@ -201,7 +201,12 @@ fn Patch.check_all_are_heard(self, lines: [Line]) {
 // reader.
 pub fn Patch.connections(self) -> List<(Size, Size?)> {
   claim result.size > 0 and result[result.size - 1].0 == @output
-  claim every at, (_, reader) in result { (reader is none) == (at == result.size - 1) }
+  claim every at, (_, reader) in result {
+    match reader {
+      some(filter) => filter < @filters.size and at < result.size - 1
+      none => at == result.size - 1
+    }
+  }
 
   var found = List<(Size, Size?)>()
   for reader, filter in @filters {

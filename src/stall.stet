@@ -91,9 +91,9 @@ pub fn diagnose(board: Board, activities: [Activity]) -> Verdict {
 
   // If a stuck reader is only heard by way of a filter that isn't stuck, that one may yet exit. The
   // full wire would then be closed, and needn't have grown.
-  is_surely_heard = board.heard_filters(reader => stuck[reader])
+  is_surely_heard = board.heard_through(stuck)
   if to_blame.all(blocker => is_surely_heard[blocker.reader]) { return :grow(smallest.wire) }
-  is_heard = board.heard_filters(_ => true)
+  is_heard = board.heard_filters()
   var busy = List<Size>()
   for filter, waits in filters {
     is_over = waits.is_cut_off or board.signals[filter].has_ended
