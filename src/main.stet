@@ -10,6 +10,9 @@ import ./patch
 import ./recording
 import ./runner { LengthLimit }
 
+// Nothing else can touch the old render. The claims there say when that may replace it.
+claim never uses files except [files.read, recording.save]
+
 // Connects audio filter commands into a patch, and renders it.
 type Patchrun =
   | render(patch: cli.File, Render)  // run a patch file

@@ -18,6 +18,7 @@ pub type FilterProcess {
   child: exec.Child?,
   output: net.Conn?,
 }
+  claim every method except [check_exit] { (@child is none) == (old @child is none) }
 
 // Returns the end to read and the end to write.
 pub fn make_pipe() -> (net.Conn, net.Conn) {
@@ -80,6 +81,8 @@ pub fn FilterProcess.pid(self) -> Int? {
 
 // Returns what the filter has written, up to `max_bytes`, without waiting.
 pub fn FilterProcess.read(edit self, max_bytes: Size, edit into: List<u8>) {
+  claim if @output is none and old @output is not none { Net.read_some returned :closed }
+
   into.clear()
   pipe = @output else return
   match Net.read_some(pipe, edit into, max_bytes) {
@@ -91,6 +94,10 @@ pub fn FilterProcess.read(edit self, max_bytes: Size, edit into: List<u8>) {
 
 // Returns true if the filter has just exited, and fails unless it did so cleanly.
 pub fn FilterProcess.check_exit(edit self) -> Bool {
+  claim if @child is none and old @child is not none {
+    exec.wait_for_end returned :exited(0) and Exec.killed_leftovers returned false
+  }
+
   child = @child else return false
   if not Exec.has_ended(child) { return false }
   left_processes = Exec.killed_leftovers(child)

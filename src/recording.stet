@@ -1,9 +1,13 @@
 // Saves a render, as bare samples or as a WAV file.
 import file_changes
+import io
+import system
 import ./audio { Format }
 import ./explain
 import ./failure
+import ./inlet
 import ./patch { Patch }
+import ./process
 import ./runner
 
 const wav_header_bytes = 44
@@ -13,13 +17,39 @@ const max_wav_bytes = 0xffff_ffff - (wav_header_bytes - 8)
 
 // The render goes to a hidden file, which takes the place of `out` only if `record` succeeds.
 pub fn save(out: Path, patch: Patch, options: runner.Options, is_wav: Bool) {
+  claim before file_changes.save_by_writer(path, _, _) { path == out }
+  claim before system.Disk.publish { record returned _ }
+  claim if succeeds { record returned _ }
+  claim record.calls.size <= 1
+  claim never uses files except [file_changes.save_by_writer, record]
+
   file_changes.save_by_writer(out, (edit draft) => record(edit draft, patch, options, is_wav))
 }
 
 fn record(edit draft: file_changes.Writer, patch: Patch, options: runner.Options, is_wav: Bool) {
+  claim if succeeds {
+    runner.render returned _ and file_changes.Writer.add never failed
+  }
+
+  // Apart from the draft, it writes only the named pipes and their folder. A filter may do
+  // anything.
+  claim never uses files except [
+    files.read,
+    file_changes.Writer.add,
+    file_changes.Writer.rewrite,
+    io.with_temp_folder,
+    inlet.Inlet.named,
+    inlet.Inlet.connect,
+    process.FilterProcess.start,
+  ]
+
   if is_wav { draft.add(wav_header(patch.format, 0)) }
   var size = 0
   runner.render(patch, options, bytes => {
+    claim if succeeds {
+      file_changes.Writer.add(data: bytes) returned _ and file_changes.Writer.add.calls.size == 1
+    }
+
     size += bytes.size
     if options.limit is some(most) and size > most.bytes { fail explain.render_too_long(most.text) }
     if is_wav and size > max_wav_bytes {

@@ -52,6 +52,17 @@ type Runner {
 pub fn render<E>(patch: Patch, options: Options, emit: fn([u8]) fails E) {
   claim after Runner.run returned _ { process.stop_all called }
   claim after Runner.run failed _ { process.stop_all called }
+  claim if succeeds { Runner.run returned _ and Runner.run never failed }
+
+  // These are the only ways in and out of the wires, so their claims cover all the audio.
+  claim never uses Board.receive except [Runner.collect]
+  claim never uses Board.end_signal except [Runner.collect]
+  claim never uses Board.deliver except [Runner.feed, Runner.drain_render]
+
+  // An interrupt counts even if it comes while the filters are being stopped.
+  claim if succeeds {
+    after process.stop_all returned _ { fail_if_interrupted returned _ }
+  }
 
   wires = Board(
     patch,
@@ -91,6 +102,12 @@ fn fail_if_interrupted() {
 }
 
 fn Runner.run<E>(edit self, options: Options, pipes: Path, emit: fn([u8]) fails E) {
+  // It succeeds only once the render has had all of its signal, and no filter was seen to fail.
+  claim if succeeds { @board.is_drained(@board.wires.size - 1) }
+  claim if succeeds {
+    Runner.let_filters_settle returned _ and FilterProcess.check_exit never failed
+  }
+
   // All the pipes are made first, since starting a filter opens others that could be taken for
   // them.
   var launches = List<Launch>()
@@ -162,7 +179,17 @@ fn Runner.pump(edit self, pipes: Path) -> Bool {
 
 // Takes what a filter has written, and notices when it ends.
 fn Runner.collect(edit self, filter: Size) -> Bool {
-  claim before Board.end_signal(_, _) { last FilterProcess.is_finished returned true }
+  claim before Board.end_signal(_, source) {
+    source == filter and last FilterProcess.is_finished returned true
+  }
+
+  // Just what was read is passed on, and as this filter's.
+  claim before Board.receive(_, source, bytes) {
+    source == filter and any FilterProcess.read(_, _, read) returned _ { read == bytes }
+  }
+
+  claim FilterProcess.read.calls.size <= 1, Board.receive.calls.size <= 1
+  claim if succeeds { FilterProcess.read.calls.size == Board.receive.calls.size }
 
   if @board.signals[filter].has_ended { return false }
   var moved = false
@@ -186,6 +213,26 @@ fn Runner.collect(edit self, filter: Size) -> Bool {
 
 // Gives a wire's reader as much as its pipe will take, and then the end of its signal.
 fn Runner.feed(edit self, wire: Size, pipes: Path) -> Bool {
+  require wire < @board.render_wire()
+
+  // Just what the pipe took leaves the wire, and it's given the oldest bytes.
+  claim before Board.deliver(from, at, count) {
+    at == wire
+      and last Net.write_some(_, bytes) returned :sent(sent)
+      and sent == count
+      and bytes == from.wires[at].buffer.front()
+  }
+
+  claim Net.write_some.calls.size <= 1, Board.deliver.calls.size <= 1
+  claim every Net.write_some(_, _) returned answer {
+    if answer is :sent(count) { count == 0 or Board.deliver.calls.size == 1 }
+  }
+
+  // The pipe is closed only at the signal's end, or if its reader has closed it.
+  claim before Runner.close(_, at) {
+    at == wire and (last Board.is_drained(_, wire) returned true or Net.write_some returned :closed)
+  }
+
   // A filter that's no longer heard keeps its pipes. Closing them would give it a false end, which
   // it might report as a failure.
   if not @board.wires[wire].is_open() { return false }
@@ -224,16 +271,29 @@ fn Runner.stir_all(edit self) {
 
 // Returns whether the render grew.
 fn Runner.drain_render<E>(edit self, emit: fn([u8]) fails E) -> Bool {
+  // Audio leaves the render's wire only once just that audio has been emitted.
+  claim before Board.deliver(from, at, count) {
+    at == from.wires.size - 1
+      and count == from.wires[at].buffer.front().size
+      and last pass_on(emitted, _) returned _
+      and emitted == from.wires[at].buffer.front()
+  }
+
+  claim if succeeds { pass_on.calls.size == Board.deliver.calls.size }
+
   wire = @board.render_wire()
   has_audio = not @board.wires[wire].is_empty()
   while not @board.wires[wire].is_empty() {
     bytes = @board.wires[wire].buffer.front()
-    emit(bytes)
+    pass_on(bytes, emit)
     @board.deliver(wire, bytes.size)
   }
 
   has_audio
 }
+
+// A claim can name this, as it can't `emit`.
+fn pass_on<E>(bytes: [u8], emit: fn([u8]) fails E) { emit(bytes) }
 
 // Waits until there may be something to pump, or for `limit`.
 fn Runner.wait(self, limit: Duration) {

@@ -74,6 +74,14 @@ each_way
 } > patch
 each_way
 
+# The render is complete, and the runner is stopping a filter that it no longer needs.
+cat > patch <<'END'
+a = perl -e '$SIG{TERM} = sub { open STARTED, ">", "started" }; syswrite STDOUT, "whole"; sleep 600 for 1, 2'
+b(a) = head -c 5
+output b
+END
+at_terminal INT ctrl-c
+
 # This filter ignores every signal that it can, and has an orphan in another session.
 cat > patch <<'END'
 a = sh -c 'trap "" INT QUIT HUP TERM; (setsid sleep 600 &); printf part; touch started; sleep 600'
