@@ -14,7 +14,7 @@ type Step = read_first | read_second | write
 data Design { first: u8, second: u8, steps: List<(Step, u8)>, silence: u8 }
 
 data Program { sources: List<Size>, steps: Deque<Step>, state: u8 = 1 }
-type Ending = complete | starved | too_long(signal: Size)
+type Ending = complete | starved | too_long(signal: Size) | at_ceiling
 data Outcome { render: List<u8>, ending: Ending }
 
 // Repeats each step, so that one branch gets well ahead of another.
@@ -153,6 +153,7 @@ fn run_on_board(
   longest: Size,
   capacity: board.Capacity,
   seed: u64,
+  room_to_grow: Size = 10_000,
 ) -> Outcome {
   filters = List.filled_by(programs.size, at => Filter {
     name: "{at}",
@@ -161,15 +162,18 @@ fn run_on_board(
     silence: silences[at],
   })
 
-  wires = Board(
-    Patch { format: audio.Format {}, filters, output: 0 },
-    capacity,
-    10_000,
-    longest,
-  ) catch _ {
-    panic("the ceiling is high")
+  // The buffers fit exactly, with their silence and with `room_to_grow` left over.
+  patch = Patch { format: audio.Format {}, filters, output: 0 }
+  ceiling = room_to_grow + ([0] + programs.flat_map(program => program.sources)).sum(source => {
+    capacity
+      + if is_on_loop(programs, source) { min(silences[source], longest) } else { silences[source] }
+  })
+
+  if room_to_grow == 0 {
+    expect Board(patch, capacity, ceiling - 1, longest) fails board.TooLarge {}
   }
 
+  wires = Board(patch, capacity, ceiling, longest) catch _ { panic("the buffers fit") }
   var simulation = Simulation { programs, board: wires }, rng = random.new(seed)
 
   // A real patch can't have filters that lead nowhere, so these are cut off from the start.
@@ -202,7 +206,13 @@ fn run_on_board(
         _ = simulation.step(rng.below(programs.size))
       }
       :grow(wire) => {
-        expect simulation.is_deadlocked() and simulation.board.grow(wire)
+        expect simulation.is_deadlocked()
+        used = simulation.board.wires.sum(each => each.capacity)
+        expect used <= ceiling and simulation.board.grow(wire) == (used < ceiling)
+        if used == ceiling {
+          return Outcome { render: simulation.render, ending: :at_ceiling }
+        }
+
         simulation.drain()
       }
       :close(wire) => {
@@ -242,4 +252,46 @@ test "with any schedule and buffer size, a render stops just when it needs too m
         == run_plainly(programs, silences, longest)
     }
   }
+}
+
+test "under a low ceiling, a render is the same, or stops in a deadlock with a true start of it" (
+  designs: [Design; 5],
+  count: u8,
+  seed: u64,
+) {
+  used = designs[..1 + Int(count) % 5]
+  programs = used.map(design => program_of(design, used.size))
+  silences: List<Size> = used.map(design => Int(design.silence) % 3)
+  for longest in [4, no_limit] {
+    plain = run_plainly(programs, silences, longest)
+    for room_to_grow in [0, 1, 2, 5] {
+      outcome = run_on_board(programs, silences, longest, 1, seed, room_to_grow)
+      if outcome.ending is :at_ceiling {
+        expect plain.render.starts_with(outcome.render)
+      } else {
+        expect outcome == plain
+      }
+    }
+  }
+}
+
+fn repeated(step: Step, times: Size) -> List<Step> { List.filled(times, step) }
+
+fn program(sources: [Size], steps: [Step]) -> Program {
+  var queue = Deque<Step>()
+  for step in steps { queue.push_back(step) }
+  Program { sources, steps: queue }
+}
+
+// The output reads all 20 bytes of a signal by one wire before it touches the other, so that one
+// has to hold them all. Every wire starts with one byte.
+test "a render needs no more room than the audio that has to wait" (seed: u64) {
+  programs = [
+    program([1, 1], repeated(:read_first, 20) + repeated(:read_second, 20) + repeated(:write, 1)),
+    program([], repeated(:write, 20)),
+  ]
+
+  expect run_on_board(programs, [0, 0], no_limit, 1, seed, room_to_grow: 18).ending == :at_ceiling
+  expect run_on_board(programs, [0, 0], no_limit, 1, seed, room_to_grow: 19)
+    == run_plainly(programs, [0, 0], no_limit)
 }
