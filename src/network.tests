@@ -9,9 +9,9 @@ import ./stall { Activity }
 // This is far more than any of these filters writes.
 const no_limit = 1000
 
-// A filter reads a byte from one of its two inputs, or writes one that depends on all it has read.
-type Step = read_first | read_second | write
-data Design { first: u8, second: u8, steps: List<(Step, u8)>, silence: u8 }
+// A filter reads a byte from one of its inputs, or writes one that depends on all it has read.
+type Step = read_first | read_second | read_third | write
+data Design { first: u8, second: u8, third: u8?, steps: List<(Step, u8)>, silence: u8 }
 
 data Program { sources: List<Size>, steps: Deque<Step>, state: u8 = 1 }
 type Ending = complete | starved | too_long(signal: Size) | at_ceiling
@@ -24,13 +24,17 @@ fn program_of(design: Design, count: Size) -> Program {
     for _ in 0..=times % 6 { steps.push_back(step) }
   }
 
-  Program { sources: [Int(design.first) % count, Int(design.second) % count], steps }
+  var sources: List<Size> = [Int(design.first) % count, Int(design.second) % count]
+  if design.third is some(third) { sources.push(Int(third) % count) }
+  Program { sources, steps }
 }
 
+// A filter that has no third input writes instead.
 fn Program.wanted_input(self) -> Size? {
   match try @steps.first() {
     :read_first => 0
     :read_second => 1
+    :read_third => if @sources.size > 2 { 2 } else { none }
     :write => none
   }
 }
@@ -56,7 +60,7 @@ fn run_plainly(take programs: List<Program>, silences: [Size], longest: Size) ->
   allowed =
     List.filled_by(programs.size, at => if is_on_loop(programs, at) { longest } else { no_limit })
   var signals = silences.map(size => List.filled(size, u8(0)))
-  var positions = List.filled(programs.size, [0, 0]), has_moved = true
+  var positions = List.filled(programs.size, [0, 0, 0]), has_moved = true
   while replace(edit has_moved, false) {
     for at in 0..programs.size {
       if programs[at].steps.is_empty() { continue }
@@ -102,7 +106,7 @@ fn Simulation.activity(self, at: Size) -> Activity {
     return if @board.appetite(at) > 0 { :busy } else { :blocked([], true) }
   }
 
-  wire = 2 * at + input
+  wire = @board.inputs_of(at)[input]
   can_read = @board.wires[wire].buffer.size > 0 or @board.is_drained(wire)
   if can_read and @board.wires[wire].is_open() { :busy } else { :blocked([wire], false) }
 }
@@ -114,8 +118,9 @@ fn Simulation.step(edit self, at: Size) -> Bool {
     @board.end_signal(at)
     for wire in @board.inputs_of(at) { @board.close(wire) }
   } else if @programs[at].wanted_input() is some(input) {
-    byte: u8? = @board.wires[2 * at + input].buffer.front().first()
-    if byte is not none { @board.deliver(2 * at + input, 1) }
+    wire = @board.inputs_of(at)[input]
+    byte: u8? = @board.wires[wire].buffer.front().first()
+    if byte is not none { @board.deliver(wire, 1) }
     _ = @programs[at].advance(byte)
   } else {
     @board.receive(at, [@programs[at].advance(none)])
@@ -178,7 +183,7 @@ fn run_on_board(
 
   // A real patch can't have filters that lead nowhere, so these are cut off from the start.
   for at, is_heard in wires.heard_filters() {
-    if not is_heard { simulation.board.close(2 * at) }
+    if not is_heard { simulation.board.close(wires.inputs_of(at)[0]) }
   }
 
   simulation.drain()
@@ -294,4 +299,24 @@ test "a render needs no more room than the audio that has to wait" (seed: u64) {
   expect run_on_board(programs, [0, 0], no_limit, 1, seed, room_to_grow: 18).ending == :at_ceiling
   expect run_on_board(programs, [0, 0], no_limit, 1, seed, room_to_grow: 19)
     == run_plainly(programs, [0, 0], no_limit)
+}
+
+// The wire from `long` to `starved` is full, and `starved` is heard only through `jammed`. That's
+// stuck too, but only until `busy` exits. Then it exits itself, and the full wire is closed.
+test "nothing grows while a filter's exit could free another, whose exit would close the wire" (
+  seed: u64,
+) {
+  (long, starved, jammed, deaf, busy) = (1, 2, 3, 4, 5)
+  programs = [
+    program([long, jammed, busy], [Step.read_second] + repeated(:read_first, 5) + [Step.write]),
+    program([], repeated(:write, 5)),
+    program([long, starved], [:read_second]),
+    program([starved], repeated(:write, 3)),
+    program([jammed, deaf], [:read_second]),
+    program([deaf], []),
+  ]
+
+  silences: List<Size> = List.filled(6, 0)
+  expect run_on_board(programs, silences, no_limit, 1, seed)
+    == run_plainly(programs, silences, no_limit)
 }

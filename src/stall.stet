@@ -70,7 +70,7 @@ pub fn diagnose(board: Board, activities: [Activity]) -> Verdict {
   }
 
   filters = all_waits(board, activities)
-  stuck = find_stuck(filters)
+  stuck = find_stuck(filters, filters.map(waits => waits.is_blocked()))
   output = board.wires[board.render_wire()].source
   if not is_dry(filters, stuck, output) {
     return :waiting(waited_for(filters, :deliver(output), _ => true).filter_map(goal => match goal {
@@ -85,14 +85,16 @@ pub fn diagnose(board: Board, activities: [Activity]) -> Verdict {
     if find_cut_off(filters, :run(blocker.reader)) is not none { return :close(blocker.wire) }
   }
 
-  // Growing the smallest keeps the buffers bounded whenever any sizes would do (Parks, 1995).
-  smallest = to_blame.min_by(blocker => board.wires[blocker.wire].capacity)
-    else return :starved(find_loop(filters, output))
+  if to_blame.is_empty() { return :starved(find_loop(filters, output)) }
+  lasting = find_lasting(board, filters, stuck)
+  if is_dry(filters, lasting, output) {
+    // Growing the smallest keeps the buffers bounded whenever any sizes would do (Parks, 1995).
+    smallest = wires_to_blame(filters, lasting, output)
+        .min_by(each => board.wires[each.wire].capacity)
+      else panic("the render is waiting behind a full wire")
+    return :grow(smallest.wire)
+  }
 
-  // If a stuck reader is only heard by way of a filter that isn't stuck, that one may yet exit. The
-  // full wire would then be closed, and needn't have grown.
-  is_surely_heard = board.heard_through(stuck)
-  if to_blame.all(blocker => is_surely_heard[blocker.reader]) { return :grow(smallest.wire) }
   is_heard = board.heard_filters()
   var busy = List<Size>()
   for filter, waits in filters {
@@ -226,14 +228,14 @@ fn cannot_wake(filters: [Waits], stuck: [Bool], filter: Size) -> Bool {
     and (not waits.is_writing or is_jammed(filters, stuck, filter))
 }
 
-// Supposes that every blocked filter is stuck, and then clears those that another could wake.
-fn find_stuck(filters: [Waits]) -> List<Bool> {
-  claim result.size == filters.size
+// Supposes that all the suspects are stuck, and then clears those that another filter could wake.
+fn find_stuck(filters: [Waits], suspects: [Bool]) -> List<Bool> {
+  claim result.size == suspects.size
   claim every at, is_stuck in result {
-    if is_stuck { filters[at].is_blocked() }
+    if is_stuck { suspects[at] }
   }
 
-  var stuck = filters.map(waits => waits.is_blocked())
+  var stuck = copy suspects
   loop {
     var has_changed = false
     for filter in 0..filters.size {
@@ -244,6 +246,24 @@ fn find_stuck(filters: [Waits]) -> List<Bool> {
     }
 
     if not has_changed { return stuck }
+  }
+}
+
+// If a stuck filter is only heard by way of one that isn't stuck, that one may yet exit. The stuck
+// one's wires would then be closed, and needn't have grown. That may free others, which may exit in
+// turn. This returns the stuck filters that no such exit can affect.
+fn find_lasting(board: Board, filters: [Waits], stuck: [Bool]) -> List<Bool> {
+  claim result.size == stuck.size
+  claim every at, is_lasting in result {
+    if is_lasting { stuck[at] }
+  }
+
+  var lasting = copy stuck
+  loop {
+    is_heard = board.heard_through(lasting)
+    heard = List.filled_by(lasting.size, at => lasting[at] and is_heard[at])
+    if heard == lasting { return lasting }
+    lasting = find_stuck(filters, heard)
   }
 }
 
