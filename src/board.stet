@@ -53,10 +53,12 @@ pub type Board {
       or (signal.held.size == 1 and not signal.is_cut_off and has_no_room(@wires, at))
   }
   claim every method { @ceiling == old @ceiling and has_same_wiring(self, old self) }
-  // Only a write counts toward a signal's longest length, or cuts it off.
+  // Only a write adds to a signal, counts toward its longest length, or cuts it off.
   claim every method except [receive] {
     every at, signal in old @signals {
-      @signals[at].allowance == signal.allowance and @signals[at].is_cut_off == signal.is_cut_off
+      @signals[at].allowance == signal.allowance
+        and @signals[at].is_cut_off == signal.is_cut_off
+        and @signals[at].held.size <= signal.held.size
     }
   }
   claim every method except [end_signal] {
@@ -94,6 +96,33 @@ spec fn has_same_wiring(after: Board, before: Board) -> Bool {
     and after.wires.size == before.wires.size
     and every at, wire in before.wires {
       after.wires[at].source == wire.source and after.wires[at].reader == wire.reader
+    }
+}
+
+// The most that one filter can change by a read, a write, closing an input or exiting. src/deadlock
+// shows that no such step by an outsider ends a deadlock.
+pub spec fn Board.is_after_step(self, before: Board, filter: Int) -> Bool {
+  has_same_wiring(self, before)
+    and (every at, signal in before.signals {
+      if at == filter {
+        @signals[at].is_cut_off or not signal.is_cut_off
+      } else {
+        @signals[at].is_cut_off == signal.is_cut_off
+          and @signals[at].has_ended == signal.has_ended
+          and @signals[at].held.size <= signal.held.size
+      }
+    })
+    and every at, wire in before.wires {
+      source = before.signals[wire.source]
+      may_add = wire.source == filter and source.held.size == 0 and not source.is_cut_off
+      if not @wires[at].is_open() {
+        not wire.is_open() or wire.reader == filter or is_unwanted(self, at)
+      } else {
+        @wires[at].capacity == wire.capacity
+          and (wire.reader == filter
+            or (@wires[at].buffer.size >= wire.buffer.size
+              and (may_add or @owed(at).size == before.owed(at).size)))
+      }
     }
 }
 
@@ -257,6 +286,7 @@ pub fn Board.appetite(self, source: Size) -> Size {
 // Passes on what a filter has written, or cuts its signal off if that's more than it's allowed.
 pub fn Board.receive(edit self, source: Size, bytes: [u8]) {
   require source < @signals.size, bytes.size <= @appetite(source)
+  claim @is_after_step(old self, source)
   claim if not (old @signals[source]).is_overrun_by(bytes) {
     every at, wire in old @wires { @wires[at].capacity == wire.capacity }
   }
@@ -347,6 +377,7 @@ spec fn is_after_copy(after: Wire, before: Wire, source: Int, bytes: [u8]) -> Bo
 // Removes the bytes that a wire's reader has been given.
 pub fn Board.deliver(edit self, wire: Size, count: Size) {
   require wire < @wires.size, count <= @wires[wire].buffer.front().size
+  claim if @wires[wire].reader is some(reader) { @is_after_step(old self, reader) }
   claim every at, each in old @wires { @wires[at].capacity == each.capacity }
   claim every at, each in old @wires {
     if each.is_open() {
@@ -360,6 +391,7 @@ pub fn Board.deliver(edit self, wire: Size, count: Size) {
 }
 
 pub fn Board.end_signal(edit self, source: Size) {
+  claim @is_after_step(old self, source)
   claim identical(@wires, old @wires)
   claim every at, signal in old @signals {
     @signals[at].held == signal.held

@@ -71,6 +71,7 @@ pub proof fn stays_heard(after: Board, before: Board, through: [Bool], filter: I
 pub fn Board.close(edit self, wire: Size) {
   require wire < @render_wire()
   claim not @wires[wire].is_open() and keeps_open_wires(self, old self)
+  claim if @wires[wire].reader is some(reader) { @is_after_step(old self, reader) }
 
   // Any other wire stays open for as long as its reader's signal goes anywhere.
   claim every at, each in old @wires {

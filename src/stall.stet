@@ -6,6 +6,7 @@
 // the longest length, or a loop of empty wires.
 import graph
 import ./board { Board }
+import ./deadlock { is_holding_back }
 
 pub type Activity =
   // Audio went into or out of one of its wires while we were looking.
@@ -141,11 +142,6 @@ spec fn is_to_blame(filters: [Waits], stuck: [Bool], blocker: Blocker) -> Bool {
   blocker.reader < stuck.size
     and stuck[blocker.reader]
     and any waits in filters { waits.blockers.has(blocker) }
-}
-
-spec fn is_holding_back(board: Board, at: Int) -> Bool {
-  wire = board.wires[at]
-  0 < wire.capacity <= wire.buffer.size and board.signals[wire.source].held.size > 0
 }
 
 spec fn has_blocked_reader(board: Board, activities: [Activity], at: Int) -> Bool {

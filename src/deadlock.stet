@@ -1,0 +1,160 @@
+// What a deadlock is, in terms of the wires and of what each filter was seen doing. The claims in
+// src/stall are written in these words. Nothing here runs, or uses the code that it judges.
+import ./board { Board }
+import ./stall { Activity }
+
+// Whether a full wire is holding back a byte that its source has written.
+pub spec fn is_holding_back(board: Board, at: Int) -> Bool {
+  0 <= at < board.wires.size
+    and 0 < board.wires[at].capacity <= board.wires[at].buffer.size
+    and board.signals[board.wires[at].source].held.size > 0
+}
+
+// Whether a filter is asleep on a wire that has nothing to give it.
+pub spec fn waits_to_read(board: Board, activities: [Activity], filter: Int, at: Int) -> Bool {
+  activities.get(filter) is some(:blocked(reads, _))
+    and (any listed in reads { listed == at })
+    and 0 <= at < board.wires.size
+    and board.wires[at].capacity > 0
+    and board.wires[at].buffer.size == 0
+}
+
+// Whether a filter is asleep on its output, and the wires are taking no more of that.
+pub spec fn waits_to_write(board: Board, activities: [Activity], filter: Int) -> Bool {
+  activities.get(filter) is some(:blocked(_, true))
+    and 0 <= filter < board.signals.size
+    and board.signals[filter].held.size > 0
+}
+
+// Whether a filter is asleep until audio moves, and what it writes still counts.
+pub spec fn is_waiting(board: Board, activities: [Activity], filter: Int) -> Bool {
+  0 <= filter < board.signals.size
+    and not board.signals[filter].is_cut_off
+    and not board.signals[filter].has_ended
+    and (waits_to_write(board, activities, filter)
+      or any at in 0..board.wires.size { waits_to_read(board, activities, filter, at) })
+}
+
+// Whether no more of a signal can move until one of the `members` does something.
+pub spec fn is_held_by(board: Board, activities: [Activity], members: [Bool], signal: Int) -> Bool {
+  if not 0 <= signal < board.signals.size { return false }
+  if board.signals[signal].held.size == 0 {
+    return board.signals[signal].is_cut_off or members.get(signal) == true
+  }
+
+  activities.get(signal) is not some(:moving) and any at, wire in board.wires {
+    wire.source == signal
+      and is_holding_back(board, at)
+      and wire.reader is some(reader)
+      and members.get(reader) == true
+  }
+}
+
+// Whether a filter is waiting, and all that could wake it is held by the `members`.
+pub spec fn is_stuck_on(
+  board: Board,
+  activities: [Activity],
+  members: [Bool],
+  filter: Int,
+) -> Bool {
+  is_waiting(board, activities, filter)
+    and (not waits_to_write(board, activities, filter)
+      or is_held_by(board, activities, members, filter))
+    and every at, wire in board.wires {
+      if waits_to_read(board, activities, filter, at) {
+        is_held_by(board, activities, members, wire.source)
+      }
+    }
+}
+
+// The render is waiting for the `members`, and they're waiting for each other. Each also leads to
+// the render by way of the others, or else an outsider could have its wires closed by exiting.
+// `members` has an entry for each filter.
+pub spec fn is_deadlock(board: Board, activities: [Activity], members: [Bool]) -> Bool {
+  render = board.wires[board.wires.size - 1]
+  members.size == board.signals.size
+    and render.buffer.size == 0
+    and is_held_by(board, activities, members, render.source)
+    and every filter, is_member in members {
+      if is_member {
+        is_stuck_on(board, activities, members, filter) and board.is_heard(members, filter)
+      }
+    }
+}
+
+// Whether each filter was seen reading only its own inputs.
+spec fn reads_own_inputs(board: Board, activities: [Activity]) -> Bool {
+  every filter, activity in activities {
+    if activity is :blocked(reads, _) {
+      every at in reads { at < board.wires.size and board.wires[at].reader == filter }
+    }
+  }
+}
+
+// This is why that definition is the right one. Whatever another filter reads, writes or closes,
+// and even if it exits, there's still the same deadlock. So its members don't wake, and the render
+// gets neither another byte nor its end.
+pub proof fn a_deadlock_lasts(
+  after: Board,
+  before: Board,
+  activities: [Activity],
+  members: [Bool],
+  outsider: Size,
+) {
+  require is_deadlock(before, activities, members), reads_own_inputs(before, activities)
+  require members.get(outsider) == false, after.is_after_step(before, outsider)
+  claim is_deadlock(after, activities, members)
+  claim not after.is_drained(after.wires.size - 1)
+
+  // The members are still heard, so their inputs are still open.
+  prove board.spares_inputs_of(after, before, members)
+  prove every filter in 0..members.size {
+    every hops: Size {
+      if before.is_heard_within(members, filter, hops) {
+        after.is_heard_within(members, filter, hops) and after.has_listener(filter)
+      }
+    }
+  } by {
+    board.stays_heard(after, before, members, filter, hops)
+  }
+
+  prove every filter, is_member in members {
+    if is_member {
+      after.is_heard(members, filter) and after.has_listener(filter)
+    }
+  }
+
+  prove every at, wire in before.wires {
+    if wire.is_open() and wire.reader is some(reader) and members[reader] {
+      after.wires[at].is_open()
+    }
+  }
+
+  // A signal that they held hasn't moved.
+  prove every signal in 0..members.size {
+    if is_held_by(before, activities, members, signal) {
+      is_held_by(after, activities, members, signal)
+        and after.signals[signal].held.size == before.signals[signal].held.size
+    }
+  }
+
+  // So each is waiting for just what it was.
+  prove every filter, is_member in members {
+    if is_member {
+      waits_to_write(after, activities, filter) == waits_to_write(before, activities, filter)
+    }
+  }
+
+  prove every filter, is_member in members {
+    every at in 0..before.wires.size {
+      if is_member {
+        waits_to_read(after, activities, filter, at)
+          == waits_to_read(before, activities, filter, at)
+      }
+    }
+  }
+
+  prove every filter, is_member in members {
+    if is_member { is_stuck_on(after, activities, members, filter) }
+  }
+}
