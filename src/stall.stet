@@ -6,7 +6,8 @@
 // the longest length, or a loop of empty wires.
 import graph
 import ./board { Board }
-import ./deadlock { is_holding_back }
+import ./deadlock { is_deadlock, is_holding_back }
+import ./survey { Blocker, Survey, Waits }
 
 pub type Activity =
   // Audio went into or out of one of its wires while we were looking.
@@ -27,24 +28,20 @@ pub type Verdict =
   // Each of these filters is waiting for the next one's signal, and the last for the first's.
   | starved(List<Size>)
 
-// What a filter is waiting for. Any one of `needs` and `is_writing` would wake it.
-data Waits {
-  // The filters whose signals it has run out of.
-  needs: List<Size> = [],
-  is_writing: Bool = false,
-  // The full wires that hold back what it has written. Its signal moves only when they all do.
-  blockers: List<Blocker> = [],
-  // No more of its signal will come, whatever it does.
-  is_cut_off: Bool = false,
-}
-
-data Blocker { wire: Size, reader: Size }
-
-fn Waits.is_blocked(self) -> Bool { @is_writing or not @needs.is_empty() }
-
-// `activities` has an entry for each filter.
+// `activities` has an entry for each filter, and the render has taken all that it was given.
 pub fn diagnose(board: Board, activities: [Activity]) -> Verdict {
-  require activities.size == board.signals.size
+  require activities.size == board.signals.size, board.wires[board.render_wire()].is_empty()
+
+  // Every deadlock is found.
+  claim every members: List<Bool> {
+    if is_deadlock(board, activities, members) { result is not :waiting(_) }
+  }
+
+  // A wire grows only in a deadlock, and only if its reader is part of that.
+  claim if result is :grow(at) {
+    board.wires.get(at)?.reader is some(reader)
+      and any members: List<Bool> { is_deadlock(board, activities, members) and members[reader] }
+  }
 
   // A wire grows or is closed only if it's full, its source has more to give, and its reader is
   // blocked.
@@ -70,10 +67,17 @@ pub fn diagnose(board: Board, activities: [Activity]) -> Verdict {
     }
   }
 
-  filters = all_waits(board, activities)
-  stuck = find_stuck(filters, filters.map(waits => waits.is_blocked()))
+  seen = Survey(board, activities)
+  filters = seen.filters
+  stuck = seen.find_stuck(List.filled(filters.size, true))
   output = board.wires[board.render_wire()].source
-  if not is_dry(filters, stuck, output) {
+  prove every members: List<Bool> {
+    if is_deadlock(board, activities, members) {
+      seen.are_lasting(members) and survey.is_subset(members, stuck)
+    }
+  }
+
+  if not seen.is_dry(stuck, output) {
     return :waiting(waited_for(filters, :deliver(output), _ => true).filter_map(goal => match goal {
       :run(filter) if not filters[filter].is_blocked() => filter
       else => none
@@ -81,18 +85,18 @@ pub fn diagnose(board: Board, activities: [Activity]) -> Verdict {
   }
 
   if find_cut_off(filters, :deliver(output)) is some(signal) { return :too_long(signal) }
-  to_blame = wires_to_blame(filters, stuck, output)
-  for blocker in to_blame {
+  for blocker in wires_to_blame(filters, stuck, output) {
     if find_cut_off(filters, :run(blocker.reader)) is not none { return :close(blocker.wire) }
   }
 
-  if to_blame.is_empty() { return :starved(find_loop(filters, output)) }
-  lasting = find_lasting(board, filters, stuck)
-  if is_dry(filters, lasting, output) {
+  lasting = seen.find_lasting(stuck)
+  if seen.is_dry(lasting, output) {
+    prove is_deadlock(board, activities, lasting)
+
     // Growing the smallest keeps the buffers bounded whenever any sizes would do (Parks, 1995).
-    smallest = wires_to_blame(filters, lasting, output)
-        .min_by(each => board.wires[each.wire].capacity)
-      else panic("the render is waiting behind a full wire")
+    to_blame = wires_to_blame(filters, lasting, output)
+    smallest = to_blame.min_by(blocker => board.wires[blocker.wire].capacity)
+      else return :starved(find_loop(filters, output))
     return :grow(smallest.wire)
   }
 
@@ -153,113 +157,6 @@ spec fn has_blocked_reader(board: Board, activities: [Activity], at: Int) -> Boo
 spec fn is_starved_by(board: Board, activities: [Activity], filter: Int, source: Int) -> Bool {
   0 <= filter < activities.size and activities[filter] is :blocked(reads, _) and any at in reads {
     at < board.wires.size and board.wires[at].source == source and board.wires[at].buffer.size == 0
-  }
-}
-
-// Whether `waits` says nothing of a filter that the board and its activity don't bear out.
-spec fn is_borne_out(board: Board, activities: [Activity], filter: Int, waits: Waits) -> Bool {
-  0 <= filter < activities.size
-    and waits.is_cut_off == board.signals[filter].is_cut_off
-    and (activities[filter] is :blocked(_, _) or not waits.is_blocked())
-    and (every source in waits.needs { is_starved_by(board, activities, filter, source) })
-    and every blocker in waits.blockers {
-      blocker.wire < board.wires.size
-        and is_holding_back(board, blocker.wire)
-        and board.wires[blocker.wire].reader == blocker.reader
-    }
-}
-
-fn all_waits(board: Board, activities: [Activity]) -> List<Waits> {
-  claim result.size == activities.size
-  claim every filter, waits in result { is_borne_out(board, activities, filter, waits) }
-
-  List.filled_by(activities.size, filter => waits_of(board, activities, filter))
-}
-
-fn waits_of(board: Board, activities: [Activity], filter: Size) -> Waits {
-  claim is_borne_out(board, activities, filter, result)
-
-  activity = activities[filter]
-  var waits = Waits { is_cut_off: board.signals[filter].is_cut_off }
-  if waits.is_cut_off or activity is :moving { return waits }
-  if not board.signals[filter].held.is_empty() {
-    for at, wire in board.wires {
-      if wire.source == filter and wire.is_full() {
-        // The render takes whatever it's given, so its wire is about to move.
-        reader = wire.reader else continue
-        waits.blockers.push(Blocker { wire: at, reader })
-      }
-    }
-
-    if waits.blockers.is_empty() { return waits }
-  }
-
-  // A filter that polls lists pipes that it may not be waiting for. Only these can be holding it.
-  if activity is :blocked(reads, writes) {
-    waits.is_writing = writes and not waits.blockers.is_empty()
-    for at in reads {
-      if board.wires[at].is_empty() { waits.needs.push(board.wires[at].source) }
-    }
-  }
-
-  waits
-}
-
-fn is_jammed(filters: [Waits], stuck: [Bool], filter: Size) -> Bool {
-  filters[filter].blockers.any(blocker => stuck[blocker.reader])
-}
-
-// Whether no more of a filter's signal can come.
-fn is_dry(filters: [Waits], stuck: [Bool], filter: Size) -> Bool {
-  if filters[filter].blockers.is_empty() {
-    stuck[filter] or filters[filter].is_cut_off
-  } else {
-    is_jammed(filters, stuck, filter)
-  }
-}
-
-fn cannot_wake(filters: [Waits], stuck: [Bool], filter: Size) -> Bool {
-  waits = filters[filter]
-  waits.needs.all(source => is_dry(filters, stuck, source))
-    and (not waits.is_writing or is_jammed(filters, stuck, filter))
-}
-
-// Supposes that all the suspects are stuck, and then clears those that another filter could wake.
-fn find_stuck(filters: [Waits], suspects: [Bool]) -> List<Bool> {
-  claim result.size == suspects.size
-  claim every at, is_stuck in result {
-    if is_stuck { suspects[at] }
-  }
-
-  var stuck = copy suspects
-  loop {
-    var has_changed = false
-    for filter in 0..filters.size {
-      if stuck[filter] and not cannot_wake(filters, stuck, filter) {
-        stuck[filter] = false
-        has_changed = true
-      }
-    }
-
-    if not has_changed { return stuck }
-  }
-}
-
-// If a stuck filter is only heard by way of one that isn't stuck, that one may yet exit. The stuck
-// one's wires would then be closed, and needn't have grown. That may free others, which may exit in
-// turn. This returns the stuck filters that no such exit can affect.
-fn find_lasting(board: Board, filters: [Waits], stuck: [Bool]) -> List<Bool> {
-  claim result.size == stuck.size
-  claim every at, is_lasting in result {
-    if is_lasting { stuck[at] }
-  }
-
-  var lasting = copy stuck
-  loop {
-    is_heard = board.heard_through(lasting)
-    heard = List.filled_by(lasting.size, at => lasting[at] and is_heard[at])
-    if heard == lasting { return lasting }
-    lasting = find_stuck(filters, heard)
   }
 }
 
