@@ -2,6 +2,7 @@
 // src/stall are written in these words. Nothing here runs, or uses the code that it judges.
 import ./board { Board }
 import ./stall { Activity }
+import ./survey { Goal }
 
 // Whether a full wire is holding back a byte that its source has written.
 pub spec fn is_holding_back(board: Board, at: Int) -> Bool {
@@ -157,4 +158,89 @@ pub proof fn a_deadlock_lasts(
   prove every filter, is_member in members {
     if is_member { is_stuck_on(after, activities, members, filter) }
   }
+}
+
+// Whether `goal` is waiting directly for `next`.
+pub spec fn waits_for(board: Board, activities: [Activity], goal: Goal, next: Goal) -> Bool {
+  match (goal, next) {
+    (:run(filter), :deliver(signal)) => (signal == filter
+        and waits_to_write(board, activities, filter))
+      or any at, wire in board.wires {
+        wire.source == signal and waits_to_read(board, activities, filter, at)
+      }
+    (:deliver(signal), :run(filter)) => {
+      is_jammed = activities.get(signal) is not some(:moving) and any at, wire in board.wires {
+        wire.source == signal and is_holding_back(board, at) and wire.reader is not none
+      }
+
+      if is_jammed {
+        any at, wire in board.wires {
+          wire.source == signal and is_holding_back(board, at) and wire.reader == filter
+        }
+      } else {
+        filter == signal and board.signals.get(signal)?.is_cut_off == false
+      }
+    }
+    else => false
+  }
+}
+
+// Whether a chain of at most `hops` waits leads from `start` to `goal`.
+pub spec fn depends_within(
+  board: Board,
+  activities: [Activity],
+  start: Goal,
+  goal: Goal,
+  hops: Int,
+) -> Bool {
+  decreases max(hops, 0)
+
+  goal == start
+    or (hops > 0 and any earlier: Goal {
+      waits_for(board, activities, earlier, goal)
+        and depends_within(board, activities, start, earlier, hops - 1)
+    })
+}
+
+pub spec fn depends_on(board: Board, activities: [Activity], start: Goal, goal: Goal) -> Bool {
+  any hops: Size { depends_within(board, activities, start, goal, hops) }
+}
+
+// Whether all of a signal has been passed on, and any more would have to come from the `members`.
+pub spec fn has_run_out(board: Board, members: [Bool], signal: Int) -> Bool {
+  board.signals.get(signal) is some(found)
+    and found.held.size == 0
+    and (found.is_cut_off or members.get(signal) == true)
+}
+
+// Whether the `members` are waiting only to read, and only from each other or from cut-off signals.
+pub spec fn are_starving(board: Board, activities: [Activity], members: [Bool]) -> Bool {
+  every filter, is_member in members {
+    if is_member {
+      is_waiting(board, activities, filter)
+        and not waits_to_write(board, activities, filter)
+        and every at, wire in board.wires {
+          if waits_to_read(board, activities, filter, at) {
+            has_run_out(board, members, wire.source)
+          }
+        }
+    }
+  }
+}
+
+// Whether a goal can never be met, and no larger buffer would help.
+pub spec fn is_hopeless(board: Board, activities: [Activity], goal: Goal) -> Bool {
+  any members: List<Bool> {
+    are_starving(board, activities, members) and match goal {
+      :run(filter) => members.get(filter) == true
+      :deliver(signal) => has_run_out(board, members, signal)
+    }
+  }
+}
+
+// Whether a goal can never be met, and is waiting for more of this signal, which has been cut off.
+pub spec fn needs_more_of(board: Board, activities: [Activity], goal: Goal, signal: Size) -> Bool {
+  board.signals.get(signal)?.is_cut_off == true
+    and depends_on(board, activities, goal, :deliver(signal))
+    and is_hopeless(board, activities, goal)
 }

@@ -4,10 +4,9 @@
 // If the render depends on one, there's a deadlock. Following the waits from the render then finds
 // a full wire, which can grow, or else what no buffer would help: a signal that has been cut off at
 // the longest length, or a loop of empty wires.
-import graph
 import ./board { Board }
-import ./deadlock { is_deadlock, is_holding_back }
-import ./survey { Blocker, Survey, Waits }
+import ./deadlock { depends_on, is_deadlock, is_holding_back, is_hopeless, needs_more_of }
+import ./survey { Goal, Survey, Waits }
 
 pub type Activity =
   // Audio went into or out of one of its wires while we were looking.
@@ -32,6 +31,8 @@ pub type Verdict =
 pub fn diagnose(board: Board, activities: [Activity]) -> Verdict {
   require activities.size == board.signals.size, board.wires[board.render_wire()].is_empty()
 
+  spec render = Goal.deliver(board.wires[board.wires.size - 1].source)
+
   // Every deadlock is found.
   claim every members: List<Bool> {
     if is_deadlock(board, activities, members) { result is not :waiting(_) }
@@ -43,17 +44,24 @@ pub fn diagnose(board: Board, activities: [Activity]) -> Verdict {
       and any members: List<Bool> { is_deadlock(board, activities, members) and members[reader] }
   }
 
-  // A wire grows or is closed only if it's full, its source has more to give, and its reader is
-  // blocked.
+  // A wire grows or is closed only if it's full, its source has more to give, its reader is
+  // blocked, and the render is waiting for its signal.
   claim if result is :grow(at) | :close(at) {
     at < board.wires.size
       and is_holding_back(board, at)
       and has_blocked_reader(board, activities, at)
+      and depends_on(board, activities, render, :deliver(board.wires[at].source))
   }
 
-  claim if result is :too_long(signal) {
-    signal < board.signals.size and board.signals[signal].is_cut_off
+  // A wire is closed only if its reader can never go on, and is waiting for a cut-off signal.
+  claim if result is :close(at) {
+    board.wires.get(at)?.reader is some(reader)
+      and any signal: Size { needs_more_of(board, activities, :run(reader), signal) }
   }
+
+  // The render is given up only if it can never go on, and no larger buffer would help.
+  claim if result is :too_long(signal) { needs_more_of(board, activities, render, signal) }
+  claim if result is :starved(_) { is_hopeless(board, activities, render) }
 
   // A loop is called starved only if every filter in it is blocked on an empty wire from the next.
   claim if result is :starved(members) {
@@ -69,7 +77,8 @@ pub fn diagnose(board: Board, activities: [Activity]) -> Verdict {
 
   seen = Survey(board, activities)
   filters = seen.filters
-  stuck = seen.find_stuck(List.filled(filters.size, true))
+  everyone = List.filled(filters.size, true)
+  stuck = seen.find_stuck(everyone)
   output = board.wires[board.render_wire()].source
   prove every members: List<Bool> {
     if is_deadlock(board, activities, members) {
@@ -78,15 +87,15 @@ pub fn diagnose(board: Board, activities: [Activity]) -> Verdict {
   }
 
   if not seen.is_dry(stuck, output) {
-    return :waiting(waited_for(filters, :deliver(output), _ => true).filter_map(goal => match goal {
+    return :waiting(seen.waited_for(:deliver(output), everyone).filter_map(goal => match goal {
       :run(filter) if not filters[filter].is_blocked() => filter
       else => none
     }))
   }
 
-  if find_cut_off(filters, :deliver(output)) is some(signal) { return :too_long(signal) }
-  for blocker in wires_to_blame(filters, stuck, output) {
-    if find_cut_off(filters, :run(blocker.reader)) is not none { return :close(blocker.wire) }
+  if seen.find_cut_off(stuck, :deliver(output)) is some(signal) { return :too_long(signal) }
+  for blocker in seen.wires_to_blame(stuck, :deliver(output)) {
+    if seen.find_cut_off(stuck, :run(blocker.reader)) is not none { return :close(blocker.wire) }
   }
 
   lasting = seen.find_lasting(stuck)
@@ -94,7 +103,7 @@ pub fn diagnose(board: Board, activities: [Activity]) -> Verdict {
     prove is_deadlock(board, activities, lasting)
 
     // Growing the smallest keeps the buffers bounded whenever any sizes would do (Parks, 1995).
-    to_blame = wires_to_blame(filters, lasting, output)
+    to_blame = seen.wires_to_blame(lasting, :deliver(output))
     smallest = to_blame.min_by(blocker => board.wires[blocker.wire].capacity)
       else return :starved(find_loop(filters, output))
     return :grow(smallest.wire)
@@ -110,44 +119,6 @@ pub fn diagnose(board: Board, activities: [Activity]) -> Verdict {
   :waiting(busy)
 }
 
-// Returns the nearest cut-off signal that a stuck goal is waiting for. Returns none if the goal is
-// waiting behind a full wire too, since it may get by without that signal once the wire has grown.
-fn find_cut_off(filters: [Waits], stuck_goal: Goal) -> Size? {
-  claim if result is some(signal) { signal < filters.size and filters[signal].is_cut_off }
-
-  // This only saves the search.
-  if not filters.any(waits => waits.is_cut_off) { return none }
-  var found: Size? = none
-  for goal in waited_for(filters, stuck_goal, _ => false) {
-    :deliver(signal) = goal else continue
-    if not filters[signal].blockers.is_empty() { return none }
-    if found is none and filters[signal].is_cut_off { found = signal }
-  }
-
-  found
-}
-
-// Returns the full wires that the output is waiting behind, and whose readers are stuck.
-fn wires_to_blame(filters: [Waits], stuck: [Bool], output: Size) -> List<Blocker> {
-  claim every blocker in result { is_to_blame(filters, stuck, blocker) }
-
-  var found = List<Blocker>()
-  for goal in waited_for(filters, :deliver(output), reader => stuck[reader]) {
-    :deliver(filter) = goal else continue
-    for blocker in filters[filter].blockers {
-      if stuck[blocker.reader] { found.push(blocker) }
-    }
-  }
-
-  found
-}
-
-spec fn is_to_blame(filters: [Waits], stuck: [Bool], blocker: Blocker) -> Bool {
-  blocker.reader < stuck.size
-    and stuck[blocker.reader]
-    and any waits in filters { waits.blockers.has(blocker) }
-}
-
 spec fn has_blocked_reader(board: Board, activities: [Activity], at: Int) -> Bool {
   board.wires[at].reader is some(reader)
     and reader < activities.size
@@ -158,30 +129,6 @@ spec fn is_starved_by(board: Board, activities: [Activity], filter: Int, source:
   0 <= filter < activities.size and activities[filter] is :blocked(reads, _) and any at in reads {
     at < board.wires.size and board.wires[at].source == source and board.wires[at].buffer.size == 0
   }
-}
-
-// Something that has to happen: a filter has to run, or more of its signal has to be delivered.
-type Goal = run(Size) | deliver(Size)
-
-// All that a goal is waiting for, nearest first. It goes through a full wire only if `follows` is
-// true of its reader.
-fn waited_for(filters: [Waits], start: Goal, follows: fn(Size) -> Bool) -> List<Goal> {
-  graph
-    .reachable([start], goal => match goal {
-      :deliver(filter) if filters[filter].is_cut_off => []
-      :deliver(filter) if filters[filter].blockers.is_empty() => [Goal.run(filter)]
-      :deliver(filter) => {
-        filters[filter].blockers
-          .filter(each => follows(each.reader))
-          .map(each => Goal.run(each.reader))
-      }
-      :run(filter) => {
-        var goals = filters[filter].needs.map(source => Goal.deliver(source))
-        if filters[filter].is_writing { goals.push(:deliver(filter)) }
-        goals
-      }
-    })
-    .keys()
 }
 
 // Follows empty wires back from the output until they come round.

@@ -1,7 +1,10 @@
 // Who is waiting for whom, at one check of a stalled render.
+part chains
+
 import ./board { Board }
 import ./deadlock {
-  is_held_by, is_holding_back, is_stuck_on, is_waiting, waits_to_read, waits_to_write,
+  are_starving, depends_on, depends_within, has_run_out, is_held_by, is_holding_back, is_hopeless,
+  is_stuck_on, is_waiting, needs_more_of, waits_for, waits_to_read, waits_to_write,
 }
 import ./stall { Activity }
 
@@ -21,6 +24,9 @@ pub data Waits {
 pub data Blocker { wire: Size, reader: Size }
 
 pub fn Waits.is_blocked(self) -> Bool { @is_writing or not @needs.is_empty() }
+
+// Something that has to happen: a filter has to run, or more of its signal has to be delivered.
+pub type Goal = run(Size) | deliver(Size)
 
 pub type Survey {
   pub readonly board: read Board,

@@ -1,0 +1,203 @@
+// Follows the waits from one filter to the next.
+part of survey
+
+// All that a goal is waiting for, nearest first. It goes through a full wire only if its reader is
+// one of the `members`.
+pub fn Survey.waited_for(self, start: Goal, members: [Bool]) -> List<Goal> {
+  require members.size == @filters.size
+  claim result.has(start)
+  claim every goal in result { @has_causes_of(result, goal) }
+  claim every goal in result { depends_on(@board, @activities, start, goal) }
+  claim if @are_stuck(members) and @is_held_up(members, start) {
+    every goal in result { @is_held_up(members, goal) }
+  }
+
+  var goals: List<Goal> = [start], known = Set.of([start]), done = 0
+  while done < goals.size {
+    invariant done <= goals.size and goals.has(start) and @is_chain(members, start, goals)
+    invariant every goal: Goal { known.has(goal) == goals.has(goal) }
+    invariant every goal in goals[..done] { @has_causes_of(goals, goal) }
+
+    causes = @next_goals(goals[done], members)
+    spec earlier = goals
+    for at, cause in causes {
+      invariant earlier.is_prefix_of(goals) and @is_chain(members, start, goals)
+      invariant every goal: Goal { known.has(goal) == goals.has(goal) }
+      invariant every goal in causes[..at] { goals.has(goal) }
+
+      if known.has(cause) { continue }
+      known.add(cause)
+      goals.push(cause)
+    }
+
+    prove every goal in earlier { goals.has(goal) }
+    prove @has_causes_of(goals, goals[done])
+    prove every goal in earlier[..done] { @has_causes_of(goals, goal) }
+    done += 1
+  }
+
+  prove @is_chain(members, start, goals)
+  prove every at, goal in goals {
+    depends_within(@board, @activities, start, goal, at)
+      and (not (@are_stuck(members) and @is_held_up(members, start)) or @is_held_up(members, goal))
+  } by {
+    along_chain(self, members, start, goals, at, at)
+  }
+
+  goals
+}
+
+fn Survey.next_goals(self, goal: Goal, members: [Bool]) -> List<Goal> {
+  require members.size == @filters.size
+  claim every next in result { @follows(members, goal, next) }
+  claim @has_causes_of(result, goal)
+
+  match goal {
+    :deliver(filter) if @filters[filter].is_cut_off => []
+    :deliver(filter) if @filters[filter].blockers.is_empty() => [Goal.run(filter)]
+    :deliver(filter) => {
+      @filters[filter].blockers
+        .filter(each => members[each.reader])
+        .map(each => Goal.run(each.reader))
+    }
+    :run(filter) => {
+      var goals = @filters[filter].needs.map(source => Goal.deliver(source))
+      if @filters[filter].is_writing { goals.push(:deliver(filter)) }
+      goals
+    }
+  }
+}
+
+// Whether `goals` has all that a goal is waiting for, unless that's a full wire's reader.
+pub spec fn Survey.has_causes_of(self, goals: [Goal], goal: Goal) -> Bool {
+  match goal {
+    :deliver(signal) => signal < @filters.size
+      and (@filters[signal].is_cut_off or @filters[signal].has_backlog or goals.has(:run(signal)))
+    :run(filter) => filter < @filters.size
+      and (not @filters[filter].is_writing or goals.has(:deliver(filter)))
+      and every source in @filters[filter].needs { goals.has(:deliver(source)) }
+  }
+}
+
+// Whether a goal can't be met until one of the `members` does something.
+pub spec fn Survey.is_held_up(self, members: [Bool], goal: Goal) -> Bool {
+  match goal {
+    :run(filter) => members.get(filter) == true
+    :deliver(signal) => is_held_by(@board, @activities, members, signal)
+  }
+}
+
+spec fn Survey.follows(self, members: [Bool], goal: Goal, next: Goal) -> Bool {
+  waits_for(@board, @activities, goal, next)
+    and (not (@are_stuck(members) and @is_held_up(members, goal)) or @is_held_up(members, next))
+}
+
+spec fn Survey.is_chain(self, members: [Bool], start: Goal, goals: [Goal]) -> Bool {
+  every at, goal in goals {
+    goal == start or any earlier in 0..at { @follows(members, goals[earlier], goal) }
+  }
+}
+
+proof fn along_chain(
+  seen: Survey,
+  members: [Bool],
+  start: Goal,
+  goals: [Goal],
+  index: Int,
+  hops: Int,
+) {
+  require seen.is_chain(members, start, goals), 0 <= index < goals.size, index <= hops
+  decreases index
+  claim depends_within(seen.board, seen.activities, start, goals[index], hops)
+  claim if seen.are_stuck(members) and seen.is_held_up(members, start) {
+    seen.is_held_up(members, goals[index])
+  }
+
+  prove every earlier in 0..index {
+    depends_within(seen.board, seen.activities, start, goals[earlier], hops - 1)
+      and (not (seen.are_stuck(members) and seen.is_held_up(members, start))
+        or seen.is_held_up(members, goals[earlier]))
+  } by {
+    along_chain(seen, members, start, goals, earlier, hops - 1)
+  }
+}
+
+// Returns the full wires that a stuck goal is waiting behind, and whose readers are stuck too.
+pub fn Survey.wires_to_blame(self, stuck: [Bool], start: Goal) -> List<Blocker> {
+  require stuck.size == @filters.size
+  proved require @are_stuck(stuck), @is_held_up(stuck, start)
+  claim every blocker in result { @is_to_blame(stuck, start, blocker) }
+  claim if result.is_empty() { is_hopeless(@board, @activities, start) }
+
+  var found = List<Blocker>()
+  goals = @waited_for(start, stuck)
+  for at, goal in goals {
+    invariant every blocker in found { @is_to_blame(stuck, start, blocker) }
+    invariant if found.is_empty() {
+      every done in 0..at {
+        if goals[done] is :deliver(signal) { not @filters[signal].has_backlog }
+      }
+    }
+
+    :deliver(signal) = goal else continue
+    found.append(@filters[signal].blockers.filter(blocker => stuck[blocker.reader]))
+  }
+
+  proof if found.is_empty() { without_backlog(self, stuck, goals, start) }
+  found
+}
+
+// If stuck goals wait only for each other, and none for a full wire, the filters among them starve.
+proof fn without_backlog(seen: Survey, stuck: [Bool], goals: [Goal], start: Goal) {
+  require seen.are_stuck(stuck), goals.has(start)
+  require every goal in goals {
+    seen.has_causes_of(goals, goal)
+      and seen.is_held_up(stuck, goal)
+      and not (goal is :deliver(signal) and seen.filters[signal].has_backlog)
+  }
+
+  claim is_hopeless(seen.board, seen.activities, start)
+
+  members = range_list(0, seen.filters.size)
+    .map(filter => any goal in goals { goal is :run(each) and each == filter })
+  prove every goal in goals {
+    match goal {
+      :deliver(signal) => has_run_out(seen.board, members, signal)
+      :run(filter) => members[filter]
+        and is_waiting(seen.board, seen.activities, filter)
+        and not waits_to_write(seen.board, seen.activities, filter)
+    }
+  }
+
+  prove every goal in goals {
+    if goal is :run(filter) {
+      every source in seen.filters[filter].needs { has_run_out(seen.board, members, source) }
+    }
+  }
+
+  prove are_starving(seen.board, seen.activities, members)
+}
+
+pub spec fn Survey.is_to_blame(self, stuck: [Bool], start: Goal, blocker: Blocker) -> Bool {
+  stuck.get(blocker.reader) == true
+    and is_holding_back(@board, blocker.wire)
+    and @board.wires[blocker.wire].reader == blocker.reader
+    and depends_on(@board, @activities, start, :deliver(@board.wires[blocker.wire].source))
+}
+
+// Returns the nearest cut-off signal that a stuck goal is waiting for. Returns none if the goal is
+// waiting behind a full wire too, since it may get by without that signal once the wire has grown.
+pub fn Survey.find_cut_off(self, stuck: [Bool], start: Goal) -> Size? {
+  require stuck.size == @filters.size
+  proved require @are_stuck(stuck), @is_held_up(stuck, start)
+  claim if result is some(signal) { needs_more_of(@board, @activities, start, signal) }
+
+  // This only saves the search.
+  if not @filters.any(waits => waits.is_cut_off) { return none }
+  if not @wires_to_blame(stuck, start).is_empty() { return none }
+  for goal in @waited_for(start, stuck) {
+    if goal is :deliver(signal) and @filters[signal].is_cut_off { return signal }
+  }
+
+  none
+}
