@@ -243,6 +243,8 @@ pub fn Board.render_wire(self) -> Size { @wires.size - 1 }
 
 // The wires that a filter reads, in the order of its inputs.
 pub fn Board.inputs_of(self, reader: Size) -> List<Size> {
+  claim every at in result { at < @wires.size and @wires[at].reader == reader }
+
   var inputs = List<Size>()
   for at, wire in @wires {
     if wire.reader == reader { inputs.push(at) }

@@ -50,6 +50,13 @@ type Runner {
 
 // Passes the whole render to `emit`, or fails. Either way, no process is left when it ends.
 pub fn render<E>(patch: Patch, options: Options, emit: fn([u8]) fails E) {
+  claim before Board.new(wired, capacity, ceiling, longest) {
+    identical(wired, patch)
+      and capacity == options.capacity
+      and ceiling == options.ceiling
+      and longest == options.limit?.bytes
+  }
+
   claim after Runner.run returned _ { process.stop_all called }
   claim after Runner.run failed _ { process.stop_all called }
   claim if succeeds { Runner.run returned _ and Runner.run never failed }
@@ -58,6 +65,9 @@ pub fn render<E>(patch: Patch, options: Options, emit: fn([u8]) fails E) {
   claim never uses Board.receive except [Runner.collect]
   claim never uses Board.end_signal except [Runner.collect]
   claim never uses Board.deliver except [Runner.feed, Runner.drain_render]
+  claim never uses Board.grow except [Runner.check]
+  claim never uses Runner.close except [Runner.collect, Runner.feed]
+  claim never uses Board.close except [Board.new, Board.receive, Runner.close, Runner.check]
 
   // An interrupt counts even if it comes while the filters are being stopped.
   claim if succeeds {
@@ -183,6 +193,13 @@ fn Runner.collect(edit self, filter: Size) -> Bool {
     source == filter and last FilterProcess.is_finished returned true
   }
 
+  claim before Runner.close(_, wire) {
+    last FilterProcess.check_exit returned true
+      and last Board.inputs_of(_, reader) returned inputs
+      and reader == filter
+      and inputs.has(wire)
+  }
+
   // Just what was read is passed on, and as this filter's.
   claim before Board.receive(_, source, bytes) {
     source == filter and any FilterProcess.read(_, _, read) returned _ { read == bytes }
@@ -258,6 +275,8 @@ fn Runner.feed(edit self, wire: Size, pipes: Path) -> Bool {
 }
 
 fn Runner.close(edit self, wire: Size) {
+  claim before Board.close(_, at) { at == wire }
+
   @inlets[wire] = :closed
   if not @board.wires[wire].is_open() { return }
   @board.close(wire)

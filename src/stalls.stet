@@ -35,6 +35,30 @@ fn QuietSpell.schedule_check(edit self, last_took: Duration) {
 // Looks at every filter, tries every pipe, and looks again. A filter that slept all the while, and
 // whose wires didn't move, was blocked on the wires as they are now.
 fn Runner.check(edit self, edit quiet: QuietSpell, pipes: Path) {
+  // The verdict is carried out on the board that it was given for.
+  claim before Board.grow(now, wire) {
+    last stall.diagnose(then, _) returned :grow(chosen) and chosen == wire and identical(then, now)
+  }
+
+  claim before Board.close(_, wire) {
+    if stall.diagnose called {
+      last stall.diagnose returned :close(chosen) and chosen == wire
+    }
+  }
+
+  claim if succeeds {
+    after stall.diagnose(_, _) returned verdict {
+      match verdict {
+        :waiting(_) => true
+        :grow(wire) => Board.grow(_, wire) returned true
+        :close(wire) => Board.close(_, wire) called
+        :too_long(_) | :starved(_) => false
+      }
+    }
+  }
+
+  claim Board.grow.calls.size <= 1
+
   started = Clock.monotonic()
   before = List.filled_by(@processes.size, filter => @look(filter))
   @note_empty_pipes(before, started)
