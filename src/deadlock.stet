@@ -160,6 +160,31 @@ pub proof fn a_deadlock_lasts(
   }
 }
 
+// Nor is that definition too narrow. If the filters at both ends of every open wire are waiting,
+// and all lead to the render, they're in a deadlock.
+pub proof fn a_standstill_is_a_deadlock(now: Board, activities: [Activity], members: [Bool]) {
+  require members.size == now.signals.size, now.wires[now.wires.size - 1].buffer.size == 0
+  require every wire in now.wires {
+    if wire.is_open() {
+      members[wire.source] and members[wire.reader else wire.source]
+    }
+  }
+
+  require every filter, is_member in members {
+    if is_member {
+      is_waiting(now, activities, filter) and now.is_heard(members, filter)
+    }
+  }
+
+  claim is_deadlock(now, activities, members)
+
+  prove every filter, is_member in members {
+    if is_member {
+      now.has_listener(filter) and is_held_by(now, activities, members, filter)
+    }
+  }
+}
+
 // Whether `goal` is waiting directly for `next`.
 pub spec fn waits_for(board: Board, activities: [Activity], goal: Goal, next: Goal) -> Bool {
   match (goal, next) {
