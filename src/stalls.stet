@@ -35,6 +35,11 @@ fn QuietSpell.schedule_check(edit self, last_took: Duration) {
 // Looks at every filter, tries every pipe, and looks again. A filter that slept all the while, and
 // whose wires didn't move, was blocked on the wires as they are now.
 fn Runner.check(edit self, edit quiet: QuietSpell, pipes: Path) {
+  // Every pipe is tried between the two looks, and the verdict rests on what those saw.
+  claim before Runner.pump { Runner.look.calls.size == old @processes.size }
+  claim before Runner.activities { Runner.pump returned _ }
+  claim before stall.diagnose(_, given) { last Runner.activities returned seen and seen == given }
+
   // The verdict is carried out on the board that it was given for.
   claim before Board.grow(now, wire) {
     last stall.diagnose(then, _) returned :grow(chosen) and chosen == wire and identical(then, now)
@@ -137,20 +142,72 @@ fn Runner.look(self, filter: Size) -> Sighting? {
 }
 
 // Takes the second look at each filter that had no excuse at the first.
-fn Runner.activities(self, before: [Sighting?]) -> List<Activity> {
-  var is_moving = List.filled_by(before.size, filter => @stirred.has(filter))
-  for wire in @board.wires {
+fn Runner.activities(self, firsts: [Sighting?]) -> List<Activity> {
+  // A filter is blocked only if its wires didn't move, and `look_again` says so.
+  claim every filter, activity in result {
+    if activity is :blocked(_, _) { not @has_moved(filter) }
+  }
+
+  claim result.size == firsts.size
+  claim before Runner.look_again(_, filter, first) {
+    filter < firsts.size and firsts[filter] == first
+  }
+
+  claim every filter, activity in result {
+    activity is :moving or Runner.look_again(_, filter) returned activity
+  }
+
+  is_moving = @moving_filters(firsts.size)
+  var activities = List<Activity>()
+  for filter, first in firsts {
+    activities.push(if is_moving[filter] { :moving } else { @look_again(filter, first) })
+  }
+
+  activities
+}
+
+fn Runner.moving_filters(self, count: Size) -> List<Bool> {
+  claim result.size == count
+  claim every filter, is_moving in result { is_moving or not @has_moved(filter) }
+
+  var is_moving = List.filled_by(count, filter => @stirred.has(filter))
+  for at, wire in @board.wires {
+    invariant every filter in 0..count { is_moving[filter] or not @stirred.has(filter) }
+    invariant every done in @board.wires[..at] {
+      if done.is_open() and @stirred.has(done.source) and done.reader is some(reader) {
+        is_moving.get(reader) == true
+      }
+    }
+
     if wire.is_open() and @stirred.has(wire.source) and wire.reader is some(reader) {
       is_moving[reader] = true
     }
   }
 
-  List.filled_by(before.size, filter => {
-    if is_moving[filter] { return Activity.moving }
-    sighting = before[filter] else return Activity.busy
-    is_blocked = sighting.excuse is none and @look(filter) == sighting
-    if is_blocked { :blocked(sighting.reads, sighting.writes) } else { :busy }
-  })
+  is_moving
+}
+
+// Whether a filter's own signal has moved since the check began, or one that it reads.
+spec fn Runner.has_moved(self, filter: Size) -> Bool {
+  @stirred.has(filter) or any wire in @board.wires {
+    wire.is_open() and wire.reader == filter and @stirred.has(wire.source)
+  }
+}
+
+fn Runner.look_again(self, filter: Size, first: Sighting?) -> Activity {
+  // A filter is blocked only if the second look finds it just as the first did.
+  claim if result is :blocked(reads, writes) {
+    first is some(seen)
+      and seen.excuse is none
+      and seen.reads == reads
+      and seen.writes == writes
+      and last Runner.look(_, filter) returned second
+      and second == first
+  }
+
+  sighting = first else return :busy
+  is_blocked = sighting.excuse is none and @look(filter) == sighting
+  if is_blocked { :blocked(sighting.reads, sighting.writes) } else { :busy }
 }
 
 // The render is complete, but a filter that fed it may be just about to fail. So give those that
