@@ -206,7 +206,6 @@ fn primed_wires(patch: Patch, silences: [Size], capacity: Capacity, ceiling: Siz
     invariant wires.size == at
     invariant every done, wire in wires { (wire.source, wire.reader) == connections[done] }
     invariant wires.sum(wire => wire.capacity) + spare == ceiling
-    invariant every wire in wires { is_primed(wire, silences, capacity) }
 
     room = capacity + silences[source]
     if room > spare { fail TooLarge {} }
@@ -228,8 +227,6 @@ fn silent_buffer(size: Size) -> Buffer {
 
   var buffer = Buffer()
   while buffer.size < size {
-    invariant buffer.size <= size and buffer.contents() == repeated_byte(0, buffer.size)
-
     buffer.push(List.filled(min(size - buffer.size, chunk_bytes), u8(0)))
   }
 

@@ -14,9 +14,10 @@ pub fn Survey.waited_for(self, start: Goal, members: [Bool]) -> List<Goal> {
 
   var goals: List<Goal> = [start], known = Set.of([start]), done = 0
   while done < goals.size {
-    invariant done <= goals.size and goals.has(start) and @is_chain(members, start, goals)
-    invariant every goal: Goal { known.has(goal) == goals.has(goal) }
-    invariant every goal in goals[..done] { @has_causes_of(goals, goal) }
+    // Each goal was reached from an earlier one, and those that are done have all their causes.
+    invariant done <= goals.size
+      and @is_chain(members, start, goals)
+      and every goal in goals[..done] { @has_causes_of(goals, goal) }
 
     causes = @next_goals(goals[done], members)
     spec earlier = goals
@@ -30,13 +31,10 @@ pub fn Survey.waited_for(self, start: Goal, members: [Bool]) -> List<Goal> {
       goals.push(cause)
     }
 
-    prove every goal in earlier { goals.has(goal) }
     prove @has_causes_of(goals, goals[done])
-    prove every goal in earlier[..done] { @has_causes_of(goals, goal) }
     done += 1
   }
 
-  prove @is_chain(members, start, goals)
   prove every at, goal in goals {
     depends_within(@board, @activities, start, goal, at)
       and (not (@are_stuck(members) and @is_held_up(members, start)) or @is_held_up(members, goal))

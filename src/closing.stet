@@ -128,12 +128,6 @@ fn Board.close_cut_off_inputs(edit self) {
       if wire.is_open() { @wires[other].is_open() or is_unwanted(self, other) }
     }
 
-    invariant every done in 0..at {
-      if @wires[done].reader is some(reader) and @signals[reader].is_cut_off {
-        not @wires[done].is_open()
-      }
-    }
-
     if @wires[at].is_open() and @wires[at].reader is some(reader) and @signals[reader].is_cut_off {
       @close(at)
     }

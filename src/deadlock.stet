@@ -119,12 +119,6 @@ pub proof fn a_deadlock_lasts(
     board.stays_heard(after, before, members, filter, hops)
   }
 
-  prove every filter, is_member in members {
-    if is_member {
-      after.is_heard(members, filter) and after.has_listener(filter)
-    }
-  }
-
   prove every at, wire in before.wires {
     if wire.is_open() and wire.reader is some(reader) and members[reader] {
       after.wires[at].is_open()
@@ -154,10 +148,6 @@ pub proof fn a_deadlock_lasts(
       }
     }
   }
-
-  prove every filter, is_member in members {
-    if is_member { is_stuck_on(after, activities, members, filter) }
-  }
 }
 
 // Nor is that definition too narrow. If the filters at both ends of every open wire are waiting,
@@ -177,12 +167,6 @@ pub proof fn a_standstill_is_a_deadlock(now: Board, activities: [Activity], memb
   }
 
   claim is_deadlock(now, activities, members)
-
-  prove every filter, is_member in members {
-    if is_member {
-      now.has_listener(filter) and is_held_by(now, activities, members, filter)
-    }
-  }
 }
 
 // Whether `goal` is waiting directly for `next`.

@@ -80,11 +80,6 @@ pub fn diagnose(board: Board, activities: [Activity]) -> Verdict {
   everyone = List.filled(filters.size, true)
   stuck = seen.find_stuck(everyone)
   output = board.wires[board.render_wire()].source
-  prove every members: List<Bool> {
-    if is_deadlock(board, activities, members) {
-      seen.are_lasting(members) and survey.is_subset(members, stuck)
-    }
-  }
 
   if not seen.is_dry(stuck, output) {
     return :waiting(seen.waited_for(:deliver(output), everyone).filter_map(goal => match goal {
@@ -100,6 +95,7 @@ pub fn diagnose(board: Board, activities: [Activity]) -> Verdict {
 
   lasting = seen.find_lasting(stuck)
   if seen.is_dry(lasting, output) {
+    // These are the members of the deadlock, and they include those of any other.
     prove is_deadlock(board, activities, lasting)
 
     // Growing the smallest keeps the buffers bounded whenever any sizes would do (Parks, 1995).

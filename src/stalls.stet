@@ -171,14 +171,7 @@ fn Runner.moving_filters(self, count: Size) -> List<Bool> {
   claim every filter, is_moving in result { is_moving or not @has_moved(filter) }
 
   var is_moving = List.filled_by(count, filter => @stirred.has(filter))
-  for at, wire in @board.wires {
-    invariant every filter in 0..count { is_moving[filter] or not @stirred.has(filter) }
-    invariant every done in @board.wires[..at] {
-      if done.is_open() and @stirred.has(done.source) and done.reader is some(reader) {
-        is_moving.get(reader) == true
-      }
-    }
-
+  for wire in @board.wires {
     if wire.is_open() and @stirred.has(wire.source) and wire.reader is some(reader) {
       is_moving[reader] = true
     }

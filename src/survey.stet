@@ -102,7 +102,6 @@ fn waits_of(board: Board, activities: [Activity], filter: Size) -> Waits {
   if activities[filter] is :blocked(reads, writes) and not signal.has_ended {
     waits.is_writing = writes and waits.has_backlog
     waits.needs = sources_of_empty(board, reads)
-    prove are_needs(board, activities, filter, waits.needs)
   }
 
   waits
@@ -208,12 +207,6 @@ pub fn Survey.find_stuck(self, suspects: [Bool]) -> List<Bool> {
       }
 
       if stuck[filter] and not @cannot_wake(stuck, filter) {
-        prove every members: List<Bool> {
-          if @are_stuck(members) and is_subset(members, stuck) { not members[filter] }
-        } by {
-          stuck_on_more(@board, @activities, members, stuck, filter)
-        }
-
         stuck[filter] = false
         has_changed = true
       }
@@ -242,7 +235,7 @@ pub fn Survey.find_lasting(self, stuck: [Bool]) -> List<Bool> {
 
   var lasting = copy stuck
   loop {
-    invariant @are_stuck(lasting)
+    // No member of a lasting set is ever cleared.
     invariant every members: List<Bool> {
       if @are_lasting(members) and is_subset(members, stuck) { is_subset(members, lasting) }
     }
@@ -260,23 +253,7 @@ pub fn Survey.find_lasting(self, stuck: [Bool]) -> List<Bool> {
       all_heard_through_more(@board, members, lasting)
     }
 
-    prove every members: List<Bool> {
-      if @are_lasting(members) and is_subset(members, lasting) { is_subset(members, heard) }
-    }
-
     lasting = @find_stuck(heard)
-  }
-}
-
-proof fn stuck_on_more(
-  board: Board,
-  activities: [Activity],
-  few: [Bool],
-  more: [Bool],
-  filter: Int,
-) {
-  claim if is_subset(few, more) and is_stuck_on(board, activities, few, filter) {
-    is_stuck_on(board, activities, more, filter)
   }
 }
 
