@@ -2,8 +2,13 @@
 part of survey
 
 // All that a goal is waiting for, nearest first. It goes through a full wire only if its reader is
-// one of the `members`.
-pub fn Survey.waited_for(self, start: Goal, members: [Bool]) -> List<Goal> {
+// one of the `members`, and never with `stops_at_full`.
+pub fn Survey.waited_for(
+  self,
+  start: Goal,
+  members: [Bool],
+  stops_at_full: Bool = false,
+) -> List<Goal> {
   require members.size == @filters.size
   claim result.has(start)
   claim every goal in result { @has_causes_of(result, goal) }
@@ -19,7 +24,7 @@ pub fn Survey.waited_for(self, start: Goal, members: [Bool]) -> List<Goal> {
       and @is_chain(members, start, goals)
       and every goal in goals[..done] { @has_causes_of(goals, goal) }
 
-    causes = @next_goals(goals[done], members)
+    causes = @next_goals(goals[done], members, stops_at_full)
     spec earlier = goals
     for at, cause in causes {
       invariant earlier.is_prefix_of(goals) and @is_chain(members, start, goals)
@@ -45,7 +50,7 @@ pub fn Survey.waited_for(self, start: Goal, members: [Bool]) -> List<Goal> {
   goals
 }
 
-fn Survey.next_goals(self, goal: Goal, members: [Bool]) -> List<Goal> {
+fn Survey.next_goals(self, goal: Goal, members: [Bool], stops_at_full: Bool) -> List<Goal> {
   require members.size == @filters.size
   claim every next in result { @follows(members, goal, next) }
   claim @has_causes_of(result, goal)
@@ -53,6 +58,7 @@ fn Survey.next_goals(self, goal: Goal, members: [Bool]) -> List<Goal> {
   match goal {
     :deliver(filter) if @filters[filter].is_cut_off => []
     :deliver(filter) if @filters[filter].blockers.is_empty() => [Goal.run(filter)]
+    :deliver(_) if stops_at_full => []
     :deliver(filter) => {
       @filters[filter].blockers
         .filter(each => members[each.reader])
@@ -192,8 +198,10 @@ pub fn Survey.find_cut_off(self, stuck: [Bool], start: Goal) -> Size? {
 
   // This only saves the search.
   if not @filters.any(waits => waits.is_cut_off) { return none }
-  if not @wires_to_blame(stuck, start).is_empty() { return none }
-  for goal in @waited_for(start, stuck) {
+  goals = @waited_for(start, stuck, stops_at_full: true)
+  if goals.any(goal => goal is :deliver(signal) and @filters[signal].has_backlog) { return none }
+  proof without_backlog(self, stuck, goals, start)
+  for goal in goals {
     if goal is :deliver(signal) and @filters[signal].is_cut_off { return signal }
   }
 
