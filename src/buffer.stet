@@ -33,12 +33,21 @@ pub fn Buffer.push(edit self, bytes: [u8]) {
   claim @size == old @size + bytes.size
 
   if bytes.is_empty() { return }
+  spec before = @blocks.items()
   if edit @blocks.last() is some(last) and last.size + bytes.size <= block_bytes {
     last.extend(bytes)
   } else {
     @blocks.push_back(copy bytes)
   }
 
+  // Either way, only the last block is new, and the bytes are at its end.
+  spec after = @blocks.items()
+  prove after == after[..after.size - 1] + [after[after.size - 1]]
+  prove if after.size == before.size {
+    before == after[..after.size - 1] + [before[before.size - 1]]
+  }
+
+  prove joined(after) == joined(before) + bytes
   @size += bytes.size
 }
 
