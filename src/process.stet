@@ -19,6 +19,7 @@ pub type FilterProcess {
   output: net.Conn?,
 }
   claim every method except [check_exit] { (@child is none) == (old @child is none) }
+  claim every method except [read] { (@output is none) == (old @output is none) }
 
 // Returns the end to read and the end to write.
 pub fn make_pipe() -> (net.Conn, net.Conn) {
@@ -124,7 +125,11 @@ fn signal_name(number: Int) -> Text {
 
 // Whether the filter has exited cleanly, and all its output has been read. Only then does its
 // signal end, so no reader can take a failed filter's output for the whole.
-pub fn FilterProcess.is_finished(self) -> Bool { @child is none and @output is none }
+pub fn FilterProcess.is_finished(self) -> Bool {
+  claim if result { @child is none and @output is none }
+
+  @child is none and @output is none
+}
 
 // Adds the events that would give us something to do for this filter.
 pub fn FilterProcess.add_events(self, wants_output: Bool, edit events: List<exec.Awaited>) {

@@ -28,7 +28,9 @@ pub fn save(out: Path, patch: Patch, options: runner.Options, is_wav: Bool) {
 
 fn record(edit draft: file_changes.Writer, patch: Patch, options: runner.Options, is_wav: Bool) {
   claim if succeeds {
-    runner.render returned _ and file_changes.Writer.add never failed
+    runner.render returned _
+      and runner.render.calls.size == 1
+      and file_changes.Writer.add never failed
   }
 
   // Apart from the draft, it writes only the named pipes and their folder. A filter may do

@@ -193,6 +193,8 @@ fn Runner.collect(edit self, filter: Size) -> Bool {
     source == filter and last FilterProcess.is_finished returned true
   }
 
+  claim if Board.end_signal called { @processes.get(filter) is some(own) and own.is_finished() }
+
   claim before Runner.close(_, wire) {
     last FilterProcess.check_exit returned true
       and last Board.inputs_of(_, reader) returned inputs
