@@ -2,6 +2,7 @@
 
 ## Open questions
 - **Should a filter that's polling get the advice to add `only-pipes`, if it has a file or a socket open as well as an input?** /proc doesn't say which it's waiting for, so it wasn't quite seen waiting for something outside the patch. We say that it "may be", and give the advice, since a deadlock through it can't be found any other way.
+- **Should a full buffer grow if a busy filter might yet make that needless by exiting?** That's so when the buffer's stuck reader leads to the render only through such a filter. Rule 3 says no, so we wait, and give a notice. But if that filter never exits or blocks, the render waits forever, where growing would have finished it.
 
 ## Rules that must always hold
 1. **My patch always renders the same bytes,** whatever the timing or the buffer sizes. No connection loses, repeats or reorders a byte.
@@ -26,6 +27,7 @@
 - If a filter fails in a patch that's also too long, whichever is seen first is reported.
 - A filter can open each named pipe once. To read a signal twice, mention it twice.
 - One deadlock may grow several buffers in turn, if they're all on the cycle. Buffers never shrink, and one that's no longer read gives its share of the ceiling back.
+- Close to the ceiling, whether a patch fits can depend on timing and on `--buffer`, since the runner doesn't wait for another buffer to give its share back. A render that does fit has the same bytes.
 - /proc doesn't say which descriptors a `poll` or `select` is waiting for, so such a filter is taken to wait for all that it has open. If that includes a file or a socket, it needs `only-pipes`. If it includes both a starved loop and a signal that's too long, the length is blamed.
 - A filter that's asleep on one of its pipes counts as blocked even if it has set an alarm signal, as `timeout` does.
 - If audio moves after a notice, and then stands still for five seconds, there's a second notice. The same words aren't repeated until the render has grown, or a full buffer has been dealt with.

@@ -1,9 +1,10 @@
 // Works out why the render isn't growing, from the wires and from what each filter is doing.
 //
 // A filter is *stuck* if all that it waits for would have to come from filters that are stuck too.
-// If the render depends on one, there's a deadlock. Following the waits from the render then finds
-// a full wire, which can grow, or else what no buffer would help: a signal that has been cut off at
-// the longest length, or a loop of empty wires.
+// If the render depends on one, and no other filter could end that by exiting, there's a deadlock.
+// Following the waits from the render then finds a full wire, which can grow, or else what no
+// buffer would help: a signal that has been cut off at the longest length, or a loop of empty
+// wires.
 import ./board { Board }
 import ./deadlock { depends_on, is_deadlock, is_holding_back, is_hopeless, needs_more_of }
 import ./survey { Goal, Survey, Waits }
