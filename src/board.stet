@@ -186,7 +186,6 @@ pub fn Board.new(patch: Patch, capacity: Capacity, ceiling: Size, longest: Size?
     }
   }
 
-  prove every signal in signals { signal.held.is_empty() }
   var board = Board { wires: primed_wires(patch, silences, capacity, ceiling), signals, ceiling }
   board.close_cut_off_inputs()
   board

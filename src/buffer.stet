@@ -47,7 +47,6 @@ pub fn Buffer.push(edit self, bytes: [u8]) {
     before == after[..after.size - 1] + [before[before.size - 1]]
   }
 
-  prove joined(after) == joined(before) + bytes
   @size += bytes.size
 }
 

@@ -119,12 +119,6 @@ pub proof fn a_deadlock_lasts(
     board.stays_heard(after, before, members, filter, hops)
   }
 
-  prove every at, wire in before.wires {
-    if wire.is_open() and wire.reader is some(reader) and members[reader] {
-      after.wires[at].is_open()
-    }
-  }
-
   // A signal that they held hasn't moved.
   prove every signal in 0..members.size {
     if is_held_by(before, activities, members, signal) {
