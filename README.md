@@ -66,26 +66,26 @@ The proofs are about calls that return, and they rely on the claims of Stet's ow
 - A connection starts with its signal's priming and nothing else. It then gives its reader the bytes that it was handed, in order, through any splitting and growth, until it's closed.
 - Just what's read from a filter is handed to its connections, and just what a reader's pipe took leaves one. What the pipes do with it, and that each is joined to the right filter, are only tested.
 - A reader counts as having had its whole signal just if that has ended, wasn't cut off, and none of it is left. A signal ends only once its filter has exited with 0 and its output has been read to the end.
-- The render's connection is never closed. Another is closed only if its reader has had the whole signal, has closed it, has exited, has been cut off or no longer leads to the render, or else if it's dropped in a stall, as below.
+- The render's connection is never closed, which is checked on every call. Another is closed only if its reader has had the whole signal, has closed it, has exited, has been cut off or no longer leads to the render, or else if it's dropped in a stall, as below.
 - No buffer holds more than its capacity, and the capacities never add up to more than the ceiling. Outside the buffers, at most one byte of each signal is held back. A growth changes only the chosen buffer, at most doubles it, and is refused only at the ceiling.
 - A signal on a loop starts with the longest length less its priming, and others have no limit. Nothing but a write changes what's left. Each counts against it, and cuts the signal off just if nothing was left. Finding the loops, and limiting the render's own length, are only tested.
 
 **Proved of stalls,** given what each filter was seen doing. A *deadlock* is a group of filters that the render is waiting for, each of which waits only for the others or for a signal that was cut off, and leads to the render by way of the others. src/deadlock.stet has the exact words.
-- Every deadlock is found at a check: the runner grows a buffer, drops one or stops, and doesn't just wait.
+- Every deadlock is found: the verdict on one is never to wait. The runner then grows a buffer, drops one or stops, as the verdict says.
 - A buffer grows only in a deadlock, and only if it's full, its source has more to give, its reader is in the deadlock, and the render is waiting for its signal.
 - The render can't otherwise go on: whatever a filter outside the deadlock reads, writes or closes, and even if it exits, the deadlock remains and the render gets nothing. This takes it that each filter was seen reading only its own inputs. It leaves out audio that a deadlocked filter wrote earlier and that's still in its pipe. If that takes it past the longest length, a buffer may have grown that didn't have to.
 - A full buffer is dropped only if its reader is waiting for a signal that was cut off, and no larger buffer would let that reader go on.
-- A render is stopped as starved or as a runaway loop only if no larger buffer would let it go on. The signal that's named as too long was cut off, and the render is waiting for it. Each filter in a loop that's called starved was blocked on an empty buffer from the one before.
-- A filter counts as blocked only if two looks at it were the same and found no excuse, the pipes were tried between them, and none of its signals was noted as moving.
+- The verdict is a starved or runaway loop only if no larger buffer would let the render go on. The signal that's named as too long was cut off, and the render is waiting for it. Each filter in a loop that's called starved was blocked on an empty buffer from the one before.
+- A filter counts as blocked only if two looks at it were the same and found no excuse, the step that tries the pipes was run between them, and none of its signals was noted as moving.
 - The reason that's chosen for a notice is one that was seen. The advice to add `only-pipes` is never chosen for a filter that has it, or that's taking in audio.
 
 **Proved of the ending**
-- The old render is replaced only after the output signal has ended, all of it has been written to the new file, no filter was seen to fail, and a last test for an interrupt has passed. The runner writes nothing else but its named pipes and their folder. A filter can still write wherever it likes.
+- The old render is replaced only after the output signal has ended, all of it has been handed over to be written, no write has failed, no filter was seen to fail, and a last test for an interrupt has passed. Nothing else in the runner writes a file, apart from the code that makes the named pipes and starts the filters. A filter can still write wherever it likes.
 - The step that stops the filters is run whether a render succeeds or fails.
 
 **Only tested**
 - That a whole render gives what endless buffers would, that it comes to an end, and that it's stopped just when it needs too much of a loop. Also that at the ceiling it has rendered a true start of that. src/network.tests compares generated networks with a plain model, under random schedules and low ceilings.
-- That checks keep being made, that the smallest buffer is the one to grow, and which filters a notice names.
+- That a verdict keeps being asked for while the render stands still, that the smallest buffer is the one to grow, and which filters a notice names.
 - Reading /proc and noting what has moved, and so whether a filter really is blocked, or is taking in audio. The scripts in test/ use real shells, threads, polls, timers and signals.
 - That an interrupt or a filter's failure is noticed, and that no process or file is left behind. test/terminal.sh sends Ctrl-C, Ctrl-\ and a hang-up from a real terminal.
 - Reading patches and listing their connections, the words of messages, tails, WAV headers and the demonstration filters.
