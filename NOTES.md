@@ -35,5 +35,6 @@
 - A filter that's waiting only for its own threads, processes or pipes "is asleep". One in `pause` "is waiting for a signal", even if it has set an alarm.
 - A primed signal starts with its silence for every reader, including the render. A primed buffer starts with that much more room. Silence past the longest length of a loop is never made.
 - A WAV render has to end on a whole frame and be under 4 GiB. A bare one may have any bytes.
+- An interrupt that comes just after the complete render has replaced the old one is too late to undo that, though the runner still ends by the signal.
 - Pressing Ctrl-C again does nothing while the filters are being stopped for the first one. At any other time it ends the runner at once, as SIGKILL does.
 - If the runner gets SIGKILL, its filters still end, but its named pipes and its hidden unfinished render stay behind.

@@ -76,7 +76,7 @@ each_way
 
 # The render is complete, and the runner is stopping a filter that it no longer needs.
 cat > patch <<'END'
-a = perl -e '$SIG{TERM} = sub { open STARTED, ">", "started" }; syswrite STDOUT, "whole"; sleep 600 for 1, 2'
+a = perl -e '$SIG{TERM} = sub { open STARTED, ">", "started" }; syswrite STDOUT, "whole"; sleep 600 while 1'
 b(a) = head -c 5
 output b
 END
