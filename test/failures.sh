@@ -29,6 +29,15 @@ output a
 END
 renders good
 
+# A script fails while its background job is still writing, and that's all that the render needs.
+render 1 <<'END'
+a = sh -c 'yes & exit 5'
+b(a) = sh -c 'sleep 0.3; head -c 3'
+output b
+END
+says "a failed with exit code 5"
+renders good
+
 # A script's background jobs ignore SIGINT and SIGQUIT, so this puts them back.
 start() {
   rm -f started
