@@ -47,6 +47,12 @@ pub fn Inspector.new() -> Inspector {
   Inspector { processor, descriptors: Descriptors() }
 }
 
+// A zombie that has other threads is still running, since only its first thread has exited.
+pub fn has_exited(pid: Int) -> Bool {
+  status = read_status("/proc/{pid}/status") catch e { return e.reason is :missing }
+  state_in(status) == "Z" and number_in(status, "Threads") == 1
+}
+
 // Any doubt counts as an excuse. A later look will do better, and a wrong verdict can't be undone.
 pub fn Inspector.look(self, subject: Subject) -> Sighting {
   var sighting = Sighting {}

@@ -93,8 +93,14 @@ pub fn FilterProcess.read(edit self, max_bytes: Size, edit into: List<u8>) {
   }
 }
 
+pub spec fn FilterProcess.has_exited_cleanly(self) -> Bool { @child is none }
+
 // Returns true if the filter has just exited, and fails unless it did so cleanly.
 pub fn FilterProcess.check_exit(edit self) -> Bool {
+  claim if succeeds {
+    result == (@has_exited_cleanly() and not (old self).has_exited_cleanly())
+  }
+
   claim if @child is none and old @child is not none {
     exec.wait_for_end returned :exited(0) and Exec.killed_leftovers returned false
   }

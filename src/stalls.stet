@@ -206,6 +206,15 @@ fn Runner.look_again(self, filter: Size, first: Sighting?) -> Activity {
 // The render is complete, but a filter that fed it may be just about to fail. So give those that
 // are still running a moment to exit, or to block on the pipes that we no longer serve.
 fn Runner.let_filters_settle(edit self) {
+  claim if succeeds { FilterProcess.check_exit never failed }
+
+  // No filter is let off if it has exited, and we've yet to hear how.
+  claim if succeeds {
+    every filter, each in @processes {
+      each.has_exited_cleanly() or Runner.is_ending(_, filter) returned false
+    }
+  }
+
   deadline = Clock.monotonic() + time_to_settle
   loop {
     var is_settled = true
@@ -218,8 +227,23 @@ fn Runner.let_filters_settle(edit self) {
       if not is_blocked { is_settled = false }
     }
 
-    if is_settled or Clock.monotonic() >= deadline { return }
-    _ = tasks.sleep(shortest_time_between_checks)
-    fail_if_interrupted()
+    if is_settled or Clock.monotonic() >= deadline { break }
+    wait_a_moment()
   }
+
+  for filter in 0..@processes.size {
+    if not @is_ending(filter) { continue }
+    while not @processes[filter].check_exit() { wait_a_moment() }
+  }
+}
+
+// Whether a filter has exited, though `check_exit` hasn't said so. That has to wait until all its
+// processes have gone, and they're killed within a second.
+fn Runner.is_ending(self, filter: Size) -> Bool {
+  @processes[filter].pid() is some(pid) and inspect.has_exited(pid)
+}
+
+fn wait_a_moment() {
+  _ = tasks.sleep(shortest_time_between_checks)
+  fail_if_interrupted()
 }
