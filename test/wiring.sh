@@ -53,6 +53,21 @@ output loop
 END
 printf '\0\0aabbcc' | cmp - out
 
+# A named pipe's path goes into a script as it is, so it mustn't depend on what TMPDIR is called.
+in_temp_folder() (
+  export TMPDIR="$1"
+  render 0 <<'END'
+a = printf whole
+b(a) = sh -c 'cat {a} | cat'
+output b
+END
+  renders whole
+  [ -z "$(ls -A "$1")" ] || die "named pipes were left in $1"
+)
+
+mkdir "my takes"
+in_temp_folder "$here/my takes"
+
 # Filters run in the patch's folder.
 mkdir folder
 printf here > folder/file
