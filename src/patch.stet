@@ -225,8 +225,17 @@ pub fn Patch.on_loop(self) -> List<Bool> {
 
 pub fn Patch.has_loop(self) -> Bool { @on_loop().has(true) }
 
+// A pipe's path may be pasted into a script, whose quoting we don't know, so it mustn't need any.
+pub type PipePath = Text where is_plain_path(it)
+
+const path_characters = ascii_set_where(c => name_characters.has(c) or c is '/' | '.' | '~')
+
+pub fn is_plain_path(path: Str) -> Bool {
+  path.starts_with("/") and path.skip(0, path_characters) == path.size
+}
+
 // Returns the program and its arguments. `pipe_path` is given the position of a named input.
-pub fn Filter.command(self, pipe_path: fn(Size) -> Text) -> List<Text> {
+pub fn Filter.command(self, pipe_path: fn(Size) -> PipePath) -> List<Text> {
   @words.map(
     word => word
       .map(piece => match piece {

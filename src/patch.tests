@@ -10,7 +10,7 @@ const echo = `
   channels 2
   `
 
-fn Filter.sample_command(self) -> List<Text> { @command(input => "pipe{input}") }
+fn Filter.sample_command(self) -> List<Text> { @command(input => "/pipe{input}") }
 
 fn mistake_in(text: Str) -> Text {
   _ = parse(text) catch e { return "{e.line else 0}: {e.message}" }
@@ -24,7 +24,7 @@ test "reads a patch whose lines come in any order" {
   expect patch.filters.map(filter => filter.silence) == [0, 0, 8000]
   expect patch.filters.map(filter => filter.waits_only_for_pipes) == [false, false, true]
   expect patch.filters.map(filter => filter.sample_command().join("|"))
-    == ["cat|my voice.raw", "mix|pipe0|pipe1", "gain|level=0.5"]
+    == ["cat|my voice.raw", "mix|/pipe0|/pipe1", "gain|level=0.5"]
   expect patch.filters[1].inputs
     == [Input { source: 0, is_named: true }, Input { source: 2, is_named: true }]
   expect patch.filters[2].inputs == [Input { source: 1, is_named: false }]
@@ -34,9 +34,17 @@ test "reads a patch whose lines come in any order" {
 test "each mention of an input is a pipe of its own, and other braces are left alone" {
   patch = parse("a = x\nb = y\nc(a, b) = awk '\{print \{b}} \{' if=\{b}\noutput c")
   expect not patch.has_loop()
-  expect patch.filters[2].sample_command() == ["awk", "\{print pipe0} \{", "if=pipe1"]
+  expect patch.filters[2].sample_command() == ["awk", "\{print /pipe0} \{", "if=/pipe1"]
   expect patch.filters[2].inputs.map(input => (input.source, input.is_named))
     == [(1, true), (1, true), (0, false)]
+}
+
+test "a path that's called plain needs no quotes in a script" (name: Text, byte: u8) {
+  path = "/{each(name, "a{Char(byte)}b")}"
+  if is_plain_path(path) {
+    expect shlex.split(path) == [path]
+    expect path.find_in(ascii_set("$`;&|<>()*?[]\{}!#@:,%")) is none
+  }
 }
 
 test "a mistake is reported with its line" {

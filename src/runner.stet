@@ -146,7 +146,7 @@ fn Runner.run<E>(edit self, options: Options, pipes: Path, emit: fn([u8]) fails 
 
 fn Runner.make_pipes(edit self, at: Size, pipes: Path) -> Launch {
   filter = @patch.filters[at]
-  var paths = List<Text>()
+  var paths = List<patch.PipePath>()
   for input in filter.inputs {
     if not input.is_named { continue }
     wire = @inlets.size
