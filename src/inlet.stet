@@ -1,8 +1,11 @@
 // Our end of the pipe that feeds one of a filter's inputs.
 import exec
+import file_changes
 import file_details
+import io
 import net
 import ./failure
+import ./patch { PipePath }
 
 pub type Inlet =
   // A named pipe that the filter hasn't opened yet. We hold it open for writing meanwhile, or a
@@ -10,6 +13,21 @@ pub type Inlet =
   | unopened(name: Size, placeholder: net.Conn)
   | open(net.Conn)
   | closed
+
+// Calls `f` with a temporary folder for the named pipes. It's in /tmp if the usual place has a name
+// that would need quotes.
+pub fn with_folder<E>(f: fn(Path) fails E | io.Error) {
+  usual = io.temp_folder()
+  place: Path = if patch.is_plain_path(io.real_path(usual)) { usual } else { "/tmp" }
+  file_changes.with_temp_folder_in(place, (name, _) => f("{place}/{name}"))
+}
+
+// The path that a filter is given for a named pipe.
+pub fn path_of(folder: Path, name: Size) -> PipePath {
+  path = io.real_path("{folder}/{name}")
+  PipePath.of(path)
+    else fail failure.broken("{path} would need quotes. Set TMPDIR to a plainer name")
+}
 
 pub fn Inlet.named(folder: Path, name: Size) -> Inlet {
   path: Path = "{folder}/{name}"

@@ -1,6 +1,5 @@
 // Saves a render, as bare samples or as a WAV file.
 import file_changes
-import io
 import system
 import ./audio { Format }
 import ./explain
@@ -39,7 +38,7 @@ fn record(edit draft: file_changes.Writer, patch: Patch, options: runner.Options
     files.read,
     file_changes.Writer.add,
     file_changes.Writer.rewrite,
-    io.with_temp_folder,
+    file_changes.with_temp_folder_in,
     inlet.Inlet.named,
     inlet.Inlet.connect,
     process.FilterProcess.start,

@@ -92,7 +92,7 @@ pub fn render<E>(patch: Patch, options: Options, emit: fn([u8]) fails E) {
     last_sightings: List.filled(patch.filters.size, none),
   }
 
-  io.with_temp_folder(pipes => {
+  inlet.with_folder(pipes => {
     runner.run(options, pipes, emit) catch e {
       // An interrupt makes whatever was under way fail, such as starting a filter.
       was_interrupted = tasks.is_canceled()
@@ -152,7 +152,7 @@ fn Runner.make_pipes(edit self, at: Size, pipes: Path) -> Launch {
     wire = @inlets.size
     @inlets.push(Inlet.named(pipes, wire))
     @inspector.descriptors.add_newest_pipe(:wire(wire))
-    paths.push(io.real_path("{pipes}/{wire}"))
+    paths.push(inlet.path_of(pipes, wire))
   }
 
   // A filter with no standard input gets a pipe that has ended.

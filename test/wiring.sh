@@ -67,6 +67,11 @@ END
 
 mkdir "my takes"
 in_temp_folder "$here/my takes"
+ln -s "my takes" link
+in_temp_folder "$here/link"
+in_temp_folder pipes
+mkdir "it's;\$HOME"
+in_temp_folder "$here/it's;\$HOME"
 
 # Filters run in the patch's folder.
 mkdir folder
