@@ -64,6 +64,16 @@ END
 cmp out numbers
 says_nothing
 
+# Nor need the wire into `twice`, whose only reader has closed it before it wrote anything.
+render 0 <<'END'
+a = cat numbers
+twice(a) = sh -c 'cat {a} > /dev/null; cat {a}'
+last(a, twice) = sh -c 'exec <&-; cat {a}'
+output last
+END
+cmp out numbers
+says_nothing
+
 # A slow filter in a loop isn't starved, though part of it is waiting for the loop. The part that
 # gets it going is an orphan.
 render 0 <<'END'
