@@ -66,7 +66,7 @@ pub fn render<E>(patch: Patch, options: Options, emit: fn([u8]) fails E) {
   claim never uses Board.end_signal except [Runner.collect]
   claim never uses Board.deliver except [Runner.feed, Runner.drain_render]
   claim never uses Board.grow except [Runner.check]
-  claim never uses Runner.close except [Runner.collect, Runner.feed]
+  claim never uses Runner.close except [Runner.collect, Runner.feed, Runner.close_abandoned]
   claim never uses Board.close except [Board.new, Board.receive, Runner.close, Runner.check]
 
   // An interrupt counts even if it comes while the filters are being stopped.
@@ -274,6 +274,22 @@ fn Runner.feed(edit self, wire: Size, pipes: Path) -> Bool {
   }
 
   true
+}
+
+// A write finds out that a reader has closed its pipe, but there may be nothing to write.
+fn Runner.close_abandoned(edit self) {
+  claim before Runner.close(_, wire) { last Runner.is_abandoned(_, wire) returned true }
+
+  for wire in 0..@inlets.size {
+    if @board.wires[wire].is_empty() and @is_abandoned(wire) { @close(wire) }
+  }
+}
+
+// Whether a wire's reader opened its pipe, and has closed it again.
+fn Runner.is_abandoned(self, wire: Size) -> Bool {
+  claim if result { Net.peek returned :broken }
+
+  @inlets[wire] is :open(pipe) and Net.peek(pipe) is :broken
 }
 
 fn Runner.close(edit self, wire: Size) {

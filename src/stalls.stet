@@ -75,6 +75,7 @@ fn Runner.check(edit self, edit quiet: QuietSpell, pipes: Path) {
 
   @stirred.clear()
   _ = @pump(pipes)
+  @close_abandoned()
 
   // The render has something to take, so it isn't stalled any more.
   if not @board.wires[@board.render_wire()].is_empty() { return }
