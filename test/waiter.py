@@ -11,18 +11,38 @@ def wait_until_ready(pipe, event):
         poll = select.poll()
         poll.register(pipe, event)
         poll.poll()
+    elif how == "select":
+        select.select(*([[pipe], []] if event == select.POLLIN else [[], [pipe]]), [])
+    elif how == "epoll":
+        with select.epoll() as epoll:
+            epoll.register(pipe, event)
+            epoll.poll()
 
 
 def read():
     wait_until_ready(0, select.POLLIN)
-    os.read(0, 1)
+    if how == "splice":
+        os.splice(0, os.open("copy", os.O_WRONLY | os.O_CREAT), 1)
+    elif how == "vector":
+        os.readv(0, [bytearray(1)])
+    else:
+        os.read(0, 1)
 
 
 def write():
+    file = os.open("../numbers", os.O_RDONLY)
     if how == "sendfile":
-        file = os.open("../numbers", os.O_RDONLY)
         while os.sendfile(1, file, None, 65536):
             pass
+    elif how == "splice":
+        while os.splice(file, 1, 65536):
+            pass
+    else:
+        pieces = list(iter(lambda: os.read(file, 4096), b""))
+        os.close(file)
+        for piece in pieces:
+            wait_until_ready(1, select.POLLOUT)
+            os.writev(1, [piece]) if how == "vector" else os.write(1, piece)
     while os.read(0, 65536):
         pass
 
@@ -32,7 +52,11 @@ def work():
     os._exit(0)
 
 
-if where == "last-thread":
+if where == "thread":
+    threading.Thread(target=work).start()
+elif where == "child" and os.fork() != 0:
+    os.wait()
+elif where == "last-thread":
     threading.Thread(target=work).start()
     ctypes.CDLL(None).pthread_exit(None)
 elif where == "resumed" and os.fork() == 0:

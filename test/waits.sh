@@ -42,9 +42,13 @@ END
   cat ../numbers ../numbers | cmp - out
 }
 
-alongside grows sendfile main
-alongside starves read last-thread
-alongside starves poll resumed
+for where in main thread last-thread child resumed; do
+  for how in plain vector poll select epoll splice; do
+    alongside starves $how $where
+    alongside grows $how $where
+  done
+  alongside grows sendfile $where
+  wait_for_jobs
+done
 
-wait_for_jobs
 exit $failed
