@@ -99,14 +99,14 @@ fn Inspector.add_thread(
     "T" | "t" => :stopped
     "S" => match system_call.decode(call, @processor) {
       :running => :running
-      :transfer(numbers) => @add_pipes(edit sighting, subject, pid, numbers, is_guess: false)
+      :transfer(numbers) => @add_pipes(edit sighting, subject, thread, numbers, is_guess: false)
       :poll(is_timed) => {
-        numbers = descriptors.all_of(pid)
-        or_timer(@add_pipes(edit sighting, subject, pid, numbers, is_guess: true), is_timed)
+        numbers = descriptors.all_of(thread)
+        or_timer(@add_pipes(edit sighting, subject, thread, numbers, is_guess: true), is_timed)
       }
       :epoll(epoll, is_timed) => {
-        numbers = descriptors.watched_by(pid, epoll)
-        or_timer(@add_pipes(edit sighting, subject, pid, numbers, is_guess: false), is_timed)
+        numbers = descriptors.watched_by(thread, epoll)
+        or_timer(@add_pipes(edit sighting, subject, thread, numbers, is_guess: false), is_timed)
       }
       :timer => :timer
       :colleague => none
@@ -136,18 +136,19 @@ fn or_timer(excuse: Excuse?, is_timed: Bool) -> Excuse? {
 }
 
 // Adds those of the descriptors that are the filter's wires or its output. With `is_guess`, they
-// are all that the process has open, and it's only waiting for some.
+// are all that the thread has open, and it's only waiting for some. They're looked up by the
+// thread's id, since the process's own id shows none once its first thread has exited.
 fn Inspector.add_pipes(
   self,
   edit sighting: Sighting,
   subject: Subject,
-  pid: Int,
+  thread: Int,
   numbers: [Int],
   is_guess: Bool,
 ) -> Excuse? {
   var excuse: Excuse? = none, has_wire = false
   for number in numbers {
-    match @descriptors.role_of(pid, number) {
+    match @descriptors.role_of(thread, number) {
       :wire(wire) => {
         sighting.reads.push_unique(wire)
         has_wire = true
