@@ -92,12 +92,17 @@ fn Inspector.add_thread(
     fail e
   }
 
+  // Some kernels don't have this file, and some just say 0.
+  place = io.read_text("/proc/{pid}/task/{thread}/wchan") catch io.Error { reason: :missing, .. } {
+    ""
+  }
+
   status = read_status("/proc/{pid}/task/{thread}/status")
   children = children_of(pid, thread)
   excuse: Excuse? = match state_in(status) {
     "Z" => none
     "T" | "t" => :stopped
-    "S" => match system_call.decode(call, @processor) {
+    "S" => match system_call.decode(call, @processor, place) {
       :running => :running
       :transfer(numbers) => @add_pipes(edit sighting, subject, thread, numbers, is_guess: false)
       :poll(is_timed) => {

@@ -45,6 +45,7 @@ table Call        | x86_64: Int | aarch64: Int {
   rt_sigsuspend   | 130         | 133
   open            | 2           | -1
   openat          | 257         | 56
+  restart_syscall | 219         | 128
 }
 
 fn Call.number(self, processor: Processor) -> Int {
@@ -55,7 +56,8 @@ fn Call.number(self, processor: Processor) -> Int {
 }
 
 // The line has the call's number and its six arguments, as in "0 0x3 0x7f00 0x1000 0x0 0x0 0x0 …".
-pub fn decode(line: Str, processor: Processor) -> Wait {
+// `place` is the kernel's function in which the thread is asleep, if that's known.
+pub fn decode(line: Str, processor: Processor, place: Str = "") -> Wait {
   words = line.words().list()
 
   // A thread that's in no call, as at a page fault, has a shorter line.
@@ -66,9 +68,17 @@ pub fn decode(line: Str, processor: Processor) -> Wait {
   [a, b, c, d, e, _] = arguments else return :unknown
   match call {
     :read | :write | :readv | :writev | :preadv2 | :pwritev2 | :vmsplice => :transfer([a.int])
-    :sendfile | :tee => :transfer([a.int, b.int])
-    :splice => :transfer([a.int, c.int])
+    :sendfile => copying(from: b.int, to: a.int, place: place)
+    :tee => copying(from: a.int, to: b.int, place: place)
+    :splice => copying(from: a.int, to: c.int, place: place)
     :poll => polling(b.int, is_timed: c.int >= 0)
+    // A wait that was stopped and continued keeps its arguments, but no longer says what call it
+    // is.
+    :restart_syscall => if is_in_poll(place) {
+      polling(b.int, is_timed: c.int >= 0)
+    } else {
+      :unknown
+    }
     :ppoll => polling(b.int, is_timed: not c.is_null)
     :select | :pselect6 => polling(a.int, is_timed: not e.is_null)
     :epoll_wait | :epoll_pwait => :epoll(a.int, d.int >= 0)
@@ -89,6 +99,20 @@ fn parse_argument(word: Str) -> Argument? {
   digits = try word.strip_prefix("0x")
   low_half = try digits.last_bytes(8).parse_digits(16)
   Argument { int: Int(i32.wrap(low_half)), is_null: digits == "0" }
+}
+
+// One end of a copy may be a file, which would count as something outside the patch.
+fn copying(from: Int, to: Int, place: Str) -> Wait {
+  :transfer(match place {
+    "pipe_wait_readable" => [from]
+    "pipe_wait_writable" => [to]
+    else => [from, to]
+  })
+}
+
+// The name depends on what the kernel's compiler has inlined.
+fn is_in_poll(place: Str) -> Bool {
+  ["do_sys_poll", "do_poll", "poll_schedule_timeout"].any(name => place.starts_with(name))
 }
 
 // Polling nothing is a common way to sleep.

@@ -1,5 +1,5 @@
-fn on_x86(start: Str) -> Wait {
-  decode("{start} 0x0 0x7ffeb4ccda98 0x7f7d904152ad\n", :x86_64)
+fn on_x86(start: Str, place: Str = "0") -> Wait {
+  decode("{start} 0x0 0x7ffeb4ccda98 0x7f7d904152ad\n", :x86_64, place)
 }
 
 test "reads and writes name their descriptors" {
@@ -7,6 +7,20 @@ test "reads and writes name their descriptors" {
   expect on_x86("1 0x1 0x7f7d90299000 0x20000 0x0 0x0") == :transfer([1])
   expect on_x86("275 0x0 0x0 0x4 0x0 0x1000") == :transfer([0, 4])
   expect decode("63 0x3 0x1 0x1 0x0 0x0 0x0 0x1 0x1", :aarch64) == :transfer([3])
+}
+
+test "a copy waits for either end, unless the kernel says which" {
+  call =
+    each("275 0x3 0x0 0x4 0x0 0x1000", "40 0x4 0x3 0x0 0x1000 0x0", "276 0x3 0x4 0x1000 0x0 0x0")
+  expect on_x86(call, "pipe_wait_readable") == :transfer([3])
+  expect on_x86(call, "pipe_wait_writable") == :transfer([4])
+  expect on_x86(call, each("0", "", "request_wait_answer")) == :transfer([3, 4])
+}
+
+test "a wait that was continued is taken for a poll only if the kernel says so" {
+  expect on_x86("219 0x7f00 0x1 0xffffffff 0x1 0x0", "do_sys_poll") == :poll(false)
+  expect on_x86("219 0x7f00 0x1 0x64 0x1 0x0", "poll_schedule_timeout.constprop.0") == :poll(true)
+  expect on_x86("219 0x7f00 0x1 0xffffffff 0x1 0x0", each("0", "hrtimer_nanosleep")) == :unknown
 }
 
 test "a wait with a time limit is told from one without" {
