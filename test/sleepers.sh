@@ -1,0 +1,23 @@
+#!/bin/sh
+# A filter isn't starved while a program outside the patch could get it going, however it would.
+set -eu
+. "$(dirname "$0")/common.sh"
+cp "$(dirname "$0")/sleeper.py" .
+failed=0
+
+for how in semaphore; do
+  rm -f ready asleep done
+  timeout 100 python3 sleeper.py wake $how &
+  waker=$!
+  (
+    render 0 <<END
+loop(loop) = python3 sleeper.py sleep $how
+output loop
+END
+    renders go
+  ) || failed=1
+  touch asleep done
+  wait $waker
+done
+
+exit $failed
