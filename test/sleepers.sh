@@ -3,10 +3,11 @@
 set -eu
 . "$(dirname "$0")/common.sh"
 cp "$(dirname "$0")/sleeper.py" .
+mkfifo fifo
 failed=0
 
-for how in semaphore; do
-  rm -f ready asleep done
+for how in semaphore named_semaphore mutex file_lock datagram pipe polled_pipe spliced_pipe; do
+  rm -f ready asleep done memory
   timeout 100 python3 sleeper.py wake $how &
   waker=$!
   (
