@@ -115,6 +115,10 @@ fn Inspector.add_thread(
       }
       :timer => :timer
       :colleague => none
+      :lock(address) => {
+        maps = io.read("/proc/{thread}/maps").utf8_lossy()
+        if system_call.is_shared(address, maps) { :maybe_outside } else { none }
+      }
       // A shell waits for its children this way. Without any, it's likely waiting for an alarm.
       :signal => if children.is_empty() { :signal } else { none }
       :open => :opening

@@ -12,6 +12,9 @@ pub type Wait =
   | timer
   // Only another thread or a child can wake it.
   | colleague
+  // It's waiting for a lock or a semaphore, which another program can reach if it's in shared
+  // memory.
+  | lock(address: Int)
   | signal
   // It's opening a file, which only sleeps if that's a named pipe or a device.
   | open
@@ -48,6 +51,8 @@ table Call        | x86_64: Int | aarch64: Int {
   restart_syscall | 219         | 128
 }
 
+const futex_private_flag = 128
+
 fn Call.number(self, processor: Processor) -> Int {
   match processor {
     :x86_64 => @x86_64
@@ -72,8 +77,7 @@ pub fn decode(line: Str, processor: Processor, place: Str = "") -> Wait {
     :tee => copying(from: a.int, to: b.int, place: place)
     :splice => copying(from: a.int, to: c.int, place: place)
     :poll => polling(b.int, is_timed: c.int >= 0)
-    // A wait that was stopped and continued keeps its arguments, but no longer says what call it
-    // is.
+    // A call that was stopped and continued keeps its arguments, but loses its number.
     :restart_syscall => if is_in_poll(place) {
       polling(b.int, is_timed: c.int >= 0)
     } else {
@@ -84,7 +88,9 @@ pub fn decode(line: Str, processor: Processor, place: Str = "") -> Wait {
     :epoll_wait | :epoll_pwait => :epoll(a.int, d.int >= 0)
     :epoll_pwait2 => :epoll(a.int, not d.is_null)
     :nanosleep | :clock_nanosleep => :timer
-    :futex => if d.is_null { :colleague } else { :timer }
+    :futex if not d.is_null => :timer
+    :futex if (b.int & futex_private_flag) != 0 => :colleague
+    :futex => :lock(words[1].trim_prefix("0x").parse_digits(16) else return :unknown)
     :wait4 | :waitid => :colleague
     :pause | :rt_sigsuspend => :signal
     :open | :openat => :open
@@ -99,6 +105,18 @@ fn parse_argument(word: Str) -> Argument? {
   digits = try word.strip_prefix("0x")
   low_half = try digits.last_bytes(8).parse_digits(16)
   Argument { int: Int(i32.wrap(low_half)), is_null: digits == "0" }
+}
+
+// Whether /proc/PID/maps has an address in shared memory. A line starts as "7f00-8f00 rw-s ".
+pub fn is_shared(address: Int, maps: Str) -> Bool {
+  maps.lines().any(line => {
+    [range, permissions, ..] = line.words().list() else return false
+    (start, some(end)) = range.cut('-') else return false
+    permissions.ends_with("s")
+      and start.parse_digits(16) is some(low)
+      and end.parse_digits(16) is some(high)
+      and low <= address < high
+  })
 }
 
 // One end of a copy may be a file, which would count as something outside the patch.

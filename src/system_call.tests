@@ -34,6 +34,19 @@ test "a wait with a time limit is told from one without" {
   expect on_x86("202 0x7f00 0x189 0x0 0x7f10 0x0") == :timer
 }
 
+const maps = """
+  00400000-00401000 r--p 00000000 fe:00 1234                               /opt/my filters
+  7f0000001000-7f0000002000 rw-s 00000000 00:1a 5                          /dev/shm/sem.go
+  7f0000002000-7f0000003000 rw-p 00000000 00:00 0
+  ffffffffff600000-ffffffffff601000 --xp 00000000 00:00 0                  [vsyscall]
+  """
+
+test "a lock that isn't marked private may be in shared memory" {
+  expect on_x86("202 0x7f0000001000 0x109 0x0 0x0 0x0") == :lock(0x7f00_0000_1000)
+  expect is_shared(each(0x7f00_0000_1000, 0x7f00_0000_1fff), maps)
+  expect not is_shared(each(0x40_0000, 0x7f00_0000_0fff, 0x7f00_0000_2000), maps)
+}
+
 test "anything else is never taken for a wait on a pipe" {
   expect decode(each("running\n", "-1 0x7ffe 0x7f7d\n", ""), :x86_64) == :running
   expect on_x86("{each("43", "-1", "x")} 0x3 0x0 0x0 0x0 0x0") == :unknown

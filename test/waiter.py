@@ -54,6 +54,11 @@ def work():
 
 if where == "thread":
     threading.Thread(target=work).start()
+elif where == "joined":
+    # Unlike Python's own join, this waits on a futex that isn't marked private.
+    libc, thread, start = ctypes.CDLL(None), ctypes.c_void_p(), ctypes.CFUNCTYPE(None)(work)
+    libc.pthread_create(ctypes.byref(thread), None, start, None)
+    libc.pthread_join(thread, None)
 elif where == "child" and os.fork() != 0:
     os.wait()
 elif where == "last-thread":

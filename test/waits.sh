@@ -42,7 +42,7 @@ END
   cat ../numbers ../numbers | cmp - out
 }
 
-for where in main thread last-thread child resumed; do
+for where in main thread joined last-thread child resumed; do
   for how in plain vector poll select epoll splice; do
     alongside starves $how $where
     alongside grows $how $where
