@@ -81,6 +81,7 @@ b(a) = head -c 5
 output b
 END
 at_terminal INT ctrl-c
+at_terminal INT ctrl-c pause ctrl-c
 
 # This filter ignores every signal that it can, and has an orphan in another session.
 cat > patch <<'END'
