@@ -5,6 +5,7 @@ set -eu
 . "$(dirname "$0")/common.sh"
 
 printf good > out
+reason=interrupted
 
 # at_terminal SIGNAL ACTION...: renders ./patch as the foreground job of a new terminal, and takes
 # the actions once ./started exists. The runner has to end by that signal, having cleaned up.
@@ -40,7 +41,7 @@ for action in actions:
 code = os.waitstatus_to_exitcode(os.waitpid(pid, 0)[1])
 assert code == -getattr(signal, "SIG" + expected), f"it ended with {code}"
 END
-  says interrupted
+  says "$reason"
   nothing_is_left
   renders good
 }
@@ -93,3 +94,15 @@ each_way
 
 # It takes a second to stop, and people press Ctrl-C again sooner than that.
 at_terminal INT ctrl-c pause ctrl-c
+
+# The same goes if it's being stopped for any other reason.
+stubborn="perl -e '\$SIG{TERM} = sub { open STARTED, \">\", \"started\" }; syswrite STDOUT, \"ab\"; sleep 600 while 1'"
+stopped_by() {
+  reason=$1
+  printf 'a = %s\n%b\noutput b\n' "$stubborn" "$2" > patch
+  at_terminal INT ctrl-c pause ctrl-c
+}
+
+stopped_by "b failed" "b(a) = sh -c 'head -c 2; exit 1'"
+stopped_by "starved loop" "b(a, b) = sh -c 'head -c 2 {a} > /dev/null; cat'"
+stopped_by "longer than 1h" "rate 1\nb(a, b) = sh -c 'head -c 2 {a}; cat /dev/zero'"
