@@ -145,21 +145,29 @@ pub fn FilterProcess.add_events(self, wants_output: Bool, edit events: List<exec
 
 // Asks all the filters to exit at once, and kills what's left after the grace period.
 pub fn stop_all(processes: [FilterProcess]) {
-  // A second Ctrl-C would end the runner at once, and leave its pipes and unfinished render behind.
-  if tasks.is_canceled() {
-    sockets.ignore_signals([:int], () => stop_each(processes))
-  } else {
-    stop_each(processes)
-  }
-}
-
-fn stop_each(processes: [FilterProcess]) {
   deadline = Clock.monotonic() + grace
   for process in processes {
     // This fails only for a filter that's gone, and `stop` deals with the rest anyway.
     if process.child is some(child) { _ = Exec.signal(child, :term, true) }
   }
 
+  // An interrupt cuts this wait short. A second Ctrl-C would then end the runner at once, and leave
+  // its pipes and unfinished render behind.
+  tasks.limit_waits(
+    grace,
+    () => for process in processes {
+      if process.child is some(child) { _ = Exec.wait_without_reaping(child) }
+    },
+  )
+
+  if tasks.is_canceled() {
+    sockets.ignore_signals([:int], () => stop_each(processes, deadline))
+  } else {
+    stop_each(processes, deadline)
+  }
+}
+
+fn stop_each(processes: [FilterProcess], deadline: MonotonicTime) {
   for process in processes {
     child = process.child else continue
     _ = exec.stop(child, :term, max(deadline - Clock.monotonic(), 0s))
