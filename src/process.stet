@@ -84,6 +84,12 @@ pub fn FilterProcess.pid(self) -> Int? {
 pub fn FilterProcess.read(edit self, max_bytes: Size, edit into: List<u8>) {
   claim if @output is none and old @output is not none { Net.read_some returned :closed }
 
+  // The answer is just what one read gave, with nothing left over from before.
+  claim Net.read_some.calls.size <= 1
+  claim before Net.read_some(_, so_far, _) { so_far.is_empty() }
+  claim every Net.read_some(_, got, _) returned _ { got == into }
+  claim Net.read_some called or into.is_empty()
+
   into.clear()
   pipe = @output else return
   match Net.read_some(pipe, edit into, max_bytes) {
@@ -145,6 +151,8 @@ pub fn FilterProcess.add_events(self, wants_output: Bool, edit events: List<exec
 
 // Asks all the filters to exit at once, and kills what's left after the grace period.
 pub fn stop_all(processes: [FilterProcess]) {
+  claim exec.stop.calls.size == processes.count(process => not process.has_exited_cleanly())
+
   deadline = Clock.monotonic() + grace
   for process in processes {
     // This fails only for a filter that's gone, and `stop` deals with the rest anyway.
@@ -168,6 +176,8 @@ pub fn stop_all(processes: [FilterProcess]) {
 }
 
 fn stop_each(processes: [FilterProcess], deadline: MonotonicTime) {
+  claim exec.stop.calls.size == processes.count(process => not process.has_exited_cleanly())
+
   for process in processes {
     child = process.child else continue
     _ = exec.stop(child, :term, max(deadline - Clock.monotonic(), 0s))

@@ -67,7 +67,8 @@ pub fn render<E>(patch: Patch, options: Options, emit: fn([u8]) fails E) {
   claim never uses Board.deliver except [Runner.feed, Runner.drain_render]
   claim never uses Board.grow except [Runner.check]
   claim never uses Runner.close except [Runner.collect, Runner.feed, Runner.close_abandoned]
-  claim never uses Board.close except [Board.new, Board.receive, Runner.close, Runner.check]
+  claim never uses Board.close except [Board.new, Board.receive, Runner.close, Runner.drop]
+  claim never uses Runner.drop except [Runner.check]
 
   // An interrupt counts even if it comes while the filters are being stopped.
   claim if succeeds {
@@ -278,6 +279,7 @@ fn Runner.feed(edit self, wire: Size, pipes: Path) -> Bool {
 
 // A write finds out that a reader has closed its pipe, but there may be nothing to write.
 fn Runner.close_abandoned(edit self) {
+  claim @stirred.has_all(old @stirred)
   claim before Runner.close(_, wire) { last Runner.is_abandoned(_, wire) returned true }
 
   for wire in 0..@inlets.size {
@@ -293,6 +295,7 @@ fn Runner.is_abandoned(self, wire: Size) -> Bool {
 }
 
 fn Runner.close(edit self, wire: Size) {
+  claim @stirred.has_all(old @stirred)
   claim before Board.close(_, at) { at == wire }
 
   @inlets[wire] = :closed
@@ -303,6 +306,8 @@ fn Runner.close(edit self, wire: Size) {
 
 // Closing a wire can close others too, and so let any signal move.
 fn Runner.stir_all(edit self) {
+  claim @stirred.has_all(old @stirred)
+
   for filter in 0..@processes.size { @stirred.add(filter) }
 }
 

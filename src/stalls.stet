@@ -37,7 +37,13 @@ fn QuietSpell.schedule_check(edit self, last_took: Duration) {
 fn Runner.check(edit self, edit quiet: QuietSpell, pipes: Path) {
   // Every pipe is tried between the two looks, and the verdict rests on what those saw.
   claim before Runner.pump { Runner.look.calls.size == old @processes.size }
-  claim before Runner.activities { Runner.pump returned _ }
+  claim before Runner.activities(now, firsts) {
+    Runner.look.calls.size == old @processes.size
+      and (every filter, first in firsts { Runner.look(_, filter) returned first })
+      and last Runner.pump(pumped, _) returned _
+      and now.stirred.has_all(pumped.stirred)
+  }
+
   claim before stall.diagnose(_, given) { last Runner.activities returned seen and seen == given }
 
   // The verdict is carried out on the board that it was given for.
@@ -45,10 +51,8 @@ fn Runner.check(edit self, edit quiet: QuietSpell, pipes: Path) {
     last stall.diagnose(then, _) returned :grow(chosen) and chosen == wire and identical(then, now)
   }
 
-  claim before Board.close(_, wire) {
-    if stall.diagnose called {
-      last stall.diagnose returned :close(chosen) and chosen == wire
-    }
+  claim before Runner.drop(_, wire) {
+    last stall.diagnose returned :close(chosen) and chosen == wire
   }
 
   claim if succeeds {
@@ -56,7 +60,7 @@ fn Runner.check(edit self, edit quiet: QuietSpell, pipes: Path) {
       match verdict {
         :waiting(_) => true
         :grow(wire) => Board.grow(_, wire) returned true
-        :close(wire) => Board.close(_, wire) called
+        :close(wire) => Runner.drop(_, wire) called
         :too_long(_) | :starved(_) => false
       }
     }
@@ -86,9 +90,8 @@ fn Runner.check(edit self, edit quiet: QuietSpell, pipes: Path) {
       io.print_error("patchrun: {explain.growth(@patch, @board, wire)}")
       quiet = QuietSpell.begin()
     }
-    // Its pipe stays open, so that its reader doesn't see a false end.
     :close(wire) => {
-      @board.close(wire)
+      @drop(wire)
       quiet = QuietSpell.begin()
     }
     :too_long(signal) => {
@@ -108,6 +111,14 @@ fn Runner.check(edit self, edit quiet: QuietSpell, pipes: Path) {
   }
 
   quiet.schedule_check(Clock.monotonic() - started)
+}
+
+// Closes a wire, but leaves its pipe open, so that its reader doesn't see a false end.
+fn Runner.drop(edit self, wire: Size) {
+  claim before Board.close(_, at) { at == wire }
+  claim not @board.wires[wire].is_open()
+
+  @board.close(wire)
 }
 
 fn Runner.note_empty_pipes(edit self, sightings: [Sighting?], now: MonotonicTime) {
