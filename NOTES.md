@@ -3,6 +3,13 @@
 ## Open questions
 - **Should a filter that's polling get the advice to add `only-pipes`, if it has a file or a socket open as well as an input?** /proc doesn't say which it's waiting for, so it wasn't quite seen waiting for something outside the patch. We say that it "may be", and give the advice, since a deadlock through it can't be found any other way.
 - **Should a full buffer grow if a busy filter might yet make that needless by exiting?** That's so when the buffer's stuck reader leads to the render only through such a filter. Rule 3 says no, so we wait, and give a notice. But if that filter never exits or blocks, the render waits forever, where growing would have finished it.
+- **Should a filter that has set an alarm count as slow?** It counts as blocked, so `sh -c 'timeout 1 head -c 1; echo go'` in an unprimed loop is called starved, though it would go on in a second. The alternative is never to find a deadlock through a filter that's wrapped in `timeout`.
+- **Should a buffer give back room that it isn't using?** Its last doubling may take all that's left under the ceiling, and then another can't grow, though the audio itself would fit. Taking room back would let more patches through, and make that depend less on timing.
+- **Should a full buffer be dropped if its reader is in a starved loop that the render isn't waiting for yet?** It grows, so with a long enough signal the render stops at the ceiling, and the loop isn't named. The alternative is to drop it, as we do for a reader of a signal that was cut off.
+- **Are two exceptions to rule 3 acceptable?** In both a buffer may grow needlessly, even to the ceiling, but the bytes are the same.
+  - A filter opens a named pipe and closes it within a few milliseconds, without reading. That can look just like a pipe that has yet to be opened. Telling them apart would give a false end to filters that open without blocking.
+  - A deadlocked filter on a loop has already written past the longest length, but that audio is still in its pipe. Finding out would mean holding it outside the ceiling.
+- **Does rule 7 have to survive a SIGKILL to the helper that tracks a filter,** as from `kill -9 $PPID`? The render fails, but that filter's descendants run on. The runner could adopt and kill them, but it would then also catch those of any process that its shell left it, as `2> >(tee log)` does.
 
 ## Rules that must always hold
 1. **My patch always renders the same bytes,** whatever the timing or the buffer sizes. No connection loses, repeats or reorders a byte.
@@ -20,15 +27,18 @@
 - A signal ends only when its filter has exited with 0. Closing standard output isn't enough, so no reader takes a failed filter's output for the whole.
 - Any filter's failure fails the render. So does a filter that leaves a process running for a second after it exits.
 - A filter may stop reading an input early. Its source never gets SIGPIPE: one that nobody needs any more is left to block, and is stopped at the end.
-- When the output has ended, filters that are still busy get a second in which a failure counts. Then they get SIGTERM, and SIGKILL a second later.
+- When the output has ended, filters that are still busy get a second in which a failure counts, and one that has exited by then is waited for. The rest get SIGTERM, and SIGKILL a second later.
 - Every filter has to lead to the output, or the patch is refused.
 - The render "needs" more of a loop's signal if it's waiting for a filter that's waiting to read more. So a filter that reads ahead of what it uses, as `sh -c 'cat | head -c 100'` does, needs all that it tries to read.
 - The signal that's named is the one that ran out. In an echo that's usually the primed one, even if the render is another signal of the same loop.
 - If a filter fails in a patch that's also too long, whichever is seen first is reported.
+- The named pipes are in TMPDIR, or in /tmp if that path would need quotes in a script.
 - A filter can open each named pipe once. To read a signal twice, mention it twice.
 - One deadlock may grow several buffers in turn, if they're all on the cycle. Buffers never shrink, and one that's no longer read gives its share of the ceiling back.
 - Close to the ceiling, whether a patch fits can depend on timing and on `--buffer`, since the runner doesn't wait for another buffer to give its share back. A render that does fit has the same bytes.
 - /proc doesn't say which descriptors a `poll` or `select` is waiting for, so such a filter is taken to wait for all that it has open. If that includes a file or a socket, it needs `only-pipes`. If it includes both a starved loop and a signal that's too long, the length is blamed.
+- A thread that's waiting for a lock or a semaphore in shared memory may be woken by any program. So a filter that uses those itself, as Python's multiprocessing does, needs `only-pipes`.
+- On a kernel whose /proc/PID/wchan just says 0, a filter counts as waiting for something outside the patch while it's splicing a file, or is in a `poll` that was stopped and continued.
 - A filter that's asleep on one of its pipes counts as blocked even if it has set an alarm signal, as `timeout` does.
 - If audio moves after a notice, and then stands still for five seconds, there's a second notice. The same words aren't repeated until the render has grown, or a full buffer has been dealt with.
 - A filter "is taking in audio" if it's known to have read some in the last half second. That comes before anything else that it's doing, such as waiting for a timer. Audio that only gathers in its pipe doesn't count.
@@ -36,5 +46,5 @@
 - A primed signal starts with its silence for every reader, including the render. A primed buffer starts with that much more room. Silence past the longest length of a loop is never made.
 - A WAV render has to end on a whole frame and be under 4 GiB. A bare one may have any bytes.
 - An interrupt that comes just after the complete render has replaced the old one is too late to undo that, though the runner still ends by the signal.
-- Pressing Ctrl-C again does nothing while the filters are being stopped for the first one. At any other time it ends the runner at once, as SIGKILL does.
+- Pressing Ctrl-C again does nothing while the filters are being stopped. At any other time it ends the runner at once, as SIGKILL does.
 - If the runner gets SIGKILL, its filters still end, but its named pipes and its hidden unfinished render stay behind.

@@ -80,12 +80,13 @@ The proofs are about calls that return, and they rely on the claims of Stet's ow
 - The reason that's chosen for a notice is one that was seen. The advice to add `only-pipes` is never chosen for a filter that has it, or that's taking in audio.
 
 **Proved of the ending**
-- The old render is replaced only after the output signal has ended, all of it has been handed over to be written, no write has failed, no filter was seen to fail, and a last test for an interrupt has passed. Nothing else in the runner writes a file, apart from the code that makes the named pipes and starts the filters. A filter can still write wherever it likes.
-- The step that stops the filters is run whether a render succeeds or fails.
+- The old render is replaced only after the output signal has ended, all of it has been handed over to be written, no write has failed, no filter was seen to fail, each that was seen to have exited did so cleanly, and a last test for an interrupt has passed. Nothing else in the runner writes a file, apart from the code that makes the named pipes and starts the filters. A filter can still write wherever it likes.
+- The step that stops the filters is run whether a render succeeds or fails. That it's given all of them is only tested.
 
 **Only tested**
 - That a whole render gives what endless buffers would, that it comes to an end, and that it's stopped just when it needs too much of a loop. Also that at the ceiling it has rendered a true start of that. src/network.tests compares generated networks with a plain model, under random schedules and low ceilings.
 - That a verdict keeps being asked for while the render stands still, that the smallest buffer is the one to grow, and which filters a notice names.
-- Reading /proc and noting what has moved, and so whether a filter really is blocked, or is taking in audio. The scripts in test/ use real shells, threads, polls, timers and signals.
+- Reading /proc and noting what has moved, and so whether a filter really is blocked, or is taking in audio. The scripts in test/ use real shells, threads, polls, splices, locks, timers and signals.
+- That a reader's closing of an input is noticed before a buffer grows for it. NOTES.md has an exception.
 - That an interrupt or a filter's failure is noticed, and that no process or file is left behind. test/terminal.sh sends Ctrl-C, Ctrl-\ and a hang-up from a real terminal.
 - Reading patches and listing their connections, the words of messages, tails, WAV headers and the demonstration filters.
