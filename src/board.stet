@@ -17,6 +17,8 @@ pub type Wire {
   pub readonly reader: Size?,
   // A wire is closed once nothing more is wanted from it. It then has no capacity.
   pub readonly capacity: Size,
+  // What it started with, counting the room for its priming.
+  pub readonly first_capacity: Size,
   pub readonly buffer: Buffer = Buffer(),
 }
 
@@ -44,6 +46,7 @@ pub type Board {
 }
   claim @wires.sum(wire => wire.capacity) <= @ceiling
   claim every wire in @wires { wire.buffer.size <= wire.capacity }
+  claim every wire in @wires { not wire.is_open() or wire.first_capacity <= wire.capacity }
   claim every wire in @wires { wire.source < @signals.size }
   // The render's wire is never closed, so none of its audio is ever dropped.
   claim ends_with_render(@wires, @signals.size)
@@ -53,6 +56,9 @@ pub type Board {
       or (signal.held.size == 1 and not signal.is_cut_off and has_no_room(@wires, at))
   }
   claim every method { @ceiling == old @ceiling and has_same_wiring(self, old self) }
+  claim every method {
+    every at, wire in old @wires { @wires[at].first_capacity == wire.first_capacity }
+  }
   // Only a write adds to a signal, counts toward its longest length, or cuts it off.
   claim every method except [receive] {
     every at, signal in old @signals {
@@ -148,7 +154,9 @@ pub fn Board.new(patch: Patch, capacity: Capacity, ceiling: Size, longest: Size?
       }
 
       if wire.is_open() {
-        result.owed(at) == repeated_byte(0, priming) and wire.capacity == capacity + priming
+        result.owed(at) == repeated_byte(0, priming)
+          and wire.capacity == capacity + priming
+          and wire.first_capacity == wire.capacity
       }
     }
   }
@@ -209,7 +217,8 @@ fn primed_wires(patch: Patch, silences: [Size], capacity: Capacity, ceiling: Siz
     room = capacity + silences[source]
     if room > spare { fail TooLarge {} }
     spare -= room
-    wires.push(Wire { source, reader, capacity: room, buffer: silent_buffer(silences[source]) })
+    buffer = silent_buffer(silences[source])
+    wires.push(Wire { source, reader, capacity: room, first_capacity: room, buffer })
   }
 
   wires
@@ -218,6 +227,7 @@ fn primed_wires(patch: Patch, silences: [Size], capacity: Capacity, ceiling: Siz
 spec fn is_primed(wire: Wire, silences: [Size], capacity: Int) -> Bool {
   wire.source < silences.size
     and wire.capacity == capacity + silences[wire.source]
+    and wire.first_capacity == wire.capacity
     and wire.buffer.contents() == repeated_byte(0, silences[wire.source])
 }
 
@@ -369,6 +379,7 @@ spec fn is_after_copy(after: Wire, before: Wire, source: Int, bytes: [u8]) -> Bo
   after.source == before.source
     and after.reader == before.reader
     and after.capacity == before.capacity
+    and after.first_capacity == before.first_capacity
     and after.buffer.contents() == before.buffer.contents() + added
 }
 
@@ -412,11 +423,21 @@ pub fn Board.is_drained(self, wire: Size) -> Bool {
     and @wires[wire].buffer.size == 0
 }
 
+// Whether a wire has grown, and has more room than it needs for all that it's owed.
+spec fn Board.has_room_to_spare(self, wire: Int) -> Bool {
+  0 <= wire < @wires.size
+    and @wires[wire].capacity > @wires[wire].first_capacity
+    and @wires[wire].capacity > @owed(wire).size
+}
+
 // Doubles a wire's capacity, or comes as near as the ceiling allows. Returns false if the ceiling
 // has been reached.
 pub fn Board.grow(edit self, wire: Size) -> Bool {
   require wire < @wires.size, @wires[wire].is_open()
   claim result == (old @wires.sum(each => each.capacity) < @ceiling)
+
+  // It's refused only if no other wire has room to spare.
+  claim result or every at in 0..@wires.size { at == wire or not (old self).has_room_to_spare(at) }
   claim every at, each in old @wires {
     if result and at == wire {
       each.capacity < @wires[at].capacity <= 2 * each.capacity

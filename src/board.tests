@@ -42,6 +42,72 @@ test "growth doubles one wire, up to the ceiling" {
   expect not board.grow(0)
 }
 
+// The wires are 0, 1 and 2 from a, 3 and 4 from b, 5 from c, and 6 to the render.
+const copies = """
+  a = x
+  b = x
+  c = x
+  all(a, b, c) = x \{a} \{a} \{a} \{b} \{b} \{c}
+  prime b 1f
+  output all
+  """
+
+// Writes `count` bytes of a signal that nobody is reading, and grows each wire that holds them
+// back. Returns how many growths that took, or none at the ceiling.
+fn Board.pour(edit self, source: Size, count: Size) -> Size? {
+  var left = count, growths = 0
+  while left > 0 or not @signals[source].held.is_empty() {
+    bytes = min(left, @appetite(source))
+    if bytes > 0 {
+      @receive(source, List.filled(bytes, u8(1)))
+      left -= bytes
+    } else {
+      full = @wires.find_where(wire => wire.source == source and wire.is_full())
+        else panic("something holds the signal back")
+      if not @grow(full) { return none }
+      growths += 1
+    }
+  }
+
+  growths
+}
+
+type Traffic = write(source: u8, count: u8) | read(wire: u8, count: u8)
+
+test "audio fits just if what's waiting does, in whatever order it comes and goes" (
+  steps: List<Traffic>,
+  capacity: u8,
+  room_to_grow: u8,
+) {
+  first = 1 + Int(capacity) % 4
+  firsts = [first, first, first, first + 2, first + 2, first, first]
+  ceiling = firsts.sum() + Int(room_to_grow)
+  var board = Board(patch.parse(copies), first, ceiling), waiting = [0, 0, 0, 2, 2, 0, 0]
+  for step in steps {
+    match step {
+      :write(signal, count) => {
+        (source, bytes) = (Int(signal) % 3, Int(count) % 40)
+        var needed = 0
+        for at, wire in board.wires {
+          if wire.source == source { waiting[at] += bytes }
+          needed += max(waiting[at], firsts[at])
+        }
+
+        expect (board.pour(source, bytes) is not none) == (needed <= ceiling)
+        if needed > ceiling { return }
+      }
+      :read(wire, count) => {
+        at = Int(wire) % 6
+        bytes = min(Int(count), board.wires[at].buffer.front().size)
+        board.deliver(at, bytes)
+        waiting[at] -= bytes
+      }
+    }
+
+    expect board.wires.map(wire => wire.buffer.size) == waiting
+  }
+}
+
 test "a filter that's no longer heard stops holding up its source" {
   var board = Board(patch.parse(split), 1, 4)
   board.receive(0, "a")

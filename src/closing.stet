@@ -106,7 +106,7 @@ fn Board.close_one(edit self, wire: Size) {
 
   if not @wires[wire].is_open() { return }
   source = @wires[wire].source
-  @wires[wire] = Wire { source, reader: @wires[wire].reader, capacity: 0 }
+  @wires[wire] = Wire { ..@wires[wire], capacity: 0, buffer: Buffer() }
   spread(edit @wires, source, edit @signals[source].held)
 }
 
