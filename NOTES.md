@@ -4,7 +4,6 @@
 - **Should a filter that's polling get the advice to add `only-pipes`, if it has a file or a socket open as well as an input?** /proc doesn't say which it's waiting for, so it wasn't quite seen waiting for something outside the patch. We say that it "may be", and give the advice, since a deadlock through it can't be found any other way.
 - **Should a full buffer grow if a busy filter might yet make that needless by exiting?** That's so when the buffer's stuck reader leads to the render only through such a filter. Rule 3 says no, so we wait, and give a notice. But if that filter never exits or blocks, the render waits forever, where growing would have finished it.
 - **Should a filter that has set an alarm count as slow?** It counts as blocked, so `sh -c 'timeout 1 head -c 1; echo go'` in an unprimed loop is called starved, though it would go on in a second. The alternative is never to find a deadlock through a filter that's wrapped in `timeout`.
-- **Should a buffer give back room that it isn't using?** Its last doubling may take all that's left under the ceiling, and then another can't grow, though the audio itself would fit. Taking room back would let more patches through, and make that depend less on timing.
 - **Should a full buffer be dropped if its reader is in a starved loop that the render isn't waiting for yet?** It grows, so with a long enough signal the render stops at the ceiling, and the loop isn't named. The alternative is to drop it, as we do for a reader of a signal that was cut off.
 - **Are two exceptions to rule 3 acceptable?** In both a buffer may grow needlessly, even to the ceiling, but the bytes are the same.
   - A filter opens a named pipe and closes it within a few milliseconds, without reading. That can look just like a pipe that has yet to be opened. Telling them apart would give a false end to filters that open without blocking.
@@ -12,11 +11,11 @@
 - **Does rule 7 have to survive a SIGKILL to the helper that tracks a filter,** as from `kill -9 $PPID`? The render fails, but that filter's descendants run on. The runner could adopt and kill them, but it would then also catch those of any process that its shell left it, as `2> >(tee log)` does.
 
 ## Rules that must always hold
-1. **My patch always renders the same bytes,** whatever the timing or the buffer sizes. No connection loses, repeats or reorders a byte.
+1. **My patch always renders the same bytes,** whatever the timing or the buffer sizes. No connection repeats or reorders a byte, or loses one that its reader could still take, whatever room is moved or buffer given up.
 2. **A slow filter is never mistaken for a deadlock.** One with a thread on a timer is never taken for deadlocked, unless the patch says `only-pipes`.
 3. **A buffer grows only when it's really blocking the render,** and only that buffer grows.
 4. **A starved loop is named, and the render stops.**
-5. **The buffers never pass the memory ceiling.** A patch that needs more stops, and says why. The ceiling covers only the runner's own buffers, with their priming.
+5. **The buffers never pass the memory ceiling.** A patch stops at it only when no grown buffer has room to spare, and says why. The ceiling covers only the runner's own buffers, with their priming.
 6. **A good render is never overwritten** by one that failed or was interrupted.
 7. **No process is left behind,** however the render ends.
 8. **A loop that never ends, and that the render needs all of, is stopped with an explanation.** It's a runaway, and by default it gets an hour.
@@ -34,8 +33,8 @@
 - If a filter fails in a patch that's also too long, whichever is seen first is reported.
 - The named pipes are in TMPDIR, or in /tmp if that path would need quotes in a script.
 - A filter can open each named pipe once. To read a signal twice, mention it twice.
-- One deadlock may grow several buffers in turn, if they're all on the cycle. Buffers never shrink, and one that's no longer read gives its share of the ceiling back.
-- Close to the ceiling, whether a patch fits can depend on timing and on `--buffer`, since the runner doesn't wait for another buffer to give its share back. A render that does fit has the same bytes.
+- One deadlock may grow several buffers in turn, if they're all on the cycle. One that's no longer read gives its share of the ceiling back.
+- At the ceiling, each growth takes up to half the spare room of the buffer that has most, and prints a line. So a render may print a few dozen more before it fits or stops. Room for a byte that a buffer's source has already handed over isn't spare.
 - /proc doesn't say which descriptors a `poll` or `select` is waiting for, so such a filter is taken to wait for all that it has open. If that includes a file or a socket, it needs `only-pipes`. If it includes both a starved loop and a signal that's too long, the length is blamed.
 - A thread that's waiting for a lock or a semaphore in shared memory may be woken by any program. So a filter that uses those itself, as Python's multiprocessing does, needs `only-pipes`.
 - On a kernel whose /proc/PID/wchan just says 0, a filter counts as waiting for something outside the patch while it's splicing a file, or is in a `poll` that was stopped and continued.

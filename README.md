@@ -59,6 +59,15 @@ When the render stops growing, patchrun looks at every thread of every filter, t
 
 A thread that waits for a timer, a socket or anything else might get its filter going again, so that filter never counts as blocked. Some runtimes, such as Go's, always have such a thread, and a deadlock through them, or their wait for a signal that was cut off, is only reported as a long wait. `only-pipes NAME` tells patchrun to disregard those threads.
 
+## The ceiling
+When a buffer has to grow and there's no room left, it gets room that other buffers gained by growing and aren't using, from several in turn if need be. None is left with less than it holds, or than it started with, and one that gave up room may grow again. The render stops at the ceiling only when no such room is left.
+
+Close to the ceiling, whether a patch fits can still depend on `--buffer` and on timing. A render that does fit has the same bytes.
+- Every open connection keeps what it started with, which is `--buffer` and its priming, even if it's empty. So a smaller `--buffer` leaves more for the others.
+- A source fills whatever room its buffers have, even with audio that could have waited, and that room is then in use. How much that is depends on the sizes that they doubled from, and on which filled first.
+- patchrun doesn't wait for a slow reader to empty a buffer, or to exit and give its room back.
+- The kernel's pipes and the filters themselves hold some audio outside the ceiling, and how much depends on how it was written and read.
+
 ## What's proved, and what's tested
 The proofs are about calls that return, and they rely on the claims of Stet's own libraries.
 
@@ -67,7 +76,7 @@ The proofs are about calls that return, and they rely on the claims of Stet's ow
 - Just what's read from a filter is handed to its connections, and just what a reader's pipe took leaves one. What the pipes do with it, and that each is joined to the right filter, are only tested.
 - A reader counts as having had its whole signal just if that has ended, wasn't cut off, and none of it is left. A signal ends only once its filter has exited with 0 and its output has been read to the end.
 - The render's connection is never closed, which is checked on every call. Another is closed only if its reader has had the whole signal, has closed it, has exited, has been cut off or no longer leads to the render, or else if it's dropped in a stall, as below.
-- No buffer holds more than its capacity, and the capacities never add up to more than the ceiling. Outside the buffers, at most one byte of each signal is held back. A growth changes only the chosen buffer, at most doubles it, and is refused only at the ceiling.
+- No buffer holds more than its capacity, and the capacities never add up to more than the ceiling. Outside the buffers, at most one byte of each signal is held back. A growth enlarges only the chosen buffer, and at most doubles it. It takes room from another only at the ceiling, and never leaves that with less than it holds or started with. It's refused just if the buffers are at the ceiling and no other has room to spare.
 - A signal on a loop starts with the longest length less its priming, and others have no limit. Nothing but a write changes what's left. Each counts against it, and cuts the signal off just if nothing was left. Finding the loops, and limiting the render's own length, are only tested.
 
 **Proved of stalls,** given what each filter was seen doing. A *deadlock* is a group of filters that the render is waiting for, each of which waits only for the others or for a signal that was cut off, and leads to the render by way of the others. src/deadlock.stet has the exact words.
@@ -85,7 +94,7 @@ The proofs are about calls that return, and they rely on the claims of Stet's ow
 
 **Only tested**
 - That a whole render gives what endless buffers would, that it comes to an end, and that it's stopped just when it needs too much of a loop. Also that at the ceiling it has rendered a true start of that. src/network.tests compares generated networks with a plain model, under random schedules and low ceilings.
-- That a verdict keeps being asked for while the render stands still, that the smallest buffer is the one to grow, and which filters a notice names.
+- That a verdict keeps being asked for while the render stands still, that the smallest buffer is the one to grow, that sharing out the last of the room takes few growths, and which filters a notice names.
 - Reading /proc and noting what has moved, and so whether a filter really is blocked, or is taking in audio. The scripts in test/ use real shells, threads, polls, splices, locks, timers and signals.
 - That a reader's closing of an input is noticed before a buffer grows for it. NOTES.md has an exception.
 - That an interrupt or a filter's failure is noticed, and that no process or file is left behind. test/terminal.sh sends Ctrl-C, Ctrl-\ and a hang-up from a real terminal.

@@ -18,7 +18,7 @@ pub type Wire {
   // A wire is closed once nothing more is wanted from it. It then has no capacity.
   pub readonly capacity: Size,
   // What it started with, counting the room for its priming.
-  pub readonly first_capacity: Size,
+  pub readonly first_capacity: Capacity,
   pub readonly buffer: Buffer = Buffer(),
 }
 
@@ -430,19 +430,26 @@ spec fn Board.has_room_to_spare(self, wire: Int) -> Bool {
     and @wires[wire].capacity > @owed(wire).size
 }
 
-// Doubles a wire's capacity, or comes as near as the ceiling allows. Returns false if the ceiling
-// has been reached.
+// Doubles a wire's capacity, or comes as near as the ceiling allows. At the ceiling it takes room
+// from another wire, and returns false if none has any to spare.
 pub fn Board.grow(edit self, wire: Size) -> Bool {
   require wire < @wires.size, @wires[wire].is_open()
-  claim result == (old @wires.sum(each => each.capacity) < @ceiling)
+  spec is_at_ceiling = old @wires.sum(each => each.capacity) == old @ceiling
+  claim result
+    == (not is_at_ceiling
+      or any at in 0..@wires.size { at != wire and (old self).has_room_to_spare(at) })
+  claim if result {
+    old @wires[wire].capacity < @wires[wire].capacity <= 2 * old @wires[wire].capacity
+  } else {
+    identical(self, old self)
+  }
 
-  // It's refused only if no other wire has room to spare.
-  claim result or every at in 0..@wires.size { at == wire or not (old self).has_room_to_spare(at) }
+  // Another wire can only lose room, at the ceiling, and keeps enough for all that it's owed.
   claim every at, each in old @wires {
-    if result and at == wire {
-      each.capacity < @wires[at].capacity <= 2 * each.capacity
-    } else {
-      @wires[at].capacity == each.capacity
+    if at != wire and @wires[at].capacity != each.capacity {
+      is_at_ceiling
+        and @wires[at].is_open()
+        and (old self).owed(at).size <= @wires[at].capacity < each.capacity
     }
   }
 
@@ -450,10 +457,25 @@ pub fn Board.grow(edit self, wire: Size) -> Bool {
     if each.is_open() { @owed(at) == (old self).owed(at) }
   }
 
-  more = min(@wires[wire].capacity, @spare())
-  if more == 0 { return false }
-  @wires[wire].capacity += more
+  if @spare() == 0 {
+    unused = List.filled_by(@wires.size, at => if at == wire { 0 } else { @unused_room(at) })
+    donor = unused.find_max_by(room => room) else panic("a board has a wire")
+    if unused[donor] == 0 { return false }
+
+    // If it took all, two wires that fill together would trade that back and forth for each byte.
+    @wires[donor].capacity -= min(unused[donor].ceil_div(2), @wires[wire].capacity)
+  }
+
+  @wires[wire].capacity += min(@wires[wire].capacity, @spare())
   source = @wires[wire].source
   spread(edit @wires, source, edit @signals[source].held)
   true
+}
+
+// The room that a wire gained by growing, and isn't using. A byte that's held back for it counts as
+// using some, or two full wires could pass the room for it to and fro forever.
+fn Board.unused_room(self, wire: Size) -> Size {
+  each = @wires[wire]
+  used = each.buffer.size + @signals[each.source].held.size
+  max(each.capacity - max(used, each.first_capacity), 0)
 }

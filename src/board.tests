@@ -39,7 +39,18 @@ test "growth doubles one wire, up to the ceiling" {
   var board = Board(patch.parse(split), 2, 11)
   expect board.grow(1) and board.wires.map(wire => wire.capacity) == [2, 4, 2, 2]
   expect board.grow(1) and board.wires.map(wire => wire.capacity) == [2, 5, 2, 2]
-  expect not board.grow(0)
+  expect not board.grow(1)
+}
+
+test "at the ceiling, a wire gets room that another gained and isn't using" {
+  var board = Board(patch.parse(split), 2, 14)
+  expect board.grow(2) and board.grow(2)
+  board.receive(1, "abc")
+  expect board.grow(0) and board.wires.map(wire => wire.capacity) == [4, 2, 6, 2]
+  expect board.grow(0) and board.wires.map(wire => wire.capacity) == [6, 2, 4, 2]
+  expect board.grow(0) and board.wires.map(wire => wire.capacity) == [7, 2, 3, 2]
+  expect not board.grow(0) and board.front_of(2) == "abc"
+  expect board.grow(2) and board.wires.map(wire => wire.capacity) == [4, 2, 6, 2]
 }
 
 // The wires are 0, 1 and 2 from a, 3 and 4 from b, 5 from c, and 6 to the render.
@@ -106,6 +117,19 @@ test "audio fits just if what's waiting does, in whatever order it comes and goe
 
     expect board.wires.map(wire => wire.buffer.size) == waiting
   }
+}
+
+// Each growth costs a check of every filter, so there mustn't be one for every few bytes.
+test "wires that fill together share the last of the room in a few growths" {
+  piece = each(100, 100_000)
+  var board = Board(patch.parse(copies), 1, 5 * 100_000 + 6), growths = 0
+  for _ in 0..100_000 by piece {
+    for source in [0, 1] {
+      growths += board.pour(source, piece) else panic("the audio fits")
+    }
+  }
+
+  expect growths < 200 and board.pour(2, 2) is none
 }
 
 test "a filter that's no longer heard stops holding up its source" {

@@ -152,6 +152,17 @@ fn Simulation.is_deadlocked(self) -> Bool {
   future.render == @render and not future.is_complete()
 }
 
+// Whether a wire has more room than it had at the `start`, and than the audio that's written for
+// it.
+fn Simulation.has_room_to_spare(self, start: Board) -> Bool {
+  for at, wire in @board.wires {
+    written = wire.buffer.size + @board.signals[wire.source].held.size
+    if wire.capacity > max(start.wires[at].capacity, written) { return true }
+  }
+
+  false
+}
+
 fn run_on_board(
   programs: List<Program>,
   silences: [Size],
@@ -213,8 +224,9 @@ fn run_on_board(
       :grow(wire) => {
         expect simulation.is_deadlocked()
         used = simulation.board.wires.sum(each => each.capacity)
-        expect used <= ceiling and simulation.board.grow(wire) == (used < ceiling)
-        if used == ceiling {
+        has_room = used < ceiling or simulation.has_room_to_spare(wires)
+        expect used <= ceiling and simulation.board.grow(wire) == has_room
+        if not has_room {
           return Outcome { render: simulation.render, ending: :at_ceiling }
         }
 

@@ -43,6 +43,16 @@ END
 seq 1700000 > song
 { head -c 9000000 song; seq 90000; seq 90000; tail -c +9000001 song; cat song; } | cmp - out
 
+# Buffers that fill together have to share the last of the room, and not take it all in turn.
+render 0 --ceiling 16M <<'END'
+a = head -c 5000000 /dev/zero
+b(a) = cat
+all(a, b) = cat {a} {a} {a} {b}
+output all
+END
+head -c 20000000 /dev/zero | cmp - out
+[ "$(grep -c holds log)" -lt 100 ] || die "room was traded too often"
+
 printf good > out
 render 4 --ceiling 16M <<'END'
 a = seq 1300000
