@@ -92,6 +92,17 @@ END
   if grep -F "long -> both" log; then die "that buffer should have been closed, and not grown"; fi
 done
 
+# A watchdog wakes the mix after its other input has been dropped, and it goes on to read that.
+render 4 --max-length 1000f <<'END'
+ring(ring) = cat
+long = head -c 5000000 /dev/zero
+both(ring, long) = sh -c 'timeout 1 cat {ring}; cat {long}'
+last(both, long) = sh -c 'wc -c < {long}; sleep 2; wc -c < {both}'
+prime ring 100f
+output last
+END
+says "ring is longer than 1000f"
+
 # This echo's render has 101 frames. Its primed signal has two more, which the render doesn't need.
 printf ab > click
 cat > echo <<'END'
