@@ -39,6 +39,7 @@
 - A thread that's waiting for a lock or a semaphore in shared memory may be woken by any program. So a filter that uses those itself, as Python's multiprocessing does, needs `only-pipes`.
 - On a kernel whose /proc/PID/wchan just says 0, a filter counts as waiting for something outside the patch while it's splicing a file, or is in a `poll` that was stopped and continued.
 - A filter that's asleep on one of its pipes counts as blocked even if it has set an alarm signal, as `timeout` does.
+- A dropped buffer's reader gets what's already in its pipe, and no end. If an alarm or a signal wakes it after all, it goes on until it needs more from that buffer. It then counts as stopped for the reason that the buffer was dropped.
 - If audio moves after a notice, and then stands still for five seconds, there's a second notice. The same words aren't repeated until the render has grown, or a full buffer has been dealt with.
 - A filter "is taking in audio" if it's known to have read some in the last half second. That comes before anything else that it's doing, such as waiting for a timer. Audio that only gathers in its pipe doesn't count.
 - A filter that's waiting only for its own threads, processes or pipes "is asleep". One in `pause` "is waiting for a signal", even if it has set an alarm.

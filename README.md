@@ -79,7 +79,7 @@ The proofs are about calls that return, and they rely on the claims of Stet's ow
 - No buffer holds more than its capacity, and the capacities never add up to more than the ceiling. Outside the buffers, at most one byte of each signal is held back. A growth enlarges only the chosen buffer, and at most doubles it. It takes room from another only at the ceiling, and never leaves that with less than it holds or started with. It's refused just if the buffers are at the ceiling and no other has room to spare.
 - A signal on a loop starts with the longest length less its priming, and others have no limit. Nothing but a write changes what's left. Each counts against it, and cuts the signal off just if nothing was left. Finding the loops, and limiting the render's own length, are only tested.
 
-**Proved of stalls,** given what each filter was seen doing. A *deadlock* is a group of filters that the render is waiting for, each of which waits only for the others or for a signal that was cut off, and leads to the render by way of the others. src/deadlock.stet has the exact words.
+**Proved of stalls,** given what each filter was seen doing. A *deadlock* is a group of filters that the render is waiting for, each of which waits only for the others, for a signal that was cut off or for a buffer that was dropped, and leads to the render by way of the others. src/deadlock.stet has the exact words.
 - Every deadlock is found: the verdict on one is never to wait. The runner then grows a buffer, drops one or stops, as the verdict says.
 - A buffer grows only in a deadlock, and only if it's full, its source has more to give, its reader is in the deadlock, and the render is waiting for its signal.
 - The render can't otherwise go on: whatever a filter outside the deadlock reads, writes or closes, and even if it exits, the deadlock remains and the render gets nothing. This takes it that each filter was seen reading only its own inputs. It leaves out audio that a deadlocked filter wrote earlier and that's still in its pipe. If that takes it past the longest length, a buffer may have grown that didn't have to.

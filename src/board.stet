@@ -5,6 +5,7 @@ part closing
 import graph
 import ./buffer { Buffer }
 import ./patch { Patch }
+import ./stall { DeadEnd }
 
 // The most that's taken from a filter at once, which is what a pipe holds.
 const chunk_bytes = 64 << 10
@@ -43,6 +44,8 @@ pub type Board {
   pub readonly wires: List<Wire>,
   pub readonly signals: List<Signal>,
   pub readonly ceiling: Size,
+  // The wires that were closed though their readers may want more, and why.
+  pub readonly dropped: Map<Size, DeadEnd> = Map(),
 }
   claim @wires.sum(wire => wire.capacity) <= @ceiling
   claim every wire in @wires { wire.buffer.size <= wire.capacity }
@@ -67,6 +70,7 @@ pub type Board {
         and @signals[at].held.size <= signal.held.size
     }
   }
+  claim every method except [drop] { identical(@dropped, old @dropped) }
   claim every method except [end_signal] {
     every at, signal in old @signals { @signals[at].has_ended == signal.has_ended }
   }
@@ -109,6 +113,7 @@ spec fn has_same_wiring(after: Board, before: Board) -> Bool {
 // shows that no such step by an outsider ends a deadlock.
 pub spec fn Board.is_after_step(self, before: Board, filter: Int) -> Bool {
   has_same_wiring(self, before)
+    and identical(@dropped, before.dropped)
     and (every at, signal in before.signals {
       if at == filter {
         @signals[at].is_cut_off or not signal.is_cut_off
@@ -174,6 +179,7 @@ pub fn Board.new(patch: Patch, capacity: Capacity, ceiling: Size, longest: Size?
   }
 
   claim if succeeds { result.signals.all(signal => not signal.has_ended) }
+  claim if succeeds { result.dropped.is_empty() }
 
   // Every wire starts open, unless a signal's silence alone was too long.
   claim if succeeds {

@@ -189,12 +189,13 @@ pub spec fn Survey.is_to_blame(self, stuck: [Bool], start: Goal, blocker: Blocke
     and depends_on(@board, @activities, start, :deliver(@board.wires[blocker.wire].source))
 }
 
-// Returns the nearest cut-off signal that a stuck goal is waiting for. Returns none if the goal is
-// waiting behind a full wire too, since it may get by without that signal once the wire has grown.
-pub fn Survey.find_cut_off(self, stuck: [Bool], start: Goal) -> Size? {
+// Returns the nearest cut-off signal that a stuck goal is waiting for, or else why a wire that it's
+// waiting for was dropped. Returns none if the goal is waiting behind a full wire too, since it may
+// get by once that has grown.
+pub fn Survey.find_dead_end(self, stuck: [Bool], start: Goal) -> DeadEnd? {
   require stuck.size == @filters.size
   proved require @are_stuck(stuck), @is_held_up(stuck, start)
-  claim if result is some(signal) { needs_more_of(@board, @activities, start, signal) }
+  claim if result is some(cause) { is_stopped_by(@board, @activities, start, cause) }
 
   // This only saves the search.
   if not @filters.any(waits => waits.is_cut_off) { return none }
@@ -202,7 +203,13 @@ pub fn Survey.find_cut_off(self, stuck: [Bool], start: Goal) -> Size? {
   if goals.any(goal => goal is :deliver(signal) and @filters[signal].has_backlog) { return none }
   proof without_backlog(self, stuck, goals, start)
   for goal in goals {
-    if goal is :deliver(signal) and @filters[signal].is_cut_off { return signal }
+    if goal is :deliver(signal) and @filters[signal].is_cut_off { return :too_long(signal) }
+  }
+
+  for goal in goals {
+    if goal is :run(filter) and @filters[filter].dropped_input is some(wire) {
+      return @board.dropped.get(wire)
+    }
   }
 
   none

@@ -99,6 +99,20 @@ pub fn Board.close(edit self, wire: Size) {
   }
 }
 
+// Closes a wire whose reader can never go on. That reader's pipe stays open, so that it doesn't see
+// a false end if an alarm wakes it after all.
+pub fn Board.drop(edit self, wire: Size, take cause: DeadEnd) {
+  require wire < @render_wire()
+  claim before Board.close(_, at) { at == wire }
+  claim not @wires[wire].is_open() and keeps_open_wires(self, old self)
+  claim every at: Size {
+    @dropped.get(at) == if at == wire { some(cause) } else { (old @dropped).get(at) }
+  }
+
+  @close(wire)
+  @dropped[wire] = cause
+}
+
 fn Board.close_one(edit self, wire: Size) {
   require wire < @render_wire()
   claim keeps_open_wires(self, old self)

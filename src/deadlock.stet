@@ -1,7 +1,7 @@
 // What a deadlock is, in terms of the wires and of what each filter was seen doing. The claims in
 // src/stall are written in these words. Nothing here runs, or uses the code that it judges.
 import ./board { Board }
-import ./stall { Activity }
+import ./stall { Activity, DeadEnd }
 import ./survey { Goal }
 
 // Whether a full wire is holding back a byte that its source has written.
@@ -27,13 +27,21 @@ pub spec fn waits_to_write(board: Board, activities: [Activity], filter: Int) ->
     and board.signals[filter].held.size > 0
 }
 
+// Whether a filter is asleep on a wire that has been dropped, and so will never give it anything.
+pub spec fn waits_in_vain(board: Board, activities: [Activity], filter: Int, at: Size) -> Bool {
+  activities.get(filter) is some(:blocked(reads, _))
+    and (any listed in reads { listed == at })
+    and board.dropped.has(at)
+}
+
 // Whether a filter is asleep until audio moves, and what it writes still counts.
 pub spec fn is_waiting(board: Board, activities: [Activity], filter: Int) -> Bool {
   0 <= filter < board.signals.size
     and not board.signals[filter].is_cut_off
     and not board.signals[filter].has_ended
     and (waits_to_write(board, activities, filter)
-      or any at in 0..board.wires.size { waits_to_read(board, activities, filter, at) })
+      or (any at in 0..board.wires.size { waits_to_read(board, activities, filter, at) })
+      or any at: Size { waits_in_vain(board, activities, filter, at) })
 }
 
 // Whether no more of a signal can move until one of the `members` does something.
@@ -216,7 +224,8 @@ pub spec fn has_run_out(board: Board, members: [Bool], signal: Int) -> Bool {
     and (found.is_cut_off or members.get(signal) == true)
 }
 
-// Whether the `members` are waiting only to read, and only from each other or from cut-off signals.
+// Whether the `members` are waiting only to read, and only from each other, from cut-off signals
+// or from dropped wires.
 pub spec fn are_starving(board: Board, activities: [Activity], members: [Bool]) -> Bool {
   every filter, is_member in members {
     if is_member {
@@ -241,9 +250,45 @@ pub spec fn is_hopeless(board: Board, activities: [Activity], goal: Goal) -> Boo
   }
 }
 
-// Whether a goal can never be met, and is waiting for more of this signal, which has been cut off.
-pub spec fn needs_more_of(board: Board, activities: [Activity], goal: Goal, signal: Size) -> Bool {
-  board.signals.get(signal)?.is_cut_off == true
-    and depends_on(board, activities, goal, :deliver(signal))
-    and is_hopeless(board, activities, goal)
+// Whether a goal can never be met, and that's for this reason. It may instead be waiting for the
+// reader of a wire that was dropped for this reason.
+pub spec fn is_stopped_by(
+  board: Board,
+  activities: [Activity],
+  goal: Goal,
+  cause: DeadEnd,
+) -> Bool {
+  is_hopeless(board, activities, goal)
+    and (is_behind_drop(board, activities, goal, cause) or match cause {
+      :too_long(signal) => board.signals.get(signal)?.is_cut_off == true
+        and depends_on(board, activities, goal, :deliver(signal))
+      :starved(members) => is_starved_loop(board, activities, members)
+    })
+}
+
+spec fn is_behind_drop(board: Board, activities: [Activity], goal: Goal, cause: DeadEnd) -> Bool {
+  any filter: Size {
+    depends_on(board, activities, goal, :run(filter)) and any at: Size {
+      waits_in_vain(board, activities, filter, at) and board.dropped.get(at) == cause
+    }
+  }
+}
+
+// Whether each of the `members` is blocked on an empty wire from the next, and the last from the
+// first.
+pub spec fn is_starved_loop(board: Board, activities: [Activity], members: [Size]) -> Bool {
+  members.size > 0 and every i in 0..members.size {
+    is_starved_by(
+      board,
+      activities,
+      members[i],
+      members[if i + 1 < members.size { i + 1 } else { 0 }],
+    )
+  }
+}
+
+spec fn is_starved_by(board: Board, activities: [Activity], filter: Int, source: Int) -> Bool {
+  0 <= filter < activities.size and activities[filter] is :blocked(reads, _) and any at in reads {
+    at < board.wires.size and board.wires[at].source == source and board.wires[at].buffer.size == 0
+  }
 }

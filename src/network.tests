@@ -232,12 +232,15 @@ fn run_on_board(
 
         simulation.drain()
       }
-      :close(wire) => {
-        simulation.board.close(wire)
+      :close(wire, cause) => {
+        simulation.board.drop(wire, cause)
         simulation.drain()
       }
-      :too_long(signal) => return Outcome { render: simulation.render, ending: :too_long(signal) }
-      :starved(_) => return Outcome { render: simulation.render, ending: :starved }
+      :stop(:too_long(signal)) => return Outcome {
+        render: simulation.render,
+        ending: :too_long(signal),
+      }
+      :stop(:starved(_)) => return Outcome { render: simulation.render, ending: :starved }
     }
   }
 }

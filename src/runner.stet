@@ -67,8 +67,8 @@ pub fn render<E>(patch: Patch, options: Options, emit: fn([u8]) fails E) {
   claim never uses Board.deliver except [Runner.feed, Runner.drain_render]
   claim never uses Board.grow except [Runner.check]
   claim never uses Runner.close except [Runner.collect, Runner.feed, Runner.close_abandoned]
-  claim never uses Board.close except [Board.new, Board.receive, Runner.close, Runner.drop]
-  claim never uses Runner.drop except [Runner.check]
+  claim never uses Board.close except [Board.new, Board.receive, Runner.close, Board.drop]
+  claim never uses Board.drop except [Runner.check]
 
   // An interrupt counts even if it comes while the filters are being stopped.
   claim if succeeds {

@@ -6,7 +6,7 @@
 // buffer would help: a signal that has been cut off at the longest length, or a loop of empty
 // wires.
 import ./board { Board }
-import ./deadlock { depends_on, is_deadlock, is_holding_back, is_hopeless, needs_more_of }
+import ./deadlock { depends_on, is_deadlock, is_holding_back, is_stopped_by }
 import ./survey { Goal, Survey, Waits }
 
 pub type Activity =
@@ -21,9 +21,14 @@ pub type Verdict =
   // There's no deadlock. The render is waiting for these filters.
   | waiting(List<Size>)
   | grow(wire: Size)
-  // This full wire's reader is waiting for more of a signal that's cut off, and will never go on.
-  | close(wire: Size)
-  // The render needs more of this signal, which has been cut off.
+  // This full wire's reader will never go on.
+  | close(wire: Size, cause: DeadEnd)
+  // Nor will the render.
+  | stop(DeadEnd)
+
+// What a wait can lead to that no buffer would help.
+pub type DeadEnd =
+  // This signal has been cut off.
   | too_long(signal: Size)
   // Each of these filters is waiting for the next one's signal, and the last for the first's.
   | starved(List<Size>)
@@ -47,34 +52,21 @@ pub fn diagnose(board: Board, activities: [Activity]) -> Verdict {
 
   // A wire grows or is closed only if it's full, its source has more to give, its reader is
   // blocked, and the render is waiting for its signal.
-  claim if result is :grow(at) | :close(at) {
+  claim if result is :grow(at) | :close(at, _) {
     at < board.wires.size
       and is_holding_back(board, at)
       and has_blocked_reader(board, activities, at)
       and depends_on(board, activities, render, :deliver(board.wires[at].source))
   }
 
-  // A wire is closed only if its reader can never go on, and is waiting for a cut-off signal.
-  claim if result is :close(at) {
+  // A wire is closed only if its reader can never go on, and no larger buffer would help.
+  claim if result is :close(at, cause) {
     board.wires.get(at)?.reader is some(reader)
-      and any signal: Size { needs_more_of(board, activities, :run(reader), signal) }
+      and is_stopped_by(board, activities, :run(reader), cause)
   }
 
-  // The render is given up only if it can never go on, and no larger buffer would help.
-  claim if result is :too_long(signal) { needs_more_of(board, activities, render, signal) }
-  claim if result is :starved(_) { is_hopeless(board, activities, render) }
-
-  // A loop is called starved only if every filter in it is blocked on an empty wire from the next.
-  claim if result is :starved(members) {
-    members.size > 0 and every i in 0..members.size {
-      is_starved_by(
-        board,
-        activities,
-        members[i],
-        members[if i + 1 < members.size { i + 1 } else { 0 }],
-      )
-    }
-  }
+  // The same goes for giving up the render.
+  claim if result is :stop(cause) { is_stopped_by(board, activities, render, cause) }
 
   seen = Survey(board, activities)
   filters = seen.filters
@@ -89,9 +81,10 @@ pub fn diagnose(board: Board, activities: [Activity]) -> Verdict {
     }))
   }
 
-  if seen.find_cut_off(stuck, :deliver(output)) is some(signal) { return :too_long(signal) }
+  if seen.find_dead_end(stuck, :deliver(output)) is some(cause) { return :stop(cause) }
   for blocker in seen.wires_to_blame(stuck, :deliver(output)) {
-    if seen.find_cut_off(stuck, :run(blocker.reader)) is not none { return :close(blocker.wire) }
+    cause = seen.find_dead_end(stuck, :run(blocker.reader)) else continue
+    return :close(blocker.wire, cause)
   }
 
   lasting = seen.find_lasting(stuck)
@@ -102,7 +95,7 @@ pub fn diagnose(board: Board, activities: [Activity]) -> Verdict {
     // Growing the smallest keeps the buffers bounded whenever any sizes would do (Parks, 1995).
     to_blame = seen.wires_to_blame(lasting, :deliver(output))
     smallest = to_blame.min_by(blocker => board.wires[blocker.wire].capacity)
-      else return :starved(find_loop(filters, output))
+      else return :stop(:starved(find_loop(filters, output)))
     return :grow(smallest.wire)
   }
 
@@ -120,12 +113,6 @@ spec fn has_blocked_reader(board: Board, activities: [Activity], at: Int) -> Boo
   board.wires[at].reader is some(reader)
     and reader < activities.size
     and activities[reader] is :blocked(_, _)
-}
-
-spec fn is_starved_by(board: Board, activities: [Activity], filter: Int, source: Int) -> Bool {
-  0 <= filter < activities.size and activities[filter] is :blocked(reads, _) and any at in reads {
-    at < board.wires.size and board.wires[at].source == source and board.wires[at].buffer.size == 0
-  }
 }
 
 // Follows empty wires back from the output until they come round.

@@ -56,7 +56,7 @@ test "a full wire that only holds back the end of its signal doesn't grow" {
 test "a starved loop is named, though the wire into it is full or its source is busy" {
   board = board_of(echo, filled: [0])
   expect diagnose(board, [each(writing(), Activity.busy), reading(1), reading(2)])
-    == :starved([1, 2])
+    == :stop(:starved([1, 2]))
 }
 
 test "a filter that waits for either of two signals is stuck only if both are dry" {
@@ -67,7 +67,7 @@ test "a filter that waits for either of two signals is stuck only if both are dr
 test "a starved loop that the render isn't waiting for stops nothing" {
   board = board_of("a = x\nb(b) = x\nc(a, b) = x \{a}\noutput c")
   expect diagnose(board, [:busy, reading(0), reading(1)]) == :waiting([0])
-  expect diagnose(board, [:busy, reading(0), reading(2)]) == :starved([1])
+  expect diagnose(board, [:busy, reading(0), reading(2)]) == :stop(:starved([1]))
 }
 
 test "a full wire doesn't grow if a busy filter could still close it by exiting" {
@@ -103,17 +103,25 @@ test "a signal that's cut off stops the render only once the render is waiting f
   ring = each(writing(), Activity.busy, Activity.moving)
   expect diagnose(cut_ring(), [ring, writing(), reading(1), :busy]) == :waiting([3])
   expect diagnose(cut_ring(), [ring, writing(), :busy, reading(3)]) == :waiting([2])
-  expect diagnose(cut_ring(), [ring, writing(), reading(1), reading(3)]) == :too_long(0)
+  expect diagnose(cut_ring(), [ring, writing(), reading(1), reading(3)]) == :stop(:too_long(0))
 }
 
 test "a full wire is closed, and doesn't grow, if its reader needs more of a cut-off signal" {
   var board = cut_ring()
-  expect diagnose(board, [:busy, writing(), reading(1), reading(4)]) == :close(2)
+  expect diagnose(board, [:busy, writing(), reading(1), reading(4)]) == :close(2, :too_long(0))
 
   // A filter that waits for either of two signals may get by without the one that's cut off.
   either = Activity.blocked([3, 4], false)
-  expect diagnose(board, [:busy, writing(), reading(1), either]) == :close(2)
-  board.close(2)
+  expect diagnose(board, [:busy, writing(), reading(1), either]) == :close(2, :too_long(0))
+  board.drop(2, :too_long(0))
   board.deliver(4, 1)
   expect diagnose(board, [:busy, :busy, reading(1), either]) == :waiting([1])
+}
+
+test "a reader that wakes and reads a dropped wire is stopped by whatever it was dropped for" {
+  var board = cut_ring()
+  board.drop(2, :too_long(0))
+  expect diagnose(board, [:busy, :busy, reading(2), :busy]) == :waiting([3])
+  expect diagnose(board, [:busy, :busy, :busy, reading(3)]) == :waiting([2])
+  expect diagnose(board, [:busy, :busy, reading(2), reading(3)]) == :stop(:too_long(0))
 }

@@ -51,8 +51,8 @@ fn Runner.check(edit self, edit quiet: QuietSpell, pipes: Path) {
     last stall.diagnose(then, _) returned :grow(chosen) and chosen == wire and identical(then, now)
   }
 
-  claim before Runner.drop(_, wire) {
-    last stall.diagnose returned :close(chosen) and chosen == wire
+  claim before Board.drop(_, wire, cause) {
+    last stall.diagnose returned :close(chosen, found) and chosen == wire and found == cause
   }
 
   claim if succeeds {
@@ -60,8 +60,8 @@ fn Runner.check(edit self, edit quiet: QuietSpell, pipes: Path) {
       match verdict {
         :waiting(_) => true
         :grow(wire) => Board.grow(_, wire) returned true
-        :close(wire) => Runner.drop(_, wire) called
-        :too_long(_) | :starved(_) => false
+        :close(wire, _) => Board.drop(_, wire, _) called
+        :stop(_) => false
       }
     }
   }
@@ -90,15 +90,15 @@ fn Runner.check(edit self, edit quiet: QuietSpell, pipes: Path) {
       io.print_error("patchrun: {explain.growth(@patch, @board, wire)}")
       quiet = QuietSpell.begin()
     }
-    :close(wire) => {
-      @drop(wire)
+    :close(wire, cause) => {
+      @board.drop(wire, cause)
       quiet = QuietSpell.begin()
     }
-    :too_long(signal) => {
+    :stop(:too_long(signal)) => {
       limit = @limit else panic("only a limit cuts a signal off")
       fail explain.loop_too_long(@patch, signal, limit.text)
     }
-    :starved(members) => fail explain.starved(@patch, members)
+    :stop(:starved(members)) => fail explain.starved(@patch, members)
     :waiting(filters) => if quiet.next_notice is some(due) and started >= due {
       for filter in filters {
         sighting = before[filter] else continue
@@ -111,14 +111,6 @@ fn Runner.check(edit self, edit quiet: QuietSpell, pipes: Path) {
   }
 
   quiet.schedule_check(Clock.monotonic() - started)
-}
-
-// Closes a wire, but leaves its pipe open, so that its reader doesn't see a false end.
-fn Runner.drop(edit self, wire: Size) {
-  claim before Board.close(_, at) { at == wire }
-  claim not @board.wires[wire].is_open()
-
-  @board.close(wire)
 }
 
 fn Runner.note_empty_pipes(edit self, sightings: [Sighting?], now: MonotonicTime) {

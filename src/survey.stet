@@ -4,15 +4,17 @@ part chains
 import ./board { Board }
 import ./deadlock {
   are_starving, depends_on, depends_within, has_run_out, is_held_by, is_holding_back, is_hopeless,
-  is_stuck_on, is_waiting, needs_more_of, waits_for, waits_to_read, waits_to_write,
+  is_stopped_by, is_stuck_on, is_waiting, waits_for, waits_in_vain, waits_to_read, waits_to_write,
 }
-import ./stall { Activity }
+import ./stall { Activity, DeadEnd }
 
 // What a filter is waiting for. Any one of `needs` and `is_writing` would wake it.
 pub data Waits {
   // The filters whose signals it has run out of.
   needs: List<Size> = [],
   is_writing: Bool = false,
+  // A wire that it's reading though that has been dropped, as it may be after an alarm.
+  dropped_input: Size? = none,
   // It has written more than its wires have taken.
   has_backlog: Bool,
   // The full wires that hold that back. Its signal moves only when they all do.
@@ -23,7 +25,9 @@ pub data Waits {
 
 pub data Blocker { wire: Size, reader: Size }
 
-pub fn Waits.is_blocked(self) -> Bool { @is_writing or not @needs.is_empty() }
+pub fn Waits.is_blocked(self) -> Bool {
+  @is_writing or not @needs.is_empty() or @dropped_input is not none
+}
 
 // Something that has to happen: a filter has to run, or more of its signal has to be delivered.
 pub type Goal = run(Size) | deliver(Size)
@@ -53,8 +57,12 @@ spec fn is_borne_out(board: Board, activities: [Activity], filter: Int, waits: W
     and if is_waiting(board, activities, filter) {
       waits.is_writing == waits_to_write(board, activities, filter)
         and are_needs(board, activities, filter, waits.needs)
+        and match waits.dropped_input {
+          some(at) => waits_in_vain(board, activities, filter, at)
+          none => every at: Size { not waits_in_vain(board, activities, filter, at) }
+        }
     } else {
-      not waits.is_writing and waits.needs.size == 0
+      not waits.is_writing and waits.needs.size == 0 and waits.dropped_input is none
     }
 }
 
@@ -102,6 +110,7 @@ fn waits_of(board: Board, activities: [Activity], filter: Size) -> Waits {
   if activities[filter] is :blocked(reads, writes) and not signal.has_ended {
     waits.is_writing = writes and waits.has_backlog
     waits.needs = sources_of_empty(board, reads)
+    waits.dropped_input = reads.first_where(at => board.dropped.has(at))
   }
 
   waits
