@@ -114,6 +114,42 @@ END
 says "starved loop: loop -> loop"
 says "Its priming has run out"
 
+# The render needs all of a long signal before it needs the loop that the signal also feeds.
+for ceiling in 1M 256M; do
+  render 3 --ceiling $ceiling <<'END'
+dry = head -c 3000000 /dev/zero
+wet(dry, back) = @mix {dry} {back}
+back(wet) = @gain 0.5
+both(dry, wet) = cat {dry} {wet}
+output both
+END
+  says "starved loop: wet -> back -> wet"
+  if grep holds log; then die "no buffer should have grown"; fi
+  renders good
+done
+
+# This render never needs the loop, or the reader that's waiting behind it.
+render 0 --ceiling 1M <<'END'
+dry = seq 450000
+ring(ring) = cat
+wet(dry, ring) = cat {ring} {dry}
+first(dry, wet) = cat {dry}
+output first
+END
+seq 450000 | cmp - out
+says_nothing
+
+# A reader that's only waiting for a slow filter loses nothing.
+render 0 <<'END'
+dry = seq 450000
+ring(ring) = sh -c 'sleep 1; echo go'
+wet(dry, ring) = cat {ring} {dry}
+both(dry, wet) = cat {dry} {wet}
+output both
+END
+{ seq 450000; echo go; seq 450000; } | cmp - out
+printf good > out
+
 # A filter with a timer is never blamed, unless the patch says that the timer doesn't matter.
 ticking="python3 -c 'import os, threading, time; threading.Thread(target=time.sleep, args=[600], daemon=True).start(); os.read(0, 1)'"
 printf 'loop(loop) = %s\noutput loop\n' "$ticking" > ticking
