@@ -163,6 +163,24 @@ fn Simulation.has_room_to_spare(self, start: Board) -> Bool {
   false
 }
 
+// Whether a filter would take another step if every buffer were as large as it needed to be.
+fn Simulation.could_go_on(self, filter: Size) -> Bool {
+  var future = copy self, has_moved = true
+  while replace(edit has_moved, false) {
+    for at in 0..@programs.size {
+      if not future.step(at) { continue }
+      if at == filter { return true }
+      has_moved = true
+    }
+
+    for at in 0..@board.wires.size {
+      if future.board.wires[at].is_full() and future.board.grow(at) { has_moved = true }
+    }
+  }
+
+  false
+}
+
 fn run_on_board(
   programs: List<Program>,
   silences: [Size],
@@ -233,6 +251,8 @@ fn run_on_board(
         simulation.drain()
       }
       :close(wire, cause) => {
+        expect simulation.board.wires[wire].reader is some(reader)
+          and not simulation.could_go_on(reader)
         simulation.board.drop(wire, cause)
         simulation.drain()
       }
@@ -314,6 +334,25 @@ test "a render needs no more room than the audio that has to wait" (seed: u64) {
   expect run_on_board(programs, [0, 0], no_limit, 1, seed, room_to_grow: 18).ending == :at_ceiling
   expect run_on_board(programs, [0, 0], no_limit, 1, seed, room_to_grow: 19)
     == run_plainly(programs, [0, 0], no_limit)
+}
+
+// The output takes all of a signal that also feeds a chain of filters, each waiting for the next.
+// The chain comes round to any of them, and the output may then need it or not.
+test "a starved loop takes no room to grow, wherever it is behind the reader" (seed: u64) {
+  length = each(1..=4)
+  (loop_start, needs_loop, longest) = (each(0..length), each(false, true), each(3, no_limit))
+  ending = repeated(:read_second, if needs_loop { 1 } else { 0 }) + [Step.write]
+  var programs: List<Program> = [program([1, 2], repeated(:read_first, 9) + ending)]
+  programs.push(program([], repeated(:write, 9)))
+  for link in 1..=length {
+    next = 2 + if link < length { link } else { loop_start }
+    programs.push(program([1, next], [:read_second, :read_first, :write]))
+  }
+
+  silences: List<Size> = List.filled(programs.size, 0)
+  outcome = run_on_board(programs, silences, longest, 1, seed, room_to_grow: 0)
+  expect outcome == run_plainly(programs, silences, longest)
+  expect outcome.ending == if needs_loop { :starved } else { :complete }
 }
 
 // The wire from `long` to `starved` is full, and `starved` is heard only through `jammed`. That's

@@ -6,7 +6,7 @@
 // buffer would help: a signal that has been cut off at the longest length, or a loop of empty
 // wires.
 import ./board { Board }
-import ./deadlock { depends_on, is_deadlock, is_holding_back, is_stopped_by }
+import ./deadlock { depends_on, is_deadlock, is_holding_back, is_hopeless, is_stopped_by }
 import ./survey { Goal, Survey, Waits }
 
 pub type Activity =
@@ -48,6 +48,11 @@ pub fn diagnose(board: Board, activities: [Activity]) -> Verdict {
   claim if result is :grow(at) {
     board.wires.get(at)?.reader is some(reader)
       and any members: List<Bool> { is_deadlock(board, activities, members) and members[reader] }
+  }
+
+  // No wire grows for a reader that can never go on, however large the buffers are.
+  claim if result is :grow(at) {
+    board.wires.get(at)?.reader is some(reader) and not is_hopeless(board, activities, :run(reader))
   }
 
   // A wire grows or is closed only if it's full, its source has more to give, its reader is

@@ -57,4 +57,7 @@ each_case() {
 ring="sh -c 'exec cat /dev/zero <&-'"
 each_case 4 "ring is longer than 3000000f"
 
+ring=cat
+each_case 3 "starved loop: ring -> ring"
+
 exit $failed
