@@ -54,8 +54,10 @@ When the render stops growing, patchrun looks at every thread of every filter, t
 
 - **If they lead to a filter that isn't blocked,** it waits, however long that takes. After five seconds it says which filter, and what that was seen doing, such as taking in audio, running or waiting for a timer.
 - **If they're held up by full buffers whose readers can never go on,** it doubles the smallest of those. It waits instead if another filter could still have them closed by exiting.
-- **If they lead to the last of a signal that was cut off,** the loop is a runaway. A full buffer whose reader is waiting for such a signal is dropped, and doesn't grow.
+- **If they lead to the last of a signal that was cut off,** the loop is a runaway.
 - **If they only lead round a loop of empty buffers,** that loop is starved.
+
+A full buffer doesn't grow if its reader can never go on because of a starved or runaway loop, whether it's in that loop or waiting behind it. The buffer is dropped, and the render goes on without it. If the render comes to need the loop, the loop is named, and if it doesn't, it succeeds.
 
 A thread that waits for a timer, a socket or anything else might get its filter going again, so that filter never counts as blocked. Some runtimes, such as Go's, always have such a thread, and a deadlock through them, or their wait for a signal that was cut off, is only reported as a long wait. `only-pipes NAME` tells patchrun to disregard those threads.
 
@@ -83,8 +85,8 @@ The proofs are about calls that return, and they rely on the claims of Stet's ow
 - Every deadlock is found: the verdict on one is never to wait. The runner then grows a buffer, drops one or stops, as the verdict says.
 - A buffer grows only in a deadlock, and only if it's full, its source has more to give, its reader is in the deadlock, and the render is waiting for its signal.
 - The render can't otherwise go on: whatever a filter outside the deadlock reads, writes or closes, and even if it exits, the deadlock remains and the render gets nothing. This takes it that each filter was seen reading only its own inputs. It leaves out audio that a deadlocked filter wrote earlier and that's still in its pipe. If that takes it past the longest length, a buffer may have grown that didn't have to.
-- A full buffer is dropped only if its reader is waiting for a signal that was cut off, and no larger buffer would let that reader go on.
-- The verdict is a starved or runaway loop only if no larger buffer would let the render go on. The signal that's named as too long was cut off, and the render is waiting for it. Each filter in a loop that's called starved was blocked on an empty buffer from the one before.
+- No buffer grows for a reader whose waits all lead, by empty buffers, to a starved loop, a signal that was cut off or a buffer that was dropped. A full buffer is dropped only for such a reader, which no larger buffer would let go on.
+- The verdict is a starved or runaway loop only if no larger buffer would let the render go on. The signal that's named as too long was cut off, and the render is waiting for it. Each filter in a loop that's called starved was blocked on an empty buffer from the one before. Where the render is waiting for a buffer that was dropped, the reason may instead be the one that was found for its reader then.
 - A filter counts as blocked only if two looks at it were the same and found no excuse, the step that tries the pipes was run between them, and none of its signals was noted as moving.
 - The reason that's chosen for a notice is one that was seen. The advice to add `only-pipes` is never chosen for a filter that has it, or that's taking in audio.
 

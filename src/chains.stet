@@ -17,6 +17,9 @@ pub fn Survey.waited_for(
     every goal in result { @is_held_up(members, goal) }
   }
 
+  claim every goal in result { @leads_to(members, start, goal) }
+  claim stops_at_full or @has_all_next(members, result, result)
+
   var goals: List<Goal> = [start], known = Set.of([start]), done = 0
   while done < goals.size {
     // Each goal was reached from an earlier one, and those that are done have all their causes.
@@ -24,12 +27,16 @@ pub fn Survey.waited_for(
       and @is_chain(members, start, goals)
       and every goal in goals[..done] { @has_causes_of(goals, goal) }
 
+    invariant stops_at_full or @has_all_next(members, goals, goals[..done])
+    invariant every goal in goals { @leads_to(members, start, goal) }
+
     causes = @next_goals(goals[done], members, stops_at_full)
     spec earlier = goals
     for at, cause in causes {
       invariant earlier.is_prefix_of(goals) and @is_chain(members, start, goals)
       invariant every goal: Goal { known.has(goal) == goals.has(goal) }
       invariant every goal in causes[..at] { goals.has(goal) }
+      invariant every goal in goals { earlier.has(goal) or causes.has(goal) }
 
       if known.has(cause) { continue }
       known.add(cause)
@@ -54,6 +61,10 @@ fn Survey.next_goals(self, goal: Goal, members: [Bool], stops_at_full: Bool) -> 
   require members.size == @filters.size
   claim every next in result { @follows(members, goal, next) }
   claim @has_causes_of(result, goal)
+  claim every next in result { @is_next(members, goal, next) }
+  claim stops_at_full or every next: Goal {
+    if @is_next(members, goal, next) { result.has(next) }
+  }
 
   match goal {
     :deliver(filter) if @filters[filter].is_cut_off => []
@@ -80,6 +91,40 @@ pub spec fn Survey.has_causes_of(self, goals: [Goal], goal: Goal) -> Bool {
     :run(filter) => filter < @filters.size
       and (not @filters[filter].is_writing or goals.has(:deliver(filter)))
       and every source in @filters[filter].needs { goals.has(:deliver(source)) }
+  }
+}
+
+// Whether a goal is waiting directly for `next`, which is one of the `members` if it's the reader
+// of a full wire.
+spec fn Survey.is_next(self, members: [Bool], goal: Goal, next: Goal) -> Bool {
+  match (goal, next) {
+    (:run(filter), :deliver(signal)) => filter < @filters.size
+      and (@filters[filter].needs.has(signal) or (signal == filter and @filters[filter].is_writing))
+    (:deliver(signal), :run(filter)) => signal < @filters.size
+      and not @filters[signal].is_cut_off
+      and if @filters[signal].blockers.size == 0 {
+        filter == signal
+      } else {
+        members.get(filter) == true
+          and any each in @filters[signal].blockers { each.reader == filter }
+      }
+    else => false
+  }
+}
+
+// Whether `goals` has all that each of `these` is waiting for directly.
+pub spec fn Survey.has_all_next(self, members: [Bool], goals: [Goal], these: [Goal]) -> Bool {
+  every goal in these {
+    every next: Goal {
+      if @is_next(members, goal, next) { goals.has(next) }
+    }
+  }
+}
+
+// Whether following every wait from `start` would have to come to `goal`.
+pub spec fn Survey.leads_to(self, members: [Bool], start: Goal, goal: Goal) -> Bool {
+  every goals: List<Goal> {
+    if goals.has(start) and @has_all_next(members, goals, goals) { goals.has(goal) }
   }
 }
 
@@ -132,11 +177,16 @@ pub fn Survey.wires_to_blame(self, stuck: [Bool], start: Goal) -> List<Blocker> 
   proved require @are_stuck(stuck), @is_held_up(stuck, start)
   claim every blocker in result { @is_to_blame(stuck, start, blocker) }
   claim if result.is_empty() { is_hopeless(@board, @activities, start) }
+  claim every blocker: Blocker { result.has(blocker) == @is_behind(stuck, start, blocker) }
 
   var found = List<Blocker>()
   goals = @waited_for(start, stuck)
   for at, goal in goals {
     invariant every blocker in found { @is_to_blame(stuck, start, blocker) }
+    invariant every blocker: Blocker {
+      found.has(blocker) == any goal in goals[..at] { @is_held_back(stuck, goal, blocker) }
+    }
+
     invariant if found.is_empty() {
       every done in 0..at {
         if goals[done] is :deliver(signal) { not @filters[signal].has_backlog }
@@ -149,6 +199,36 @@ pub fn Survey.wires_to_blame(self, stuck: [Bool], start: Goal) -> List<Blocker> 
 
   proof if found.is_empty() { without_backlog(self, stuck, goals, start) }
   found
+}
+
+spec fn Survey.is_held_back(self, stuck: [Bool], goal: Goal, blocker: Blocker) -> Bool {
+  goal is :deliver(signal)
+    and signal < @filters.size
+    and @filters[signal].blockers.has(blocker)
+    and stuck.get(blocker.reader) == true
+}
+
+// Whether the waits lead from `start` to a signal that this wire, with a stuck reader, holds back.
+pub spec fn Survey.is_behind(self, stuck: [Bool], start: Goal, blocker: Blocker) -> Bool {
+  any goal: Goal {
+    @leads_to(stuck, start, goal) and @is_held_back(stuck, goal, blocker)
+  }
+}
+
+// With fewer filters stuck, no other wire is to blame.
+pub proof fn Survey.fewer_are_to_blame(self, few: [Bool], more: [Bool], start: Goal) {
+  require is_subset(few, more)
+  claim every blocker: Blocker {
+    if @is_behind(few, start, blocker) { @is_behind(more, start, blocker) }
+  }
+
+  prove every goals: List<Goal> {
+    if @has_all_next(more, goals, goals) { @has_all_next(few, goals, goals) }
+  }
+
+  prove every goal: Goal {
+    if @leads_to(few, start, goal) { @leads_to(more, start, goal) }
+  }
 }
 
 // If stuck goals wait only for each other, and none for a full wire, the filters among them starve.
@@ -189,17 +269,27 @@ pub spec fn Survey.is_to_blame(self, stuck: [Bool], start: Goal, blocker: Blocke
     and depends_on(@board, @activities, start, :deliver(@board.wires[blocker.wire].source))
 }
 
-// Returns the nearest cut-off signal that a stuck goal is waiting for, or else why a wire that it's
-// waiting for was dropped. Returns none if the goal is waiting behind a full wire too, since it may
-// get by once that has grown.
+// Returns why a stuck goal can never be met: the nearest cut-off signal that it's waiting for, or
+// else a dropped wire's cause, or else a starved loop. Returns none if the goal is waiting behind a
+// full wire too, since it may get by once that has grown.
 pub fn Survey.find_dead_end(self, stuck: [Bool], start: Goal) -> DeadEnd? {
   require stuck.size == @filters.size
   proved require @are_stuck(stuck), @is_held_up(stuck, start)
   claim if result is some(cause) { is_stopped_by(@board, @activities, start, cause) }
+  claim (result is not none) == is_hopeless(@board, @activities, start)
 
-  // This only saves the search.
-  if not @filters.any(waits => waits.is_cut_off) { return none }
   goals = @waited_for(start, stuck, stops_at_full: true)
+  prove every goal in goals {
+    every hops: Size {
+      if is_hopeless(@board, @activities, start)
+          and depends_within(@board, @activities, start, goal, hops) {
+        is_hopeless(@board, @activities, goal)
+      }
+    }
+  } by {
+    hopeless_throughout(@board, @activities, start, goal, hops)
+  }
+
   if goals.any(goal => goal is :deliver(signal) and @filters[signal].has_backlog) { return none }
   proof without_backlog(self, stuck, goals, start)
   for goal in goals {
@@ -212,5 +302,26 @@ pub fn Survey.find_dead_end(self, stuck: [Bool], start: Goal) -> DeadEnd? {
     }
   }
 
-  none
+  (:run(first) | :deliver(first)) = start
+  :starved(find_loop(@filters, first))
+}
+
+// Follows empty wires back from a filter until they come round.
+fn find_loop(filters: [Waits], start: Size) -> List<Size> {
+  claim result.size > 0
+  claim every i in 0..result.size {
+    result[i] < filters.size
+      and filters[result[i]].needs.has(result[if i + 1 < result.size { i + 1 } else { 0 }])
+  }
+
+  var path: List<Size> = [start]
+  loop {
+    invariant every i in 1..path.size {
+      path[i - 1] < filters.size and filters[path[i - 1]].needs.has(path[i])
+    }
+
+    next = filters[path[path.size - 1]].needs.first() else panic("a stuck filter needs something")
+    if path.find(next) is some(at) { return copy path[at..] }
+    path.push(next)
+  }
 }

@@ -250,6 +250,31 @@ pub spec fn is_hopeless(board: Board, activities: [Activity], goal: Goal) -> Boo
   }
 }
 
+// All that a hopeless goal is waiting for is hopeless too.
+pub proof fn hopeless_throughout(
+  board: Board,
+  activities: [Activity],
+  start: Goal,
+  goal: Goal,
+  hops: Int,
+) {
+  require is_hopeless(board, activities, start)
+  decreases max(hops, 0)
+  claim if depends_within(board, activities, start, goal, hops) {
+    is_hopeless(board, activities, goal)
+  }
+
+  if hops > 0 {
+    prove every earlier: Goal {
+      if depends_within(board, activities, start, earlier, hops - 1) {
+        is_hopeless(board, activities, earlier)
+      }
+    } by {
+      hopeless_throughout(board, activities, start, earlier, hops - 1)
+    }
+  }
+}
+
 // Whether a goal can never be met, and that's for this reason. It may instead be waiting for the
 // reader of a wire that was dropped for this reason.
 pub spec fn is_stopped_by(

@@ -174,7 +174,9 @@ fn Simulation.could_go_on(self, filter: Size) -> Bool {
     }
 
     for at in 0..@board.wires.size {
-      if future.board.wires[at].is_full() and future.board.grow(at) { has_moved = true }
+      is_holding_back = future.board.wires[at].is_full()
+        and not future.board.signals[@board.wires[at].source].held.is_empty()
+      if is_holding_back and future.board.grow(at) { has_moved = true }
     }
   }
 
@@ -355,17 +357,17 @@ test "a starved loop takes no room to grow, wherever it is behind the reader" (s
   expect outcome.ending == if needs_loop { :starved } else { :complete }
 }
 
-// The wire from `long` to `starved` is full, and `starved` is heard only through `jammed`. That's
+// A wire from `long` to `stuck` is full, and `stuck` is heard only through `jammed`. That's
 // stuck too, but only until `busy` exits. Then it exits itself, and the full wire is closed.
 test "nothing grows while a filter's exit could free another, whose exit would close the wire" (
   seed: u64,
 ) {
-  (long, starved, jammed, deaf, busy) = (1, 2, 3, 4, 5)
+  (long, stuck, jammed, deaf, busy) = (1, 2, 3, 4, 5)
   programs = [
     program([long, jammed, busy], [Step.read_second] + repeated(:read_first, 5) + [Step.write]),
     program([], repeated(:write, 5)),
-    program([long, starved], [:read_second]),
-    program([starved], repeated(:write, 3)),
+    program([long, each(stuck, long)], repeated(:read_second, 5)),
+    program([stuck], repeated(:write, 3)),
     program([jammed, deaf], [:read_second]),
     program([deaf], []),
   ]

@@ -7,7 +7,7 @@
 // wires.
 import ./board { Board }
 import ./deadlock { depends_on, is_deadlock, is_holding_back, is_hopeless, is_stopped_by }
-import ./survey { Goal, Survey, Waits }
+import ./survey { Goal, Survey }
 
 pub type Activity =
   // Audio went into or out of one of its wires while we were looking.
@@ -87,7 +87,10 @@ pub fn diagnose(board: Board, activities: [Activity]) -> Verdict {
   }
 
   if seen.find_dead_end(stuck, :deliver(output)) is some(cause) { return :stop(cause) }
-  for blocker in seen.wires_to_blame(stuck, :deliver(output)) {
+  blockers = seen.wires_to_blame(stuck, :deliver(output))
+  for at, blocker in blockers {
+    invariant every done in blockers[..at] { not is_hopeless(board, activities, :run(done.reader)) }
+
     cause = seen.find_dead_end(stuck, :run(blocker.reader)) else continue
     return :close(blocker.wire, cause)
   }
@@ -99,8 +102,10 @@ pub fn diagnose(board: Board, activities: [Activity]) -> Verdict {
 
     // Growing the smallest keeps the buffers bounded whenever any sizes would do (Parks, 1995).
     to_blame = seen.wires_to_blame(lasting, :deliver(output))
+    proof seen.fewer_are_to_blame(lasting, stuck, :deliver(output))
+    prove every blocker in to_blame { blockers.has(blocker) }
     smallest = to_blame.min_by(blocker => board.wires[blocker.wire].capacity)
-      else return :stop(:starved(find_loop(filters, output)))
+      else panic("only a full wire or a dead end can hold the render up")
     return :grow(smallest.wire)
   }
 
@@ -118,24 +123,4 @@ spec fn has_blocked_reader(board: Board, activities: [Activity], at: Int) -> Boo
   board.wires[at].reader is some(reader)
     and reader < activities.size
     and activities[reader] is :blocked(_, _)
-}
-
-// Follows empty wires back from the output until they come round.
-fn find_loop(filters: [Waits], output: Size) -> List<Size> {
-  claim result.size > 0
-  claim every i in 0..result.size {
-    result[i] < filters.size
-      and filters[result[i]].needs.has(result[if i + 1 < result.size { i + 1 } else { 0 }])
-  }
-
-  var path: List<Size> = [output]
-  loop {
-    invariant every i in 1..path.size {
-      path[i - 1] < filters.size and filters[path[i - 1]].needs.has(path[i])
-    }
-
-    next = filters[path[path.size - 1]].needs.first() else panic("a stuck filter needs something")
-    if path.find(next) is some(start) { return copy path[start..] }
-    path.push(next)
-  }
 }

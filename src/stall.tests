@@ -70,10 +70,28 @@ test "a starved loop that the render isn't waiting for stops nothing" {
   expect diagnose(board, [:busy, reading(0), reading(2)]) == :stop(:starved([1]))
 }
 
-test "a full wire doesn't grow if a busy filter could still close it by exiting" {
+test "a full wire is closed at once, and doesn't grow, if its reader is in a starved loop" {
   // The wires are 0: a -> b, 1: b -> b, 2: b -> slow, 3: a -> c, and 4: slow -> c.
   text = "a = x\nb(a, b) = x \{a}\nslow(b) = x\nc(a, slow) = x \{a}\noutput c"
   var board = board_of(text, filled: [0])
+  board.deliver(3, 1)
+  slow = each(Activity.busy, reading(2))
+  expect diagnose(board, [writing(), reading(1), slow, reading(3)]) == :close(0, :starved([1]))
+}
+
+test "a loop isn't starved while a full wire is holding back its audio" {
+  // The wires are 0: a -> b, 1: b -> b, 2: a -> c, and 3: b -> c.
+  var board = board_of("a = x\nb(a, b) = x \{a}\nc(a, b) = x \{a}\noutput c", filled: [0, 1])
+  board.deliver(1, 1)
+  board.deliver(2, 1)
+  expect diagnose(board, [writing(), reading(1), reading(2)]) == :grow(0)
+}
+
+test "a full wire doesn't grow if a busy filter could still close it by exiting" {
+  // The wires are 0 and 1: a -> b, 2: b -> slow, 3: a -> c, and 4: slow -> c.
+  text = "a = x\nb(a) = x \{a} \{a}\nslow(b) = x\nc(a, slow) = x \{a}\noutput c"
+  var board = board_of(text, filled: [0])
+  board.deliver(1, 1)
   board.deliver(3, 1)
   expect diagnose(board, [writing(), reading(1), :busy, reading(3)]) == :waiting([2])
   expect diagnose(board, [writing(), reading(1), reading(2), reading(3)]) == :grow(0)
@@ -82,8 +100,9 @@ test "a full wire doesn't grow if a busy filter could still close it by exiting"
 test "the render isn't said to wait for a filter that's no longer heard" {
   // The wires are those of the last test, and 5: idle -> c.
   text =
-    "a = x\nb(a, b) = x \{a}\nslow(b) = x\nc(a, slow, idle) = x \{a} \{slow}\nidle = x\noutput c"
+    "a = x\nb(a) = x \{a} \{a}\nslow(b) = x\nc(a, slow, idle) = x \{a} \{slow}\nidle = x\noutput c"
   var board = board_of(text, filled: [0])
+  board.deliver(1, 1)
   board.deliver(3, 1)
   board.close(5)
   expect diagnose(board, [writing(), reading(1), :busy, reading(3), :busy]) == :waiting([2])

@@ -3,8 +3,9 @@ part chains
 
 import ./board { Board }
 import ./deadlock {
-  are_starving, depends_on, depends_within, has_run_out, is_held_by, is_holding_back, is_hopeless,
-  is_stopped_by, is_stuck_on, is_waiting, waits_for, waits_in_vain, waits_to_read, waits_to_write,
+  are_starving, depends_on, depends_within, has_run_out, hopeless_throughout, is_held_by,
+  is_holding_back, is_hopeless, is_starved_loop, is_stopped_by, is_stuck_on, is_waiting, waits_for,
+  waits_in_vain, waits_to_read, waits_to_write,
 }
 import ./stall { Activity, DeadEnd }
 
@@ -237,7 +238,7 @@ pub spec fn Survey.are_lasting(self, members: [Bool]) -> Bool {
 pub fn Survey.find_lasting(self, stuck: [Bool]) -> List<Bool> {
   require stuck.size == @filters.size
   proved require @are_stuck(stuck)
-  claim @are_lasting(result)
+  claim @are_lasting(result) and is_subset(result, stuck)
   claim every members: List<Bool> {
     if @are_lasting(members) and is_subset(members, stuck) { is_subset(members, result) }
   }

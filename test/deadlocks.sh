@@ -50,19 +50,21 @@ sh -c '(sleep 0.5; kill -CONT $$) & kill -STOP $$; cat'
 sh -c '(sleep 0.5; echo > outside) & read go < outside; cat'
 END
 
-# The wire into `starved` is full, but needn't grow. Once `busy` has exited, `deaf` isn't heard, so
-# `jammed` can finish, and then `starved` isn't heard either.
-render 0 --buffer 1K <<'END'
+# A wire into `stuck` is full, but needn't grow. Once `busy` has exited, `deaf` isn't heard, so
+# `jammed` can finish, and then `stuck` isn't heard either.
+for stuck in "(long, stuck) = cat {stuck} {long}" "(long) = wc {long} {long}"; do
+  render 0 --buffer 1K <<END
 long = cat numbers
-starved(long, starved) = cat {starved} {long}
-jammed(starved) = head -c 100000 numbers
+stuck$stuck
+jammed(stuck) = head -c 100000 numbers
 deaf(jammed, deaf) = cat {deaf} {jammed}
 busy(deaf) = sleep 0.5
 last(long, jammed, busy) = sh -c 'exec 3< {jammed}; cat {long}; : {busy}'
 output last
 END
-cmp out numbers
-says_nothing
+  cmp out numbers
+  says_nothing
+done
 
 # Nor need the wire into `twice`, whose only reader has closed it before it wrote anything.
 render 0 <<'END'
