@@ -38,6 +38,15 @@ output a
 END
 says "H9 isn't a note"
 
+printf good > out
+render 1 <<'END'
+dry = @pluck 100ms A3
+soft(dry) = @gain --help
+output soft
+END
+says "soft failed"
+renders good
+
 # A delay doesn't read until it has written its silence, which here is far more than the pipes after
 # it can hold. So its branch has to grow. The render is the same whatever the buffers or timing.
 slapback() {
