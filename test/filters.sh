@@ -47,6 +47,38 @@ END
 says "soft failed"
 renders good
 
+# A demonstration filter writes audio or fails. That goes for every way of asking for help, and
+# wherever the filter is. At the command line, each of those prints the usage.
+failed=0
+for filter in "" "pluck 1s A3" "gain 2" "lowpass 800" "delay 1f" "mix short" "tail short short"; do
+  name=${filter%% *}
+  for words in "$name --help" "$name -h" "$filter --help" "help $name"; do
+    PATCH_RATE=8000 "$PROGRAM" filter $words > usage
+    grep -q "^usage: patchrun filter $name" usage || die "no usage for: $words"
+    for ending in "output soft" "last(soft) = cat
+output last"; do
+      printf good > out
+      (
+        render 1 <<END
+soft = @${words# }
+$ending
+END
+        says "soft failed with exit code 2"
+        renders good
+      ) || failed=1
+    done
+  done
+done
+[ $failed = 0 ]
+
+# After --, it's only a file's name.
+cp short ./-h
+render 0 <<'END'
+a = @mix -- -h
+output a
+END
+cmp out short
+
 # A delay doesn't read until it has written its silence, which here is far more than the pipes after
 # it can hold. So its branch has to grow. The render is the same whatever the buffers or timing.
 slapback() {
