@@ -45,6 +45,8 @@ Any program can be a filter, such as `cat voice.raw`. A command is quoted as in 
 | `@mix {a} {b} ...` | Adds its inputs, until they've all ended |
 | `@tail {key} {signal}` | Winds a loop down |
 
+In a patch, `--help` or `-h` fails a demonstration filter, as an unknown option does. To see the help, run `patchrun filter gain --help`.
+
 **Tails.** A loop feeds itself, so it never ends unless a filter in it does. `@tail` copies its signal for as long as its key lasts, and the key is usually the dry source. It then lets the loop ring until it has been quiet for `--hold` (1s by default, and it should be longer than the loop's delay). A loop that doesn't die away is faded out, and ends `--limit` (30s) after the key. All this is counted in frames, so timing can't change it.
 
 **Runaways.** A signal that's on a loop is cut off at `--max-length`, counting its priming. Its readers get all of it up to there, and no end. If the render can be finished with that, it is. Otherwise patchrun names the signal and stops. A signal that's neither on a loop nor the render may be of any length.

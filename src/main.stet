@@ -101,7 +101,14 @@ fn render_until_signal(file: cli.File, request: Render) -> u8 {
 }
 
 fn main() -> u8 {
-  match cli.read<Patchrun>("patchrun") catch e { return cli.report(e) } {
+  // In a patch, a demonstration filter's standard output is audio, so it mustn't print its help.
+  is_in_patch = Env.get("PATCHRUN_IN_PATCH") is not none
+  command = cli.read<Patchrun>("patchrun", prints_help: not is_in_patch) catch e {
+    if e.reason is not :help { return cli.report(e) }
+    return exit_code_of(() => fail mistake("to see a filter's help, run: patchrun filter --help"))
+  }
+
+  match command {
     :render(file, request) => render_until_signal(file, request)
     :filter(filter) => exit_code_of(() => demo.run(filter))
   }

@@ -44,15 +44,21 @@ pub fn FilterProcess.start(
   format: Format,
 ) -> FilterProcess {
   Launch { words, child_input, child_output, output } = take launch
+  var env: List<exec.Variable> = [
+    exec.Variable { name: "PATCH_RATE", value: "{format.rate}" },
+    exec.Variable { name: "PATCH_CHANNELS", value: "{format.channels}" },
+  ]
+
+  if patch.is_demo(words[0]) {
+    env.push(exec.Variable { name: "PATCHRUN_IN_PATCH", value: "1" })
+  }
+
   options = exec.Start {
     input: :conn(child_input.id()),
     output: :conn(child_output.id()),
     error: :inherit,
     folder,
-    env: [
-      exec.Variable { name: "PATCH_RATE", value: "{format.rate}" },
-      exec.Variable { name: "PATCH_CHANNELS", value: "{format.channels}" },
-    ],
+    env,
     group: :tree(grace),
   }
 
