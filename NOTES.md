@@ -1,25 +1,19 @@
 # Notes
 
 ## Open questions
-- **Should a filter that's polling get the advice to add `only-pipes`, if it has a file or a socket open as well as an input?** /proc doesn't say which it's waiting for, so it wasn't quite seen waiting for something outside the patch. We say that it "may be", and give the advice, since a deadlock through it can't be found any other way.
-- **Should a full buffer grow if a busy filter might yet make that needless by exiting?** That's so when the buffer's stuck reader leads to the render only through such a filter. Rule 3 says no, so we wait, and give a notice. But if that filter never exits or blocks, the render waits forever, where growing would have finished it.
-- **Should a filter that has set an alarm count as slow?** It counts as blocked, so `sh -c 'timeout 1 head -c 1; echo go'` in an unprimed loop is called starved, though it would go on in a second. The alternative is never to find a deadlock through a filter that's wrapped in `timeout`.
-- **Are two exceptions to rule 3 acceptable?** In both a buffer may grow needlessly, even to the ceiling, but the bytes are the same.
-  - A filter opens a named pipe and closes it within a few milliseconds, without reading. That can look just like a pipe that has yet to be opened. Telling them apart would give a false end to filters that open without blocking.
-  - A deadlocked filter on a loop has already written past the longest length, but that audio is still in its pipe. Finding out would mean holding it outside the ceiling.
-- **Does rule 7 have to survive a SIGKILL to the helper that tracks a filter,** as from `kill -9 $PPID`? The render fails, but that filter's descendants run on. The runner could adopt and kill them, but it would then also catch those of any process that its shell left it, as `2> >(tee log)` does.
+There are none.
 
 ## Rules that must always hold
 1. **My patch always renders the same bytes,** whatever the timing or the buffer sizes. No connection repeats or reorders a byte, or loses one that its reader could still take, whatever room is moved or buffer given up.
-2. **A slow filter is never mistaken for a deadlock.** One with a thread on a timer is never taken for deadlocked, unless the patch says `only-pipes`.
-3. **A buffer grows only when it's really blocking the render,** and only that buffer grows.
+2. **A slow filter is never mistaken for a deadlock.** One with a thread on a timer is never taken for deadlocked, unless the patch says `only-pipes`. An alarm doesn't make a filter slow: one that's asleep on its pipes is blocked even under `timeout`, and what it would do after the alarm doesn't count.
+3. **A buffer grows only when it's really blocking the render,** and only that buffer grows. If a busy filter might make that needless by exiting, the render waits, with a notice. There are two exceptions: a named pipe that's opened and closed within a few milliseconds, and audio past the longest length that's still in a deadlocked filter's pipe.
 4. **A starved loop that the render needs is named, and the render stops.** It never makes a buffer grow for a reader that it has stopped for good.
 5. **The buffers never pass the memory ceiling.** A patch stops at it only when no grown buffer has room to spare, and says why. The ceiling covers only the runner's own buffers, with their priming.
 6. **A good render is never overwritten** by one that failed or was interrupted.
-7. **No process is left behind,** however the render ends.
+7. **No process is left behind,** however the render ends, short of a SIGKILL aimed at one of patchrun's own helpers.
 8. **A loop that never ends, and that the render needs all of, is stopped with an explanation.** It's a runaway, and by default it gets an hour.
 9. **Whether a patch is stopped for its length never depends on timing or buffer sizes.**
-10. **A notice says only what's true of the filter that it names.** A filter is said to wait for a timer or for something outside the patch only if it was seen doing so. Only such a filter gets the advice to add `only-pipes`, and never one that has it already.
+10. **A notice says only what's true of the filter that it names.** A filter is said to wait for a timer or for something outside the patch only if it was seen doing so. One that's polling with a file or a socket open "may be" waiting for the outside. Only those filters get the advice to add `only-pipes`, and never one that has it already.
 
 ## Other rules
 - A signal ends only when its filter has exited with 0. Closing standard output isn't enough, so no reader takes a failed filter's output for the whole.
@@ -37,7 +31,6 @@
 - /proc doesn't say which descriptors a `poll` or `select` is waiting for, so such a filter is taken to wait for all that it has open. If that includes a file or a socket, it needs `only-pipes`. If it includes both a starved loop and a signal that's too long, the length is blamed.
 - A thread that's waiting for a lock or a semaphore in shared memory may be woken by any program. So a filter that uses those itself, as Python's multiprocessing does, needs `only-pipes`.
 - On a kernel whose /proc/PID/wchan just says 0, a filter counts as waiting for something outside the patch while it's splicing a file, or is in a `poll` that was stopped and continued.
-- A filter that's asleep on one of its pipes counts as blocked even if it has set an alarm signal, as `timeout` does.
 - A buffer is dropped only once it's full and holding up the render, and with no message. That doesn't wait for a busy filter to exit, as growth does. A loop isn't starved yet while a full buffer is holding back audio that it has written.
 - A dropped buffer's reader gets what's already in its pipe, and no end. If an alarm or a signal wakes it after all, it goes on until it needs more from that buffer. It then counts as stopped for the reason that the buffer was dropped.
 - If audio moves after a notice, and then stands still for five seconds, there's a second notice. The same words aren't repeated until the render has grown, or a full buffer has been dealt with.

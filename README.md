@@ -72,6 +72,15 @@ Close to the ceiling, whether a patch fits can still depend on `--buffer` and on
 - patchrun doesn't wait for a slow reader to empty a buffer, or to exit and give its room back.
 - The kernel's pipes and the filters themselves hold some audio outside the ceiling, and how much depends on how it was written and read.
 
+## Limits
+- **Polling.** /proc doesn't say which descriptors a filter is polling. If it has a file or a socket open as well as an input, it never counts as blocked. The notice says that it "may be" waiting for something outside the patch, and advises `only-pipes`.
+- **A busy filter.** A full buffer doesn't grow while a busy filter might make that needless by exiting. If that filter never exits or blocks, the render waits forever, with a notice, though growing would have finished it.
+- **Alarms.** A filter that's asleep on its pipes is blocked even if it has set an alarm, so deadlocks are found through `timeout`. A loop that only an alarm would get going, as with `sh -c 'timeout 1 head -c 1; echo go'`, is called starved, and a buffer in front of it may be dropped. If the render then needs what was dropped, the loop is named, even if the alarm has gone off by then.
+- **Needless growth.** In two cases a buffer may grow that didn't have to, even to the ceiling. A render that fits has the same bytes.
+  - A filter opens a named pipe and closes it within a few milliseconds, without reading. That can look just like a pipe that has yet to be opened.
+  - A deadlocked filter on a loop has already written past the longest length, but that audio is still in its pipe.
+- **Killing a helper.** patchrun tracks each filter with a helper process. If that gets SIGKILL, as from `kill -9 $PPID`, the render fails, but the filter's descendants run on.
+
 ## What's proved, and what's tested
 The proofs are about calls that return, and they rely on the claims of Stet's own libraries.
 
@@ -100,6 +109,6 @@ The proofs are about calls that return, and they rely on the claims of Stet's ow
 - That a whole render gives what endless buffers would, that it comes to an end, and that it's stopped just when it needs too much of a loop. Also that at the ceiling it has rendered a true start of that. src/network.tests compares generated networks with a plain model, under random schedules and low ceilings.
 - That a verdict keeps being asked for while the render stands still, that the smallest buffer is the one to grow, that sharing out the last of the room takes few growths, and which filters a notice names.
 - Reading /proc and noting what has moved, and so whether a filter really is blocked, or is taking in audio. The scripts in test/ use real shells, threads, polls, splices, locks, timers and signals.
-- That a reader's closing of an input is noticed before a buffer grows for it. NOTES.md has an exception.
+- That a reader's closing of an input is noticed before a buffer grows for it. Limits, above, has an exception.
 - That an interrupt or a filter's failure is noticed, and that no process or file is left behind. test/terminal.sh sends Ctrl-C, Ctrl-\ and a hang-up from a real terminal.
-- Reading patches and listing their connections, the words of messages, tails, WAV headers and the demonstration filters.
+- Reading patches and listing their connections, the words of messages, tails, WAV headers and the demonstration filters, with their refusal to give help in a patch.
