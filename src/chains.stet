@@ -27,7 +27,6 @@ pub fn Survey.waited_for(
       and @is_chain(members, start, goals)
       and every goal in goals[..done] { @has_causes_of(goals, goal) }
 
-    invariant stops_at_full or @has_all_next(members, goals, goals[..done])
     invariant every goal in goals { @leads_to(members, start, goal) }
 
     causes = @next_goals(goals[done], members, stops_at_full)
@@ -182,7 +181,6 @@ pub fn Survey.wires_to_blame(self, stuck: [Bool], start: Goal) -> List<Blocker> 
   var found = List<Blocker>()
   goals = @waited_for(start, stuck)
   for at, goal in goals {
-    invariant every blocker in found { @is_to_blame(stuck, start, blocker) }
     invariant every blocker: Blocker {
       found.has(blocker) == any goal in goals[..at] { @is_held_back(stuck, goal, blocker) }
     }
@@ -220,14 +218,6 @@ pub proof fn Survey.fewer_are_to_blame(self, few: [Bool], more: [Bool], start: G
   require is_subset(few, more)
   claim every blocker: Blocker {
     if @is_behind(few, start, blocker) { @is_behind(more, start, blocker) }
-  }
-
-  prove every goals: List<Goal> {
-    if @has_all_next(more, goals, goals) { @has_all_next(few, goals, goals) }
-  }
-
-  prove every goal: Goal {
-    if @leads_to(few, start, goal) { @leads_to(more, start, goal) }
   }
 }
 

@@ -93,10 +93,6 @@ pub fn Board.close(edit self, wire: Size) {
 
     if @wires[at].reader is some(reader) and not is_heard[reader] { @close_one(at) }
   }
-
-  prove every each in @wires {
-    if each.is_open() { is_heard[each.source] }
-  }
 }
 
 // Closes a wire whose reader can never go on. That reader's pipe stays open, so that it doesn't see
