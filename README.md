@@ -55,7 +55,7 @@ In a patch, `--help` or `-h` fails a demonstration filter, as an unknown option 
 When the render stops growing, patchrun looks at every thread of every filter, tries every pipe, and looks again. A filter is blocked only if it slept throughout, waiting for nothing but the patch's pipes. Then patchrun follows the waits back from the output.
 
 - **If they lead to a filter that isn't blocked,** it waits, however long that takes. After five seconds it says which filter, and what that was seen doing, such as taking in audio, running or waiting for a timer.
-- **If they're held up by full buffers whose readers can never go on,** it doubles the smallest of those. It waits instead if another filter could still have them closed by exiting.
+- **If they're held up by full buffers whose readers are deadlocked,** it doubles the smallest of those. It waits instead if another filter could still have them closed by exiting.
 - **If they lead to the last of a signal that was cut off,** the loop is a runaway.
 - **If they only lead round a loop of empty buffers,** that loop is starved.
 

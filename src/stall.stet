@@ -3,8 +3,8 @@
 // A filter is *stuck* if all that it waits for would have to come from filters that are stuck too.
 // If the render depends on one, and no other filter could end that by exiting, there's a deadlock.
 // Following the waits from the render then finds a full wire, which can grow, or else what no
-// buffer would help: a signal that has been cut off at the longest length, or a loop of empty
-// wires.
+// buffer would help: a signal that has been cut off at the longest length, a loop of empty wires,
+// or a wire that was dropped for one of those.
 import ./board { Board }
 import ./deadlock { depends_on, is_deadlock, is_holding_back, is_hopeless, is_stopped_by }
 import ./survey { Goal, Survey }
@@ -102,6 +102,9 @@ pub fn diagnose(board: Board, activities: [Activity]) -> Verdict {
 
     // Growing the smallest keeps the buffers bounded whenever any sizes would do (Parks, 1995).
     to_blame = seen.wires_to_blame(lasting, :deliver(output))
+
+    // There is one, since the render isn't at a dead end. And nor is any of their readers.
+    prove not to_blame.is_empty()
     proof seen.fewer_are_to_blame(lasting, stuck, :deliver(output))
     prove every blocker in to_blame { blockers.has(blocker) }
     smallest = to_blame.min_by(blocker => board.wires[blocker.wire].capacity)
