@@ -192,7 +192,20 @@ pub fn Board.new(patch: Patch, capacity: Capacity, ceiling: Size, longest: Size?
 
   var signals = List.filled(patch.filters.size, Signal {})
   var silences = patch.filters.map(filter => filter.silence)
-  for at, is_on_loop in patch.on_loop() {
+  loops = patch.on_loop()
+  for at, is_on_loop in loops {
+    // The signals that are done have their limits, and the rest are untouched.
+    invariant every other, signal in signals {
+      silence = patch.filters[other].silence
+      if other < at and loops[other] and longest is some(most) {
+        signal.allowance == max(most - silence, 0)
+          and signal.is_cut_off == (silence > most)
+          and silences[other] == min(silence, most)
+      } else {
+        signal.allowance is none and not signal.is_cut_off and silences[other] == silence
+      }
+    }
+
     if is_on_loop and longest is some(most) {
       signals[at].is_cut_off = silences[at] > most
       silences[at] = min(silences[at], most)
