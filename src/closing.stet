@@ -134,10 +134,6 @@ fn Board.close_cut_off_inputs(edit self) {
   claim if not @signals.any(signal => signal.is_cut_off) { identical(self, old self) }
 
   for at in 0..@render_wire() {
-    invariant every other, wire in old @wires {
-      if wire.is_open() { @wires[other].is_open() or is_unwanted(self, other) }
-    }
-
     if @wires[at].is_open() and @wires[at].reader is some(reader) and @signals[reader].is_cut_off {
       @close(at)
     }
