@@ -11,16 +11,19 @@ There are none.
 5. **The buffers never pass the memory ceiling.** A patch stops at it only when no grown buffer has room to spare, and says why. The ceiling covers only the runner's own buffers, with their priming.
 6. **A good render is never overwritten** by one that failed or was interrupted.
 7. **No process is left behind,** however the render ends, short of a SIGKILL aimed at one of patchrun's own helpers.
-8. **A loop that never ends, and that the render needs all of, is stopped with an explanation.** It's a runaway, and by default it gets an hour.
+8. **A loop that never ends, and that the render needs all of, is stopped with an explanation.** It's a runaway, and by default it gets an hour plus the longest recording.
 9. **Whether a patch is stopped for its length never depends on timing or buffer sizes.**
 10. **A notice says only what's true of the filter that it names.** A filter is said to wait for a timer or for something outside the patch only if it was seen doing so. One that's polling with a file or a socket open "may be" waiting for the outside. Only those filters get the advice to add `only-pipes`, and never one that has it already.
+11. **Every reader of an input gets the same audio,** whatever the timing or buffer sizes: my recording, converted as README.md says, with nothing from its header or other chunks. If the file changes before they've all been given it, the render fails.
+12. **No buffer that a recording feeds directly ever grows,** and memory doesn't rise with a recording's length.
+13. **A render never replaces one of its own recordings.**
 
 ## Other rules
 - A signal ends only when its filter has exited with 0. Closing standard output isn't enough, so no reader takes a failed filter's output for the whole.
 - Any filter's failure fails the render. So does a filter that leaves a process running for a second after it exits.
 - A filter may stop reading an input early. Its source never gets SIGPIPE: one that nobody needs any more is left to block, and is stopped at the end.
 - When the output has ended, filters that are still busy get a second in which a failure counts, and one that has exited by then is waited for. The rest get SIGTERM, and SIGKILL a second later.
-- Every filter has to lead to the output, or the patch is refused.
+- Every filter and input has to lead to the output, or the patch is refused.
 - The render "needs" more of a loop's signal if it's waiting for a filter that's waiting to read more. So a filter that reads ahead of what it uses, as `sh -c 'cat | head -c 100'` does, needs all that it tries to read.
 - The signal that's named is the one that ran out. In an echo that's usually the primed one, even if the render is another signal of the same loop.
 - If a filter fails in a patch that's also too long, whichever is seen first is reported.
@@ -41,3 +44,12 @@ There are none.
 - An interrupt that comes just after the complete render has replaced the old one is too late to undo that, though the runner still ends by the signal.
 - Pressing Ctrl-C again does nothing while the filters are being stopped. At any other time it ends the runner at once, as SIGKILL does.
 - If the runner gets SIGKILL, its filters still end, but its named pipes and its hidden unfinished render stay behind.
+- Inputs and filters share one set of names. `only-pipes` is refused for an input, and an empty FILE counts as none. A filter may still be named `input`.
+- Mistakes in the patch and in `--in` are reported before any recording is opened.
+- A recording may have a higher rate or more channels than a patch can. The patch then needs a `rate` or `channels` line, and exits with 2 without one.
+- A WAV file's audio is its first `data` chunk, which may be empty, and may come before `fmt `. The size of the whole file in its header is ignored, and so is damage after both chunks. An extensible header's valid bits and speaker positions are ignored too.
+- Channels are averaged in 64-bit floats. That's exact for integers, and for floats unless a frame's channels differ vastly in size, which takes over 160 dB in stereo.
+- Resampling takes a recording to have silence before and after it. "The ends" are 32 frames at the lower rate.
+- A recording counts as changed if its size or its modification or status time is. So renaming it, linking to it or changing its permissions fails a render that's still reading it.
+- `-o` is compared with the recordings again just before it's replaced, and the render exits with 2 if it has become one. A file that `--in` has taken the place of isn't one of the render's recordings.
+- The longest recording is measured in the patch's format, without its priming.
