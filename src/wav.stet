@@ -1,0 +1,104 @@
+// Finds the audio in a WAV file, and says how it's stored.
+
+// 8-bit samples are unsigned, and the other integers are signed.
+pub table Encoding | bytes: Size {
+  int8             | 1
+  int16            | 2
+  int24            | 3
+  int32            | 4
+  float32          | 4
+}
+
+// A header can hold a higher rate and more channels than a patch can.
+pub type Rate = Int where 1 <= it <= 0xffff_ffff
+pub type Channels = Int where 1 <= it <= 0xffff
+
+pub data Layout { encoding: Encoding, rate: Rate, channels: Channels }
+
+pub fn Layout.frame_bytes(self) -> Size { @channels * @encoding.bytes }
+
+// `start` is where the audio is in the file.
+pub data Header { layout: Layout, start: Size, frames: Size }
+
+// Why a file can't be played.
+pub data Flaw { message: Text }
+
+const riff_header_bytes = 12
+const chunk_header_bytes = 8
+const plain_format_bytes = 16
+const extensible_format_bytes = 40
+
+const integer_tag = 1
+const float_tag = 3
+const extensible_tag = 0xfffe
+
+// An extensible header names its encoding by a GUID, which is the plain tag followed by this.
+const guid_ending: [u8] = [0, 0, 0, 0, 0x10, 0, 0x80, 0, 0, 0xaa, 0, 0x38, 0x9b, 0x71]
+
+// `read` is given a position and a count, which are always within the file's `size`.
+pub fn read_header<E>(size: Size, read: fn(Size, Size) -> List<u8> fails E) -> Header {
+  claim if succeeds {
+    result.start + result.frames * result.layout.frame_bytes() <= size
+  }
+
+  riff = read(0, min(size, riff_header_bytes))
+  if not (riff.starts_with("RIFF") and riff.slice(8, 12) == "WAVE".bytes) {
+    fail Flaw { message: "it isn't a WAV file" }
+  }
+
+  var at = riff_header_bytes, layout: Layout? = none, audio: (Size, Size)? = none
+  loop {
+    if layout is some(found) and audio is some((start, bytes)) {
+      if bytes % found.frame_bytes() != 0 { fail Flaw { message: "its audio ends inside a frame" } }
+      return Header { layout: found, start, frames: bytes / found.frame_bytes() }
+    }
+
+    body = at + chunk_header_bytes
+    if body > size {
+      fail Flaw { message: "it has no {if layout is none { "format" } else { "audio" }} chunk" }
+    }
+
+    chunk = read(at, chunk_header_bytes)
+    length: Size = chunk.le32(4) else panic("a chunk's header has its length")
+    if chunk.starts_with("fmt ") and layout is none {
+      layout = parse_layout(read(body, min(min(length, size - body), extensible_format_bytes)))
+    } else if chunk.starts_with("data") and audio is none {
+      if length > size - body {
+        fail Flaw { message: "it has {size - body} bytes of audio, and its header says {length}" }
+      }
+
+      audio = (body, length)
+    }
+
+    // A chunk of an odd length is followed by a byte of padding.
+    at = body + length + length % 2
+  }
+}
+
+fn parse_layout(chunk: [u8]) -> Layout {
+  damaged = Flaw { message: "its format chunk is damaged" }
+  if chunk.size < plain_format_bytes { fail damaged }
+  var tag = chunk.load_le16(0)
+  if tag == extensible_tag {
+    if chunk.size < extensible_format_bytes { fail damaged }
+    if chunk[26..extensible_format_bytes] == guid_ending { tag = chunk.load_le16(24) }
+  }
+
+  encoding = encoding_of(tag, chunk.load_le16(14))
+    else fail Flaw { message: "its samples aren't 8, 16, 24 or 32-bit integers, or 32-bit floats" }
+
+  channels = Channels.of(chunk.load_le16(2)) else fail damaged
+  rate = Rate.of(chunk.load_le32(4)) else fail damaged
+  layout = Layout { encoding, rate, channels }
+  if chunk.load_le16(12) != layout.frame_bytes() { fail damaged }
+  layout
+}
+
+table encoding_of(tag: Int, bits: Int) -> Encoding? {
+  wav.integer_tag | 8  => :int8
+  wav.integer_tag | 16 => :int16
+  wav.integer_tag | 24 => :int24
+  wav.integer_tag | 32 => :int32
+  wav.float_tag   | 32 => :float32
+  _               | _  => none
+}

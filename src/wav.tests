@@ -1,0 +1,77 @@
+import ./wav_files { chunk, extensible, plain, riff, simple }
+
+fn header_of(file: [u8]) -> Header {
+  read_header(file.size, (at, count) => copy file[at..at + count])
+}
+
+fn flaw_in(file: [u8]) -> Text {
+  _ = header_of(file) catch e { return e.message }
+  "none"
+}
+
+fn with_format(body: [u8]) -> List<u8> { riff([chunk("fmt ", body), chunk("data", [])]) }
+
+test "reads each encoding, from a plain or an extensible header" {
+  (tag, bits, encoding) = each(
+    (1, 8, Encoding.int8),
+    (1, 16, Encoding.int16),
+    (1, 24, Encoding.int24),
+    (1, 32, Encoding.int32),
+    (3, 32, Encoding.float32),
+  )
+
+  usual = plain(tag, bits, 96_000, 3)
+  body = each(usual, usual + [0, 0], extensible(tag, bits, 96_000, 3))
+  expect header_of(with_format(body)).layout == Layout { encoding, rate: 96_000, channels: 3 }
+}
+
+test "finds just the audio, among any other chunks" (
+  others: [List<List<u8>>; 3],
+  audio: List<u8>,
+  is_format_last: Bool,
+) {
+  [before, between, after] =
+    others.map(bodies => bodies.flat_map(body => chunk("LIST", body))) else panic("there are three")
+  (format, samples) = (chunk("fmt ", plain(1, 8, 8000, 1)), chunk("data", audio))
+  (first, second) = if is_format_last { (samples, format) } else { (format, samples) }
+  file = riff([before, first, between, second, after])
+  header = header_of(file)
+  expect file[header.start..header.start + header.frames] == audio
+}
+
+test "a file that can't be played is refused, with the reason" {
+  good = simple(8000, 2, "abcdefgh")
+  expect flaw_in(good) == "none"
+  expect flaw_in(each([], good[..11], concat(["RF64", good[4..]]), chunk("RIFF", "AVI ")))
+    == "it isn't a WAV file"
+  expect flaw_in(riff([chunk("data", "ab")])) == "it has no format chunk"
+  expect flaw_in(good[..43]) == "it has no audio chunk"
+  expect flaw_in(good[..48]) == "it has 4 bytes of audio, and its header says 8"
+  expect flaw_in(simple(8000, 2, "abcdef")) == "its audio ends inside a frame"
+}
+
+test "other kinds of sample are refused" {
+  ambisonic = extensible(1, 16, 8000, 4)[..28] + List.filled(12, u8(7))
+  (tag, bits) = each((1, 12), (1, 64), (2, 4), (3, 16), (3, 64), (6, 8), (7, 8))
+  for body in [plain(tag, bits, 8000, 2), extensible(tag, bits, 8000, 2), ambisonic] {
+    expect flaw_in(with_format(body)).starts_with("its samples aren't 8, 16, 24 or 32-bit")
+  }
+}
+
+test "a format that's short or makes no sense is refused" {
+  var wide_frames = plain(1, 24, 8000, 1)
+  wide_frames[12] = 4
+  short = [copy plain(1, 16, 8000, 1)[..15], copy extensible(1, 16, 8000, 1)[..39]]
+  for body in [short[0], short[1], plain(1, 16, 0, 1), plain(1, 16, 8000, 0), wide_frames] {
+    expect flaw_in(with_format(body)) == "its format chunk is damaged"
+  }
+}
+
+test "a damaged file is refused, or its audio is inside it" (changes: List<(u8, u8)>, cut: u8) {
+  var file =
+    riff([chunk("bext", "odd"), chunk("fmt ", extensible(1, 24, 8000, 1)), chunk("data", "abcdef")])
+  for (at, byte) in changes.first_items(3) { file[Int(at) % file.size] = byte }
+  file.truncate(cut)
+  header = header_of(file) catch _ { return }
+  expect header.start + header.frames * header.layout.frame_bytes() <= file.size
+}
