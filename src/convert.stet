@@ -1,27 +1,39 @@
 // Converts a recording to the patch's format. Any stretch can be asked for at any time, and nothing
 // is kept from one to the next, so its readers can be any distance apart.
 import ./audio { Format }
+import ./resample { Resampler }
 import ./wav { Encoding, Header }
 
 // About the most that's read from a recording at once.
 const bytes_at_once = 256 << 10
 
-pub type Converter { pub readonly source: Header, format: Format }
+const widest_rate_ratio = 32
+
+pub type Converter { pub readonly source: Header, format: Format, resampler: Resampler? }
 
 // Why a recording can't be converted.
 pub data Mismatch { message: Text }
 
 pub fn Converter.new(source: Header, format: Format) -> Converter {
-  channels = source.layout.channels
+  (channels, rate) = (source.layout.channels, source.layout.rate)
   if channels != format.channels and channels != 1 and format.channels != 1 {
     fail Mismatch { message: "it has {channels} channels, and the patch has {format.channels}" }
   }
 
-  Converter { source, format }
+  if max(rate, format.rate) > widest_rate_ratio * min(rate, format.rate) {
+    fail Mismatch {
+      message: "its rate of {rate} and the patch's of {format.rate} are more than {widest_rate_ratio} times apart",
+    }
+  }
+
+  resampler: Resampler? = if rate == format.rate { none } else { Resampler(rate, format.rate) }
+  Converter { source, format, resampler }
 }
 
 // How many bytes the recording becomes.
-pub fn Converter.size(self) -> Size { @source.frames * @format.frame_bytes() }
+pub fn Converter.size(self) -> Size {
+  (@source.frames * @format.rate).ceil_div(@source.layout.rate) * @format.frame_bytes()
+}
 
 // Returns the bytes that come at `position`: at least one, and at most `most`. `read` is given a
 // position in the file and a count.
@@ -33,17 +45,40 @@ pub fn Converter.bytes_at<E>(
 ) -> List<u8> {
   require position < @size(), most > 0
 
-  (stored, converted) = (@source.layout.frame_bytes(), @format.frame_bytes())
-  first = position / converted
-  end = min(
-    min(position + most, @size()).ceil_div(converted),
-    first + bytes_at_once.ceil_div(stored),
-  )
-  tracks = @decode(read(@source.start + first * stored, (end - first) * stored))
+  (layout, frame_bytes) = (@source.layout, @format.frame_bytes())
+  frames_at_once = (bytes_at_once * @format.rate).ceil_div(layout.frame_bytes() * layout.rate)
+  first = position / frame_bytes
+  end = min(min(position + most, @size()).ceil_div(frame_bytes), first + frames_at_once)
+  tracks = match @resampler {
+    none => @load(first, end, read)
+    some(resampler) => {
+      (from, to) = resampler.window(first, end)
+      resampler.apply(@load(from, to, read), first, end)
+    }
+  }
+
   var bytes = @encode(tracks)
-  bytes.remove_range(0, position % converted)
+  bytes.remove_range(0, position % frame_bytes)
   bytes.truncate(most)
   bytes
+}
+
+// Returns the recording's frames in `first..end`, with silence for those that are outside it.
+fn Converter.load<E>(
+  self,
+  first: Int,
+  end: Int,
+  read: fn(Size, Size) -> List<u8> fails E,
+) -> List<List<F64>> {
+  (from, to) = (max(first, 0), min(end, @source.frames))
+  stride = @source.layout.frame_bytes()
+  var tracks = @decode(read(@source.start + from * stride, (to - from) * stride))
+  for edit track in tracks {
+    if first < from { track = List.filled(from - first, 0.0) + track }
+    track.grow_by(end - to, 0.0)
+  }
+
+  tracks
 }
 
 // Returns a list of levels for each channel, or just one if either format is mono.

@@ -1,3 +1,4 @@
+import math { tau }
 import ./wav { Layout }
 
 // Converts all the `stored` audio, asking for each of the `pieces` in turn. It's in a file with
@@ -76,4 +77,95 @@ test "channels are converted only from or to mono" {
     Layout { encoding: :int16, rate: 44_100, channels: from },
     Format { channels: to },
   ) fails Mismatch { .. }
+}
+
+fn resample(stored: [u8], from: wav.Rate, to: audio.Rate) -> List<i16> {
+  convert(stored, Layout { encoding: :float32, rate: from, channels: 1 }, Format { rate: to })
+}
+
+const rate_pairs: List<(Int, Int)> = [
+  (44_100, 48_000),
+  (48_000, 44_100),
+  (96_000, 44_100),
+  (8000, 16_000),
+  (16_000, 8000),
+  (1500, 48_000),
+  (48_000, 1500),
+  (48_000, 1501),
+  (999_983, 1_000_000),
+  (1_000_000, 999_983),
+  (32_000_000, 1_000_000),
+  (1, 32),
+  (3, 2),
+]
+
+// Resamples a full-scale tone, whose `pitch` is a fraction of the lower rate. Returns each sample
+// that's away from the ends, and the true tone at that moment, as fractions of full scale.
+fn play_tone(from: wav.Rate, to: audio.Rate, pitch: F64) -> List<(F64, F64)> {
+  lower = min(from, to)
+  speed = tau * pitch * F64(lower)
+  tone = List.filled_by(150 * from / lower, at => (speed * F64(at) / F64(from) + 1.0).sin())
+  samples = resample(floats(tone), from, to)
+  margin = (33 * to).ceil_div(lower)
+  List.filled_by(samples.size - 2 * margin, at => {
+    (F64(samples[margin + at]) / 32_768.0, (speed * F64(margin + at) / F64(to) + 1.0).sin())
+  })
+}
+
+// This is 80 dB below full scale. The ticket allows 70, and 0.1 dB in the level besides.
+const faint = 0.0001
+
+fn is_tone_at(level: F64, played: [(F64, F64)]) -> Bool {
+  played.size > 80 and played.all(((got, tone)) => (got - level * tone).abs() < faint)
+}
+
+test "a tone below 40% of the lower rate keeps its level, pitch and time, and nothing is added" {
+  (from, to) = each(rate_pairs)
+  for percent in [0, 1, 13, 25, 33, 39, 40] {
+    expect is_tone_at(1.0, play_tone(from, to, F64(percent) / 100.0))
+  }
+}
+
+test "a tone that's too high for the new rate doesn't alias" {
+  (from, to) = each(rate_pairs.filter(((higher, lower)) => higher > lower))
+  span = 0.5 * F64(from) / F64(to) - 0.5
+  for share in [0.0, 0.0003, 0.001, 0.003, 0.01, 0.03, 0.1, 0.37, 0.8, 1.0] {
+    expect is_tone_at(0.0, play_tone(from, to, 0.5 + share * span))
+  }
+}
+
+test "a tone between 40% and 50% of the lower rate may be weakened, but nothing is added" {
+  (from, to) = each(rate_pairs)
+  for pitch in [0.43, 0.46, 0.49] {
+    played = play_tone(from, to, pitch)
+    best_fit = played.sum(((got, tone)) => got * tone) / played.sum(((_, tone)) => tone * tone)
+    expect is_tone_at(best_fit, played)
+  }
+}
+
+test "the length is scaled and rounded up, and the audio is the same in pieces of any size" (
+  stored: List<u8>,
+  sizes: [u8; 3],
+) {
+  (from, to) = each((2, 5), (160, 147), (31, 1))
+  (stored_channels, channels) = each((1, 2), (2, 2), (2, 1))
+  layout = Layout { encoding: :int8, rate: from, channels: stored_channels }
+  whole = convert(stored, layout, Format { rate: to, channels })
+  expect whole.size == (stored.size / stored_channels * to + from - 1) / from * channels
+  pieces: List<Size> = sizes.map(size => Int(size) + 1)
+  expect convert(stored, layout, Format { rate: to, channels }, pieces) == whole
+}
+
+test "each channel is resampled by itself" {
+  left = List.filled_by(100, at => F64(at % 7) / 8.0)
+  layout = Layout { encoding: :float32, rate: 3, channels: 2 }
+  both =
+    convert(floats(left.flat_map(each => [each, 0.0])), layout, Format { rate: 5, channels: 2 })
+  expect both == resample(floats(left), 3, 5).flat_map(each => [each, 0])
+}
+
+test "rates may be up to 32 times apart" {
+  expect resample([], 3200, 100).is_empty() and resample([], 100, 3200).is_empty()
+  expect resample([], 3201, 100) fails Mismatch { .. }
+  expect resample([], 100, 3201) fails Mismatch { .. }
 }
