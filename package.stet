@@ -9,3 +9,5 @@ limits src/main.stet
   // A patch names the programs, as a shell script does.
   may run anything
   only src/process may use exec.any_program
+  // It names its recordings too.
+  only src/main may use system.any_path

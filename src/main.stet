@@ -2,6 +2,7 @@ import cli
 import io
 import settings
 import sockets
+import system
 import ./audio
 import ./board
 import ./demo { Demo }
@@ -9,6 +10,8 @@ import ./failure { Failure, mistake }
 import ./patch
 import ./recording
 import ./runner { LengthLimit }
+import ./tape { Player, Tape }
+import ./wav
 
 // Nothing else can touch the old render. The claims there say when that may replace it.
 claim never uses files except [files.read, recording.save]
@@ -56,20 +59,33 @@ fn parse_size(option: Str, text: Str) -> board.Capacity {
   fail mistake("{option} takes a size such as 4096, 64K or 1G")
 }
 
-fn load_patch(file: cli.File) -> patch.Patch {
-  text = io.read_text(file.path()) catch e { fail mistake(e.unquoted()) }
-  patch.parse(text) catch e {
+fn parse_patch(file: cli.File, text: Str, recorded: [wav.Layout]) -> patch.Patch {
+  patch.parse(text, recorded) catch e {
     place = if e.line is some(line) { ":{line}" } else { "" }
     fail mistake("{file.text()}{place}: {e.message}")
   }
 }
 
+// A patch can run any program, so it's trusted to name any file.
+fn path_of(input: patch.Recording, folder: Str) -> Path {
+  file = input.file else fail mistake("the input {input.name} has no file")
+  system.any_path(if file.starts_with("/") { file } else { "{folder}/{file}" })
+}
+
 fn render(file: cli.File, request: Render) {
   capacity = parse_size("--buffer", request.buffer)
   ceiling = parse_size("--ceiling", request.ceiling)
-  loaded = load_patch(file)
+  text = io.read_text(file.path()) catch e { fail mistake(e.unquoted()) }
+  folder = file.setting().parent_folder()
+
+  // The patch names the recordings, and its lengths depend on their format, so it's parsed twice.
+  paths = parse_patch(file, text, []).recordings.map(input => path_of(input, folder))
+  tapes = paths.map(path => Tape.open(path))
+  loaded = parse_patch(file, text, tapes.map(each => each.header.layout))
+  var players = List<Player>()
+  for each in take tapes { players.push(Player(each, loaded.format)) }
   limit = length_limit(request.max_length, loaded)
-  options = runner.Options { folder: "{file.setting().parent_folder()}", capacity, ceiling, limit }
+  options = runner.Options { folder: "{folder}", capacity, ceiling, limit, players }
   out = request.out.path()
   if io.is_same_file(out, file.path()) { fail mistake("--out would overwrite the patch") }
   is_wav = request.out.text().lower_ascii().ends_with(".wav")

@@ -2,9 +2,19 @@
 import graph
 import shlex
 import ./audio { Format }
+import ./wav
 
-// A filter is known by its position in `filters`, and so is the signal that it writes.
-pub data Patch { format: Format, filters: List<Filter>, output: Size }
+// A filter is known by its position in `filters`, and so is the signal that it writes. Those that
+// run commands come first, and those that play recordings after them.
+pub data Patch {
+  format: Format,
+  filters: List<Filter>,
+  output: Size,
+  recordings: List<Recording> = [],
+}
+
+// What an `input` line says.
+pub data Recording { name: Text, file: Text? }
 
 pub data Filter {
   name: Text,
@@ -16,6 +26,8 @@ pub data Filter {
   silence: Size = 0,
   // The patch's promise that once the filter waits for a pipe, no timer or socket gets it going.
   waits_only_for_pipes: Bool = false,
+  // The recording that the runner plays in place of a command. There are then no words or inputs.
+  recording: Size? = none,
 }
 
 pub type Piece = text(Text) | pipe(input: Size)
@@ -30,16 +42,24 @@ data Heading { name: Text, inputs: List<Text> }
 
 const name_characters = ascii_set_where(c => c is 'a'..='z' | 'A'..='Z' | '0'..='9' | '_' | '-')
 
-pub fn parse(text: Str) -> Patch {
+// The `recorded` layouts give the format, where no line does.
+pub fn parse(text: Str, recorded: [wav.Layout] = []) -> Patch {
   lines = split_lines(text)
-  names = number_filters(lines)
-  var filters = List<Filter>()
-  for line in lines {
-    if line.heading is some(heading) { filters.push(parse_filter(line, heading, names)) }
+  signals = lines.filter(line => line.heading is not none) + lines.filter(line => line.is_input())
+  names = number_signals(signals)
+  var filters = List<Filter>(), recordings = List<Recording>()
+  for line in signals {
+    if line.heading is some(heading) {
+      filters.push(parse_filter(line, heading, names))
+    } else {
+      filters.push(Filter { name: line.name(), words: [], inputs: [], recording: recordings.size })
+      file = line.words.get(2)
+      recordings.push(Recording { name: line.name(), file: if file == "" { none } else { file } })
+    }
   }
 
-  settings = lines.filter(line => line.heading is none)
-  format = parse_format(settings)
+  settings = lines.filter(line => line.heading is none and not line.is_input())
+  format = parse_format(settings, recorded)
   var output: Size? = none, seen = Set<Text>()
   for line in settings {
     subject = match line.words.map(word => word[..]) {
@@ -54,11 +74,17 @@ pub fn parse(text: Str) -> Patch {
         "prime {name}"
       }
       ["only-pipes", name] => {
-        filters[line.find(name, names)].waits_only_for_pipes = true
+        edit filter = filters[line.find(name, names)]
+        if filter.recording is not none {
+          fail line.mistake("{name} is an input, and not a filter")
+        }
+
+        filter.waits_only_for_pipes = true
         "only-pipes {name}"
       }
-      else =>
-        fail line.mistake("expected NAME = COMMAND, output, prime, only-pipes, rate or channels")
+      else => fail line.mistake(
+        "expected NAME = COMMAND, input, output, prime, only-pipes, rate or channels"
+      )
     }
 
     if seen.has(subject) { fail line.mistake("there's already a line for {subject}") }
@@ -66,9 +92,22 @@ pub fn parse(text: Str) -> Patch {
   }
 
   rendered = output else fail Mistake { line: none, message: "there's no output line" }
-  patch = Patch { format, filters, output: rendered }
-  patch.check_all_are_heard(lines)
+  var patch = Patch { format, filters, output: rendered, recordings }
+  patch.check_all_are_heard(signals)
+  patch.separate_readers()
   patch
+}
+
+fn Line.is_input(self) -> Bool { @heading is none and @words.first() == "input" }
+
+// The signal that a filter's or an input's line makes.
+fn Line.name(self) -> Text {
+  if @heading is some(heading) { return heading.name }
+  if not (2 <= @words.size <= 3 and is_name(@words[1])) {
+    fail @mistake("expected input NAME FILE")
+  }
+
+  @words[1]
 }
 
 fn Line.mistake(self, message: Str) -> Mistake { Mistake { line: @number, message } }
@@ -87,8 +126,13 @@ fn split_lines(text: Str) -> List<Line> {
     var line = Line { number: index + 1, heading: none, words: [] }, rest = source
     if source.cut('=') is (before, some(command)) and not before.has('#') {
       line.heading = parse_heading(before.trim())
-        else fail line.mistake("expected NAME or NAME(INPUT, ...) before the =")
-      rest = command
+
+      // An input's file may have a = in its name.
+      if line.heading is not none {
+        rest = command
+      } else if before.words().first() != "input" {
+        fail line.mistake("expected NAME or NAME(INPUT, ...) before the =")
+      }
     }
 
     if rest.has(0) { fail line.mistake("a line can't hold a NUL character") }
@@ -110,34 +154,44 @@ fn parse_heading(text: Str) -> Heading? {
   if is_name(heading.name) and heading.inputs.all(input => is_name(input)) { heading } else { none }
 }
 
-fn number_filters(lines: [Line]) -> Map<Text, Size> {
+fn number_signals(signals: [Line]) -> Map<Text, Size> {
   var names = Map<Text, Size>()
-  for line in lines {
-    heading = line.heading else continue
-    if names.has(heading.name) {
-      fail line.mistake("there's already a filter named {heading.name}")
+  for position, line in signals {
+    name = line.name()
+    if names.get(name) is some(earlier) {
+      kind = if signals[earlier].is_input() { "an input" } else { "a filter" }
+      fail line.mistake("there's already {kind} named {name}")
     }
 
-    position = names.size
-    names[heading.name] = position
+    names[name] = position
   }
 
   names
 }
 
-fn parse_format(settings: [Line]) -> Format {
-  var format = Format {}
+fn parse_format(settings: [Line], recorded: [wav.Layout]) -> Format {
+  var rate = recorded.map(layout => Int(layout.rate)).max() else Format {}.rate
+  var channels = recorded.map(layout => Int(layout.channels)).max() else Format {}.channels
   for line in settings {
     [keyword, value] = line.words else continue
     if keyword == "rate" {
-      format.rate = audio.parse_rate(value) else fail line.mistake("a rate is from 1 to 1000000")
+      rate = audio.parse_rate(value) else fail line.mistake("a rate is from 1 to 1000000")
     } else if keyword == "channels" {
-      format.channels =
+      channels =
         audio.parse_channels(value) else fail line.mistake("there can be 1 to 1024 channels")
     }
   }
 
-  format
+  Format {
+    rate: audio.Rate.of(rate) else fail Mistake {
+      line: none,
+      message: "a recording's rate of {rate} is too high for a patch. Add a rate line",
+    },
+    channels: audio.Channels.of(channels) else fail Mistake {
+      line: none,
+      message: "a recording's {channels} channels are too many for a patch. Add a channels line",
+    },
+  }
 }
 
 fn parse_filter(line: Line, heading: Heading, names: Map<Text, Size>) -> Filter {
@@ -188,11 +242,28 @@ fn split_word(word: Str, inputs: [Text], edit mentioned: List<Text>) -> List<Pie
 }
 
 // A filter that doesn't lead to the output is most likely a slip in the wiring.
-fn Patch.check_all_are_heard(self, lines: [Line]) {
+fn Patch.check_all_are_heard(self, signals: [Line]) {
   heard = graph.reachable([@output], at => @filters[at].inputs.map(input => input.source))
-  for at, line in lines.filter(line => line.heading is not none) {
+  for at, line in signals {
     if not heard.has(at) {
       fail line.mistake("{@filters[at].name} doesn't lead to the output")
+    }
+  }
+}
+
+// Gives each reader of a recording a signal of its own. None can then hold another up, so there's
+// never a reason for their buffers to grow.
+pub fn Patch.separate_readers(edit self) {
+  var has_reader = Set.of([@output])
+  for reader in 0..@filters.size {
+    for at in 0..@filters[reader].inputs.size {
+      source = @filters[reader].inputs[at].source
+      if @filters[source].recording is not none and has_reader.has(source) {
+        @filters[reader].inputs[at].source = @filters.size
+        @filters.push(@filters[source])
+      }
+
+      has_reader.add(source)
     }
   }
 }

@@ -79,3 +79,46 @@ test "a damaged patch is refused, or only refers to filters that it has" (
   expect patch.output < patch.filters.size
   expect patch.filters.all(f => f.inputs.all(input => input.source < patch.filters.size))
 }
+
+test "an input names its file as a command would, or leaves it out" {
+  patch = parse(
+    "input a 'x = #1.wav' # y=z\ninput b\ninput c ''\ninput(a, b, c) = x \{a} \{b}\noutput input"
+  )
+  expect patch.recordings.map(each => each.name) == ["a", "b", "c"]
+  expect patch.recordings.map(each => each.file) == [some("x = #1.wav"), none, none]
+  expect patch.filters.map(filter => filter.recording) == [none, some(0), some(1), some(2)]
+}
+
+test "each reader of an input has a signal of its own, with the priming" {
+  patch = parse("input a x\nprime a 3f\nb(a) = x\nc(a, b) = x \{a} \{a}\noutput c")
+  expect patch.connections() == [(2, 0), (3, 1), (4, 1), (0, 1), (1, none)]
+  expect patch.filters[2..].all(
+    each => each.name == "a" and each.recording == 0 and each.silence == 6
+  )
+}
+
+fn layout(rate: wav.Rate, channels: wav.Channels) -> wav.Layout {
+  wav.Layout { encoding: :int16, rate, channels }
+}
+
+test "the recordings give the format where no line does, and lengths are in that" {
+  text = "input a\nprime a 1s\noutput a\n"
+  recorded = [layout(8000, 2), layout(16_000, 1)]
+  expect parse(text, recorded).format == Format { rate: 16_000, channels: 2 }
+  expect parse(text, recorded).filters[0].silence == 64_000
+  expect parse(text + "rate 100", recorded).format == Format { rate: 100, channels: 2 }
+  expect parse(text + "channels 1", recorded).format == Format { rate: 16_000, channels: 1 }
+
+  huge = [layout(1_000_001, 1025)]
+  expect parse(text + each("rate 48000", "channels 1"), huge) fails Mistake { line: none, .. }
+  expect parse(text + "rate 48000\nchannels 1", huge).format == Format { rate: 48_000 }
+}
+
+test "a mistake about an input is reported with its line" {
+  expect mistake_in(each("input", "input a b c", "input ../a b", "input a = b", "input a=b"))
+    == "1: expected input NAME FILE"
+  expect mistake_in("input a\ninput a") == "2: there's already an input named a"
+  expect mistake_in("input a\na = x") == "1: there's already a filter named a"
+  expect mistake_in("input a\nb = x\noutput b") == "1: a doesn't lead to the output"
+  expect mistake_in("input a\nonly-pipes a") == "2: a is an input, and not a filter"
+}

@@ -15,6 +15,7 @@ import ./notice
 import ./patch { Patch }
 import ./process { FilterProcess, Launch }
 import ./stall { Activity }
+import ./tape { Player }
 
 pub data Options {
   // Where the filters run.
@@ -23,6 +24,8 @@ pub data Options {
   ceiling: Size,
   // The longest that the render may be, and the most that it may need of a signal on a loop.
   limit: LengthLimit?,
+  // There's one for each of the patch's recordings.
+  players: List<Player>,
 }
 
 pub data LengthLimit { text: Text, bytes: Size }
@@ -35,8 +38,11 @@ type Runner {
   limit: LengthLimit?,
   board: Board,
   inspector: Inspector,
-  // There's one for each filter that has started.
+  // There's one for each filter that has started a command.
   processes: List<FilterProcess> = [],
+  players: [Player],
+  // For each signal that plays a recording, how much of that has been passed on.
+  played: List<Size>,
   // There's one for each wire but the render's.
   inlets: List<Inlet> = [],
   // There's one for each wire.
@@ -62,8 +68,8 @@ pub fn render<E>(patch: Patch, options: Options, emit: fn([u8]) fails E) {
   claim if succeeds { Runner.run returned _ and Runner.run never failed }
 
   // These are the only ways in and out of the wires, so their claims cover all the audio.
-  claim never uses Board.receive except [Runner.collect]
-  claim never uses Board.end_signal except [Runner.collect]
+  claim never uses Board.receive except [Runner.collect, Runner.play]
+  claim never uses Board.end_signal except [Runner.collect, Runner.play]
   claim never uses Board.deliver except [Runner.feed, Runner.drain_render]
   claim never uses Board.grow except [Runner.check]
   claim never uses Runner.close except [Runner.collect, Runner.feed, Runner.close_abandoned]
@@ -89,6 +95,8 @@ pub fn render<E>(patch: Patch, options: Options, emit: fn([u8]) fails E) {
     limit: options.limit,
     board: wires,
     inspector: Inspector(),
+    players: options.players,
+    played: List.filled(patch.filters.size, 0),
     intakes: List.filled(wires.wires.size, Intake()),
     last_sightings: List.filled(patch.filters.size, none),
   }
@@ -122,7 +130,10 @@ fn Runner.run<E>(edit self, options: Options, pipes: Path, emit: fn([u8]) fails 
   // All the pipes are made first, since starting a filter opens others that could be taken for
   // them.
   var launches = List<Launch>()
-  for at in 0..@patch.filters.size { launches.push(@make_pipes(at, pipes)) }
+  for at in 0..@patch.filters.size {
+    if @patch.filters[at].recording is none { launches.push(@make_pipes(at, pipes)) }
+  }
+
   for launch in take launches {
     fail_if_interrupted()
     name = @patch.filters[@processes.size].name
@@ -173,8 +184,13 @@ fn Runner.make_pipes(edit self, at: Size, pipes: Path) -> Launch {
 // Gives every pipe one turn, without waiting. Returns whether anything changed.
 fn Runner.pump(edit self, pipes: Path) -> Bool {
   var moved = false
-  for filter in 0..@processes.size {
-    if not @collect(filter) { continue }
+  for filter in 0..@patch.filters.size {
+    has_moved = match @patch.filters[filter].recording {
+      some(recording) => @play(filter, @players[recording])
+      none => @collect(filter)
+    }
+
+    if not has_moved { continue }
     @stirred.add(filter)
     moved = true
   }
@@ -228,6 +244,21 @@ fn Runner.collect(edit self, filter: Size) -> Bool {
 
   if not @processes[filter].is_finished() { return moved }
   @board.end_signal(filter)
+  true
+}
+
+// Passes on as much more of a recording as its signal's wire will take.
+fn Runner.play(edit self, signal: Size, player: Player) -> Bool {
+  appetite = @board.appetite(signal)
+  if appetite == 0 { return false }
+  if @played[signal] == player.size() {
+    @board.end_signal(signal)
+    return true
+  }
+
+  bytes = player.bytes_at(@played[signal], appetite)
+  @board.receive(signal, bytes)
+  @played[signal] += bytes.size
   true
 }
 
@@ -308,7 +339,7 @@ fn Runner.close(edit self, wire: Size) {
 fn Runner.stir_all(edit self) {
   claim @stirred.has_all(old @stirred)
 
-  for filter in 0..@processes.size { @stirred.add(filter) }
+  for filter in 0..@patch.filters.size { @stirred.add(filter) }
 }
 
 // Returns whether the render grew.

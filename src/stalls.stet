@@ -36,9 +36,9 @@ fn QuietSpell.schedule_check(edit self, last_took: Duration) {
 // whose wires didn't move, was blocked on the wires as they are now.
 fn Runner.check(edit self, edit quiet: QuietSpell, pipes: Path) {
   // Every pipe is tried between the two looks, and the verdict rests on what those saw.
-  claim before Runner.pump { Runner.look.calls.size == old @processes.size }
+  claim before Runner.pump { Runner.look.calls.size == old @patch.filters.size }
   claim before Runner.activities(now, firsts) {
-    Runner.look.calls.size == old @processes.size
+    Runner.look.calls.size == old @patch.filters.size
       and (every filter, first in firsts { Runner.look(_, filter) returned first })
       and last Runner.pump(pumped, _) returned _
       and now.stirred.has_all(pumped.stirred)
@@ -69,7 +69,7 @@ fn Runner.check(edit self, edit quiet: QuietSpell, pipes: Path) {
   claim Board.grow.calls.size <= 1
 
   started = Clock.monotonic()
-  before = List.filled_by(@processes.size, filter => @look(filter))
+  before = List.filled_by(@patch.filters.size, filter => @look(filter))
   @note_empty_pipes(before, started)
 
   // A notice that was given while audio was flowing doesn't explain a standstill that comes later.
@@ -138,9 +138,9 @@ fn Runner.describe_wait(self, filter: Size, sighting: Sighting, activity: Activi
   explain.long_wait(@patch.filters[filter].name, try notice.of(seen))
 }
 
-// Returns none if the filter has exited.
+// Returns none if the filter has exited, or plays a recording. Neither is ever blocked.
 fn Runner.look(self, filter: Size) -> Sighting? {
-  pid = try @processes[filter].pid()
+  pid = try (try @processes.get(filter)).pid()
   waits_only_for_pipes = @patch.filters[filter].waits_only_for_pipes
   @inspector.look(inspect.Subject { filter, pid, waits_only_for_pipes })
 }

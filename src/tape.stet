@@ -21,7 +21,10 @@ fn stamp_of(file: io.File) -> Stamp {
 pub type Tape { file: io.File, stamp: Stamp, pub readonly header: wav.Header }
 
 pub fn Tape.open(path: Path) -> Tape {
-  file = file_details.open_regular_file(path)
+  file = file_details.open_regular_file(path) catch io.Error { path: name, reason: :not_file, .. } {
+    fail failure.broken("{name}: it isn't a regular file")
+  }
+
   stamp = stamp_of(file)
   header = wav.read_header(stamp.size, (at, count) => {
     // A damaged file can seem to have millions of chunks.

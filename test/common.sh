@@ -43,3 +43,16 @@ wait_for() {
   done
   die "still not true: $*"
 }
+
+# wav_header ENCODING RATE CHANNELS BYTES
+wav_header() { python3 "$(dirname "$0")/wav.py" "$@"; }
+
+# wav ENCODING RATE CHANNELS < AUDIO: prints a WAV file.
+wav() {
+  cat > audio
+  wav_header "$@" "$(wc -c < audio)"
+  cat audio
+}
+
+# holds SAMPLES: the render has these samples.
+holds() { [ "$(od -An -v -td2 out | xargs)" = "$1" ] || die "rendered $(od -An -td2 out | head)"; }

@@ -1,0 +1,116 @@
+#!/bin/sh
+# Recordings are played through a patch, in its format.
+set -eu
+. "$(dirname "$0")/common.sh"
+
+# render_song EXIT_CODE [OPTION...] < PATCH: the patch is in another folder.
+mkdir song
+render_song() {
+  expected=$1
+  shift
+  cat > song/patch
+  status=0
+  "$PROGRAM" render song/patch -o out "$@" 2> log || status=$?
+  [ "$status" = "$expected" ] || die "exit code $status, and not $expected, for: $(cat song/patch)"
+}
+
+# 24-bit stereo, with other chunks before and after it.
+{
+  printf 'RIFFR\0\0\0WAVEfmt \20\0\0\0\1\0\2\0\0\20\0\0\0`\0\0\6\0\30\0bext\3\0\0\0odd\0'
+  printf 'data\22\0\0\0\0\1\0\177\2\0\302\200\1\0\302\277\177\177\177\0\0\0LIST\10\0\0\0INFOnote'
+} > 'song/first take.wav'
+for file in "'first take.wav'" '../song/first\ take.wav' "'$here/song/first take.wav'"; do
+  render_song 0 <<END
+input voice $file
+prime voice 1ms
+check(voice) = sh -c 'echo \$PATCH_RATE \$PATCH_CHANNELS > format; cat'
+output check
+END
+  holds "0 0 0 0 0 0 0 0 1 2 385 -16446 32639 0"
+  [ "$(cat song/format)" = "4096 2" ] || die "the format was $(cat song/format)"
+done
+
+# An input may be rendered, and may be empty.
+for audio in abcd ''; do
+  printf "$audio" | wav 16 8000 2 > take.wav
+  printf 'input take take.wav\noutput take\n' > plain
+  "$PROGRAM" render plain -o out.wav
+  cmp out.wav take.wav
+done
+
+# The readers are a whole recording apart, and the ceiling has no room for that.
+printf "rate 48000\nchannels 2\nnoise = sh -c 'seq 500000 | head -c 3000000'\noutput noise\n" > make
+"$PROGRAM" render make -o take.wav
+render 0 --ceiling 512K <<'END'
+input take take.wav
+twice(take) = cat {take} {take}
+output twice
+END
+says_nothing
+md5sum < out | grep -q d9a6ab6c059dbeb1b61d37c8931b9081 || die "the take wasn't played twice"
+
+# Readers that go at once, in turn and at their own speeds get the same audio, with no room to grow.
+seq 9000 | head -c 30000 | wav 24 48000 2 > short.wav
+printf 'rate 44100\ninput take short.wav\nprime take 3f\noutput take\n' | render 0
+mv out whole
+for buffer in 1 333 64K; do
+  render 0 --buffer $buffer <<'END'
+rate 44100
+input take short.wav
+prime take 3f
+quick(take) = sh -c 'cat > quick'
+slow(take) = sh -c 'sleep 0.2; dd bs=7 status=none > slow'
+start(take) = sh -c 'head -c 5 > start'
+all(quick, slow, start, take) = cat {quick} {slow} {start} {take} {take}
+output all
+END
+  says_nothing
+  cat whole whole | cmp - out
+  cmp whole quick
+  cmp whole slow
+  head -c 5 whole | cmp - start
+done
+
+# A buffer further on still grows, and a loop that a recording feeds can still starve.
+render 0 <<'END'
+input take take.wav
+copy(take) = cat
+twice(copy) = cat {copy} {copy}
+output twice
+END
+says "copy -> twice now holds"
+if grep -v "copy -> twice" log; then die "another buffer grew"; fi
+render 3 <<'END'
+input dry take.wav
+wet(dry, back) = @mix {dry} {back}
+back(wet) = @gain 0.5
+output wet
+END
+says "starved loop: wet -> back -> wet"
+
+# refuses EXIT_CODE FILE MESSAGE [LINE]: that's said before any filter starts.
+refuses() {
+  printf good > out
+  render "$1" <<END
+input take $2
+start(take) = sh -c 'touch started; head -c 2'
+output start
+${4:-}
+END
+  says "$2: $3"
+  renders good
+  [ ! -e started ] || die "a filter was started"
+}
+
+mkfifo pipe.wav
+{ wav_header 16 4096 1 40; printf ababababababababababababababab; } > cut.wav
+printf abcdefg | wav 24 4096 2 > ragged.wav
+refuses 1 gone.wav "no such file or folder"
+refuses 1 song "it's a folder"
+refuses 1 pipe.wav "it isn't a regular file"
+refuses 1 /dev/zero "it isn't a regular file"
+refuses 1 whole "it isn't a WAV file"
+refuses 1 cut.wav "it has 30 bytes of audio, and its header says 40"
+refuses 1 ragged.wav "its audio ends inside a frame"
+refuses 2 take.wav "it has 2 channels, and the patch has 3" "channels 3"
+refuses 2 take.wav "its rate of 48000 and the patch's of 1499 are more than 32 times" "rate 1499"
