@@ -36,6 +36,10 @@ pub fn ceiling_reached(patch: Patch, board: Board, wire: Size) -> Failure {
   Failure { kind: :runaway, message }
 }
 
+pub fn out_is_a_recording() -> Failure {
+  failure.mistake("--out would overwrite one of the render's recordings")
+}
+
 pub fn render_too_long(length: Str) -> Failure { too_long("the render is longer than {length}") }
 
 pub fn loop_too_long(patch: Patch, signal: Size, length: Str) -> Failure {

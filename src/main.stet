@@ -6,6 +6,7 @@ import system
 import ./audio
 import ./board
 import ./demo { Demo }
+import ./explain
 import ./failure { Failure, mistake }
 import ./patch
 import ./recording
@@ -77,16 +78,17 @@ fn render(file: cli.File, request: Render) {
   ceiling = parse_size("--ceiling", request.ceiling)
   text = io.read_text(file.path()) catch e { fail mistake(e.unquoted()) }
   folder = file.setting().parent_folder()
+  out = request.out.path()
 
   // The patch names the recordings, and its lengths depend on their format, so it's parsed twice.
   paths = parse_patch(file, text, []).recordings.map(input => path_of(input, folder))
+  if paths.any(path => io.is_same_file(out, path)) { fail explain.out_is_a_recording() }
   tapes = paths.map(path => Tape.open(path))
   loaded = parse_patch(file, text, tapes.map(each => each.header.layout))
   var players = List<Player>()
   for each in take tapes { players.push(Player(each, loaded.format)) }
   limit = length_limit(request.max_length, loaded)
   options = runner.Options { folder: "{folder}", capacity, ceiling, limit, players }
-  out = request.out.path()
   if io.is_same_file(out, file.path()) { fail mistake("--out would overwrite the patch") }
   is_wav = request.out.text().lower_ascii().ends_with(".wav")
   recording.save(out, loaded, options, is_wav)

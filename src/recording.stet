@@ -8,6 +8,7 @@ import ./inlet
 import ./patch { Patch }
 import ./process
 import ./runner
+import ./tape { Player }
 
 const wav_header_bytes = 44
 
@@ -20,9 +21,19 @@ pub fn save(out: Path, patch: Patch, options: runner.Options, is_wav: Bool) {
   claim before system.Disk.publish { record returned _ }
   claim if succeeds { record returned _ }
   claim record.calls.size <= 1
-  claim never uses files except [file_changes.save_by_writer, record]
+  claim never uses files except [files.read, file_changes.save_by_writer, record]
 
-  file_changes.save_by_writer(out, (edit draft) => record(edit draft, patch, options, is_wav))
+  file_changes.save_by_writer(out, (edit draft) => {
+    record(edit draft, patch, options, is_wav)
+    spare_recordings(out, options.players)
+  })
+}
+
+// A recording may have been moved to `out` while it was being rendered.
+fn spare_recordings(out: Path, players: [Player]) {
+  for player in players {
+    if player.is_at(out) { fail explain.out_is_a_recording() }
+  }
 }
 
 fn record(edit draft: file_changes.Writer, patch: Patch, options: runner.Options, is_wav: Bool) {

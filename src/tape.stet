@@ -57,6 +57,11 @@ pub fn Player.new(take tape: Tape, format: Format) -> Player {
 
 pub fn Player.size(self) -> Size { @converter.size() }
 
+// Whether `path` leads to the recording now, wherever that was when it was opened.
+pub fn Player.is_at(self, path: Path) -> Bool {
+  io.stat(path) is some(found) and found.is_same_file(@tape.file.stat())
+}
+
 // Returns the bytes that come at `position`: at least one, and at most `most`.
 pub fn Player.bytes_at(self, position: Size, most: Size) -> List<u8> {
   @converter.bytes_at(position, most, (at, count) => {
