@@ -23,16 +23,18 @@ type Patchrun =
   | filter(Demo)                     // run a demonstration filter, as @NAME in a patch does
 
 data Render {
-  out: cli.File,           // where to save the render: a .wav file, or else bare samples
-  buffer: Text = "64K",    // how much each connection holds at first
+  out: cli.File,  // where to save the render: a .wav file, or else bare samples
+  takes: List<(Text, cli.File)>,  // play this WAV file as the input NAME
+  buffer: Text = "64K",  // how much each connection holds at first
   ceiling: Text = "256M",  // the most that all of them may hold together
-  max_length: Text?,       // give up on a longer render or loop. With a loop, the default is 1h
+  max_length: Text?,  // give up on a longer render or loop. With a loop, the default is 1h
 }
 
 Patchrun is cli.Cli
 
 Render is cli.Cli {
   out as "-o --out FILE"
+  takes as "--in NAME=FILE"
   buffer as "--buffer SIZE"
   ceiling as "--ceiling SIZE"
   max_length as "--max-length LENGTH"
@@ -67,10 +69,24 @@ fn parse_patch(file: cli.File, text: Str, recorded: [wav.Layout]) -> patch.Patch
   }
 }
 
-// A patch can run any program, so it's trusted to name any file.
-fn path_of(input: patch.Recording, folder: Str) -> Path {
-  file = input.file else fail mistake("the input {input.name} has no file")
-  system.any_path(if file.starts_with("/") { file } else { "{folder}/{file}" })
+// Returns the file of each input. A patch can run any program, so it's trusted to name any file.
+fn paths_of(inputs: [patch.Recording], folder: Str, takes: [(Text, cli.File)]) -> List<Path> {
+  var given = Map<Text, Path>()
+  for (name, file) in takes {
+    if not inputs.any(input => input.name == name) {
+      fail mistake("--in: no input is named {name}")
+    }
+
+    if given.has(name) { fail mistake("--in {name} was given twice") }
+    given[name] = file.path()
+  }
+
+  inputs.map(input => {
+    if given.get(input.name) is some(path) { return path }
+    file = input.file
+      else fail mistake("the input {input.name} has no file. Add: --in {input.name}=FILE")
+    system.any_path(if file.starts_with("/") { file } else { "{folder}/{file}" })
+  })
 }
 
 fn render(file: cli.File, request: Render) {
@@ -81,7 +97,7 @@ fn render(file: cli.File, request: Render) {
   out = request.out.path()
 
   // The patch names the recordings, and its lengths depend on their format, so it's parsed twice.
-  paths = parse_patch(file, text, []).recordings.map(input => path_of(input, folder))
+  paths = paths_of(parse_patch(file, text, []).recordings, folder, request.takes)
   if paths.any(path => io.is_same_file(out, path)) { fail explain.out_is_a_recording() }
   tapes = paths.map(path => Tape.open(path))
   loaded = parse_patch(file, text, tapes.map(each => each.header.layout))

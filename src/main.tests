@@ -2,7 +2,13 @@
 import server/scenarios { CommandResult, read_file, run_command }
 
 fn with_files(scene: fn()) {
-  files = [("good", "a = true\noutput a\n"), ("bad", "a = true\noutput b\n"), ("out", "old")]
+  files = [
+    ("good", "a = true\noutput a\n"),
+    ("bad", "a = true\noutput b\n"),
+    ("takes", "input a gone.wav\ninput b\nc(a, b) = cat \{a} \{b}\noutput c\n"),
+    ("out", "old"),
+  ]
+
   scenarios.run(main, autostart: false, files: files.map(x => (x.0, x.1.bytes)), scene)
 }
 
@@ -19,6 +25,21 @@ test "a mistake is refused before anything is touched" with scenarios {
       == refusal("--buffer takes a size such as 4096, 64K or 1G")
     expect run_command("render good -o out --max-length 5")
       == refusal("5 isn't a length such as 250ms, 1.5s or 64f")
+    expect read_file("out") == "old"
+  })
+}
+
+test "each input needs one file, which isn't the render's" with scenarios {
+  with_files(() => {
+    expect run_command("render takes -o out")
+      == refusal("the input b has no file. Add: --in b=FILE")
+    expect run_command("render takes -o out --in b=x --in b=x") == refusal("--in b was given twice")
+    expect run_command("render takes -o out --in b=x --in c=x")
+      == refusal("--in: no input is named c")
+    expect run_command("render good -o out --in a=x") == refusal("--in: no input is named a")
+    expect run_command("render takes -o out --in {each("b", "b=", "=x")}").exit_code == 2
+    expect run_command("render takes -o out --in b=out")
+      == refusal("--out would overwrite one of the render's recordings")
     expect read_file("out") == "old"
   })
 }

@@ -30,6 +30,34 @@ END
   [ "$(cat song/format)" = "4096 2" ] || die "the format was $(cat song/format)"
 done
 
+# --in is relative to the working folder, and the line's own file is ignored. These are floats.
+mkdir takes
+{
+  printf '\0\0\0?\0\0\0>\0\0\0@\0\0\0\0\0\0\0008\0\0\0\0\0\0\0008\0\0\0009'
+  printf '\0\0\302\276\0\0\0\0\0\302\200\177\0\0\0?'
+} | wav float 2048 2 > takes/b=1.wav
+for file in gone.wav ../out ''; do
+  render_song 0 --in voice=takes/b=1.wav <<END
+channels 1
+input voice $file
+check(voice) = sh -c 'echo \$PATCH_RATE \$PATCH_CHANNELS > format; cat'
+output check
+END
+  holds "10240 32767 1 3 -6208 8192"
+  [ "$(cat song/format)" = "2048 1" ] || die "the format was $(cat song/format)"
+done
+
+# The patch takes the highest rate and the most channels.
+printf '\0\20\0\20\0\20\0\20\0\20' | wav 16 2048 1 > a.wav
+printf '\1\0\2\0\3\0\4\0' | wav 16 5120 2 > b.wav
+render 0 --in low=a.wav --in high=b.wav <<'END'
+input low
+input high
+check(low, high) = sh -c 'echo $PATCH_RATE $PATCH_CHANNELS: $(wc -c < {low}): $(od -An -td2 {high})'
+output check
+END
+renders "5120 2: 52: 1 2 3 4"
+
 # An input may be rendered, and may be empty.
 for audio in abcd ''; do
   printf "$audio" | wav 16 8000 2 > take.wav
