@@ -23,11 +23,12 @@ type Patchrun =
   | filter(Demo)                     // run a demonstration filter, as @NAME in a patch does
 
 data Render {
-  out: cli.File,  // where to save the render: a .wav file, or else bare samples
+  out: cli.File,                  // where to save the render: a .wav file, or else bare samples
   takes: List<(Text, cli.File)>,  // play this WAV file as the input NAME
-  buffer: Text = "64K",  // how much each connection holds at first
-  ceiling: Text = "256M",  // the most that all of them may hold together
-  max_length: Text?,  // give up on a longer render or loop. With a loop, the default is 1h
+  buffer: Text = "64K",           // how much each connection holds at first
+  ceiling: Text = "256M",         // the most that all of them may hold together
+  // give up on a longer render or loop. With a loop, the default is 1h plus the longest recording
+  max_length: Text?,
 }
 
 Patchrun is cli.Cli
@@ -46,10 +47,14 @@ const time_to_clean_up = 15s
 // A loop that never winds down needs no more memory, and would go on until the disk was full.
 const longest_loop_by_default = "1h"
 
-fn length_limit(given: Text?, loaded: patch.Patch) -> LengthLimit? {
+fn length_limit(given: Text?, loaded: patch.Patch, players: [Player]) -> LengthLimit? {
   if given is none and not loaded.has_loop() { return none }
   text = given else longest_loop_by_default
   bytes = loaded.format.parse_length(text) else fail mistake(audio.not_a_length(text))
+  if given is none and players.map(player => player.size()).max() is some(longest) {
+    return LengthLimit { text: "{text} plus the longest recording", bytes: bytes + longest }
+  }
+
   LengthLimit { text, bytes }
 }
 
@@ -103,7 +108,7 @@ fn render(file: cli.File, request: Render) {
   loaded = parse_patch(file, text, tapes.map(each => each.header.layout))
   var players = List<Player>()
   for each in take tapes { players.push(Player(each, loaded.format)) }
-  limit = length_limit(request.max_length, loaded)
+  limit = length_limit(request.max_length, loaded, players)
   options = runner.Options { folder: "{folder}", capacity, ceiling, limit, players }
   if io.is_same_file(out, file.path()) { fail mistake("--out would overwrite the patch") }
   is_wav = request.out.text().lower_ascii().ends_with(".wav")

@@ -119,3 +119,40 @@ for buffer in 1 7 64K; do
   render 4 --max-length 100f --buffer $buffer < echo
   says "longer than 100f"
 done
+
+# With recordings, a loop gets an hour more than the longest. This one lasts 4096 seconds.
+head -c 4096 /dev/zero | tr '\0' p | wav 8 1 1 > night.wav
+cat > echo <<'END'
+input dry night.wav
+wet(dry, back) = @mix {dry} {back}
+heard(dry, wet) = @tail {dry} {wet} --hold 2s
+back(heard) = @gain 0.5
+prime back 1s
+output heard
+END
+render 0 < echo
+md5sum < out | grep -q a539d826075eea49e18130390fff3326 || die "the echo is wrong"
+render 4 --max-length 1h < echo
+says "is longer than 1h"
+if grep recording log; then die "a given length has nothing added"; fi
+
+# The longest has fewer frames, and becomes 8192 of the patch's. Its priming doesn't count.
+head -c 5000 /dev/zero | wav 8 2 1 > evening.wav
+# needs_of_loop EXIT_CODE FRAMES
+needs_of_loop() {
+  render "$1" <<END
+input a evening.wav
+input b night.wav
+prime b 10s
+ring(ring) = cat
+prime ring 1m
+count(a, b, ring) = sh -c 'head -c $(($2 * 2)) | wc -c; : {a} {b}'
+output count
+END
+}
+needs_of_loop 0 $((7200 + 8192))
+needs_of_loop 4 $((7200 + 8192 + 1))
+says "ring is longer than 1h plus the longest recording"
+
+# Without a loop there's still no limit.
+printf 'input a night.wav\nthrice(a) = cat {a} {a} {a}\noutput thrice\n' | render 0
