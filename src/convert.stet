@@ -46,6 +46,12 @@ pub fn Converter.bytes_at<E>(
   require position < @size(), most > 0
 
   (layout, frame_bytes) = (@source.layout, @format.frame_bytes())
+
+  // This only saves time.
+  if layout.encoding is :int16 and layout.channels == @format.channels and @resampler is none {
+    return read(@source.start + position, min(most, @size() - position))
+  }
+
   frames_at_once = (bytes_at_once * @format.rate).ceil_div(layout.frame_bytes() * layout.rate)
   first = position / frame_bytes
   end = min(min(position + most, @size()).ceil_div(frame_bytes), first + frames_at_once)
