@@ -13,7 +13,8 @@ const no_limit = 1000
 type Step = read_first | read_second | read_third | write
 data Design { first: u8, second: u8, third: u8?, steps: List<(Step, u8)>, silence: u8 }
 
-data Program { sources: List<Size>, steps: Deque<Step>, state: u8 = 1 }
+// A recording only writes.
+data Program { sources: List<Size>, steps: Deque<Step>, state: u8 = 1, is_recording: Bool = false }
 type Ending = complete | starved | too_long(signal: Size) | at_ceiling
 data Outcome { render: List<u8>, ending: Ending }
 
@@ -103,7 +104,7 @@ fn Simulation.activity(self, at: Size) -> Activity {
   program = @programs[at]
   if program.steps.is_empty() { return :busy }
   input = program.wanted_input() else {
-    return if @board.appetite(at) > 0 { :busy } else { :blocked([], true) }
+    return if @board.appetite(at) > 0 or program.is_recording { :busy } else { :blocked([], true) }
   }
 
   wire = @board.inputs_of(at)[input]
@@ -114,6 +115,7 @@ fn Simulation.activity(self, at: Size) -> Activity {
 // Lets a filter take one step, and returns false if it can't.
 fn Simulation.step(edit self, at: Size) -> Bool {
   if @board.signals[at].has_ended or @activity(at) is not :busy { return false }
+  if @programs[at].is_recording and @board.appetite(at) == 0 { return false }
   if @programs[at].steps.is_empty() {
     @board.end_signal(at)
     for wire in @board.inputs_of(at) { @board.close(wire) }
@@ -196,10 +198,14 @@ fn run_on_board(
     words: [],
     inputs: programs[at].sources.map(source => Input { source, is_named: true }),
     silence: silences[at],
+    recording: if programs[at].is_recording { at } else { none },
   })
 
+  var patch = Patch { format: audio.Format {}, filters, output: 0 }
+  patch.separate_readers()
+  copies = patch.filters[programs.size..].filter_map(filter => programs.get(try filter.recording))
+
   // The buffers fit exactly, with their silence and with `room_to_grow` left over.
-  patch = Patch { format: audio.Format {}, filters, output: 0 }
   ceiling = room_to_grow + ([0] + programs.flat_map(program => program.sources)).sum(source => {
     capacity
       + if is_on_loop(programs, source) { min(silences[source], longest) } else { silences[source] }
@@ -210,11 +216,11 @@ fn run_on_board(
   }
 
   wires = Board(patch, capacity, ceiling, longest) catch _ { panic("the buffers fit") }
-  var simulation = Simulation { programs, board: wires }, rng = random.new(seed)
+  var simulation = Simulation { programs: programs + copies, board: wires }, rng = random.new(seed)
 
   // A real patch can't have filters that lead nowhere, so these are cut off from the start.
   for at, is_heard in wires.heard_filters() {
-    if not is_heard { simulation.board.close(wires.inputs_of(at)[0]) }
+    if not is_heard and wires.inputs_of(at).first() is some(wire) { simulation.board.close(wire) }
   }
 
   simulation.drain()
@@ -230,7 +236,7 @@ fn run_on_board(
 
     match stall.diagnose(
       simulation.board,
-      List.filled_by(programs.size, at => simulation.activity(at)),
+      List.filled_by(patch.filters.size, at => simulation.activity(at)),
     ) {
       :waiting(busy) => {
         // If there were a deadlock, there would be nobody to wait for.
@@ -239,10 +245,11 @@ fn run_on_board(
           trial.step(at)
         })
 
-        _ = simulation.step(rng.below(programs.size))
+        _ = simulation.step(rng.below(patch.filters.size))
       }
       :grow(wire) => {
         expect simulation.is_deadlocked()
+        expect not simulation.programs[wires.wires[wire].source].is_recording
         used = simulation.board.wires.sum(each => each.capacity)
         has_room = used < ceiling or simulation.has_room_to_spare(wires)
         expect used <= ceiling and simulation.board.grow(wire) == has_room
@@ -317,6 +324,25 @@ test "under a low ceiling, a render is the same, or stops in a deadlock with a t
   }
 }
 
+test "every reader gets all of a recording, and no buffer that it feeds ever grows" (
+  designs: [Design; 3],
+  lengths: [u8; 2],
+  seed: u64,
+) {
+  filter_count = each(0..=3)
+  var programs = designs[..filter_count].map(design => program_of(design, filter_count + 2))
+  var silences: List<Size> = designs[..filter_count].map(design => Int(design.silence) % 3)
+  for length in lengths {
+    programs.push(Program { ..program([], repeated(:write, Int(length) % 30)), is_recording: true })
+    silences.push(Int(length) / 30 % 3)
+  }
+
+  for longest in [4, no_limit] {
+    expect run_on_board(programs, silences, longest, 1, seed)
+      == run_plainly(programs, silences, longest)
+  }
+}
+
 fn repeated(step: Step, times: Size) -> List<Step> { List.filled(times, step) }
 
 fn program(sources: [Size], steps: [Step]) -> Program {
@@ -336,6 +362,16 @@ test "a render needs no more room than the audio that has to wait" (seed: u64) {
   expect run_on_board(programs, [0, 0], no_limit, 1, seed, room_to_grow: 18).ending == :at_ceiling
   expect run_on_board(programs, [0, 0], no_limit, 1, seed, room_to_grow: 19)
     == run_plainly(programs, [0, 0], no_limit)
+}
+
+test "a recording's readers need no room, however far apart they are" (seed: u64) {
+  programs = [
+    program([1, 1], repeated(:read_first, 20) + repeated(:read_second, 20) + repeated(:write, 1)),
+    Program { ..program([], repeated(:write, 20)), is_recording: true },
+  ]
+
+  expect run_on_board(programs, [0, 2], no_limit, 1, seed, room_to_grow: 0)
+    == run_plainly(programs, [0, 2], no_limit)
 }
 
 // The output takes all of a signal that also feeds a chain of filters, each waiting for the next.
