@@ -4,6 +4,7 @@ part closing
 
 import graph
 import ./buffer { Buffer }
+import ./deadlock
 import ./patch { Patch }
 import ./stall { DeadEnd }
 
@@ -276,6 +277,18 @@ pub fn Board.inputs_of(self, reader: Size) -> List<Size> {
   }
 
   inputs
+}
+
+// Whether a signal's filter reads nothing, and no two wires carry it.
+pub fn Board.is_unshared(self, signal: Size) -> Bool {
+  claim if result { deadlock.is_unshared(self, signal) }
+
+  only = @wires.find_where(wire => wire.source == signal)
+  for at, wire in @wires {
+    if wire.reader == signal or (wire.source == signal and only != at) { return false }
+  }
+
+  true
 }
 
 // How much of a signal fits in all its open wires, or none if nobody wants it any more.

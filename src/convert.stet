@@ -32,6 +32,12 @@ pub fn Converter.new(source: Header, format: Format) -> Converter {
 
 // How many bytes the recording becomes.
 pub fn Converter.size(self) -> Size {
+  // It lasts as long as the recording, or less than a frame longer.
+  spec frames = result / @format.frame_bytes()
+  claim result % @format.frame_bytes() == 0
+  claim (frames - 1) * @source.layout.rate < @source.frames * @format.rate
+  claim @source.frames * @format.rate <= frames * @source.layout.rate
+
   (@source.frames * @format.rate).ceil_div(@source.layout.rate) * @format.frame_bytes()
 }
 
@@ -48,7 +54,7 @@ pub fn Converter.bytes_at<E>(
   (layout, frame_bytes) = (@source.layout, @format.frame_bytes())
 
   // This only saves time.
-  if layout.encoding is :int16 and layout.channels == @format.channels and @resampler is none {
+  if layout == wav.Layout { encoding: :int16, rate: @format.rate, channels: @format.channels } {
     return read(@source.start + position, min(most, @size() - position))
   }
 

@@ -217,6 +217,36 @@ pub spec fn depends_on(board: Board, activities: [Activity], start: Goal, goal: 
   any hops: Size { depends_within(board, activities, start, goal, hops) }
 }
 
+// Whether a signal's filter reads nothing, and it has only one reader. That's so of a recording's.
+pub spec fn is_unshared(board: Board, signal: Int) -> Bool {
+  every at, wire in board.wires {
+    wire.reader != signal and every other, each in board.wires {
+      if wire.source == signal and each.source == signal { other == at }
+    }
+  }
+}
+
+// Only that reader could be waiting for such a signal, and it isn't while its wire is full.
+pub proof fn nothing_waits_behind(
+  board: Board,
+  activities: [Activity],
+  start: Size,
+  full: Size,
+  hops: Int,
+) {
+  require is_holding_back(board, full), is_unshared(board, board.wires[full].source)
+  require start != board.wires[full].source
+  decreases max(hops, 0)
+
+  spec signal = board.wires[full].source
+  claim not depends_within(board, activities, :deliver(start), :deliver(signal), hops)
+  claim not depends_within(board, activities, :deliver(start), :run(signal), hops)
+
+  if hops > 0 {
+    nothing_waits_behind(board, activities, start, full, hops - 1)
+  }
+}
+
 // Whether all of a signal has been passed on, and any more would have to come from the `members`.
 pub spec fn has_run_out(board: Board, members: [Bool], signal: Int) -> Bool {
   board.signals.get(signal) is some(found)

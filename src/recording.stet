@@ -19,6 +19,11 @@ const max_wav_bytes = 0xffff_ffff - (wav_header_bytes - 8)
 pub fn save(out: Path, patch: Patch, options: runner.Options, is_wav: Bool) {
   claim before file_changes.save_by_writer(path, _, _) { path == out }
   claim before system.Disk.publish { record returned _ }
+  claim before system.Disk.publish {
+    after record returned _ { spare_recordings(out) returned _ }
+  }
+
+  claim before spare_recordings(_, players) { identical(players, options.players) }
   claim if succeeds { record returned _ }
   claim record.calls.size <= 1
   claim never uses files except [files.read, file_changes.save_by_writer, record]
@@ -31,6 +36,9 @@ pub fn save(out: Path, patch: Patch, options: runner.Options, is_wav: Bool) {
 
 // A recording may have been moved to `out` while it was being rendered.
 fn spare_recordings(out: Path, players: [Player]) {
+  claim if succeeds { Player.is_at.calls.size == players.size }
+  claim every Player.is_at(_, path) returned is_there { path == out and (fails or not is_there) }
+
   for player in players {
     if player.is_at(out) { fail explain.out_is_a_recording() }
   }

@@ -6,6 +6,7 @@ import io
 import net
 import tasks
 import ./board { Board }
+import ./deadlock { is_unshared }
 import ./explain
 import ./failure
 import ./inlet { Inlet }
@@ -53,6 +54,9 @@ type Runner {
   // The signals that have moved since the latest check began.
   stirred: Set<Size> = Set(),
 }
+  claim every signal, filter in @patch.filters {
+    if filter.recording is not none { is_unshared(@board, signal) }
+  }
 
 // Passes the whole render to `emit`, or fails. Either way, no process is left when it ends.
 pub fn render<E>(patch: Patch, options: Options, emit: fn([u8]) fails E) {
@@ -88,6 +92,12 @@ pub fn render<E>(patch: Patch, options: Options, emit: fn([u8]) fails E) {
     options.limit?.bytes,
   ) catch board.TooLarge {} {
     fail explain.no_room_to_start(options.ceiling)
+  }
+
+  for signal, filter in patch.filters {
+    if filter.recording is not none and not wires.is_unshared(signal) {
+      panic("each reader of a recording has a signal of its own")
+    }
   }
 
   var runner = Runner {
@@ -249,6 +259,28 @@ fn Runner.collect(edit self, filter: Size) -> Bool {
 
 // Passes on as much more of a recording as its signal's wire will take.
 fn Runner.play(edit self, signal: Size, player: Player) -> Bool {
+  // The signal gets just the recording's next bytes, and ends only after the last.
+  claim before Board.receive(_, source, bytes) {
+    source == signal
+      and last Player.bytes_at(_, position, _) returned found
+      and position == old @played[signal]
+      and found == bytes
+  }
+
+  claim Player.bytes_at.calls.size <= 1, Board.receive.calls.size <= 1
+  claim if succeeds { Player.bytes_at.calls.size == Board.receive.calls.size }
+  claim every Board.receive(_, _, bytes) returned _ {
+    @played[signal] == old @played[signal] + bytes.size
+  }
+
+  claim every at, count in old @played {
+    @played[at] == count or (at == signal and Board.receive called)
+  }
+
+  claim before Board.end_signal(_, source) {
+    source == signal and old @played[signal] == player.size()
+  }
+
   appetite = @board.appetite(signal)
   if appetite == 0 { return false }
   if @played[signal] == player.size() {

@@ -6,7 +6,10 @@
 // buffer would help: a signal that has been cut off at the longest length, a loop of empty wires,
 // or a wire that was dropped for one of those.
 import ./board { Board }
-import ./deadlock { depends_on, is_deadlock, is_holding_back, is_hopeless, is_stopped_by }
+import ./deadlock {
+  depends_on, is_deadlock, is_holding_back, is_hopeless, is_stopped_by, is_unshared,
+  nothing_waits_behind,
+}
 import ./survey { Goal, Survey }
 
 pub type Activity =
@@ -64,6 +67,9 @@ pub fn diagnose(board: Board, activities: [Activity]) -> Verdict {
       and depends_on(board, activities, render, :deliver(board.wires[at].source))
   }
 
+  // So neither happens to a wire that has a recording to itself.
+  claim if result is :grow(at) | :close(at, _) { not is_unshared(board, board.wires[at].source) }
+
   // A wire is closed only if its reader can never go on, and no larger buffer would help.
   claim if result is :close(at, cause) {
     board.wires.get(at)?.reader is some(reader)
@@ -78,6 +84,15 @@ pub fn diagnose(board: Board, activities: [Activity]) -> Verdict {
   everyone = List.filled(filters.size, true)
   stuck = seen.find_stuck(everyone)
   output = board.wires[board.render_wire()].source
+  prove every at, wire in board.wires {
+    every hops: Size {
+      if is_holding_back(board, at) and is_unshared(board, wire.source) {
+        not deadlock.depends_within(board, activities, render, :deliver(wire.source), hops)
+      }
+    }
+  } by {
+    nothing_waits_behind(board, activities, output, at, hops)
+  }
 
   if not seen.is_dry(stuck, output) {
     return :waiting(seen.waited_for(:deliver(output), everyone).filter_map(goal => match goal {

@@ -68,6 +68,10 @@ fn Runner.check(edit self, edit quiet: QuietSpell, pipes: Path) {
 
   claim Board.grow.calls.size <= 1
 
+  // No buffer that a recording feeds grows, or is dropped.
+  claim before Board.grow(now, wire) { not is_recorded(old @patch, now, wire) }
+  claim before Board.drop(now, wire, _) { not is_recorded(old @patch, now, wire) }
+
   started = Clock.monotonic()
   before = List.filled_by(@patch.filters.size, filter => @look(filter))
   @note_empty_pipes(before, started)
@@ -111,6 +115,10 @@ fn Runner.check(edit self, edit quiet: QuietSpell, pipes: Path) {
   }
 
   quiet.schedule_check(Clock.monotonic() - started)
+}
+
+spec fn is_recorded(patch: Patch, board: Board, wire: Int) -> Bool {
+  board.wires.get(wire) is some(found) and patch.filters.get(found.source)?.recording is not none
 }
 
 fn Runner.note_empty_pipes(edit self, sightings: [Sighting?], now: MonotonicTime) {

@@ -39,6 +39,17 @@ pub fn Tape.open(path: Path) -> Tape {
 
 // A write sets a file's times before its bytes, so the test has to come after the read.
 fn read_unchanged(file: io.File, stamp: Stamp, at: Size, count: Size) -> List<u8> {
+  claim if succeeds {
+    last io.File.read_exact(_, from, size) returned some(bytes)
+      and from == at
+      and size == count
+      and bytes == result
+  }
+
+  claim if succeeds {
+    after io.File.read_exact returned _ { stamp_of returned stamp }
+  }
+
   found = file.read_exact(at, count)
   if stamp_of(file) == stamp and take found is some(bytes) { return bytes }
   fail failure.broken("{file.name}: it was changed during the render")
@@ -64,6 +75,16 @@ pub fn Player.is_at(self, path: Path) -> Bool {
 
 // Returns the bytes that come at `position`: at least one, and at most `most`.
 pub fn Player.bytes_at(self, position: Size, most: Size) -> List<u8> {
+  claim never uses files except [read_unchanged]
+
+  // Nothing is read but the audio.
+  spec audio = @converter.source
+  claim before read_unchanged(_, stamp, at, count) {
+    stamp == @tape.stamp
+      and audio.start <= at
+      and at + count <= audio.start + audio.frames * audio.layout.frame_bytes()
+  }
+
   @converter.bytes_at(position, most, (at, count) => {
     read_unchanged(@tape.file, @tape.stamp, at, count)
   })
