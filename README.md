@@ -12,9 +12,10 @@ It needs Linux 5.14 or later, on x86-64. (It has arm64's system calls too, but h
 | Option | Default | Meaning |
 |-|-|-|
 | `-o FILE` | | The render: a WAV file if it ends in .wav, and otherwise bare samples. It's replaced only by a complete render |
+| `--in NAME=FILE` | | The recording for the input NAME, in place of the patch's. Each input may have one |
 | `--buffer SIZE` | 64K | What each connection holds at first |
 | `--ceiling SIZE` | 256M | The most that all of them may hold together. It covers only patchrun's own buffers, and not the filters' memory or the kernel's pipes |
-| `--max-length LENGTH` | 1h with a loop, or else none | Give up on a render that's longer, or that needs more than this of a signal on a loop |
+| `--max-length LENGTH` | With a loop, 1h plus the longest recording. Otherwise none | Give up on a render that's longer, or that needs more than this of a signal on a loop |
 
 It exits with 1 if a filter or a file fails, 2 for a mistake in the patch or the options, 3 for a starved loop, and 4 at the ceiling or the longest length. After an interrupt it cleans up, and ends by that signal.
 
@@ -29,9 +30,10 @@ It exits with 1 if a filter or a file fails, 2 for a mistake in the patch or the
 | Line | Meaning |
 |-|-|
 | `NAME(INPUT, ...) = COMMAND` | A filter. Its standard output is the signal NAME, which any number of filters may read. Each `{INPUT}` in the command becomes the path of a named pipe. One input may be left unmentioned, and comes on standard input |
+| `input NAME FILE` | A WAV file, as the signal NAME. See Recordings, below |
 | `output NAME` | The signal to render |
 | `prime NAME LENGTH` | Start that signal with silence. A loop needs some to get going, and it's also the loop's delay |
-| `rate 44100`, `channels 1` | The format. Samples are always signed, 16-bit and little-endian |
+| `rate 44100`, `channels 1` | The format, which is otherwise the recordings', or as shown if there are none. Samples are always signed, 16-bit and little-endian |
 | `only-pipes NAME` | See Stalls, below |
 
 Lines may come in any order, and `#` starts a comment. A LENGTH is a time such as `250ms`, or a count of frames such as `64f`.
@@ -50,6 +52,27 @@ In a patch, `--help` or `-h` fails a demonstration filter, as an unknown option 
 **Tails.** A loop feeds itself, so it never ends unless a filter in it does. `@tail` copies its signal for as long as its key lasts, and the key is usually the dry source. It then lets the loop ring until it has been quiet for `--hold` (1s by default, and it should be longer than the loop's delay). A loop that doesn't die away is faded out, and ends `--limit` (30s) after the key. All this is counted in frames, so timing can't change it.
 
 **Runaways.** A signal that's on a loop is cut off at `--max-length`, counting its priming. Its readers get all of it up to there, and no end. If the render can be finished with that, it is. Otherwise patchrun names the signal and stops. A signal that's neither on a loop nor the render may be of any length.
+
+## Recordings
+`input NAME FILE` makes a signal from a WAV file. It can be read, primed or rendered like any other, and has to lead to the output. FILE is relative to the patch's folder, and is quoted as in a command. `--in NAME=FILE` is relative to the working folder, and takes the place of the line's file, which may then be left out.
+
+examples/take.patch is the echo above, with `input dry` as its source. To run it over a folder of takes:
+
+    mkdir -p echoed
+    for take in takes/*.wav; do
+      tmp/patchrun render examples/take.patch --in dry="$take" -o "echoed/${take##*/}" || break
+    done
+
+**Files.** A recording may have 8, 16, 24 or 32-bit integers or 32-bit floats, and a plain or an extensible header. Other chunks are skipped. If it's missing, isn't a regular file, is of another kind, has less audio than its header says or ends inside a frame, patchrun says so and exits with 1 before any filter starts.
+
+**Format.** With no `rate` line, a patch takes its recordings' highest rate, and with no `channels` line, their most channels. Every length, every filter and the render use that format, and each recording is converted to it.
+- Mono is copied to every channel, and for a mono patch the channels are averaged. Any other mismatch exits with 2.
+- Full scale stays full scale, and a float that isn't finite counts as 0. Samples are rounded once, at the end, to the nearest with halves upward, and then clipped. There's no dither.
+- Another rate is resampled, with no shift in time or pitch, and the length is rounded up to a whole frame. Away from the ends, a tone below 40% of the lower rate keeps its level within 0.1 dB, and aliasing or anything else that's added stays 70 dB below full scale. Rates more than 32 times apart exit with 2.
+
+**Long recordings.** Each reader's audio is read from the disk and converted as it's needed. So readers may be any distance apart, a buffer that a recording feeds directly never grows, and memory doesn't rise with its length. A buffer further on, such as one from a filter that copies the recording, grows as usual.
+
+**Safety.** If `-o` is one of the recordings, by any path or link, patchrun exits with 2. If a recording is rewritten or replaced during a render, either every reader gets it as it was, or the render fails with 1. That goes by the open file's size and times.
 
 ## Stalls
 When the render stops growing, patchrun looks at every thread of every filter, tries every pipe, and looks again. A filter is blocked only if it slept throughout, waiting for nothing but the patch's pipes. Then patchrun follows the waits back from the output.
@@ -87,10 +110,16 @@ The proofs are about calls that return, and they rely on the claims of Stet's ow
 **Proved of the audio**
 - A connection starts with its signal's priming and nothing else. It then gives its reader the bytes that it was handed, in order, through any splitting and growth, until it's closed.
 - Just what's read from a filter is handed to its connections, and just what a reader's pipe took leaves one. What the pipes do with it, and that each is joined to the right filter, are only tested.
-- A reader counts as having had its whole signal just if that has ended, wasn't cut off, and none of it is left. A signal ends only once its filter has exited with 0 and its output has been read to the end.
+- A reader counts as having had its whole signal just if that has ended, wasn't cut off, and none of it is left. A filter's signal ends only once it has exited with 0 and its output has been read to the end.
 - The render's connection is never closed, which is checked on every call. Another is closed only if its reader has had the whole signal, has closed it, has exited, has been cut off or no longer leads to the render, or else if it's dropped in a stall, as below.
 - No buffer holds more than its capacity, and the capacities never add up to more than the ceiling. Outside the buffers, at most one byte of each signal is held back. A growth enlarges only the chosen buffer, and at most doubles it. It takes room from another only at the ceiling, and never leaves that with less than it holds or started with. It's refused just if the buffers are at the ceiling and no other has room to spare.
 - A signal on a loop starts with the longest length less its priming, and others have no limit. Nothing but a write changes what's left. Each counts against it, and cuts the signal off just if nothing was left. Finding the loops, and limiting the render's own length, are only tested.
+
+**Proved of recordings**
+- No buffer that a recording feeds directly grows or is dropped. That rests on each reader having a signal of its own, which is checked as every render starts.
+- Each step hands a reader's connection just the converted bytes that were fetched for its position, and moves that position on by as many. The signal ends only when the position is the converted length, which is the recording's own, rounded up to a frame. The conversion itself is only tested.
+- The audio that a header is taken to describe lies within the file, and playing reads nothing outside it. That it's the right part of the file is only tested.
+- A read counts only if the file's size and times, looked at afterward, are what they were when it was opened.
 
 **Proved of stalls,** given what each filter was seen doing. A *deadlock* is a group of filters that the render is waiting for, each of which waits only for the others, for a signal that was cut off or for a buffer that was dropped, and leads to the render by way of the others. src/deadlock.stet has the exact words.
 - Every deadlock is found: the verdict on one is never to wait. The runner then grows a buffer, drops one or stops, as the verdict says.
@@ -103,12 +132,14 @@ The proofs are about calls that return, and they rely on the claims of Stet's ow
 
 **Proved of the ending**
 - The old render is replaced only after the output signal has ended, all of it has been handed over to be written, no write has failed, no filter was seen to fail, each that was seen to have exited did so cleanly, and a last test for an interrupt has passed. Nothing else in the runner writes a file, apart from the code that makes the named pipes and starts the filters. A filter can still write wherever it likes.
+- Nor is it replaced unless, once the render was complete, it was compared with each recording and found to be none of them. The comparison itself is only tested, and can't see a recording that's moved there while the render is being synced to disk.
 - The step that stops the filters is run whether a render succeeds or fails. That it's given all of them is only tested.
 
 **Only tested**
-- That a whole render gives what endless buffers would, that it comes to an end, and that it's stopped just when it needs too much of a loop. Also that at the ceiling it has rendered a true start of that. src/network.tests compares generated networks with a plain model, under random schedules and low ceilings.
+- That a whole render gives what endless buffers would, that it comes to an end, and that it's stopped just when it needs too much of a loop. Also that at the ceiling it has rendered a true start of that. src/network.tests compares generated networks with a plain model, under random schedules and low ceilings, and with recordings.
 - That a verdict keeps being asked for while the render stands still, that the smallest buffer is the one to grow, that sharing out the last of the room takes few growths, and which filters a notice names.
 - Reading /proc and noting what has moved, and so whether a filter really is blocked, or is taking in audio. The scripts in test/ use real shells, threads, polls, splices, locks, timers and signals.
 - That a reader's closing of an input is noticed before a buffer grows for it. Limits, above, has an exception.
 - That an interrupt or a filter's failure is noticed, and that no process or file is left behind. test/terminal.sh sends Ctrl-C, Ctrl-\ and a hang-up from a real terminal.
+- Converting recordings. src/convert.tests compares integers with exact arithmetic and resampled tones with true ones, and checks that the audio is the same in pieces of any size. Also the choice of the format, of each input's file and of the default longest length, and the memory that a long recording takes.
 - Reading patches and listing their connections, the words of messages, tails, WAV headers and the demonstration filters, with their refusal to give help in a patch.

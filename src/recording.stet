@@ -37,6 +37,7 @@ pub fn save(out: Path, patch: Patch, options: runner.Options, is_wav: Bool) {
 // A recording may have been moved to `out` while it was being rendered.
 fn spare_recordings(out: Path, players: [Player]) {
   claim if succeeds { Player.is_at.calls.size == players.size }
+  claim before Player.is_at(player, _) { identical(player, players[Player.is_at.calls.size]) }
   claim every Player.is_at(_, path) returned is_there { path == out and (fails or not is_there) }
 
   for player in players {

@@ -27,6 +27,21 @@ for name in echo round; do
   for each in out.*; do cmp out "$each"; done
 done
 
+# An echo over a folder of takes, as in README.md. Each is three seconds, and keeps its format.
+mkdir takes echoed
+seq 200000 | head -c 864000 | wav 24 48000 2 > 'takes/first one.wav'
+seq 200000 | head -c 24000 | wav 8 8000 1 > takes/second.wav
+for take in takes/*.wav; do
+  "$PROGRAM" render "$(dirname "$0")/../examples/take.patch" --in dry="$take" -o "echoed/${take##*/}"
+done
+python3 - <<'END'
+import wave
+for name, rate, channels in ("first one", 48000, 2), ("second", 8000, 1):
+    echo = wave.open(f"echoed/{name}.wav")
+    assert (echo.getframerate(), echo.getnchannels()) == (rate, channels)
+    assert 3.5 < echo.getnframes() / rate < 8, echo.getnframes() / rate
+END
+
 example 0 round
 says "deadlock on a full buffer, so tune -> late now holds"
 example 3 starved
