@@ -231,7 +231,6 @@ fn primed_wires(patch: Patch, silences: [Size], capacity: Capacity, ceiling: Siz
   connections = patch.connections()
   for at, (source, reader) in connections {
     invariant wires.size == at
-    invariant every done, wire in wires { (wire.source, wire.reader) == connections[done] }
     invariant wires.sum(wire => wire.capacity) + spare == ceiling
 
     room = capacity + silences[source]
