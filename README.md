@@ -117,9 +117,9 @@ The proofs are about calls that return, and they rely on the claims of Stet's ow
 
 **Proved of recordings**
 - No buffer that a recording feeds directly grows or is dropped. That rests on each reader having a signal of its own, which is checked as every render starts.
-- Each step hands a reader's connection just the converted bytes that were fetched for its position, and moves that position on by as many. The signal ends only when the position is the converted length, which is the recording's own, rounded up to a frame. The conversion itself is only tested.
+- Each step hands a reader's connection just the converted bytes that were fetched for its position, and moves that position on by as many. The signal ends only when the position is the converted length, which is the recording's own, rounded up to a frame. The conversion itself, and that each signal plays the right recording, are only tested.
 - The audio that a header is taken to describe lies within the file, and playing reads nothing outside it. That it's the right part of the file is only tested.
-- A read counts only if the file's size and times, looked at afterward, are what they were when it was opened.
+- Audio that's read counts only if a later look at the file matches the one that was kept for it. That this was taken as the file was opened, and shows a rewrite or a replacement, is only tested.
 
 **Proved of stalls,** given what each filter was seen doing. A *deadlock* is a group of filters that the render is waiting for, each of which waits only for the others, for a signal that was cut off or for a buffer that was dropped, and leads to the render by way of the others. src/deadlock.stet has the exact words.
 - Every deadlock is found: the verdict on one is never to wait. The runner then grows a buffer, drops one or stops, as the verdict says.
