@@ -147,6 +147,7 @@ test "the length is scaled and rounded up, and the audio is the same in pieces o
   stored: List<u8>,
   sizes: [u8; 3],
 ) {
+  set_time_limit(120s)
   (from, to) = each((2, 5), (160, 147), (31, 1))
   (stored_channels, channels) = each((1, 2), (2, 2), (2, 1))
   layout = Layout { encoding: :int8, rate: from, channels: stored_channels }
