@@ -1,7 +1,7 @@
 # Notes
 
 ## Open questions
-There are none.
+- Should a `--first` that's longer than a loop's default hour raise that default? The ticket doesn't name `--max-length`, and rule 8 gives the hour, so it doesn't. A two-hour drone needs `--max-length` too, and without it stops with 4 and says so.
 
 ## Rules that must always hold
 1. **My patch always renders the same bytes,** whatever the timing or the buffer sizes. No connection repeats or reorders a byte, or loses one that its reader could still take, whatever room is moved or buffer given up.
@@ -17,12 +17,13 @@ There are none.
 11. **Every reader of an input gets the same audio,** whatever the timing or buffer sizes: my recording, converted as README.md says, with nothing from its header or other chunks. If the file changes before they've all been given it, the render fails.
 12. **No buffer that a recording feeds directly ever grows,** and memory doesn't rise with a recording's length.
 13. **A render never replaces one of its own recordings.**
+14. **What I hear with `--first` is exactly how the whole render starts,** and it's exactly that long unless the signal is shorter.
 
 ## Other rules
 - A signal ends only when its filter has exited with 0. Closing standard output isn't enough, so no reader takes a failed filter's output for the whole.
 - Any filter's failure fails the render. So does a filter that leaves a process running for a second after it exits.
 - A filter may stop reading an input early. Its source never gets SIGPIPE: one that nobody needs any more is left to block, and is stopped at the end.
-- When the output has ended, filters that are still busy get a second in which a failure counts, and one that has exited by then is waited for. The rest get SIGTERM, and SIGKILL a second later.
+- When the output has ended, or has given all that `--first` asks for, filters that are still busy get a second in which a failure counts, and one that has exited by then is waited for. The rest get SIGTERM, and SIGKILL a second later.
 - Every filter and input has to lead to the output, or the patch is refused.
 - The render "needs" more of a loop's signal if it's waiting for a filter that's waiting to read more. So a filter that reads ahead of what it uses, as `sh -c 'cat | head -c 100'` does, needs all that it tries to read.
 - The signal that's named is the one that ran out. In an echo that's usually the primed one, even if the render is another signal of the same loop.
@@ -53,3 +54,5 @@ There are none.
 - A recording counts as changed if its size or its modification or status time is. So renaming it, linking to it or changing its permissions fails a render that's still reading it.
 - `-o` is compared with the recordings again just before it's replaced, and the render exits with 2 if it has become one. A file that `--in` has taken the place of isn't one of the render's recordings.
 - The longest recording is measured in the patch's format, without its priming.
+- With `--first`, a filter that would fail later fails the render only if it gets that far before it's stopped. How far it runs ahead can depend on timing and `--buffer`.
+- `--first` doesn't shorten priming, so all of that still has to fit under the ceiling. The filters are started even if the render is only priming.
