@@ -13,6 +13,7 @@ It needs Linux 5.14 or later, on x86-64. (It has arm64's system calls too, but h
 |-|-|-|
 | `-o FILE` | | The render: a WAV file if it ends in .wav, and otherwise bare samples. It's replaced only by a complete render |
 | `--in NAME=FILE` | | The recording for the input NAME, in place of the patch's. Each input may have one |
+| `--first LENGTH` | All of it | Render only the start. See The first seconds, below |
 | `--buffer SIZE` | 64K | What each connection holds at first |
 | `--ceiling SIZE` | 256M | The most that all of them may hold together. It covers only patchrun's own buffers, and not the filters' memory or the kernel's pipes |
 | `--max-length LENGTH` | With a loop, 1h plus the longest recording. Otherwise none | Give up on a render that's longer, or that needs more than this of a signal on a loop |
@@ -73,6 +74,17 @@ examples/take.patch is the echo above, with `input dry` as its source. To run it
 **Long recordings.** Each reader's audio is read from the disk and converted as it's needed. So readers may be any distance apart, a buffer that a recording feeds directly never grows, and memory doesn't rise with its length. A buffer further on, such as one from a filter that copies the recording, grows as usual.
 
 **Safety.** If `-o` is one of the recordings, by any path or link, patchrun exits with 2. If a recording is rewritten or replaced during a render, either every reader gets it as it was, or the render fails with 1. That goes by the open file's size and times.
+
+## The first seconds
+To hear a patch's opening without waiting for the rest, or to get so much of a drone:
+
+    tmp/patchrun render examples/echo.patch -o tmp/opening.wav --first 1.5s
+
+The render is the first LENGTH of the output signal, in the patch's format, counting its priming and with no fade. If the signal ends sooner, the render is all of it, with no padding. A LENGTH that's malformed, or that comes to no frames, exits with 2 before any filter starts.
+
+Once it has that much, the render is complete, so this works on an endless source or loop, and on a loop that would starve later. It finishes as any other does: filters that are still busy get a second in which a failure counts, and are then stopped.
+
+`--max-length` still applies, to the shortened render and to as much of a loop as that needs. So a drone of over an hour needs both options.
 
 ## Stalls
 When the render stops growing, patchrun looks at every thread of every filter, tries every pipe, and looks again. A filter is blocked only if it slept throughout, waiting for nothing but the patch's pipes. Then patchrun follows the waits back from the output.

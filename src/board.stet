@@ -454,6 +454,17 @@ pub fn Board.is_drained(self, wire: Size) -> Bool {
     and @wires[wire].buffer.size == 0
 }
 
+// Returns some of the render's next bytes. It's empty only if there are none, or no more is
+// `wanted`. A render that wants its whole signal passes none.
+pub fn Board.next_to_render(self, wanted: Size?) -> [u8] {
+  bytes = @wires[@render_wire()].buffer.front()
+  if wanted is some(most) { bytes.first_items(most) } else { bytes }
+}
+
+pub fn Board.is_render_complete(self, wanted: Size?) -> Bool {
+  wanted == 0 or @is_drained(@render_wire())
+}
+
 // Whether a wire has grown, and has more room than it needs for all that it's owed.
 spec fn Board.has_room_to_spare(self, wire: Int) -> Bool {
   0 <= wire < @wires.size

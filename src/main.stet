@@ -25,6 +25,7 @@ type Patchrun =
 data Render {
   out: cli.File,                  // where to save the render: a .wav file, or else bare samples
   takes: List<(Text, cli.File)>,  // play this WAV file as the input NAME
+  first: Text?,                   // render only this much of the start, such as 5s, 250ms or 64f
   buffer: Text = "64K",           // how much each connection holds at first
   ceiling: Text = "256M",         // the most that all of them may hold together
   // give up on a longer render or loop. With a loop, the default is 1h plus the longest recording
@@ -36,6 +37,7 @@ Patchrun is cli.Cli
 Render is cli.Cli {
   out as "-o --out FILE"
   takes as "--in NAME=FILE"
+  first as "--first LENGTH"
   buffer as "--buffer SIZE"
   ceiling as "--ceiling SIZE"
   max_length as "--max-length LENGTH"
@@ -56,6 +58,15 @@ fn length_limit(given: Text?, loaded: patch.Patch, players: [Player]) -> LengthL
   }
 
   LengthLimit { text, bytes }
+}
+
+fn parse_first(text: Str, format: audio.Format) -> Size {
+  bytes = format.parse_length(text) else fail mistake(audio.not_a_length(text))
+  if bytes == 0 {
+    fail mistake("--first {text} comes to no frames at {format.rate} Hz")
+  }
+
+  bytes
 }
 
 fn parse_size(option: Str, text: Str) -> board.Capacity {
@@ -109,7 +120,8 @@ fn render(file: cli.File, request: Render) {
   var players = List<Player>()
   for each in take tapes { players.push(Player(each, loaded.format)) }
   limit = length_limit(request.max_length, loaded, players)
-  options = runner.Options { folder: "{folder}", capacity, ceiling, limit, players }
+  first = request.first.map(length => parse_first(length, loaded.format))
+  options = runner.Options { folder: "{folder}", capacity, ceiling, limit, first, players }
   if io.is_same_file(out, file.path()) { fail mistake("--out would overwrite the patch") }
   is_wav = request.out.text().lower_ascii().ends_with(".wav")
   recording.save(out, loaded, options, is_wav)

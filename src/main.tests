@@ -6,6 +6,7 @@ fn with_files(scene: fn()) {
     ("good", "a = true\noutput a\n"),
     ("bad", "a = true\noutput b\n"),
     ("takes", "input a gone.wav\ninput b\nc(a, b) = cat \{a} \{b}\noutput c\n"),
+    ("slow", "rate 100\na = true\noutput a\n"),
     ("out", "old"),
   ]
 
@@ -26,6 +27,23 @@ test "a mistake is refused before anything is touched" with scenarios {
     expect run_command("render good -o out --max-length 5")
       == refusal("5 isn't a length such as 250ms, 1.5s or 64f")
     expect read_file("out") == "old"
+  })
+}
+
+test "--first needs a length of at least one of the patch's frames" with scenarios {
+  with_files(() => {
+    for length in ["5", "f", "1.5f", "-1s", "soon", "99999999999999999f"] {
+      expect run_command("render slow -o out --first={length}")
+        == refusal("{length} isn't a length such as 250ms, 1.5s or 64f")
+    }
+
+    for length in ["0f", "0s", "1ms", "5ms"] {
+      expect run_command("render slow -o out --first {length}")
+        == refusal("--first {length} comes to no frames at 100 Hz")
+    }
+
+    expect read_file("out") == "old"
+    expect run_command("render --help").stdout.contains("--first LENGTH")
   })
 }
 

@@ -25,6 +25,8 @@ pub data Options {
   ceiling: Size,
   // The longest that the render may be, and the most that it may need of a signal on a loop.
   limit: LengthLimit?,
+  // The render is complete once it has this many bytes, even if its signal goes on.
+  first: Size?,
   // There's one for each of the patch's recordings.
   players: List<Player>,
 }
@@ -37,6 +39,8 @@ const time_between_opens = 5ms
 type Runner {
   patch: Patch,
   limit: LengthLimit?,
+  // How much more the render takes, or none if it takes its whole signal.
+  wanted: Size?,
   board: Board,
   inspector: Inspector,
   // There's one for each filter that has started a command.
@@ -103,6 +107,7 @@ pub fn render<E>(patch: Patch, options: Options, emit: fn([u8]) fails E) {
   var runner = Runner {
     patch,
     limit: options.limit,
+    wanted: options.first,
     board: wires,
     inspector: Inspector(),
     players: options.players,
@@ -131,8 +136,9 @@ fn fail_if_interrupted() {
 }
 
 fn Runner.run<E>(edit self, options: Options, pipes: Path, emit: fn([u8]) fails E) {
-  // It succeeds only once the render has had all of its signal, and no filter was seen to fail.
-  claim if succeeds { @board.is_drained(@board.wires.size - 1) }
+  // It succeeds only once the render has had all that it wants, and no filter was seen to fail.
+  claim if succeeds { @wanted == 0 or @board.is_drained(@board.wires.size - 1) }
+  claim (@wanted is none) == (old @wanted is none)
   claim if succeeds {
     Runner.let_filters_settle returned _ and FilterProcess.check_exit never failed
   }
@@ -151,7 +157,7 @@ fn Runner.run<E>(edit self, options: Options, pipes: Path, emit: fn([u8]) fails 
   }
 
   var quiet = QuietSpell.begin()
-  while not @board.is_drained(@board.render_wire()) {
+  while not @board.is_render_complete(@wanted) {
     fail_if_interrupted()
     moved = @pump(pipes)
     if @drain_render(emit) {
@@ -379,22 +385,22 @@ fn Runner.drain_render<E>(edit self, emit: fn([u8]) fails E) -> Bool {
   // Audio leaves the render's wire only once just that audio has been emitted.
   claim before Board.deliver(from, at, count) {
     at == from.wires.size - 1
-      and count == from.wires[at].buffer.front().size
       and last pass_on(emitted, _) returned _
-      and emitted == from.wires[at].buffer.front()
+      and count == emitted.size
+      and from.wires[at].buffer.front().starts_with(emitted)
   }
 
   claim if succeeds { pass_on.calls.size == Board.deliver.calls.size }
 
-  wire = @board.render_wire()
-  has_audio = not @board.wires[wire].is_empty()
-  while not @board.wires[wire].is_empty() {
-    bytes = @board.wires[wire].buffer.front()
+  var has_grown = false
+  loop {
+    bytes = @board.next_to_render(@wanted)
+    if bytes.is_empty() { return has_grown }
     pass_on(bytes, emit)
-    @board.deliver(wire, bytes.size)
+    if @wanted is some(left) { @wanted = left - bytes.size }
+    @board.deliver(@board.render_wire(), bytes.size)
+    has_grown = true
   }
-
-  has_audio
 }
 
 // A claim can name this, as it can't `emit`.
