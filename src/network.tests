@@ -98,7 +98,13 @@ fn run_plainly(take programs: List<Program>, silences: [Size], longest: Size) ->
   Outcome { render, ending: :starved }
 }
 
-data Simulation { programs: List<Program>, board: Board, render: List<u8> = [] }
+// With --first, a render that gets that far is complete, whatever would have come of the rest.
+fn Outcome.cut_to(self, first: Size) -> Outcome {
+  if @render.size < first { return self }
+  Outcome { render: @render[..first], ending: :complete }
+}
+
+data Simulation { programs: List<Program>, board: Board, wanted: Size?, render: List<u8> = [] }
 
 fn Simulation.activity(self, at: Size) -> Activity {
   program = @programs[at]
@@ -133,14 +139,16 @@ fn Simulation.step(edit self, at: Size) -> Bool {
 }
 
 fn Simulation.drain(edit self) {
-  wire = @board.render_wire()
-  while @board.wires[wire].buffer.front().first() is some(byte) {
-    @render.push(byte)
-    @board.deliver(wire, 1)
+  loop {
+    bytes = @board.next_to_render(@wanted)
+    if bytes.is_empty() { return }
+    @render.extend(bytes)
+    if @wanted is some(left) { @wanted = left - bytes.size }
+    @board.deliver(@board.render_wire(), bytes.size)
   }
 }
 
-fn Simulation.is_complete(self) -> Bool { @board.is_drained(@board.render_wire()) }
+fn Simulation.is_complete(self) -> Bool { @board.is_render_complete(@wanted) }
 
 // Whether the render would go no further if every filter ran for as long as it could.
 fn Simulation.is_deadlocked(self) -> Bool {
@@ -192,6 +200,7 @@ fn run_on_board(
   capacity: board.Capacity,
   seed: u64,
   room_to_grow: Size = 10_000,
+  first: Size? = none,
 ) -> Outcome {
   filters = List.filled_by(programs.size, at => Filter {
     name: "{at}",
@@ -216,7 +225,8 @@ fn run_on_board(
   }
 
   wires = Board(patch, capacity, ceiling, longest) catch _ { panic("the buffers fit") }
-  var simulation = Simulation { programs: programs + copies, board: wires }, rng = random.new(seed)
+  var simulation = Simulation { programs: programs + copies, board: wires, wanted: first }
+  var rng = random.new(seed)
 
   // A real patch can't have filters that lead nowhere, so these are cut off from the start.
   for at, is_heard in wires.heard_filters() {
@@ -319,6 +329,25 @@ test "under a low ceiling, a render is the same, or stops in a deadlock with a t
         expect plain.render.starts_with(outcome.render)
       } else {
         expect outcome == plain
+      }
+    }
+  }
+}
+
+test "with any schedule and buffer size, --first gives just the start of the whole render" (
+  designs: [Design; 5],
+  count: u8,
+  seed: u64,
+) {
+  used = designs[..1 + Int(count) % 5]
+  programs = used.map(design => program_of(design, used.size))
+  silences: List<Size> = used.map(design => Int(design.silence) % 5)
+  for longest in [4, no_limit] {
+    whole = run_plainly(programs, silences, longest)
+    for first in [1, 3, max(whole.render.size, 1), whole.render.size + 1] {
+      for capacity in [1, 100] {
+        expect run_on_board(programs, silences, longest, capacity, seed, first: first)
+          == whole.cut_to(first)
       }
     }
   }
