@@ -133,6 +133,11 @@ The proofs are about calls that return, and they rely on the claims of Stet's ow
 - The audio that a header is taken to describe lies within the file, and playing reads nothing outside it. That it's the right part of the file is only tested.
 - Audio that's read counts only if a later look at the file matches the one that was kept for it. That this was taken as the file was opened, and shows a rewrite or a replacement, is only tested.
 
+**Proved of `--first`**
+- A render starts out wanting the length that was given, in the patch's format, and never nothing. Without the option it wants its whole signal. Turning a LENGTH into frames is only tested.
+- Each step hands over the oldest bytes of the render's connection, and no more than are still wanted. It takes just that many off the count. Once that's 0, the runner doesn't wait for audio or look for a stall.
+- That the finished file has exactly that length, and is the start of what a run without the option gives, is only tested. src/network.tests compares generated networks with a plain model, and test/first_limits.sh compares real renders.
+
 **Proved of stalls,** given what each filter was seen doing. A *deadlock* is a group of filters that the render is waiting for, each of which waits only for the others, for a signal that was cut off or for a buffer that was dropped, and leads to the render by way of the others. src/deadlock.stet has the exact words.
 - Every deadlock is found: the verdict on one is never to wait. The runner then grows a buffer, drops one or stops, as the verdict says.
 - A buffer grows only in a deadlock, and only if it's full, its source has more to give, its reader is in the deadlock, and the render is waiting for its signal.
@@ -143,7 +148,7 @@ The proofs are about calls that return, and they rely on the claims of Stet's ow
 - The reason that's chosen for a notice is one that was seen. The advice to add `only-pipes` is never chosen for a filter that has it, or that's taking in audio.
 
 **Proved of the ending**
-- The old render is replaced only after the output signal has ended, all of it has been handed over to be written, no write has failed, no filter was seen to fail, each that was seen to have exited did so cleanly, and a last test for an interrupt has passed. Nothing else in the runner writes a file, apart from the code that makes the named pipes and starts the filters. A filter can still write wherever it likes.
+- The old render is replaced only after the output signal has ended and all of it has been handed over to be written, or else `--first` wants no more of it. Either way, no write has failed, no filter was seen to fail, each that was seen to have exited did so cleanly, and a last test for an interrupt has passed. Nothing else in the runner writes a file, apart from the code that makes the named pipes and starts the filters. A filter can still write wherever it likes.
 - Nor is it replaced unless, once the render was complete, it was compared with each recording and found to be none of them. The comparison itself is only tested, and can't see a recording that's moved there while the render is being synced to disk.
 - The step that stops the filters is run whether a render succeeds or fails. That it's given all of them is only tested.
 

@@ -106,6 +106,16 @@ fn paths_of(inputs: [patch.Recording], folder: Str, takes: [(Text, cli.File)]) -
 }
 
 fn render(file: cli.File, request: Render) {
+  // A render is shortened only by --first, to that length in the patch's format, and never to
+  // nothing.
+  claim before recording.save(_, loaded, options, _) {
+    match request.first {
+      some(length) =>
+        options.first is some(bytes) and bytes > 0 and loaded.format.parse_length(length) == bytes
+      none => options.first is none
+    }
+  }
+
   capacity = parse_size("--buffer", request.buffer)
   ceiling = parse_size("--ceiling", request.ceiling)
   text = io.read_text(file.path()) catch e { fail mistake(e.unquoted()) }

@@ -24,6 +24,7 @@ pub fn save(out: Path, patch: Patch, options: runner.Options, is_wav: Bool) {
   }
 
   claim before spare_recordings(_, players) { identical(players, options.players) }
+  claim before runner.render(_, given, _) { given.first == options.first }
   claim if succeeds { record returned _ }
   claim record.calls.size <= 1
   claim never uses files except [files.read, file_changes.save_by_writer, record]

@@ -61,6 +61,8 @@ type Runner {
   claim every signal, filter in @patch.filters {
     if filter.recording is not none { is_unshared(@board, signal) }
   }
+  // Only audio that's emitted counts toward the render's length.
+  claim every method except [run, drain_render, render_next] { @wanted == old @wanted }
 
 // Passes the whole render to `emit`, or fails. Either way, no process is left when it ends.
 pub fn render<E>(patch: Patch, options: Options, emit: fn([u8]) fails E) {
@@ -71,6 +73,7 @@ pub fn render<E>(patch: Patch, options: Options, emit: fn([u8]) fails E) {
       and longest == options.limit?.bytes
   }
 
+  claim before Runner.run(runner, _, _, _) { runner.wanted == options.first }
   claim after Runner.run returned _ { process.stop_all called }
   claim after Runner.run failed _ { process.stop_all called }
   claim if succeeds { Runner.run returned _ and Runner.run never failed }
@@ -78,7 +81,8 @@ pub fn render<E>(patch: Patch, options: Options, emit: fn([u8]) fails E) {
   // These are the only ways in and out of the wires, so their claims cover all the audio.
   claim never uses Board.receive except [Runner.collect, Runner.play]
   claim never uses Board.end_signal except [Runner.collect, Runner.play]
-  claim never uses Board.deliver except [Runner.feed, Runner.drain_render]
+  claim never uses Board.deliver except [Runner.feed, Runner.render_next]
+  claim never uses pass_on except [Runner.render_next]
   claim never uses Board.grow except [Runner.check]
   claim never uses Runner.close except [Runner.collect, Runner.feed, Runner.close_abandoned]
   claim never uses Board.close except [Board.new, Board.receive, Runner.close, Board.drop]
@@ -143,6 +147,10 @@ fn Runner.run<E>(edit self, options: Options, pipes: Path, emit: fn([u8]) fails 
     Runner.let_filters_settle returned _ and FilterProcess.check_exit never failed
   }
 
+  // A render that has enough never waits for more, grows a buffer or is stopped for a stall.
+  claim before Runner.wait(now, _) { now.wanted != 0 }
+  claim before Runner.check(now, _, _) { now.wanted != 0 }
+
   // All the pipes are made first, since starting a filter opens others that could be taken for
   // them.
   var launches = List<Launch>()
@@ -158,6 +166,8 @@ fn Runner.run<E>(edit self, options: Options, pipes: Path, emit: fn([u8]) fails 
 
   var quiet = QuietSpell.begin()
   while not @board.is_render_complete(@wanted) {
+    invariant FilterProcess.check_exit never failed
+
     fail_if_interrupted()
     moved = @pump(pipes)
     if @drain_render(emit) {
@@ -199,6 +209,8 @@ fn Runner.make_pipes(edit self, at: Size, pipes: Path) -> Launch {
 
 // Gives every pipe one turn, without waiting. Returns whether anything changed.
 fn Runner.pump(edit self, pipes: Path) -> Bool {
+  claim if succeeds { FilterProcess.check_exit never failed }
+
   var moved = false
   for filter in 0..@patch.filters.size {
     has_moved = match @patch.filters[filter].recording {
@@ -382,6 +394,17 @@ fn Runner.stir_all(edit self) {
 
 // Returns whether the render grew.
 fn Runner.drain_render<E>(edit self, emit: fn([u8]) fails E) -> Bool {
+  claim (@wanted is none) == (old @wanted is none)
+  claim if succeeds { result or @wanted == old @wanted }
+  claim if succeeds { pass_on.calls.size == Board.deliver.calls.size }
+
+  var has_grown = false
+  while @render_next(emit) { has_grown = true }
+  has_grown
+}
+
+// Emits some of what's waiting for the render. Returns false if there's none, or none is wanted.
+fn Runner.render_next<E>(edit self, emit: fn([u8]) fails E) -> Bool {
   // Audio leaves the render's wire only once just that audio has been emitted.
   claim before Board.deliver(from, at, count) {
     at == from.wires.size - 1
@@ -390,17 +413,31 @@ fn Runner.drain_render<E>(edit self, emit: fn([u8]) fails E) -> Bool {
       and from.wires[at].buffer.front().starts_with(emitted)
   }
 
+  claim pass_on.calls.size <= 1
   claim if succeeds { pass_on.calls.size == Board.deliver.calls.size }
 
-  var has_grown = false
-  loop {
-    bytes = @board.next_to_render(@wanted)
-    if bytes.is_empty() { return has_grown }
-    pass_on(bytes, emit)
-    if @wanted is some(left) { @wanted = left - bytes.size }
-    @board.deliver(@board.render_wire(), bytes.size)
-    has_grown = true
+  // The render is never given more than it wants, and what it's given is counted exactly.
+  claim before pass_on(emitted, _) {
+    if old @wanted is some(left) { emitted.size <= left }
   }
+
+  claim every pass_on(emitted, _) returned _ {
+    if old @wanted is some(left) { @wanted == left - emitted.size }
+  }
+
+  claim (pass_on returned _ and old @wanted is not none) or @wanted == old @wanted
+
+  // Nothing that it wants is left waiting.
+  claim if succeeds {
+    result == (old @wanted != 0 and old @board.wires[@board.wires.size - 1].buffer.size > 0)
+  }
+
+  bytes = @board.next_to_render(@wanted)
+  if bytes.is_empty() { return false }
+  pass_on(bytes, emit)
+  if @wanted is some(left) { @wanted = left - bytes.size }
+  @board.deliver(@board.render_wire(), bytes.size)
+  true
 }
 
 // A claim can name this, as it can't `emit`.

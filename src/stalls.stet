@@ -67,6 +67,7 @@ fn Runner.check(edit self, edit quiet: QuietSpell, pipes: Path) {
   }
 
   claim Board.grow.calls.size <= 1
+  claim if succeeds { FilterProcess.check_exit never failed }
 
   // No buffer that a recording feeds grows, or is dropped.
   claim before Board.grow(now, wire) { not is_recorded(old @patch, now, wire) }
