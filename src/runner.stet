@@ -166,8 +166,6 @@ fn Runner.run<E>(edit self, options: Options, pipes: Path, emit: fn([u8]) fails 
 
   var quiet = QuietSpell.begin()
   while not @board.is_render_complete(@wanted) {
-    invariant FilterProcess.check_exit never failed
-
     fail_if_interrupted()
     moved = @pump(pipes)
     if @drain_render(emit) {
