@@ -122,41 +122,49 @@ The proofs are about calls that return, and they rely on the claims of Stet's ow
 **Proved of the audio**
 - A connection starts with its signal's priming and nothing else. It then gives its reader the bytes that it was handed, in order, through any splitting and growth, until it's closed.
 - Just what's read from a filter is handed to its connections, and just what a reader's pipe took leaves one. What the pipes do with it, and that each is joined to the right filter, are only tested.
-- A reader counts as having had its whole signal just if that has ended, wasn't cut off, and none of it is left. A filter's signal ends only once it has exited with 0 and its output has been read to the end.
+- A reader counts as having had its whole signal exactly when that has ended, wasn't cut off, and none of it is left. A filter's signal ends only once it has exited with 0 and its output has been read to the end.
 - The render's connection is never closed, which is checked on every call. Another is closed only if its reader has had the whole signal, has closed it, has exited, has been cut off or no longer leads to the render, or else if it's dropped in a stall, as below.
-- No buffer holds more than its capacity, and the capacities never add up to more than the ceiling. Outside the buffers, at most one byte of each signal is held back. A growth enlarges only the chosen buffer, and at most doubles it. It takes room from another only at the ceiling, and never leaves that with less than it holds or started with. It's refused just if the buffers are at the ceiling and no other has room to spare.
-- A signal on a loop starts with the longest length less its priming, and others have no limit. Nothing but a write changes what's left. Each counts against it, and cuts the signal off just if nothing was left. Finding the loops, and limiting the render's own length, are only tested.
+- No buffer holds more than its capacity, and the capacities never add up to more than the ceiling. Outside the buffers, at most one byte of each signal is held back. This counts audio, and patchrun's memory is somewhat more.
+- A growth enlarges only the chosen buffer, and at most doubles it. It takes room from another only at the ceiling, and never leaves that with less than it holds or started with. It's refused exactly when the buffers are at the ceiling and no other has room to spare.
+- A signal on a loop is cut off exactly when it goes past the longest length, counting its priming. No other signal is cut off. Finding the loops, and limiting the render's own length, are only tested.
 
 **Proved of recordings**
 - No buffer that a recording feeds directly grows or is dropped. That rests on each reader having a signal of its own, which is checked as every render starts.
-- Each step hands a reader's connection just the converted bytes that were fetched for its position, and moves that position on by as many. The signal ends only when the position is the converted length, which is the recording's own, rounded up to a frame. The conversion itself, and that each signal plays the right recording, are only tested.
+- Each reader has its own place in the recording. Each piece that it's handed was converted for that place, and moves the place on by as much. Its signal ends only when the place is at the recording's end, rounded up to a frame. The conversion itself, and that the pieces add up to the whole of the right recording, are only tested.
 - The audio that a header is taken to describe lies within the file, and playing reads nothing outside it. That it's the right part of the file is only tested.
-- Audio that's read counts only if a later look at the file matches the one that was kept for it. That this was taken as the file was opened, and shows a rewrite or a replacement, is only tested.
+- After each read, the file is looked at again, and the audio is used only if it looks unchanged. That this notices a rewrite or a replacement since it was opened is only tested.
 
 **Proved of `--first`**
-- A render starts out wanting the length that was given, in the patch's format, and never nothing. Without the option it wants its whole signal. Turning a LENGTH into frames is only tested.
-- Each step hands over the oldest bytes of the render's connection, and no more than are still wanted. It takes just that many off the count. Once that's 0, the runner doesn't wait for audio or look for a stall.
+- The render starts with a count of the audio that it wants: the given length in the patch's format, which is never 0. Without the option it wants its whole signal.
+- Each piece that's handed to the render is the next audio of the output signal, is no more than is still wanted, and comes off that count. Once the count is 0, the runner doesn't wait for audio or look for a stall.
 - That the finished file has exactly that length, and is the start of what a run without the option gives, is only tested. src/network.tests compares generated networks with a plain model, and test/first_limits.sh compares real renders.
 
-**Proved of stalls,** given what each filter was seen doing. A *deadlock* is a group of filters that the render is waiting for, each of which waits only for the others, for a signal that was cut off or for a buffer that was dropped, and leads to the render by way of the others. src/deadlock.stet has the exact words.
-- Every deadlock is found: the verdict on one is never to wait. The runner then grows a buffer, drops one or stops, as the verdict says.
+**Proved of stalls**
+
+These rules start from what each filter was seen doing. Seeing that correctly is only tested, so it isn't proved that a slow filter is never mistaken for a deadlock.
+
+A *deadlock* here is a group of blocked filters that the render is waiting for. Each waits only for the others, for a signal that was cut off or for a buffer that was dropped. Each also leads to the render by way of the others, so filters that are stuck behind a busy one don't count (see Limits). src/deadlock.stet has the exact words.
+- A check finds every such deadlock. The runner then grows a buffer, drops one or stops.
 - A buffer grows only in a deadlock, and only if it's full, its source has more to give, its reader is in the deadlock, and the render is waiting for its signal.
-- The render can't otherwise go on: whatever a filter outside the deadlock reads, writes or closes, and even if it exits, the deadlock remains and the render gets nothing. This takes it that each filter was seen reading only its own inputs. It leaves out audio that a deadlocked filter wrote earlier and that's still in its pipe. If that takes it past the longest length, a buffer may have grown that didn't have to.
+- No other filter can end a deadlock: whatever it reads, writes or closes, and even if it exits, the render gets nothing. This assumes that each filter reads only its own inputs. It leaves out audio that's still in a deadlocked filter's pipe (see Needless growth, in Limits).
 - No buffer grows for a reader whose waits all lead, by empty buffers, to a starved loop, a signal that was cut off or a buffer that was dropped. A full buffer is dropped only for such a reader, which no larger buffer would let go on.
-- The verdict is a starved or runaway loop only if no larger buffer would let the render go on. The signal that's named as too long was cut off, and the render is waiting for it. Each filter in a loop that's called starved was blocked on an empty buffer from the one before. Where the render is waiting for a buffer that was dropped, the reason may instead be the one that was found for its reader then.
-- A filter counts as blocked only if two looks at it were the same and found no excuse, the step that tries the pipes was run between them, and none of its signals was noted as moving.
-- The reason that's chosen for a notice is one that was seen. The advice to add `only-pipes` is never chosen for a filter that has it, or that's taking in audio.
+- The render is stopped for a starved or runaway loop only if no larger buffer would let it go on.
+- A signal that's named as too long was cut off, and the render is waiting for it. In a loop that's called starved, each filter was blocked on an empty buffer from the one before. That it's the loop that the render is waiting for is only tested. If the render is waiting for a buffer that was dropped, the reason for the drop may be given instead.
+- A filter counts as blocked only if two looks at it were the same, and neither noted a reason to wait for it, such as a timer. Between them, the step that tries the pipes was run, and none of its signals was noted as moving.
+- The reason that's chosen for a notice is one that was seen. The advice to add `only-pipes` is never chosen for a filter that has it, or that's taking in audio. Gathering those facts for the right filter is only tested.
 
 **Proved of the ending**
-- The old render is replaced only after the output signal has ended and all of it has been handed over to be written, or else `--first` wants no more of it. Either way, no write has failed, no filter was seen to fail, each that was seen to have exited did so cleanly, and a last test for an interrupt has passed. Nothing else in the runner writes a file, apart from the code that makes the named pipes and starts the filters. A filter can still write wherever it likes.
-- Nor is it replaced unless, once the render was complete, it was compared with each recording and found to be none of them. The comparison itself is only tested, and can't see a recording that's moved there while the render is being synced to disk.
+- The old render is replaced only after the whole output signal, or as much as `--first` wants, has been handed over to be written.
+- It isn't replaced if a write of the audio failed, a filter was seen to fail, or a last test found an interrupt. Each filter that was seen to have exited did so cleanly. One that's still running is stopped, and how it ends doesn't count.
+- It isn't replaced unless, once the render was complete, it was compared with each recording and found to be none of them. The comparison itself is only tested, and can't see a recording that's moved there while the render is being synced to disk.
+- The runner writes no other file, except to make the named pipes and start the filters. A filter can still write wherever it likes.
 - The step that stops the filters is run whether a render succeeds or fails. That it's given all of them is only tested.
 
 **Only tested**
 - That a whole render gives what endless buffers would, that it comes to an end, and that it's stopped just when it needs too much of a loop. Also that at the ceiling it has rendered a true start of that. src/network.tests compares generated networks with a plain model, under random schedules and low ceilings, and with recordings.
-- That a verdict keeps being asked for while the render stands still, that the smallest buffer is the one to grow, that sharing out the last of the room takes few growths, and which filters a notice names.
+- That the checks for a stall keep coming while the render stands still, that the smallest buffer is the one to grow, that sharing out the last of the room takes few growths, and which filters a notice names.
 - Reading /proc and noting what has moved, and so whether a filter really is blocked, or is taking in audio. The scripts in test/ use real shells, threads, polls, splices, locks, timers and signals.
 - That a reader's closing of an input is noticed before a buffer grows for it. Limits, above, has an exception.
 - That an interrupt or a filter's failure is noticed, and that no process or file is left behind. test/terminal.sh sends Ctrl-C, Ctrl-\ and a hang-up from a real terminal.
 - Converting recordings. src/convert.tests compares integers with exact arithmetic and resampled tones with true ones, and checks that the audio is the same in pieces of any size. Also the choice of the format, of each input's file and of the default longest length, and the memory that a long recording takes.
-- Reading patches and listing their connections, the words of messages, tails, WAV headers and the demonstration filters, with their refusal to give help in a patch.
+- Reading patches and options, with their LENGTHs and SIZEs, and listing a patch's connections. Also the words of messages, tails, reading and writing WAV headers, and the demonstration filters, with their refusal to give help in a patch.
