@@ -54,6 +54,8 @@ In a patch, `--help` or `-h` fails a demonstration filter, as an unknown option 
 
 **Runaways.** A signal that's on a loop is cut off at `--max-length`, counting its priming. Its readers get all of it up to there, and no end. If the render can be finished with that, it is. Otherwise patchrun names the signal and stops. A signal that's neither on a loop nor the render may be of any length.
 
+Whether a patch is stopped for its length is independent of timing only if its filters try to read the same amount each time. `sh -c 'cat | head -c 882000'` doesn't, since its `cat` reads ahead by as much as it has time for. So near the limit it may exit with 0 or 4.
+
 ## Recordings
 `input NAME FILE` makes a signal from a WAV file. It can be read, primed or rendered like any other, and has to lead to the output. FILE is relative to the patch's folder, and is quoted as in a command. `--in NAME=FILE` is relative to the working folder, and takes the place of the line's file, which may then be left out.
 
@@ -84,7 +86,7 @@ The render is the first LENGTH of the output signal, in the patch's format, coun
 
 Once it has that much, the render is complete, so this works on an endless source or loop, and on a loop that would starve later. It finishes as any other does: filters that are still busy get a second in which a failure counts, and are then stopped.
 
-`--max-length` still applies, to the shortened render and to as much of a loop as that needs. So a drone of over an hour needs both options.
+`--max-length` still applies, to the shortened render and to as much of a loop as that needs. `--first` doesn't raise its default, so a drone of over an hour needs both options.
 
 ## Stalls
 When the render stops growing, patchrun looks at every thread of every filter, tries every pipe, and looks again. A filter is blocked only if it slept throughout, waiting for nothing but the patch's pipes. Then patchrun follows the waits back from the output.
