@@ -75,3 +75,10 @@ test "a damaged file is refused, or its audio is inside it" (changes: List<(u8, 
   header = header_of(file) catch _ { return }
   expect header.start + header.frames * header.layout.frame_bytes() <= file.size
 }
+
+// A recorder that loses power never goes back to fill in the sizes.
+test "a header that says no audio is refused if there's audio after it" {
+  file = simple(4096, 1, "") + List.filled(16, u8(0)) + "abababab".bytes
+  expect flaw_in(file) == "its header says that it has no audio, but there's more in the file"
+  expect flaw_in(simple(4096, 1, "") + chunk("LIST", "INFO")) == "none"
+}

@@ -133,6 +133,11 @@ END
 mkfifo pipe.wav
 { wav_header 16 4096 1 40; printf ababababababababababababababab; } > cut.wav
 printf abcdefg | wav 24 4096 2 > ragged.wav
+{ wav_header 16 4096 1 0; head -c 16 /dev/zero; printf abababab; } > unfinished.wav
+wav_header 16 4096 1 8192 > wrapped.wav
+truncate -s $((44 + (1 << 32) + 8192)) wrapped.wav
+refuses 1 unfinished.wav "its header says that it has no audio"
+refuses 1 wrapped.wav "4 GiB or more of it lies past the audio that its header gives"
 refuses 1 gone.wav "no such file or folder"
 refuses 1 song "it's a folder"
 refuses 1 pipe.wav "it isn't a regular file"
