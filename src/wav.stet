@@ -41,6 +41,11 @@ pub fn read_header<E>(size: Size, read: fn(Size, Size) -> List<u8> fails E) -> H
     result.start + result.frames * result.layout.frame_bytes() <= size
   }
 
+  // What's left out is never enough for the header's 32-bit length to have wrapped round.
+  claim if succeeds {
+    size - (result.start + result.frames * result.layout.frame_bytes()) < 1 << 32
+  }
+
   riff = read(0, min(size, riff_header_bytes))
   if not (riff.starts_with("RIFF") and riff.slice(8, 12) == "WAVE".bytes) {
     fail Flaw { message: "it isn't a WAV file" }

@@ -82,3 +82,53 @@ test "a header that says no audio is refused if there's audio after it" {
   expect flaw_in(file) == "its header says that it has no audio, but there's more in the file"
   expect flaw_in(simple(4096, 1, "") + chunk("LIST", "INFO")) == "none"
 }
+
+// The take is silence, so it needn't be held in memory.
+test "a take of any length is played whole, or else refused" (length: u32, is_finished: Bool) {
+  bytes = each(0, 1, 7, 8, Int(length), 0xffff_ffff) + (each(0..3) << 32)
+  var start = riff([chunk("fmt ", plain(1, 8, 8000, 1))]) + "data".bytes
+  start.put_le32(if is_finished { u32.wrap(bytes) } else { 0 })
+  header = read_header(start.size + bytes, (at, count) => {
+    List.filled_by(count, offset => start.get(at + offset) else 0)
+  }) catch _ {
+    expect bytes >= 1 << 32 or (bytes > 0 and not is_finished)
+    return
+  }
+
+  expect header.frames == bytes
+}
+
+test "empty audio is believed just when all that follows it is whole chunks" (
+  others: List<([u8; 4], List<u8>)>,
+  is_format_last: Bool,
+) {
+  format = chunk("fmt ", plain(1, 8, 8000, 1))
+  var file = riff([if is_format_last { [] } else { format }, chunk("data", [])])
+  var starts = List<Size>(), ends = List<Size>()
+  if is_format_last { file.extend(format) }
+  for (name, body) in others.first_items(3) {
+    starts.push(file.size)
+    ends.push(file.size + 8 + body.size)
+    file.extend(chunk(name.map(byte => ' ' + byte % 95).utf8_lossy(), body))
+  }
+
+  // It may stop between chunks, or just before one's padding.
+  for size in (starts.first() else file.size)..=file.size {
+    is_whole = size == file.size or starts.has(size) or ends.has(size)
+    expect (flaw_in(file[..size]) == "none") == is_whole
+  }
+
+  for start in starts {
+    for at in start..start + 4 {
+      for byte in [u8(0), 0x1f, 0x7f, 0xff] {
+        var misnamed = copy file
+        misnamed[at] = byte
+        expect flaw_in(misnamed) != "none"
+      }
+    }
+  }
+}
+
+test "any other header is believed, whatever follows its audio" (rest: List<u8>) {
+  expect header_of(simple(8000, 1, "ab") + rest).frames == 1
+}
