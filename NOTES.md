@@ -48,7 +48,7 @@ None.
 - Inputs and filters share one set of names. `only-pipes` is refused for an input, and an empty FILE counts as none. A filter may still be named `input`.
 - Mistakes in the patch and in `--in` are reported before any recording is opened.
 - A recording may have a higher rate or more channels than a patch can. The patch then needs a `rate` or `channels` line, and exits with 2 without one.
-- A WAV file's audio is its first `data` chunk, which may be empty, and may come before `fmt `. The size of the whole file in its header is ignored, and so is damage after both chunks. An extensible header's valid bits and speaker positions are ignored too.
+- A WAV file's audio is its first `data` chunk, which may be empty, and may come before `fmt `. The size of the whole file in its header is ignored, and so is damage after both chunks, except as README.md says. An extensible header's valid bits and speaker positions are ignored too.
 - Channels are averaged in 64-bit floats. That's exact for integers, and for floats unless a frame's channels differ vastly in size, which takes over 160 dB in stereo.
 - Resampling takes a recording to have silence before and after it. "The ends" are 32 frames at the lower rate.
 - A recording counts as changed if its size or its modification or status time is. So renaming it, linking to it or changing its permissions fails a render that's still reading it.

@@ -66,7 +66,11 @@ examples/take.patch is the echo above, with `input dry` as its source. To run it
       tmp/patchrun render examples/take.patch --in dry="$take" -o "echoed/${take##*/}" || break
     done
 
-**Files.** A recording may have 8, 16, 24 or 32-bit integers or 32-bit floats, and a plain or an extensible header. Other chunks are skipped. If it's missing, isn't a regular file, is of another kind, has less audio than its header says or ends inside a frame, patchrun says so and exits with 1 before any filter starts.
+**Files.** A recording may have 8, 16, 24 or 32-bit integers or 32-bit floats, and a plain or an extensible header. Other chunks are skipped. If it's missing, isn't a regular file, is of another kind, has less audio than its header says or ends inside a frame, patchrun says so and exits with 1 before any filter starts. It does the same for two headers that give too little audio:
+- The audio chunk is empty, and is followed by anything but whole chunks, each named by four printable ASCII characters. (The last may lack its padding.) A recorder that lost power leaves such a file.
+- 4 GiB or more of the file lies past the end of the audio that the header gives, as when its sizes have wrapped round.
+
+Any other header is believed, so one that gives only part of the audio plays only that part.
 
 **Format.** With no `rate` line, a patch takes its recordings' highest rate, and with no `channels` line, their most channels. Every length, every filter and the render use that format, and each recording is converted to it.
 - Mono is copied to every channel, and for a mono patch the channels are averaged. Any other mismatch exits with 2.
@@ -133,7 +137,7 @@ The proofs are about calls that return, and they rely on the claims of Stet's ow
 **Proved of recordings**
 - No buffer that a recording feeds directly grows or is dropped. That rests on each reader having a signal of its own, which is checked as every render starts.
 - Each reader has its own place in the recording. Each piece that it's handed was converted for that place, and moves the place on by as much. Its signal ends only when the place is at the recording's end, rounded up to a frame. The conversion itself, and that the pieces add up to the whole of the right recording, are only tested.
-- The audio that a header is taken to describe lies within the file, and playing reads nothing outside it. That it's the right part of the file is only tested.
+- The audio that a header is taken to describe lies within the file, with less than 4 GiB after it, and playing reads nothing outside it. That it's the right part of the file is only tested, and so is what may follow empty audio.
 - After each read, the file is looked at again, and the audio is used only if it looks unchanged. That this notices a rewrite or a replacement since it was opened is only tested.
 
 **Proved of `--first`**

@@ -53,6 +53,8 @@ pub fn read_header<E>(size: Size, read: fn(Size, Size) -> List<u8> fails E) -> H
 
   var at = riff_header_bytes, layout: Layout? = none, audio: (Size, Size)? = none
   loop {
+    invariant if audio is some((start, bytes)) { size - (start + bytes) < 1 << 32 }
+
     if layout is some(found) and audio is some((start, bytes)) {
       if bytes % found.frame_bytes() != 0 { fail Flaw { message: "its audio ends inside a frame" } }
       return Header { layout: found, start, frames: bytes / found.frame_bytes() }
@@ -72,12 +74,37 @@ pub fn read_header<E>(size: Size, read: fn(Size, Size) -> List<u8> fails E) -> H
         fail Flaw { message: "it has {size - body} bytes of audio, and its header says {length}" }
       }
 
+      // A recorder fills in the length last, and in 32 bits.
+      if size - (body + length) >= 1 << 32 {
+        fail Flaw { message: "4 GiB or more of it lies past the audio that its header gives" }
+      }
+
+      if length == 0 and not has_only_chunks(body, size, read) {
+        fail Flaw { message: "its header says that it has no audio, but there's more in the file" }
+      }
+
       audio = (body, length)
     }
 
     // A chunk of an odd length is followed by a byte of padding.
     at = body + length + length % 2
   }
+}
+
+// Whether a file is just whole chunks with printable names, from `start` to its end. The last may
+// lack its padding.
+fn has_only_chunks<E>(start: Size, size: Size, read: fn(Size, Size) -> List<u8> fails E) -> Bool {
+  var at = start
+  while at < size {
+    body = at + chunk_header_bytes
+    if body > size { return false }
+    chunk = read(at, chunk_header_bytes)
+    length: Size = chunk.le32(4) else panic("a chunk's header has its length")
+    if length > size - body or not chunk[..4].all(byte => byte is ' '..='~') { return false }
+    at = body + length + length % 2
+  }
+
+  true
 }
 
 fn parse_layout(chunk: [u8]) -> Layout {
