@@ -4,8 +4,8 @@
 None.
 
 ## Rules that must always hold
-1. **My patch always renders the same bytes,** whatever the timing or the buffer sizes. No connection repeats or reorders a byte, or loses one that its reader could still take, whatever room is moved or buffer given up.
-2. **A slow filter is never mistaken for a deadlock.** One with a thread on a timer is never taken for deadlocked, unless the patch says `only-pipes`. An alarm doesn't make a filter slow: one that's asleep on its pipes is blocked even under `timeout`, and what it would do after the alarm doesn't count.
+1. **My patch always renders the same bytes,** whatever the timing or the buffer sizes. No connection repeats or reorders a byte, or loses one that its reader could still take, whatever room is moved or buffer given up. A render that succeeds has the same bytes even if a filter opens a pipe again, so no filter ever gets a false end.
+2. **A slow filter is never mistaken for a deadlock.** One with a thread on a timer is never taken for deadlocked, unless the patch says `only-pipes` or it has opened a named pipe again. An alarm doesn't make a filter slow: one that's asleep on its pipes is blocked even under `timeout`, and what it would do after the alarm doesn't count.
 3. **A buffer grows only when it's really blocking the render,** and only that buffer grows. If a busy filter might make that needless by exiting, the render waits, with a notice. There are two exceptions: a named pipe that's opened and closed within a few milliseconds, and audio past the longest length that's still in a deadlocked filter's pipe.
 4. **A starved loop that the render needs is named, and the render stops.** It never makes a buffer grow for a reader that it has stopped for good.
 5. **The buffers never pass the memory ceiling.** A patch stops at it only when no grown buffer has room to spare, and says why. The ceiling covers only the runner's own buffers, with their priming.
@@ -29,7 +29,7 @@ None.
 - The signal that's named is the one that ran out. In an echo that's usually the primed one, even if the render is another signal of the same loop.
 - If a filter fails in a patch that's also too long, whichever is seen first is reported.
 - The named pipes are in TMPDIR, or in /tmp if that path would need quotes in a script.
-- A filter can open each named pipe once. To read a signal twice, mention it twice.
+- Opening a named pipe again counts even if the first descriptor is still open, or was read to its end. If the render doesn't need any more from that filter, it succeeds with no message. If it's waiting behind a filter that never counts as blocked, that's only a long wait.
 - One deadlock may grow several buffers in turn, if they're all on the cycle. One that's no longer read gives its share of the ceiling back.
 - At the ceiling, each growth takes up to half the spare room of the buffer that has most, and prints a line. So a render may print a few dozen more before it fits or stops. Room for a byte that a buffer's source has already handed over isn't spare.
 - /proc doesn't say which descriptors a `poll` or `select` is waiting for, so such a filter is taken to wait for all that it has open. If that includes a file or a socket, it needs `only-pipes`. If it includes both a starved loop and a signal that's too long, the length is blamed.

@@ -50,6 +50,8 @@ Any program can be a filter, such as `cat voice.raw`. A command is quoted as in 
 
 In a patch, `--help` or `-h` fails a demonstration filter, as an unknown option does. To see the help, run `patchrun filter gain --help`.
 
+**Opening a pipe again.** A filter can open each named pipe once. To read a signal twice, mention it twice, as in `cat {a} {a}`. A second opening gets no audio and no end. If the render comes to wait for that filter, patchrun names it and the input, and exits with 1. Limits, below, has the openings that it can't notice.
+
 **Tails.** A loop feeds itself, so it never ends unless a filter in it does. `@tail` copies its signal for as long as its key lasts, and the key is usually the dry source. It then lets the loop ring until it has been quiet for `--hold` (1s by default, and it should be longer than the loop's delay). A loop that doesn't die away is faded out, and ends `--limit` (30s) after the key. All this is counted in frames, so timing can't change it.
 
 **Runaways.** A signal that's on a loop is cut off at `--max-length`, counting its priming. Its readers get all of it up to there, and no end. If the render can be finished with that, it is. Otherwise patchrun names the signal and stops. A signal that's neither on a loop nor the render may be of any length.
@@ -98,9 +100,10 @@ When the render stops growing, patchrun looks at every thread of every filter, t
 - **If they lead to a filter that isn't blocked,** it waits, however long that takes. After five seconds it says which filter, and what that was seen doing, such as taking in audio, running or waiting for a timer.
 - **If they're held up by full buffers whose readers are deadlocked,** it doubles the smallest of those. It waits instead if another filter could still have them closed by exiting.
 - **If they lead to the last of a signal that was cut off,** the loop is a runaway.
+- **If they lead to a filter that has opened a named pipe again,** the render fails. That filter counts as blocked for good, whatever else it's doing.
 - **If they only lead round a loop of empty buffers,** that loop is starved.
 
-A full buffer doesn't grow if its reader can never go on because of a starved or runaway loop, whether it's in that loop or waiting behind it. The buffer is dropped, and the render goes on without it. If the render comes to need the loop, the loop is named, and if it doesn't, it succeeds.
+A full buffer doesn't grow if its reader can never go on because of a starved or runaway loop, whether it's in that loop or waiting behind it. The same goes for a pipe that was opened again. The buffer is dropped, and the render goes on without it. If the render comes to need the loop, the loop is named, and if it doesn't, it succeeds.
 
 A thread that waits for a timer, a socket or anything else might get its filter going again, so that filter never counts as blocked. Some runtimes, such as Go's, always have such a thread, and a deadlock through them, or their wait for a signal that was cut off, is only reported as a long wait. `only-pipes NAME` tells patchrun to disregard those threads.
 
@@ -120,6 +123,7 @@ Close to the ceiling, whether a patch fits can still depend on `--buffer` and on
 - **Needless growth.** In two cases a buffer may grow that didn't have to, even to the ceiling. A render that fits has the same bytes.
   - A filter opens a named pipe and closes it within a few milliseconds, without reading. That can look just like a pipe that has yet to be opened.
   - A deadlocked filter on a loop has already written past the longest length, but that audio is still in its pipe.
+- **A second opening that isn't noticed.** If a filter opens a named pipe again within a few milliseconds of first opening it, or closed it again that soon without reading, it may read on. It also reads on if it goes by way of a descriptor that's still open, as with /dev/stdin. Nothing is lost, and it never gets a false end.
 - **Killing a helper.** patchrun tracks each filter with a helper process. If that gets SIGKILL, as from `kill -9 $PPID`, the render fails, but the filter's descendants run on.
 
 ## What's proved, and what's tested
@@ -129,13 +133,14 @@ The proofs are about calls that return, and they rely on the claims of Stet's ow
 - A connection starts with its signal's priming and nothing else. It then gives its reader the bytes that it was handed, in order, through any splitting and growth, until it's closed.
 - Just what's read from a filter is handed to its connections, and just what a reader's pipe took leaves one. What the pipes do with it, and that each is joined to the right filter, are only tested.
 - A reader counts as having had its whole signal exactly when that has ended, wasn't cut off, and none of it is left. A filter's signal ends only once it has exited with 0 and its output has been read to the end.
-- The render's connection is never closed, which is checked on every call. Another is closed only if its reader has had the whole signal, has closed it, has exited, has been cut off or no longer leads to the render, or else if it's dropped in a stall, as below.
+- The render's connection is never closed, which is checked on every call. Another is closed only if its reader has had the whole signal, has closed it, has exited, has been cut off or no longer leads to the render, or else if it's dropped, in a stall as below or because its pipe was seen to be opened again.
+- The runner closes its end of a running filter's input only once that filter has had the whole signal, or at the end of the render. That a second opening gets no false end is only tested.
 - No buffer holds more than its capacity, and the capacities never add up to more than the ceiling. Outside the buffers, at most one byte of each signal is held back. This counts audio, and patchrun's memory is somewhat more.
 - A growth enlarges only the chosen buffer, and at most doubles it. It takes room from another only at the ceiling, and never leaves that with less than it holds or started with. It's refused exactly when the buffers are at the ceiling and no other has room to spare.
 - A signal on a loop is cut off exactly when it goes past the longest length, counting its priming. No other signal is cut off. Finding the loops, and limiting the render's own length, are only tested.
 
 **Proved of recordings**
-- No buffer that a recording feeds directly grows or is dropped. That rests on each reader having a signal of its own, which is checked as every render starts.
+- No buffer that a recording feeds directly grows, or is dropped for being full. That rests on each reader having a signal of its own, which is checked as every render starts.
 - Each reader has its own place in the recording. Each piece that it's handed was converted for that place, and moves the place on by as much. Its signal ends only when the place is at the recording's end, rounded up to a frame. The conversion itself, and that the pieces add up to the whole of the right recording, are only tested.
 - The audio that a header is taken to describe lies within the file, with less than 4 GiB after it, and playing reads nothing outside it. That it's the right part of the file is only tested, and so is what may follow empty audio.
 - After each read, the file is looked at again, and the audio is used only if it looks unchanged. That this notices a rewrite or a replacement since it was opened is only tested.
@@ -153,7 +158,7 @@ A *deadlock* here is a group of blocked filters that the render is waiting for. 
 - A check finds every such deadlock. The runner then grows a buffer, drops one or stops.
 - A buffer grows only in a deadlock, and only if it's full, its source has more to give, its reader is in the deadlock, and the render is waiting for its signal.
 - No other filter can end a deadlock: whatever it reads, writes or closes, and even if it exits, the render gets nothing. This assumes that each filter reads only its own inputs. It leaves out audio that's still in a deadlocked filter's pipe (see Needless growth, in Limits).
-- No buffer grows for a reader whose waits all lead, by empty buffers, to a starved loop, a signal that was cut off or a buffer that was dropped. A full buffer is dropped only for such a reader, which no larger buffer would let go on.
+- No buffer grows for a reader whose waits all lead, by empty buffers, to a starved loop, a signal that was cut off or a buffer that was dropped. A buffer is dropped for being full only for such a reader, which no larger buffer would let go on.
 - The render is stopped for a starved or runaway loop only if no larger buffer would let it go on.
 - A signal that's named as too long was cut off, and the render is waiting for it. In a loop that's called starved, each filter was blocked on an empty buffer from the one before. That it's the loop that the render is waiting for is only tested. If the render is waiting for a buffer that was dropped, the reason for the drop may be given instead.
 - A filter counts as blocked only if two looks at it were the same, and neither noted a reason to wait for it, such as a timer. Between them, the step that tries the pipes was run, and none of its signals was noted as moving.

@@ -318,6 +318,7 @@ pub spec fn is_stopped_by(
       :too_long(signal) => board.signals.get(signal)?.is_cut_off == true
         and depends_on(board, activities, goal, :deliver(signal))
       :starved(members) => is_starved_loop(board, activities, members)
+      :reopened(_) => false
     })
 }
 

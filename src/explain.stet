@@ -78,6 +78,16 @@ pub fn starved(patch: Patch, members: [Size]) -> Failure {
   }
 }
 
+pub fn reopened(patch: Patch, board: Board, at: Size) -> Failure {
+  wire = board.wires[at]
+  filter = patch.filters[wire.reader else panic("the render has no pipe")].name
+  input = patch.filters[wire.source].name
+  failure.broken("""
+    {filter} opened its input {input} again
+      A named pipe can be opened only once. To read the signal twice, mention \{{input}} twice.
+    """)
+}
+
 pub fn long_wait(name: Str, found: Notice) -> Text {
   phrase = match found.doing {
     :taking_in_audio => "is taking in audio"

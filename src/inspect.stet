@@ -13,7 +13,7 @@ pub table Excuse | phrase: Str {
   outside        | "is waiting for something outside the patch"
   maybe_outside  | "may be waiting for something outside the patch"
   signal         | "is waiting for a signal"
-  opening        | "is waiting to open a named pipe. It can open each of its inputs only once"
+  opening        | "is waiting to open a named pipe"
   hidden         | "can't be seen in /proc"
 }
 
@@ -25,6 +25,7 @@ pub data Sighting {
   disregarded: Excuse? = none,
   reads: List<Size> = [],
   writes: Bool = false,
+  is_opening: Bool = false,
   // Each thread's id, and how many times it has left the processor.
   switches: List<(Int, Int)> = [],
 }
@@ -121,7 +122,10 @@ fn Inspector.add_thread(
       }
       // A shell waits for its children this way. Without any, it's likely waiting for an alarm.
       :signal => if children.is_empty() { :signal } else { none }
-      :open => :opening
+      :open => {
+        sighting.is_opening = true
+        :opening
+      }
       :unknown => :outside
     }
     else => :running

@@ -280,6 +280,7 @@ fn run_on_board(
         ending: :too_long(signal),
       }
       :stop(:starved(_)) => return Outcome { render: simulation.render, ending: :starved }
+      :stop(:reopened(_)) => panic("these filters have no pipes to open")
     }
   }
 }

@@ -62,6 +62,7 @@ fn record(edit draft: file_changes.Writer, patch: Patch, options: runner.Options
     file_changes.with_temp_folder_in,
     inlet.Inlet.named,
     inlet.Inlet.connect,
+    inlet.Inlet.let_opener_in,
     process.FilterProcess.start,
   ]
 

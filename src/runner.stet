@@ -15,7 +15,7 @@ import ./intake { Intake }
 import ./notice
 import ./patch { Patch }
 import ./process { FilterProcess, Launch }
-import ./stall { Activity }
+import ./stall { Activity, DeadEnd }
 import ./tape { Player }
 
 pub data Options {
@@ -86,7 +86,11 @@ pub fn render<E>(patch: Patch, options: Options, emit: fn([u8]) fails E) {
   claim never uses Board.grow except [Runner.check]
   claim never uses Runner.close except [Runner.collect, Runner.feed, Runner.close_abandoned]
   claim never uses Board.close except [Board.new, Board.receive, Runner.close, Board.drop]
-  claim never uses Board.drop except [Runner.check]
+  claim never uses Board.drop except [Runner.check, Runner.drop_reopened]
+
+  // These are the only ways to give a filter the end of an input while it's running.
+  claim never uses Inlet.end except [Runner.feed]
+  claim never uses Inlet.release except [Runner.collect]
 
   // An interrupt counts even if it comes while the filters are being stopped.
   claim if succeeds {
@@ -195,7 +199,7 @@ fn Runner.make_pipes(edit self, at: Size, pipes: Path) -> Launch {
   (child_input, input) = process.make_pipe()
   if paths.size < filter.inputs.size {
     @inspector.descriptors.add_newest_pipe(:wire(@inlets.size))
-    @inlets.push(:open(input))
+    @inlets.push(Inlet.unnamed(input))
   } else {
     Net.close(input)
   }
@@ -245,6 +249,8 @@ fn Runner.collect(edit self, filter: Size) -> Bool {
       and inputs.has(wire)
   }
 
+  claim before Inlet.release { last FilterProcess.check_exit returned true }
+
   // Just what was read is passed on, and as this filter's.
   claim before Board.receive(_, source, bytes) {
     source == filter and any FilterProcess.read(_, _, read) returned _ { read == bytes }
@@ -256,7 +262,11 @@ fn Runner.collect(edit self, filter: Size) -> Bool {
   if @board.signals[filter].has_ended { return false }
   var moved = false
   if @processes[filter].check_exit() {
-    for wire in @board.inputs_of(filter) { @close(wire) }
+    for wire in @board.inputs_of(filter) {
+      @inlets[wire].release()
+      @close(wire)
+    }
+
     moved = true
   }
 
@@ -327,7 +337,10 @@ fn Runner.feed(edit self, wire: Size, pipes: Path) -> Bool {
     if answer is :sent(count) { count == 0 or Board.deliver.calls.size == 1 }
   }
 
-  // The pipe is closed only at the signal's end, or if its reader has closed it.
+  // The reader gets an end only after its whole signal, even if it has closed the pipe.
+  claim before Inlet.end { last Board.is_drained(_, wire) returned true }
+
+  // The wire is closed only at the signal's end, or if its reader has closed the pipe.
   claim before Runner.close(_, at) {
     at == wire and (last Board.is_drained(_, wire) returned true or Net.write_some returned :closed)
   }
@@ -335,8 +348,10 @@ fn Runner.feed(edit self, wire: Size, pipes: Path) -> Bool {
   // A filter that's no longer heard keeps its pipes. Closing them would give it a false end, which
   // it might report as a failure.
   if not @board.wires[wire].is_open() { return false }
-  pipe = @inlets[wire].connect(pipes) else return false
+  @inlets[wire].connect(pipes)
+  pipe = @inlets[wire].open_end() else return false
   if @board.is_drained(wire) {
+    @inlets[wire].end()
     @close(wire)
     return true
   }
@@ -349,7 +364,10 @@ fn Runner.feed(edit self, wire: Size, pipes: Path) -> Bool {
       @board.deliver(wire, count)
       @intakes[wire].note_written(count, Clock.monotonic())
     }
-    :closed => @close(wire)
+    :closed => {
+      @inlets[wire].abandon()
+      @close(wire)
+    }
     :secured => panic("a pipe doesn't use TLS")
   }
 
@@ -362,22 +380,38 @@ fn Runner.close_abandoned(edit self) {
   claim before Runner.close(_, wire) { last Runner.is_abandoned(_, wire) returned true }
 
   for wire in 0..@inlets.size {
-    if @board.wires[wire].is_empty() and @is_abandoned(wire) { @close(wire) }
+    if not (@board.wires[wire].is_empty() and @is_abandoned(wire)) { continue }
+    @inlets[wire].abandon()
+    @close(wire)
   }
 }
 
 // Whether a wire's reader opened its pipe, and has closed it again.
 fn Runner.is_abandoned(self, wire: Size) -> Bool {
-  claim if result { Net.peek returned :broken }
+  claim if result { Net.peek returned :broken | :has_input }
 
-  @inlets[wire] is :open(pipe) and Net.peek(pipe) is :broken
+  @inlets[wire].open_end() is some(pipe) and Net.peek(pipe) is not :quiet
+}
+
+// A filter that has opened a named pipe again gets no more from it, and no end.
+fn Runner.drop_reopened(edit self) {
+  claim @stirred.has_all(old @stirred)
+  claim before Board.drop(_, wire, cause) {
+    last Inlet.is_reopened returned true and cause == DeadEnd.reopened(wire)
+  }
+
+  for wire in 0..@inlets.size {
+    if @board.dropped.get(wire) == DeadEnd.reopened(wire) { continue }
+    if not @inlets[wire].is_reopened() { continue }
+    @board.drop(wire, :reopened(wire))
+    @stir_all()
+  }
 }
 
 fn Runner.close(edit self, wire: Size) {
   claim @stirred.has_all(old @stirred)
   claim before Board.close(_, at) { at == wire }
 
-  @inlets[wire] = :closed
   if not @board.wires[wire].is_open() { return }
   @board.close(wire)
   @stir_all()
@@ -446,12 +480,12 @@ fn Runner.wait(self, limit: Duration) {
   var events = List<exec.Awaited>()
   for filter, each in @processes { each.add_events(@board.appetite(filter) > 0, edit events) }
   for wire, each in @inlets {
-    if each is :open(pipe) and @board.wires[wire].buffer.size > 0 {
-      events.push(:writable(pipe.id()))
+    if @board.wires[wire].buffer.size > 0 and each.open_end() is some(pipe) {
+      events.push(:writable(pipe))
     }
   }
 
-  is_opening = @inlets.any(each => each is :unopened(_, _))
+  is_opening = @inlets.any(each => each.is_unopened())
   duration = if is_opening { min(limit, time_between_opens) } else { limit }
   if tasks.limit_waits(duration, () => Exec.wait_for_any(events)) is :unknown {
     _ = tasks.sleep(1ms)

@@ -4,7 +4,7 @@
 // If the render depends on one, and no other filter could end that by exiting, there's a deadlock.
 // Following the waits from the render then finds a full wire, which can grow, or else what no
 // buffer would help: a signal that has been cut off at the longest length, a loop of empty wires,
-// or a wire that was dropped for one of those.
+// or a wire that was dropped, for one of those or because its pipe was opened again.
 import ./board { Board }
 import ./deadlock {
   depends_on, is_deadlock, is_holding_back, is_hopeless, is_stopped_by, is_unshared,
@@ -35,6 +35,8 @@ pub type DeadEnd =
   | too_long(signal: Size)
   // Each of these filters is waiting for the next one's signal, and the last for the first's.
   | starved(List<Size>)
+  // This wire's reader has opened its named pipe again.
+  | reopened(wire: Size)
 
 // `activities` has an entry for each filter, and the render has taken all that it was given.
 pub fn diagnose(board: Board, activities: [Activity]) -> Verdict {

@@ -52,7 +52,8 @@ fn Runner.check(edit self, edit quiet: QuietSpell, pipes: Path) {
   }
 
   claim before Board.drop(_, wire, cause) {
-    last stall.diagnose returned :close(chosen, found) and chosen == wire and found == cause
+    (last stall.diagnose returned :close(chosen, found) and chosen == wire and found == cause)
+      or (last Inlet.is_reopened returned true and cause == DeadEnd.reopened(wire))
   }
 
   claim if succeeds {
@@ -69,9 +70,12 @@ fn Runner.check(edit self, edit quiet: QuietSpell, pipes: Path) {
   claim Board.grow.calls.size <= 1
   claim if succeeds { FilterProcess.check_exit never failed }
 
-  // No buffer that a recording feeds grows, or is dropped.
+  // No buffer that a recording feeds grows, or is dropped for being full.
   claim before Board.grow(now, wire) { not is_recorded(old @patch, now, wire) }
-  claim before Board.drop(now, wire, _) { not is_recorded(old @patch, now, wire) }
+  claim before Board.drop(now, wire, cause) {
+    not is_recorded(old @patch, now, wire)
+      or (last Inlet.is_reopened returned true and cause == DeadEnd.reopened(wire))
+  }
 
   started = Clock.monotonic()
   before = List.filled_by(@patch.filters.size, filter => @look(filter))
@@ -85,6 +89,8 @@ fn Runner.check(edit self, edit quiet: QuietSpell, pipes: Path) {
   @stirred.clear()
   _ = @pump(pipes)
   @close_abandoned()
+  @drop_reopened()
+  @let_openers_in(before, pipes)
 
   // The render has something to take, so it isn't stalled any more.
   if not @board.wires[@board.render_wire()].is_empty() { return }
@@ -104,6 +110,7 @@ fn Runner.check(edit self, edit quiet: QuietSpell, pipes: Path) {
       fail explain.loop_too_long(@patch, signal, limit.text)
     }
     :stop(:starved(members)) => fail explain.starved(@patch, members)
+    :stop(:reopened(wire)) => fail explain.reopened(@patch, @board, wire)
     :waiting(filters) => if quiet.next_notice is some(due) and started >= due {
       for filter in filters {
         sighting = before[filter] else continue
@@ -120,6 +127,14 @@ fn Runner.check(edit self, edit quiet: QuietSpell, pipes: Path) {
 
 spec fn is_recorded(patch: Patch, board: Board, wire: Int) -> Bool {
   board.wires.get(wire) is some(found) and patch.filters.get(found.source)?.recording is not none
+}
+
+// /proc doesn't say which named pipe a filter is waiting to open, so this tries each of its own.
+fn Runner.let_openers_in(self, sightings: [Sighting?], pipes: Path) {
+  for filter, sighting in sightings {
+    if sighting?.is_opening != true { continue }
+    for wire in @board.inputs_of(filter) { @inlets[wire].let_opener_in(pipes) }
+  }
 }
 
 fn Runner.note_empty_pipes(edit self, sightings: [Sighting?], now: MonotonicTime) {
@@ -150,6 +165,14 @@ fn Runner.describe_wait(self, filter: Size, sighting: Sighting, activity: Activi
 // Returns none if the filter has exited, or plays a recording. Neither is ever blocked.
 fn Runner.look(self, filter: Size) -> Sighting? {
   pid = try (try @processes.get(filter)).pid()
+
+  // Once it has opened an input again, it counts as waiting for that, whatever else it does.
+  for wire, cause in @board.dropped {
+    if cause == DeadEnd.reopened(wire) and @board.wires[wire].reader == filter {
+      return Sighting { reads: [wire] }
+    }
+  }
+
   waits_only_for_pipes = @patch.filters[filter].waits_only_for_pipes
   @inspector.look(inspect.Subject { filter, pid, waits_only_for_pipes })
 }

@@ -163,9 +163,9 @@ wait $! || true
 echo "only-pipes loop" >> ticking
 render 3 < ticking
 
-# Nor is one that opens an input again after its end, but the notice says what's wrong.
-printf 'a = true\nb(a) = sh -c %s {a}\noutput b\n' "'cat \$0; cat \$0'" > reopening
-env "$mark" "$PROGRAM" render reopening -o out 2> log &
+# Nor is one that's opening a named pipe from outside the patch, though its input has ended.
+printf 'a = true\nb(a) = sh -c %s {a}\noutput b\n' "'exec < \$0; cat; cat outside'" > opening
+env "$mark" "$PROGRAM" render opening -o out 2> log &
 wait_for grep -q "still waiting for b, which is waiting to open a named pipe" log
 kill $!
 wait $! || true

@@ -37,3 +37,38 @@ output peek
 END
 says "peek opened its input voice again"
 renders good
+
+# The right input is named, even if it's a recording.
+printf abcd | wav 16 8000 1 > take.wav
+render 1 <<'END'
+input take take.wav
+a = echo
+b(a, take) = sh -c 'cat $0 $1 $1' {a} {take}
+after(b) = cat
+output after
+END
+says "b opened its input take again"
+
+# A render that doesn't need the rest of that filter's signal succeeds, whatever its buffers.
+seq 200000 > numbers
+for buffer in 1K 8M; do
+  render 0 --buffer $buffer <<'END'
+a = cat numbers
+short = echo first
+b(a, short) = sh -c 'cat $0 $0 -' {short}
+last(a, b) = sh -c 'head -n 1 {b}; sleep 0.3; cat {a}'
+output last
+END
+  { echo first; cat numbers; } | cmp - out
+  says_nothing
+done
+
+# An opening by way of a descriptor reads on, before or after the signal's end.
+for size in 4 1000000; do
+  render 0 <<END
+a = head -c $size numbers
+b(a) = sh -c 'exec < {a}; sleep 0.2; cat /dev/stdin'
+output b
+END
+  head -c $size numbers | cmp - out
+done
