@@ -1,0 +1,34 @@
+#!/bin/sh
+# A filter that's waiting for a pager to read its messages isn't starved.
+set -eu
+. "$(dirname "$0")/common.sh"
+
+cat > log.py <<'END'
+import os, select
+for _ in range(100):
+    select.select([], [2], [])
+    os.write(2, b"x" * 999 + b"\n")
+    os.write(1, os.read(0, 2))
+END
+
+# paged EXIT_CODE < PATCH
+paged() {
+  cat > patch
+  echo 0 > status
+  { timeout 100 "$PROGRAM" render patch -o out 2>&1 || echo $? > status; } | (sleep 2; cat > log)
+  [ "$(cat status)" = "$1" ] || die "exit code $(cat status), and not $1, for: $(cat patch)"
+}
+
+paged 0 <<'END'
+a(a) = python3 log.py
+prime a 100ms
+output a
+END
+head -c 9020 /dev/zero | cmp - out
+[ "$(wc -c < log)" = 100000 ] || die "expected just the filter's messages"
+
+paged 3 <<'END'
+ring(ring) = perl -e '$in = "\1"; select $in, undef, undef, undef; sysread STDIN, $_, 2; print'
+output ring
+END
+says "starved loop: ring -> ring"
