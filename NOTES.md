@@ -1,11 +1,11 @@
 # Notes
 
 ## Open questions
-None.
+- May patchrun rely on Perl to tell whether standard error has room? Stet can't ask that without printing, or read what a filter is polling. The alternative is to carry every filter's messages, which would take the terminal away from them. So it runs `perl`, and if that's missing it waits, with a notice.
 
 ## Rules that must always hold
 1. **My patch always renders the same bytes,** whatever the timing or the buffer sizes. No connection repeats or reorders a byte, or loses one that its reader could still take, whatever room is moved or buffer given up. A render that succeeds has the same bytes even if a filter opens a pipe again, so no filter ever gets a false end.
-2. **A slow filter is never mistaken for a deadlock.** One with a thread on a timer is never taken for deadlocked, unless the patch says `only-pipes` or it has opened a named pipe again. An alarm doesn't make a filter slow: one that's asleep on its pipes is blocked even under `timeout`, and what it would do after the alarm doesn't count.
+2. **A slow filter is never mistaken for a deadlock.** One with a thread on a timer is never taken for deadlocked, unless the patch says `only-pipes` or it has opened a named pipe again. An alarm doesn't make a filter slow: one that's asleep on its pipes is blocked even under `timeout`, and what it would do after the alarm doesn't count. A filter that's only waiting for someone to read its messages is never called starved or deadlocked, even with `only-pipes`.
 3. **A buffer grows only when it's really blocking the render,** and only that buffer grows. If a busy filter might make that needless by exiting, the render waits, with a notice. There are two exceptions: a named pipe that's opened and closed within a few milliseconds, and audio past the longest length that's still in a deadlocked filter's pipe.
 4. **A starved loop that the render needs is named, and the render stops.** It never makes a buffer grow for a reader that it has stopped for good.
 5. **The buffers never pass the memory ceiling.** A patch stops at it only when no grown buffer has room to spare, and says why. The ceiling covers only the runner's own buffers, with their priming.
@@ -39,6 +39,7 @@ None.
 - A dropped buffer's reader gets what's already in its pipe, and no end. If an alarm or a signal wakes it after all, it goes on until it needs more from that buffer. It then counts as stopped for the reason that the buffer was dropped.
 - If audio moves after a notice, and then stands still for five seconds, there's a second notice. The same words aren't repeated until the render has grown, or a full buffer has been dealt with.
 - A filter "is taking in audio" if it's known to have read some in the last half second. That comes before anything else that it's doing, such as waiting for a timer. Audio that only gathers in its pipe doesn't count.
+- A filter that's writing to a full standard error, or polling while that's full, "may be waiting for its messages to be read".
 - A filter that's waiting only for its own threads, processes or pipes "is asleep". One in `pause` "is waiting for a signal", even if it has set an alarm.
 - A primed signal starts with its silence for every reader, including the render. A primed buffer starts with that much more room. Silence past the longest length of a loop is never made.
 - A WAV render has to end on a whole frame and be under 4 GiB. A bare one may have any bytes.

@@ -1,7 +1,7 @@
 # Feedback Patch Runner
 `patchrun` connects audio filter commands into a patch, loops and all, and renders it to a file. It carries every connection through a buffer of its own. When the audio stops, it looks at the pipes and /proc to see why: it waits for a slow filter, grows a full buffer that's to blame, or names a starved loop and stops.
 
-It needs Linux 5.14 or later, on x86-64. (It has arm64's system calls too, but hasn't been run there.)
+It needs Linux 5.14 or later, on x86-64. (It has arm64's system calls too, but hasn't been run there.) In one case it uses Perl: see Waiting to print, in Limits.
 
     stet build -o tmp/patchrun
     tmp/patchrun render examples/echo.patch -o tmp/echo.wav     # a feedback loop that winds down
@@ -105,7 +105,7 @@ When the render stops growing, patchrun looks at every thread of every filter, t
 
 A full buffer doesn't grow if its reader can never go on because of a starved or runaway loop, whether it's in that loop or waiting behind it. The same goes for a pipe that was opened again. The buffer is dropped, and the render goes on without it. If the render comes to need the loop, the loop is named, and if it doesn't, it succeeds.
 
-A thread that waits for a timer, a socket or anything else might get its filter going again, so that filter never counts as blocked. Some runtimes, such as Go's, always have such a thread, and a deadlock through them, or their wait for a signal that was cut off, is only reported as a long wait. `only-pipes NAME` tells patchrun to disregard those threads.
+A thread that waits for a timer, a socket or anything else might get its filter going again, so that filter never counts as blocked. Some runtimes, such as Go's, always have such a thread, and a deadlock through them, or their wait for a signal that was cut off, is only reported as a long wait. `only-pipes NAME` tells patchrun to disregard those threads. A filter that's waiting for its messages to be read, as under a pager, isn't blocked even then.
 
 ## The ceiling
 When a buffer has to grow and there's no room left, it gets room that other buffers gained by growing and aren't using, from several in turn if need be. None is left with less than it holds, or than it started with, and one that gave up room may grow again. The render stops at the ceiling only when no such room is left.
@@ -118,6 +118,7 @@ Close to the ceiling, whether a patch fits can still depend on `--buffer` and on
 
 ## Limits
 - **Polling.** /proc doesn't say which descriptors a filter is polling. If it has a file or a socket open as well as an input, it never counts as blocked. The notice says that it "may be" waiting for something outside the patch, and advises `only-pipes`.
+- **Waiting to print.** For the same reason, no polling filter counts as blocked while standard error is full. If it's really starved or deadlocked, that's found once the messages are read. Unless they go to a file, patchrun runs `perl` to ask whether there's room, just before it would act. Without Perl, such a stall is only a long wait, and `2> log` gets round that.
 - **A busy filter.** A full buffer doesn't grow while a busy filter might make that needless by exiting. If that filter never exits or blocks, the render waits forever, with a notice, though growing would have finished it.
 - **Alarms.** A filter that's asleep on its pipes is blocked even if it has set an alarm, so deadlocks are found through `timeout`. A loop that only an alarm would get going, as with `sh -c 'timeout 1 head -c 1; echo go'`, is called starved, and a buffer in front of it may be dropped. If the render then needs what was dropped, the loop is named, even if the alarm has gone off by then.
 - **Needless growth.** In two cases a buffer may grow that didn't have to, even to the ceiling. A render that fits has the same bytes.
@@ -162,13 +163,14 @@ A *deadlock* here is a group of blocked filters that the render is waiting for. 
 - The render is stopped for a starved or runaway loop only if no larger buffer would let it go on.
 - A signal that's named as too long was cut off, and the render is waiting for it. In a loop that's called starved, each filter was blocked on an empty buffer from the one before. That it's the loop that the render is waiting for is only tested. If the render is waiting for a buffer that was dropped, the reason for the drop may be given instead.
 - A filter counts as blocked only if two looks at it were the same, and neither noted a reason to wait for it, such as a timer. Between them, the step that tries the pipes was run, and none of its signals was noted as moving.
+- Before a stall is acted on, a filter that was noted as perhaps waiting to print stays blocked only if the test for room in standard error passed, and a further look found it unchanged. That test itself is only tested.
 - The reason that's chosen for a notice is one that was seen. The advice to add `only-pipes` is never chosen for a filter that has it, or that's taking in audio. Gathering those facts for the right filter is only tested.
 
 **Proved of the ending**
 - The old render is replaced only after the whole output signal, or as much as `--first` wants, has been handed over to be written.
 - It isn't replaced if a write of the audio failed, a filter was seen to fail, or a last test found an interrupt. Each filter that was seen to have exited did so cleanly. One that's still running is stopped, and how it ends doesn't count.
 - It isn't replaced unless, once the render was complete, it was compared with each recording and found to be none of them. The comparison itself is only tested, and can't see a recording that's moved there while the render is being synced to disk.
-- The runner writes no other file, except to make the named pipes and start the filters. A filter can still write wherever it likes.
+- The runner writes no other file, except to make and open the named pipes, and to start the filters and Perl's test for room. A filter can still write wherever it likes.
 - The step that stops the filters is run whether a render succeeds or fails. That it's given all of them is only tested.
 
 **Only tested**

@@ -12,6 +12,7 @@ pub table Excuse | phrase: Str {
   timer          | "is waiting for a timer"
   outside        | "is waiting for something outside the patch"
   maybe_outside  | "may be waiting for something outside the patch"
+  printing       | "may be waiting for its messages to be read"
   signal         | "is waiting for a signal"
   opening        | "is waiting to open a named pipe"
   hidden         | "can't be seen in /proc"
@@ -26,8 +27,12 @@ pub data Sighting {
   reads: List<Size> = [],
   writes: Bool = false,
   is_opening: Bool = false,
+  // It's polling, and may be waiting for room in standard error. /proc can't tell us.
+  may_print: Bool = false,
   // Each thread's id, and how many times it has left the processor.
   switches: List<(Int, Int)> = [],
+  // How many bytes its disregarded threads have written, from when it `may_print`.
+  written: Int = 0,
 }
 
 pub fn Sighting.is_on_pipes(self) -> Bool { @writes or not @reads.is_empty() }
@@ -105,14 +110,14 @@ fn Inspector.add_thread(
     "T" | "t" => :stopped
     "S" => match system_call.decode(call, @processor, place) {
       :running => :running
-      :transfer(numbers) => @add_pipes(edit sighting, subject, thread, numbers, is_guess: false)
+      :transfer(numbers) => @add_pipes(edit sighting, subject, thread, numbers, :transfer)
       :poll(is_timed) => {
         numbers = descriptors.all_of(thread)
-        or_timer(@add_pipes(edit sighting, subject, thread, numbers, is_guess: true), is_timed)
+        or_timer(@add_pipes(edit sighting, subject, thread, numbers, :poll), is_timed)
       }
       :epoll(epoll, is_timed) => {
         numbers = descriptors.watched_by(thread, epoll)
-        or_timer(@add_pipes(edit sighting, subject, thread, numbers, is_guess: false), is_timed)
+        or_timer(@add_pipes(edit sighting, subject, thread, numbers, :epoll), is_timed)
       }
       :timer => :timer
       :colleague => none
@@ -131,9 +136,11 @@ fn Inspector.add_thread(
     else => :running
   }
 
-  // Such a filter's timers are housekeeping, so it doesn't count as waking when they tick.
+  // Such a filter's timers are housekeeping, so it doesn't count as waking when they tick. It does
+  // if it prints.
   if subject.waits_only_for_pipes and excuse is some(:timer | :outside | :maybe_outside | :signal) {
     sighting.disregarded = excuse
+    if sighting.may_print { sighting.written += bytes_written(pid, thread) }
     return children
   }
 
@@ -148,7 +155,9 @@ fn or_timer(excuse: Excuse?, is_timed: Bool) -> Excuse? {
   if is_timed { :timer } else { excuse }
 }
 
-// Adds those of the descriptors that are the filter's wires or its output. With `is_guess`, they
+type Way = transfer | poll | epoll
+
+// Adds those of the descriptors that are the filter's wires or its output. For a :poll, they
 // are all that the thread has open, and it's only waiting for some. They're looked up by the
 // thread's id, since the process's own id shows none once its first thread has exited.
 fn Inspector.add_pipes(
@@ -157,7 +166,7 @@ fn Inspector.add_pipes(
   subject: Subject,
   thread: Int,
   numbers: [Int],
-  is_guess: Bool,
+  way: Way,
 ) -> Excuse? {
   var excuse: Excuse? = none, has_wire = false
   for number in numbers {
@@ -172,13 +181,17 @@ fn Inspector.add_pipes(
         excuse = :outside
       }
       :private => {}
-      :standard_error => if not is_guess { excuse = :outside }
+      :standard_error if way is :transfer => return :printing
+      :standard_error => {
+        sighting.may_print = true
+        if way is :epoll { excuse = :outside }
+      }
       :outside => excuse = :outside
     }
   }
 
   // It could just as well be polling only the wire.
-  if excuse is not none and is_guess and has_wire { :maybe_outside } else { excuse }
+  if excuse is not none and way is :poll and has_wire { :maybe_outside } else { excuse }
 }
 
 // A process's name is in there, and may be any bytes.
@@ -190,6 +203,15 @@ fn state_in(status: Str) -> Str {
 
 fn number_in(status: Str, name: Str) -> Int {
   field(status, name)?.to_int() else panic("a status has a number for {name}")
+}
+
+// Some kernels don't count this.
+fn bytes_written(pid: Int, thread: Int) -> Int {
+  counts = io.read_text("/proc/{pid}/task/{thread}/io") catch io.Error { reason: :missing, .. } {
+    return 0
+  }
+
+  number_in(counts, "wchar")
 }
 
 fn children_of(pid: Int, thread: Int) -> List<Int> {

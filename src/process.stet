@@ -1,6 +1,7 @@
 // One running filter. It has a process group of its own, and everything that it starts is tracked,
 // and is killed along with it.
 import exec
+import io
 import net
 import sockets
 import tasks
@@ -27,6 +28,20 @@ pub fn make_pipe() -> (net.Conn, net.Conn) {
     :ok(reader, writer) => (reader, writer)
     :failed(reason) => fail failure.broken("can't make a pipe: {reason}")
   }
+}
+
+// Exits with 0 if standard error, which is bit 2, can be written to.
+const room_test = `$errors = "\4"; exit(select(undef, $errors, undef, 0) == 1 ? 0 : 1)`
+
+// Whether a filter that polled standard error now would be told to go ahead and print. Stet can
+// only find that out by printing something, so this asks Perl. It's false if that can't be run.
+pub fn has_room_for_messages() -> Bool {
+  kind = io.stat("/dev/stderr")?.kind catch _ { none }
+  if kind is some(:file | :char_device) and not Terminal.is_terminal(:error) { return true }
+  options = exec.Start { error: :inherit, env: [exec.Variable { name: "LC_ALL", value: "C" }] }
+
+  outcome = exec.run(exec.any_program("perl", ["-e", room_test]), options) catch e { e.result }
+  outcome.status is :exited(0)
 }
 
 // What a filter is started with. `output` is our end of its standard output.

@@ -64,6 +64,7 @@ fn record(edit draft: file_changes.Writer, patch: Patch, options: runner.Options
     inlet.Inlet.connect,
     inlet.Inlet.let_opener_in,
     process.FilterProcess.start,
+    process.has_room_for_messages,
   ]
 
   if is_wav { draft.add(wav_header(patch.format, 0)) }

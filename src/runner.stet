@@ -83,10 +83,10 @@ pub fn render<E>(patch: Patch, options: Options, emit: fn([u8]) fails E) {
   claim never uses Board.end_signal except [Runner.collect, Runner.play]
   claim never uses Board.deliver except [Runner.feed, Runner.render_next]
   claim never uses pass_on except [Runner.render_next]
-  claim never uses Board.grow except [Runner.check]
+  claim never uses Board.grow except [Runner.judge]
   claim never uses Runner.close except [Runner.collect, Runner.feed, Runner.close_abandoned]
   claim never uses Board.close except [Board.new, Board.receive, Runner.close, Board.drop]
-  claim never uses Board.drop except [Runner.check, Runner.drop_reopened]
+  claim never uses Board.drop except [Runner.judge, Runner.drop_reopened]
 
   // These are the only ways to give a filter the end of an input while it's running.
   claim never uses Inlet.end except [Runner.feed]

@@ -44,41 +44,15 @@ fn Runner.check(edit self, edit quiet: QuietSpell, pipes: Path) {
       and now.stirred.has_all(pumped.stirred)
   }
 
-  claim before stall.diagnose(_, given) { last Runner.activities returned seen and seen == given }
-
-  // The verdict is carried out on the board that it was given for.
-  claim before Board.grow(now, wire) {
-    last stall.diagnose(then, _) returned :grow(chosen) and chosen == wire and identical(then, now)
+  claim before Runner.judge(_, given) {
+    last Runner.activities returned seen and last Runner.excuse_printers(_, _, seen) returned given
   }
 
-  claim before Board.drop(_, wire, cause) {
-    (last stall.diagnose returned :close(chosen, found) and chosen == wire and found == cause)
-      or (last Inlet.is_reopened returned true and cause == DeadEnd.reopened(wire))
-  }
-
-  claim if succeeds {
-    after stall.diagnose(_, _) returned verdict {
-      match verdict {
-        :waiting(_) => true
-        :grow(wire) => Board.grow(_, wire) returned true
-        :close(wire, _) => Board.drop(_, wire, _) called
-        :stop(_) => false
-      }
-    }
-  }
-
-  claim Board.grow.calls.size <= 1
+  claim if succeeds { Runner.activities.calls.size == Runner.judge.calls.size }
   claim if succeeds { FilterProcess.check_exit never failed }
 
-  // No buffer that a recording feeds grows, or is dropped for being full.
-  claim before Board.grow(now, wire) { not is_recorded(old @patch, now, wire) }
-  claim before Board.drop(now, wire, cause) {
-    not is_recorded(old @patch, now, wire)
-      or (last Inlet.is_reopened returned true and cause == DeadEnd.reopened(wire))
-  }
-
   started = Clock.monotonic()
-  before = List.filled_by(@patch.filters.size, filter => @look(filter))
+  var before = List.filled_by(@patch.filters.size, filter => @look(filter))
   @note_empty_pipes(before, started)
 
   // A notice that was given while audio was flowing doesn't explain a standstill that comes later.
@@ -94,23 +68,8 @@ fn Runner.check(edit self, edit quiet: QuietSpell, pipes: Path) {
 
   // The render has something to take, so it isn't stalled any more.
   if not @board.wires[@board.render_wire()].is_empty() { return }
-  activities = @activities(before)
-  match stall.diagnose(@board, activities) {
-    :grow(wire) => {
-      if not @board.grow(wire) { fail explain.ceiling_reached(@patch, @board, wire) }
-      io.print_error("patchrun: {explain.growth(@patch, @board, wire)}")
-      quiet = QuietSpell.begin()
-    }
-    :close(wire, cause) => {
-      @board.drop(wire, cause)
-      quiet = QuietSpell.begin()
-    }
-    :stop(:too_long(signal)) => {
-      limit = @limit else panic("only a limit cuts a signal off")
-      fail explain.loop_too_long(@patch, signal, limit.text)
-    }
-    :stop(:starved(members)) => fail explain.starved(@patch, members)
-    :stop(:reopened(wire)) => fail explain.reopened(@patch, @board, wire)
+  activities = @excuse_printers(edit before, @activities(before))
+  match @judge(activities) {
     :waiting(filters) => if quiet.next_notice is some(due) and started >= due {
       for filter in filters {
         sighting = before[filter] else continue
@@ -120,9 +79,60 @@ fn Runner.check(edit self, edit quiet: QuietSpell, pipes: Path) {
         quiet.next_notice = none
       }
     }
+    else => quiet = QuietSpell.begin()
   }
 
   quiet.schedule_check(Clock.monotonic() - started)
+}
+
+// Reaches a verdict, and carries it out.
+fn Runner.judge(edit self, activities: [Activity]) -> stall.Verdict {
+  claim before stall.diagnose(_, given) { given == activities }
+  claim if succeeds { last stall.diagnose returned verdict and verdict == result }
+
+  // The verdict is carried out on the board that it was given for.
+  claim before Board.grow(now, wire) {
+    last stall.diagnose(then, _) returned :grow(chosen) and chosen == wire and identical(then, now)
+  }
+
+  claim before Board.drop(_, wire, cause) {
+    last stall.diagnose returned :close(chosen, found) and chosen == wire and found == cause
+  }
+
+  claim if succeeds {
+    after stall.diagnose(_, _) returned verdict {
+      match verdict {
+        :waiting(_) => true
+        :grow(wire) => Board.grow(_, wire) returned true
+        :close(wire, _) => Board.drop(_, wire, _) called
+        :stop(_) => false
+      }
+    }
+  }
+
+  claim Board.grow.calls.size <= 1
+
+  // No buffer that a recording feeds grows, or is dropped for being full.
+  claim before Board.grow(now, wire) { not is_recorded(old @patch, now, wire) }
+  claim before Board.drop(now, wire, _) { not is_recorded(old @patch, now, wire) }
+
+  verdict = stall.diagnose(@board, activities)
+  match verdict {
+    :grow(wire) => {
+      if not @board.grow(wire) { fail explain.ceiling_reached(@patch, @board, wire) }
+      io.print_error("patchrun: {explain.growth(@patch, @board, wire)}")
+    }
+    :close(wire, cause) => @board.drop(wire, cause)
+    :stop(:too_long(signal)) => {
+      limit = @limit else panic("only a limit cuts a signal off")
+      fail explain.loop_too_long(@patch, signal, limit.text)
+    }
+    :stop(:starved(members)) => fail explain.starved(@patch, members)
+    :stop(:reopened(wire)) => fail explain.reopened(@patch, @board, wire)
+    :waiting(_) => {}
+  }
+
+  verdict
 }
 
 spec fn is_recorded(patch: Patch, board: Board, wire: Int) -> Bool {
@@ -237,6 +247,46 @@ fn Runner.look_again(self, filter: Size, first: Sighting?) -> Activity {
   sighting = first else return :busy
   is_blocked = sighting.excuse is none and @look(filter) == sighting
   if is_blocked { :blocked(sighting.reads, sighting.writes) } else { :busy }
+}
+
+// A filter that's polling may only be waiting for someone to read its messages. It isn't, if
+// there's room for them and it still hasn't woken. That's slow to find out, so we ask only if the
+// verdict would otherwise be acted on.
+fn Runner.excuse_printers(
+  self,
+  edit firsts: [Sighting?],
+  activities: [Activity],
+) -> List<Activity> {
+  require firsts.size == activities.size
+  claim result.size == activities.size
+  claim every filter, activity in result { activity is :busy or activity == activities[filter] }
+  claim every filter, activity in result {
+    if activity is :blocked(_, _) and (old firsts)[filter]?.may_print == true {
+      (result == activities and stall.diagnose(_, activities) returned :waiting(_))
+        or (process.has_room_for_messages returned true
+          and Runner.look_again(_, filter) returned :blocked(_, _))
+    }
+  }
+
+  is_in_doubt = List.filled_by(activities.size, filter => {
+    activities[filter] is :blocked(_, _) and firsts[filter]?.may_print == true
+  })
+
+  var excused = copy activities
+  if not is_in_doubt.has(true) or stall.diagnose(@board, activities) is :waiting(_) {
+    return excused
+  }
+
+  has_room = process.has_room_for_messages()
+  for filter in 0..activities.size {
+    if not is_in_doubt[filter] { continue }
+    if not has_room and edit firsts[filter] is some(first) { first.excuse = :printing }
+    if not has_room or @look_again(filter, firsts[filter]) is not :blocked(_, _) {
+      excused[filter] = :busy
+    }
+  }
+
+  excused
 }
 
 // The render is complete, but a filter that fed it may be just about to fail. So give those that
