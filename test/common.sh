@@ -56,3 +56,13 @@ wav() {
 
 # holds SAMPLES: the render has these samples.
 holds() { [ "$(od -An -v -td2 out | xargs)" = "$1" ] || die "rendered $(od -An -td2 out | head)"; }
+
+# cost [OPTION...] < PATCH: renders it, and prints the milliseconds of processor time that it took.
+# Unlike the time on the clock, that hardly depends on what else the machine is doing.
+cost() {
+  (
+    render 0 "$@" >&2
+    times > cost
+  )
+  awk -F '[ms ]' 'NR == 2 { printf "%d\n", (60 * ($1 + $4) + $2 + $5) * 1000 }' cost
+}
