@@ -36,6 +36,9 @@ pub data LengthLimit { text: Text, bytes: Size }
 // No event tells us that a filter has opened a named pipe, so we look this often.
 const time_between_opens = 5ms
 
+// A sweep that was itself held up, as by Ctrl-Z, mustn't put the next one off for long.
+const longest_time_between_sweeps = 100ms
+
 type Runner {
   patch: Patch,
   limit: LengthLimit?,
@@ -55,6 +58,8 @@ type Runner {
   // What each filter was doing at the latest check.
   last_sightings: List<Sighting?>,
   chunk: List<u8> = [],
+  // For each signal, whether it has just moved or one of its pipes is ready. Only those are pumped.
+  is_due: List<Bool>,
   // The signals that have moved since the latest check began.
   stirred: Set<Size> = Set(),
 }
@@ -122,6 +127,7 @@ pub fn render<E>(patch: Patch, options: Options, emit: fn([u8]) fails E) {
     played: List.filled(patch.filters.size, 0),
     intakes: List.filled(wires.wires.size, Intake()),
     last_sightings: List.filled(patch.filters.size, none),
+    is_due: List.filled(patch.filters.size, true),
   }
 
   inlet.with_folder(pipes => {
@@ -168,16 +174,29 @@ fn Runner.run<E>(edit self, options: Options, pipes: Path, emit: fn([u8]) fails 
     @processes.push(FilterProcess.start(name, launch, options.folder, @patch.format))
   }
 
-  var quiet = QuietSpell.begin()
+  var quiet = QuietSpell.begin(), next_sweep = Clock.monotonic()
   while not @board.is_render_complete(@wanted) {
     fail_if_interrupted()
-    moved = @pump(pipes)
+    started = Clock.monotonic()
+    is_sweep = started >= next_sweep
+    if is_sweep {
+      // However many pipes are idle, trying them takes only a fifth of the time.
+      @sweep(pipes)
+      now = Clock.monotonic()
+      next_sweep = now + min((now - started) * 4, longest_time_between_sweeps)
+    } else {
+      @pump()
+    }
+
     if @drain_render(emit) {
+      @is_due[@patch.output] = true
       quiet = QuietSpell.begin()
     } else if Clock.monotonic() >= quiet.next_check {
       @check(edit quiet, pipes)
-    } else if not moved {
-      @wait(quiet.next_check - Clock.monotonic())
+    } else if not @is_due.has(true) {
+      // Only a sweep notices a pipe that has been opened, so there's one before any long wait.
+      until = if is_sweep { quiet.next_check } else { min(quiet.next_check, next_sweep) }
+      @wait(until - Clock.monotonic())
     }
   }
 
@@ -209,29 +228,40 @@ fn Runner.make_pipes(edit self, at: Size, pipes: Path) -> Launch {
   Launch { words: filter.command(position => paths[position]), child_input, child_output, output }
 }
 
-// Gives every pipe one turn, without waiting. Returns whether anything changed.
-fn Runner.pump(edit self, pipes: Path) -> Bool {
+// Notices the named pipes that have been opened, and gives every pipe one turn.
+fn Runner.sweep(edit self, pipes: Path) {
+  claim before Runner.pump(now) { now.is_due == List.filled(now.patch.filters.size, true) }
+  claim if succeeds {
+    Runner.pump returned _ and FilterProcess.check_exit never failed
+  }
+
+  for wire in 0..@inlets.size {
+    if @board.wires[wire].is_open() { @inlets[wire].connect(pipes) }
+  }
+
+  @is_due = List.filled(@patch.filters.size, true)
+  @pump()
+}
+
+// Gives the pipes of each signal that's due one turn, without waiting. It stays due if it moves.
+fn Runner.pump(edit self) {
   claim if succeeds { FilterProcess.check_exit never failed }
 
-  var moved = false
+  was_due = replace(edit @is_due, List.filled(@patch.filters.size, false))
   for filter in 0..@patch.filters.size {
+    if not was_due[filter] { continue }
     has_moved = match @patch.filters[filter].recording {
       some(recording) => @play(filter, @players[recording])
       none => @collect(filter)
     }
 
-    if not has_moved { continue }
-    @stirred.add(filter)
-    moved = true
+    if has_moved { @stir(filter) }
   }
 
   for wire in 0..@inlets.size {
-    if not @feed(wire, pipes) { continue }
-    @stirred.add(@board.wires[wire].source)
-    moved = true
+    source = @board.wires[wire].source
+    if was_due[source] and @feed(wire) { @stir(source) }
   }
-
-  moved
 }
 
 // Takes what a filter has written, and notices when it ends.
@@ -321,7 +351,7 @@ fn Runner.play(edit self, signal: Size, player: Player) -> Bool {
 }
 
 // Gives a wire's reader as much as its pipe will take, and then the end of its signal.
-fn Runner.feed(edit self, wire: Size, pipes: Path) -> Bool {
+fn Runner.feed(edit self, wire: Size) -> Bool {
   require wire < @board.render_wire()
 
   // Just what the pipe took leaves the wire, and it's given the oldest bytes.
@@ -348,7 +378,6 @@ fn Runner.feed(edit self, wire: Size, pipes: Path) -> Bool {
   // A filter that's no longer heard keeps its pipes. Closing them would give it a false end, which
   // it might report as a failure.
   if not @board.wires[wire].is_open() { return false }
-  @inlets[wire].connect(pipes)
   pipe = @inlets[wire].open_end() else return false
   if @board.is_drained(wire) {
     @inlets[wire].end()
@@ -417,11 +446,16 @@ fn Runner.close(edit self, wire: Size) {
   @stir_all()
 }
 
+fn Runner.stir(edit self, signal: Size) {
+  @stirred.add(signal)
+  @is_due[signal] = true
+}
+
 // Closing a wire can close others too, and so let any signal move.
 fn Runner.stir_all(edit self) {
   claim @stirred.has_all(old @stirred)
 
-  for filter in 0..@patch.filters.size { @stirred.add(filter) }
+  for filter in 0..@patch.filters.size { @stir(filter) }
 }
 
 // Returns whether the render grew.
@@ -475,19 +509,27 @@ fn Runner.render_next<E>(edit self, emit: fn([u8]) fails E) -> Bool {
 // A claim can name this, as it can't `emit`.
 fn pass_on<E>(bytes: [u8], emit: fn([u8]) fails E) { emit(bytes) }
 
-// Waits until there may be something to pump, or for `limit`.
-fn Runner.wait(self, limit: Duration) {
-  var events = List<exec.Awaited>()
-  for filter, each in @processes { each.add_events(@board.appetite(filter) > 0, edit events) }
-  for wire, each in @inlets {
-    if @board.wires[wire].buffer.size > 0 and each.open_end() is some(pipe) {
+// Waits until a signal may be due, or for `limit`.
+fn Runner.wait(edit self, limit: Duration) {
+  var events = List<exec.Awaited>(), signals = List<Size>()
+  for filter, each in @processes {
+    each.add_events(@board.appetite(filter) > 0, edit events)
+    signals.grow_to(events.size, filter)
+  }
+
+  for at, each in @inlets {
+    wire = @board.wires[at]
+    if wire.buffer.size > 0 and each.open_end() is some(pipe) {
       events.push(:writable(pipe))
+      signals.push(wire.source)
     }
   }
 
   is_opening = @inlets.any(each => each.is_unopened())
   duration = if is_opening { min(limit, time_between_opens) } else { limit }
-  if tasks.limit_waits(duration, () => Exec.wait_for_any(events)) is :unknown {
-    _ = tasks.sleep(1ms)
+  match tasks.limit_waits(duration, () => Exec.wait_for_any(events)) {
+    :ready(found) => for at in found { @is_due[signals[at]] = true }
+    :unknown => _ = tasks.sleep(1ms)
+    else => {}
   }
 }

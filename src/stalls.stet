@@ -36,12 +36,12 @@ fn QuietSpell.schedule_check(edit self, last_took: Duration) {
 // whose wires didn't move, was blocked on the wires as they are now.
 fn Runner.check(edit self, edit quiet: QuietSpell, pipes: Path) {
   // Every pipe is tried between the two looks, and the verdict rests on what those saw.
-  claim before Runner.pump { Runner.look.calls.size == old @patch.filters.size }
+  claim before Runner.sweep { Runner.look.calls.size == old @patch.filters.size }
   claim before Runner.activities(now, firsts) {
     Runner.look.calls.size == old @patch.filters.size
       and (every filter, first in firsts { Runner.look(_, filter) returned first })
-      and last Runner.pump(pumped, _) returned _
-      and now.stirred.has_all(pumped.stirred)
+      and last Runner.sweep(swept, _) returned _
+      and now.stirred.has_all(swept.stirred)
   }
 
   claim before Runner.judge(_, given) {
@@ -61,7 +61,7 @@ fn Runner.check(edit self, edit quiet: QuietSpell, pipes: Path) {
   }
 
   @stirred.clear()
-  _ = @pump(pipes)
+  @sweep(pipes)
   @close_abandoned()
   @drop_reopened()
   @let_openers_in(before, pipes)
