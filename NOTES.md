@@ -6,7 +6,7 @@
 ## Rules that must always hold
 1. **My patch always renders the same bytes,** whatever the timing or the buffer sizes. No connection repeats or reorders a byte, or loses one that its reader could still take, whatever room is moved or buffer given up. A render that succeeds has the same bytes even if a filter opens a pipe again, so no filter ever gets a false end.
 2. **A slow filter is never mistaken for a deadlock.** One with a thread on a timer is never taken for deadlocked, unless the patch says `only-pipes` or it has opened a named pipe again. An alarm doesn't make a filter slow: one that's asleep on its pipes is blocked even under `timeout`, and what it would do after the alarm doesn't count. A filter that's only waiting for someone to read its messages is never called starved or deadlocked, even with `only-pipes`.
-3. **A buffer grows only when it's really blocking the render,** and only that buffer grows. If a busy filter might make that needless by exiting, the render waits, with a notice. There are two exceptions: a named pipe that's opened and closed within a few milliseconds, and audio past the longest length that's still in a deadlocked filter's pipe.
+3. **A buffer grows only when it's really blocking the render,** however fast the render gets, and only that buffer grows. If a busy filter might make that needless by exiting, the render waits, with a notice. There are two exceptions: a named pipe that's opened and closed within a few milliseconds, and audio past the longest length that's still in a deadlocked filter's pipe.
 4. **A starved loop that the render needs is named, and the render stops.** It never makes a buffer grow for a reader that it has stopped for good.
 5. **The buffers never pass the memory ceiling.** A patch stops at it only when no grown buffer has room to spare, and says why. The ceiling covers only the runner's own buffers, with their priming.
 6. **A good render is never overwritten** by one that failed or was interrupted.

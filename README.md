@@ -98,7 +98,7 @@ Once it has that much, the render is complete, so this works on an endless sourc
 When the render stops growing, patchrun looks at every thread of every filter, tries every pipe, and looks again. A filter is blocked only if it slept throughout, waiting for nothing but the patch's pipes. Then patchrun follows the waits back from the output.
 
 - **If they lead to a filter that isn't blocked,** it waits, however long that takes. After five seconds it says which filter, and what that was seen doing, such as taking in audio, running or waiting for a timer.
-- **If they're held up by full buffers whose readers are deadlocked,** it doubles the smallest of those. It waits instead if another filter could still have them closed by exiting.
+- **If they're held up by full buffers whose readers are deadlocked,** it doubles the smallest of those. If the filters that this can't wake are still deadlocked, it goes straight on to the next. It waits instead if another filter could still have them closed by exiting.
 - **If they lead to the last of a signal that was cut off,** the loop is a runaway.
 - **If they lead to a filter that has opened a named pipe again,** the render fails. That filter counts as blocked for good, whatever else it's doing.
 - **If they only lead round a loop of empty buffers,** that loop is starved.
@@ -158,6 +158,7 @@ These rules start from what each filter was seen doing. Seeing that correctly is
 A *deadlock* here is a group of blocked filters that the render is waiting for. Each waits only for the others, for a signal that was cut off or for a buffer that was dropped. Each also leads to the render by way of the others, so filters that are stuck behind a busy one don't count (see Limits). src/deadlock.stet has the exact words.
 - A check finds every such deadlock. The runner then grows a buffer, drops one or stops.
 - A buffer grows only in a deadlock, and only if it's full, its source has more to give, its reader is in the deadlock, and the render is waiting for its signal.
+- One check may grow several buffers, each on a verdict of its own. A filter whose held-back audio a growth let through, or whose empty buffer it added to, no longer counts as blocked in the verdicts that follow.
 - No other filter can end a deadlock: whatever it reads, writes or closes, and even if it exits, the render gets nothing. This assumes that each filter reads only its own inputs. It leaves out audio that's still in a deadlocked filter's pipe (see Needless growth, in Limits).
 - No buffer grows for a reader whose waits all lead, by empty buffers, to a starved loop, a signal that was cut off or a buffer that was dropped. A buffer is dropped for being full only for such a reader, which no larger buffer would let go on.
 - The render is stopped for a starved or runaway loop only if no larger buffer would let it go on.
@@ -176,6 +177,7 @@ A *deadlock* here is a group of blocked filters that the render is waiting for. 
 **Only tested**
 - That a whole render gives what endless buffers would, that it comes to an end, and that it's stopped just when it needs too much of a loop. Also that at the ceiling it has rendered a true start of that. src/network.tests compares generated networks with a plain model, under random schedules and low ceilings, and with recordings.
 - That the checks for a stall keep coming while the render stands still, that the smallest buffer is the one to grow, that sharing out the last of the room takes few growths, and which filters a notice names.
+- Speed. test/clips.sh, idlers.sh, taps.sh and many_buffers.sh compare the processor time of wide patches with that of the same work done another way.
 - Reading /proc and noting what has moved, and so whether a filter really is blocked, or is taking in audio. The scripts in test/ use real shells, threads, polls, splices, locks, timers and signals.
 - That a reader's closing of an input is noticed before a buffer grows for it. Limits, above, has an exception.
 - That an interrupt or a filter's failure is noticed, and that no process or file is left behind. test/terminal.sh sends Ctrl-C, Ctrl-\ and a hang-up from a real terminal.

@@ -150,8 +150,9 @@ fn Simulation.drain(edit self) {
 
 fn Simulation.is_complete(self) -> Bool { @board.is_render_complete(@wanted) }
 
-// Whether the render would go no further if every filter ran for as long as it could.
-fn Simulation.is_deadlocked(self) -> Bool {
+// Whether the render would go no further if every filter ran for as long as it could, and this wire
+// would still be holding audio back.
+fn Simulation.is_deadlocked(self, wire: Size) -> Bool {
   var future = copy self, has_moved = true
   while replace(edit has_moved, false) {
     for at in 0..@programs.size {
@@ -159,7 +160,11 @@ fn Simulation.is_deadlocked(self) -> Bool {
     }
   }
 
-  future.render == @render and not future.is_complete()
+  full = future.board.wires[wire]
+  future.render == @render
+    and not future.is_complete()
+    and full.is_full()
+    and not future.board.signals[full.source].held.is_empty()
 }
 
 // Whether a wire has more room than it had at the `start`, and than the audio that's written for
@@ -233,6 +238,8 @@ fn run_on_board(
     if not is_heard and wires.inputs_of(at).first() is some(wire) { simulation.board.close(wire) }
   }
 
+  // After a growth, the runner reaches another verdict without looking at the filters again.
+  var known: List<Activity>? = none
   simulation.drain()
   loop {
     // This is src/recording's part.
@@ -244,10 +251,11 @@ fn run_on_board(
       return Outcome { render: simulation.render, ending: :complete }
     }
 
-    match stall.diagnose(
-      simulation.board,
-      List.filled_by(patch.filters.size, at => simulation.activity(at)),
-    ) {
+    has_looked = known is none
+    var activities =
+      known.take() else List.filled_by(patch.filters.size, at => simulation.activity(at))
+    match stall.diagnose(simulation.board, activities) {
+      :waiting(_) if not has_looked => {}
       :waiting(busy) => {
         // If there were a deadlock, there would be nobody to wait for.
         expect busy.any(at => {
@@ -258,15 +266,17 @@ fn run_on_board(
         _ = simulation.step(rng.below(patch.filters.size))
       }
       :grow(wire) => {
-        expect simulation.is_deadlocked()
+        expect simulation.is_deadlocked(wire)
         expect not simulation.programs[wires.wires[wire].source].is_recording
         used = simulation.board.wires.sum(each => each.capacity)
         has_room = used < ceiling or simulation.has_room_to_spare(wires)
-        expect used <= ceiling and simulation.board.grow(wire) == has_room
+        expect used <= ceiling
+          and stall.grow(edit simulation.board, edit activities, wire) == has_room
         if not has_room {
           return Outcome { render: simulation.render, ending: :at_ceiling }
         }
 
+        if simulation.board.next_to_render(none).is_empty() { known = activities }
         simulation.drain()
       }
       :close(wire, cause) => {

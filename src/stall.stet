@@ -139,6 +139,59 @@ pub fn diagnose(board: Board, activities: [Activity]) -> Verdict {
   :waiting(busy)
 }
 
+// Grows a wire as `Board.grow` does, and notes which filters that may wake. The rest are blocked
+// just as they were, so there can be another verdict without another look at them.
+pub fn grow(edit board: Board, edit activities: [Activity], wire: Size) -> Bool {
+  require activities.size == board.signals.size
+  require wire < board.wires.size, board.wires[wire].is_open()
+  claim before Board.grow(now, at) { at == wire and identical(now, old board) }
+  claim Board.grow returned result, Board.grow.calls.size == 1
+  claim every filter, activity in activities {
+    activity is :moving or activity == (old activities)[filter]
+  }
+
+  // No filter is left as blocked if it could now write, or has been given something to read.
+  claim every filter, activity in activities {
+    if activity is :blocked(_, _) {
+      board.signals[filter].held.size == (old board).signals[filter].held.size
+        and every at, each in (old board).wires {
+          if each.reader == filter and each.is_empty() { board.wires[at].is_empty() }
+        }
+    }
+  }
+
+  were_held = board.signals.map(signal => signal.held.size)
+  were_empty = board.wires.map(each => each.is_empty())
+  has_grown = board.grow(wire)
+  for filter, signal in board.signals {
+    invariant every done in 0..filter {
+      activities[done] is :moving or board.signals[done].held.size == were_held[done]
+    }
+
+    if signal.held.size != were_held[filter] { activities[filter] = :moving }
+  }
+
+  for at, each in board.wires {
+    invariant every filter, signal in board.signals {
+      activities[filter] is :moving or signal.held.size == were_held[filter]
+    }
+
+    invariant every done in 0..at {
+      if were_empty[done]
+          and not board.wires[done].is_empty()
+          and board.wires[done].reader is some(reader) {
+        activities[reader] is :moving
+      }
+    }
+
+    if were_empty[at] and not each.is_empty() and each.reader is some(reader) {
+      activities[reader] = :moving
+    }
+  }
+
+  has_grown
+}
+
 spec fn has_blocked_reader(board: Board, activities: [Activity], at: Int) -> Bool {
   board.wires[at].reader is some(reader)
     and reader < activities.size

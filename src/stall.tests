@@ -144,3 +144,14 @@ test "a reader that wakes and reads a dropped wire is stopped by whatever it was
   expect diagnose(board, [:busy, :busy, :busy, reading(3)]) == :waiting([2])
   expect diagnose(board, [:busy, :busy, reading(2), reading(3)]) == :stop(:too_long(0))
 }
+
+test "after a growth, only the filters that it may have woken are in doubt" {
+  // The wires are 0 and 1: a -> b, 2: a -> c, and 3: b -> c. Only c has taken a's byte.
+  var board = board_of("a = x\nb(a) = x \{a} \{a}\nc(a, b) = x \{a}\noutput c", filled: [0, 1])
+  board.deliver(2, 1)
+  var activities: List<Activity> = [writing(), writing(), reading(2)]
+  expect grow(edit board, edit activities, 0) and activities == [writing(), writing(), reading(2)]
+  expect diagnose(board, activities) == :grow(1)
+  expect grow(edit board, edit activities, 1) and activities == [:moving, writing(), :moving]
+  expect diagnose(board, activities) == :waiting([2])
+}

@@ -44,11 +44,11 @@ fn Runner.check(edit self, edit quiet: QuietSpell, pipes: Path) {
       and now.stirred.has_all(swept.stirred)
   }
 
-  claim before Runner.judge(_, given) {
+  claim before Runner.resolve(_, given) {
     last Runner.activities returned seen and last Runner.excuse_printers(_, _, seen) returned given
   }
 
-  claim if succeeds { Runner.activities.calls.size == Runner.judge.calls.size }
+  claim if succeeds { Runner.activities.calls.size == Runner.resolve.calls.size }
   claim if succeeds { FilterProcess.check_exit never failed }
 
   started = Clock.monotonic()
@@ -69,7 +69,7 @@ fn Runner.check(edit self, edit quiet: QuietSpell, pipes: Path) {
   // The render has something to take, so it isn't stalled any more.
   if not @board.wires[@board.render_wire()].is_empty() { return }
   activities = @excuse_printers(edit before, @activities(before))
-  match @judge(activities) {
+  match @resolve(activities) {
     :waiting(filters) => if quiet.next_notice is some(due) and started >= due {
       for filter in filters {
         sighting = before[filter] else continue
@@ -85,9 +85,32 @@ fn Runner.check(edit self, edit quiet: QuietSpell, pipes: Path) {
   quiet.schedule_check(Clock.monotonic() - started)
 }
 
+// Grows buffers for as long as the filters that haven't been woken are still in a deadlock. Returns
+// the first verdict.
+fn Runner.resolve(edit self, take activities: List<Activity>) -> stall.Verdict {
+  claim if succeeds { Runner.judge returned result }
+  claim before Runner.judge(_, given) {
+    every filter, activity in given { activity is :moving or activity == (old activities)[filter] }
+  }
+
+  first = @judge(edit activities)
+  var verdict = first
+  while verdict is :grow(_) and @board.wires[@board.render_wire()].is_empty() {
+    fail_if_interrupted()
+    verdict = @judge(edit activities)
+  }
+
+  first
+}
+
 // Reaches a verdict, and carries it out.
-fn Runner.judge(edit self, activities: [Activity]) -> stall.Verdict {
-  claim before stall.diagnose(_, given) { given == activities }
+fn Runner.judge(edit self, edit activities: [Activity]) -> stall.Verdict {
+  claim before stall.diagnose(_, given) { given == old activities }
+  claim every filter, activity in activities {
+    activity is :moving or activity == (old activities)[filter]
+  }
+
+  claim never uses Board.grow except [stall.grow]
   claim if succeeds { last stall.diagnose returned verdict and verdict == result }
 
   // The verdict is carried out on the board that it was given for.
@@ -119,7 +142,10 @@ fn Runner.judge(edit self, activities: [Activity]) -> stall.Verdict {
   verdict = stall.diagnose(@board, activities)
   match verdict {
     :grow(wire) => {
-      if not @board.grow(wire) { fail explain.ceiling_reached(@patch, @board, wire) }
+      if not stall.grow(edit @board, edit activities, wire) {
+        fail explain.ceiling_reached(@patch, @board, wire)
+      }
+
       io.print_error("patchrun: {explain.growth(@patch, @board, wire)}")
     }
     :close(wire, cause) => @board.drop(wire, cause)
