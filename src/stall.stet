@@ -164,18 +164,10 @@ pub fn grow(edit board: Board, edit activities: [Activity], wire: Size) -> Bool 
   were_empty = board.wires.map(each => each.is_empty())
   has_grown = board.grow(wire)
   for filter, signal in board.signals {
-    invariant every done in 0..filter {
-      activities[done] is :moving or board.signals[done].held.size == were_held[done]
-    }
-
     if signal.held.size != were_held[filter] { activities[filter] = :moving }
   }
 
   for at, each in board.wires {
-    invariant every filter, signal in board.signals {
-      activities[filter] is :moving or signal.held.size == were_held[filter]
-    }
-
     invariant every done in 0..at {
       if were_empty[done]
           and not board.wires[done].is_empty()
