@@ -32,3 +32,13 @@ ring(ring) = perl -e '$in = "\1"; select $in, undef, undef, undef; sysread STDIN
 output ring
 END
 says "starved loop: ring -> ring"
+
+# This one fills the pipe and then starves. The runner's notice has to wait for the pager too, and
+# that mustn't put off its next look.
+cat > patch <<'END'
+ring(ring) = perl -e 'syswrite STDERR, "x" x 65536; $in = "\1"; select $in, undef, undef, undef'
+output ring
+END
+{ timeout 20 "$PROGRAM" render patch -o out 2>&1 || echo $? > status; } | (sleep 12; tr -d x > log)
+says "still waiting for ring, which may be waiting for its messages to be read"
+says "starved loop: ring -> ring"
