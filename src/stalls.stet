@@ -69,6 +69,9 @@ fn Runner.check(edit self, edit quiet: QuietSpell, pipes: Path) {
   // The render has something to take, so it isn't stalled any more.
   if not @board.wires[@board.render_wire()].is_empty() { return }
   activities = @excuse_printers(edit before, @activities(before))
+
+  // What follows may have to wait for its messages to be read, which is no reason to back off.
+  took = Clock.monotonic() - started
   match @resolve(activities) {
     :waiting(filters) => if quiet.next_notice is some(due) and started >= due {
       for filter in filters {
@@ -82,7 +85,7 @@ fn Runner.check(edit self, edit quiet: QuietSpell, pipes: Path) {
     else => quiet = QuietSpell.begin()
   }
 
-  quiet.schedule_check(Clock.monotonic() - started)
+  quiet.schedule_check(took)
 }
 
 // Grows buffers for as long as the filters that haven't been woken are still in a deadlock. Returns
