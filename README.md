@@ -135,7 +135,7 @@ The proofs are about calls that return, and they rely on the claims of Stet's ow
 - Just what's read from a filter is handed to its connections, and just what a reader's pipe took leaves one. What the pipes do with it, and that each is joined to the right filter, are only tested.
 - A reader counts as having had its whole signal exactly when that has ended, wasn't cut off, and none of it is left. A filter's signal ends only once it has exited with 0 and its output has been read to the end.
 - The render's connection is never closed, which is checked on every call. Another is closed only if its reader has had the whole signal, has closed it, has exited, has been cut off or no longer leads to the render, or else if it's dropped, in a stall as below or because its pipe was seen to be opened again.
-- The runner closes its end of a running filter's input only once that filter has had the whole signal, or at the end of the render. That a second opening gets no false end is only tested.
+- The step that gives a running filter the end of an input is run only once that connection's whole signal has been handed over. That it ends the right pipe, and that a second opening gets no false end, are only tested.
 - No buffer holds more than its capacity, and the capacities never add up to more than the ceiling. Outside the buffers, at most one byte of each signal is held back. This counts audio, and patchrun's memory is somewhat more.
 - A growth enlarges only the chosen buffer, and at most doubles it. It takes room from another only at the ceiling, and never leaves that with less than it holds or started with. It's refused exactly when the buffers are at the ceiling and no other has room to spare.
 - A signal on a loop is cut off exactly when it goes past the longest length, counting its priming. No other signal is cut off. Finding the loops, and limiting the render's own length, are only tested.
@@ -163,7 +163,7 @@ A *deadlock* here is a group of blocked filters that the render is waiting for. 
 - No buffer grows for a reader whose waits all lead, by empty buffers, to a starved loop, a signal that was cut off or a buffer that was dropped. A buffer is dropped for being full only for such a reader, which no larger buffer would let go on.
 - The render is stopped for a starved or runaway loop only if no larger buffer would let it go on.
 - A signal that's named as too long was cut off, and the render is waiting for it. In a loop that's called starved, each filter was blocked on an empty buffer from the one before. That it's the loop that the render is waiting for is only tested. If the render is waiting for a buffer that was dropped, the reason for the drop may be given instead.
-- A filter counts as blocked only if two looks at it were the same, and neither noted a reason to wait for it, such as a timer. Between them, the step that tries the pipes was run, and none of its signals was noted as moving.
+- A filter counts as blocked only if two looks at it were the same, and neither noted a reason to wait for it, such as a timer. Between them, the step that tries the pipes was run, and none of its signals was noted as moving. A look at a filter that has opened a named pipe again says just that it's waiting for that pipe.
 - Before a stall is acted on, a filter that was noted as perhaps waiting to print stays blocked only if the test for room in standard error passed, and a further look found it unchanged. That test itself is only tested.
 - The reason that's chosen for a notice is one that was seen. The advice to add `only-pipes` is never chosen for a filter that has it, or that's taking in audio. Gathering those facts for the right filter is only tested.
 

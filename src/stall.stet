@@ -150,15 +150,7 @@ pub fn grow(edit board: Board, edit activities: [Activity], wire: Size) -> Bool 
     activity is :moving or activity == (old activities)[filter]
   }
 
-  // No filter is left as blocked if it could now write, or has been given something to read.
-  claim every filter, activity in activities {
-    if activity is :blocked(_, _) {
-      board.signals[filter].held.size == (old board).signals[filter].held.size
-        and every at, each in (old board).wires {
-          if each.reader == filter and each.is_empty() { board.wires[at].is_empty() }
-        }
-    }
-  }
+  claim are_undisturbed(board, old board, activities)
 
   were_held = board.signals.map(signal => signal.held.size)
   were_empty = board.wires.map(each => each.is_empty())
@@ -182,6 +174,20 @@ pub fn grow(edit board: Board, edit activities: [Activity], wire: Size) -> Bool 
   }
 
   has_grown
+}
+
+// Whether no filter that counts as blocked has been let write, or been given something to read.
+pub spec fn are_undisturbed(after: Board, before: Board, activities: [Activity]) -> Bool {
+  every filter, activity in activities {
+    if activity is :blocked(_, _) {
+      after.signals.get(filter)?.held.size == before.signals.get(filter)?.held.size
+        and every at, each in before.wires {
+          if each.reader == filter and each.is_empty() {
+            after.wires.get(at) is some(now) and now.reader == filter and now.is_empty()
+          }
+        }
+    }
+  }
 }
 
 spec fn has_blocked_reader(board: Board, activities: [Activity], at: Int) -> Bool {

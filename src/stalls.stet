@@ -96,9 +96,13 @@ fn Runner.resolve(edit self, take activities: List<Activity>) -> stall.Verdict {
     every filter, activity in given { activity is :moving or activity == (old activities)[filter] }
   }
 
+  claim before Runner.judge(now, given) { stall.are_undisturbed(now.board, old @board, given) }
+
   first = @judge(edit activities)
   var verdict = first
   while verdict is :grow(_) and @board.wires[@board.render_wire()].is_empty() {
+    invariant if verdict is :grow(_) { stall.are_undisturbed(@board, old @board, activities) }
+
     fail_if_interrupted()
     verdict = @judge(edit activities)
   }
@@ -113,7 +117,7 @@ fn Runner.judge(edit self, edit activities: [Activity]) -> stall.Verdict {
     activity is :moving or activity == (old activities)[filter]
   }
 
-  claim never uses Board.grow except [stall.grow]
+  claim if succeeds and result is :grow(_) { stall.are_undisturbed(@board, old @board, activities) }
   claim if succeeds { last stall.diagnose returned verdict and verdict == result }
 
   // The verdict is carried out on the board that it was given for.
