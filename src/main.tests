@@ -7,6 +7,11 @@ fn with_files(scene: fn()) {
     ("bad", "a = true\noutput b\n"),
     ("takes", "input a gone.wav\ninput b\nc(a, b) = cat \{a} \{b}\noutput c\n"),
     ("slow", "rate 100\na = true\noutput a\n"),
+    ("unheard", "dry = @pluck 100ms A3\nsoft(dry) = @gain 0.5\noutput dry\n"),
+    ("a", "!!##$$"),
+    ("b", "\"\"!!"),
+    ("key", "xx"),
+    ("signal", "@@@@@@@@@@@@@@@@"),
     ("out", "old"),
   ]
 
@@ -20,6 +25,8 @@ fn refusal(message: Str) -> CommandResult {
 test "a mistake is refused before anything is touched" with scenarios {
   with_files(() => {
     expect run_command("render bad -o out") == refusal("bad:2: no filter is named b")
+    expect run_command("render unheard -o out")
+      == refusal("unheard:2: soft doesn't lead to the output")
     expect run_command("render gone -o out") == refusal("gone: no such file or folder")
     expect run_command("render good -o good") == refusal("--out would overwrite the patch")
     expect run_command("render good -o out --buffer 0")
@@ -66,6 +73,9 @@ test "a demonstration filter runs by itself" with scenarios {
   with_files(() => {
     expect run_command("filter delay 1f", input: "ab") == CommandResult { stdout: "\0\0ab" }
     expect run_command("filter gain 2", input: "!!") == CommandResult { stdout: "BB" }
+    expect run_command("filter mix a b") == CommandResult { stdout: "CCDD$$" }
+    expect run_command("filter tail key signal --limit 4f")
+      == CommandResult { stdout: "@@@@@@  \0\0" }
     expect run_command("filter gain {each("nan", "inf", "x")}", input: "!!").exit_code == 2
   })
 }

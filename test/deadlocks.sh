@@ -163,6 +163,14 @@ wait $! || true
 echo "only-pipes loop" >> ticking
 render 3 < ticking
 
+render 3 <<'END'
+ring(ring) = perl -e '$in = "\1"; select $in, undef, undef, 600'
+only-pipes ring
+output ring
+END
+says "starved loop: ring -> ring"
+renders good
+
 # Nor is one that's opening a named pipe from outside the patch, though its input has ended.
 printf 'a = true\nb(a) = sh -c %s {a}\noutput b\n' "'exec < \$0; cat; cat outside'" > opening
 env "$mark" "$PROGRAM" render opening -o out 2> log &
@@ -190,10 +198,10 @@ says "don't fit under the ceiling"
 # have it exit at about the moment when the runner looks.
 for pause in 0.1 $(seq -f 0.00%g 0 9) $(seq -f 0.00%g5 0 9); do
   render 1 <<END
-a = sh -c 'printf abc; sleep $pause; exit 5'
-b(a) = head -c 3
-output b
+voice = sh -c 'printf abcd; sleep $pause; exit 5'
+start(voice) = head -c 4
+output start
 END
-  says "a failed with exit code 5"
+  says "voice failed with exit code 5"
   renders good
 done

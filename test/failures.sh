@@ -38,6 +38,14 @@ END
 says "a failed with exit code 5"
 renders good
 
+# The job that's left running holds the render's own signal open.
+render 1 <<'END'
+voice = sh -c 'printf abcd; sleep 60 &'
+output voice
+END
+says "voice exited, but left processes running"
+renders good
+
 # A script's background jobs ignore SIGINT and SIGQUIT, so this puts them back.
 start() {
   rm -f started

@@ -63,6 +63,17 @@ END
   says_nothing
 done
 
+# The same goes if that's further from the render, which here is empty.
+render 0 <<'END'
+a = seq 200000
+short = echo first
+b(a, short) = sh -c 'cat $0 $0 -' {short}
+last(a, b) = sh -c 'head -n 1 {b}; sleep 0.3; cat {a}'
+check(last) = sh -c 'md5sum | grep -q d2aabe73351099dcb18ba98d9a274fbf'
+output check
+END
+[ ! -s out ] || die "the render should be empty"
+
 # An opening by way of a descriptor reads on, before or after the signal's end.
 for size in 4 1000000; do
   render 0 <<END

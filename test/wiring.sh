@@ -89,7 +89,11 @@ with wave.open("out.wav") as file:
     assert file.getparams()[:4] == (2, 2, 8000, 2) and file.readframes(9) == b"12345678"
 END
 cp out.wav good.wav
-printf 'a = printf 123\noutput a\n' > patch
-if "$PROGRAM" render patch -o out.wav 2> log; then die "half a frame was saved"; fi
-says "the render ends in the middle of a frame"
-cmp out.wav good.wav
+for lines in 'a = printf 123' 'channels 2\na = printf abcdef'; do
+  printf '%b\noutput a\n' "$lines" > patch
+  status=0
+  "$PROGRAM" render patch -o out.wav 2> log || status=$?
+  [ $status = 1 ] || die "exit code $status for part of a frame"
+  says "the render ends in the middle of a frame"
+  cmp out.wav good.wav
+done
