@@ -15,6 +15,7 @@ import ./intake { Intake }
 import ./notice
 import ./patch { Patch }
 import ./process { FilterProcess, Launch }
+import ./quiet_spell { QuietSpell }
 import ./stall { Activity, DeadEnd }
 import ./tape { Player }
 
@@ -174,7 +175,7 @@ fn Runner.run<E>(edit self, options: Options, pipes: Path, emit: fn([u8]) fails 
     @processes.push(FilterProcess.start(name, launch, options.folder, @patch.format))
   }
 
-  var quiet = QuietSpell.begin(), next_sweep = Clock.monotonic()
+  var quiet = QuietSpell(Clock.monotonic()), next_sweep = Clock.monotonic()
   while not @board.is_render_complete(@wanted) {
     fail_if_interrupted()
     started = Clock.monotonic()
@@ -190,7 +191,7 @@ fn Runner.run<E>(edit self, options: Options, pipes: Path, emit: fn([u8]) fails 
 
     if @drain_render(emit) {
       @is_due[@patch.output] = true
-      quiet = QuietSpell.begin()
+      quiet = QuietSpell(Clock.monotonic())
     } else if Clock.monotonic() >= quiet.next_check {
       @check(edit quiet, pipes)
     } else if not @is_due.has(true) {

@@ -1,36 +1,8 @@
 // What the runner does when the render stops growing.
 part of runner
 
-// These only decide how soon a deadlock is noticed. No verdict depends on how long anything takes.
-const shortest_time_between_checks = 2ms
-const longest_time_between_checks = 200ms
-
-const time_before_notice = 5s
 const time_to_settle = 1s
-
-// The time since the render or a buffer last grew.
-data QuietSpell {
-  start: MonotonicTime,
-  next_check: MonotonicTime,
-  next_notice: MonotonicTime?,
-  reported: Set<Text> = Set(),
-}
-
-fn QuietSpell.begin() -> QuietSpell {
-  now = Clock.monotonic()
-  QuietSpell {
-    start: now,
-    next_check: now + shortest_time_between_checks,
-    next_notice: now + time_before_notice,
-  }
-}
-
-// Backs off as the spell goes on, and keeps the checks of a large patch to a third of the time.
-fn QuietSpell.schedule_check(edit self, last_took: Duration) {
-  now = Clock.monotonic()
-  pause = ((now - @start) / 2).clamp(shortest_time_between_checks, longest_time_between_checks)
-  @next_check = now + max(pause, last_took * 2)
-}
+const time_between_looks = 2ms
 
 // Looks at every filter, tries every pipe, and looks again. A filter that slept all the while, and
 // whose wires didn't move, was blocked on the wires as they are now.
@@ -54,12 +26,7 @@ fn Runner.check(edit self, edit quiet: QuietSpell, pipes: Path) {
   started = Clock.monotonic()
   var before = List.filled_by(@patch.filters.size, filter => @look(filter))
   @note_empty_pipes(before, started)
-
-  // A notice that was given while audio was flowing doesn't explain a standstill that comes later.
-  if not quiet.reported.is_empty() and not @stirred.is_empty() {
-    quiet.next_notice = started + time_before_notice
-  }
-
+  if not @stirred.is_empty() { quiet.note_movement(started) }
   @stirred.clear()
   @sweep(pipes)
   @close_abandoned()
@@ -73,19 +40,17 @@ fn Runner.check(edit self, edit quiet: QuietSpell, pipes: Path) {
   // What follows may have to wait for its messages to be read, which is no reason to back off.
   took = Clock.monotonic() - started
   match @resolve(activities) {
-    :waiting(filters) => if quiet.next_notice is some(due) and started >= due {
+    :waiting(filters) => if quiet.is_notice_due(started) {
       for filter in filters {
         sighting = before[filter] else continue
         message = @describe_wait(filter, sighting, activities[filter]) else continue
-        if not quiet.reported.has(message) { io.print_error("patchrun: {message}") }
-        quiet.reported.add(message)
-        quiet.next_notice = none
+        if quiet.add_notice(message) { io.print_error("patchrun: {message}") }
       }
     }
-    else => quiet = QuietSpell.begin()
+    else => quiet = QuietSpell(Clock.monotonic())
   }
 
-  quiet.schedule_check(took)
+  quiet.schedule_check(Clock.monotonic(), took)
 }
 
 // Grows buffers for as long as the filters that haven't been woken are still in a deadlock. Returns
@@ -363,6 +328,6 @@ fn Runner.is_ending(self, filter: Size) -> Bool {
 }
 
 fn wait_a_moment() {
-  _ = tasks.sleep(shortest_time_between_checks)
+  _ = tasks.sleep(time_between_looks)
   fail_if_interrupted()
 }
