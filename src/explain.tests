@@ -5,12 +5,12 @@ test "a notice speaks of a timer, the outside or only-pipes only if that's what 
   seen: Evidence,
 ) {
   text = long_wait("a", notice.of(seen) else return)
-  excuse = seen.sighting.excuse else seen.sighting.disregarded
+  excuse = seen.sighting?.excuse else seen.sighting?.disregarded
   if text.contains("timer") { expect excuse is some(:timer) }
   if text.contains("is waiting for something outside") { expect excuse is some(:outside) }
   if text.contains("outside") { expect excuse is some(:outside | :maybe_outside) }
   if text.contains("only-pipes") {
-    expect seen.sighting.excuse is some(:timer | :outside | :maybe_outside)
+    expect seen.sighting?.excuse is some(:timer | :outside | :maybe_outside)
     expect not seen.has_only_pipes
   }
 

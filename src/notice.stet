@@ -6,7 +6,8 @@ pub type Doing = taking_in_audio | excused(Excuse) | asleep
 pub data Notice { doing: Doing, suggests_only_pipes: Bool = false }
 
 pub data Evidence {
-  sighting: Sighting,
+  // This is none for a filter that has opened a named pipe again.
+  sighting: Sighting?,
   // A second look found that it hadn't stirred.
   has_slept: Bool,
   is_taking_in_audio: Bool,
@@ -17,20 +18,20 @@ pub data Evidence {
 pub fn of(seen: Evidence) -> Notice? {
   claim (result?.doing == Doing.taking_in_audio) == seen.is_taking_in_audio
   claim if result?.doing is some(:excused(excuse)) {
-    seen.sighting.excuse == excuse or seen.sighting.disregarded == excuse
+    seen.sighting?.excuse == excuse or seen.sighting?.disregarded == excuse
   }
 
   claim if result?.doing is some(:asleep) { seen.has_slept }
-  claim if seen.has_slept or seen.sighting.excuse is not none { result is not none }
+  claim if seen.has_slept or seen.sighting?.excuse is not none { result is not none }
   claim if result is some(notice) and notice.suggests_only_pipes {
     not seen.has_only_pipes
-      and seen.sighting.is_on_pipes()
+      and seen.sighting?.is_on_pipes() == true
       and notice.doing is :excused(:timer | :outside | :maybe_outside)
   }
 
   if seen.is_taking_in_audio { return Notice { doing: :taking_in_audio } }
-  if seen.sighting.excuse is some(excuse) {
-    would_help = excuse is :timer | :outside | :maybe_outside and seen.sighting.is_on_pipes()
+  if seen.sighting is some(sighting) and sighting.excuse is some(excuse) {
+    would_help = excuse is :timer | :outside | :maybe_outside and sighting.is_on_pipes()
     return Notice {
       doing: :excused(excuse),
       suggests_only_pipes: would_help and not seen.has_only_pipes,
@@ -39,6 +40,6 @@ pub fn of(seen: Evidence) -> Notice? {
 
   if not seen.has_slept { return none }
   Notice {
-    doing: if seen.sighting.disregarded is some(excuse) { :excused(excuse) } else { :asleep },
+    doing: if seen.sighting?.disregarded is some(excuse) { :excused(excuse) } else { :asleep },
   }
 }

@@ -1,5 +1,5 @@
 // Starts a patch's filters, and carries the audio between them until the render is complete.
-part stalls
+part ending, stalls
 
 import exec
 import io
@@ -10,8 +10,9 @@ import ./deadlock { is_unshared }
 import ./explain
 import ./failure
 import ./inlet { Inlet }
-import ./inspect { Inspector, Sighting }
+import ./inspect { Inspector }
 import ./intake { Intake }
+import ./look { Look }
 import ./notice
 import ./patch { Patch }
 import ./process { FilterProcess, Launch }
@@ -57,7 +58,7 @@ type Runner {
   // There's one for each wire.
   intakes: List<Intake>,
   // What each filter was doing at the latest check.
-  last_sightings: List<Sighting?>,
+  last_looks: List<Look>,
   chunk: List<u8> = [],
   // For each signal, whether it has just moved or one of its pipes is ready. Only those are pumped.
   is_due: List<Bool>,
@@ -127,7 +128,7 @@ pub fn render<E>(patch: Patch, options: Options, emit: fn([u8]) fails E) {
     players: options.players,
     played: List.filled(patch.filters.size, 0),
     intakes: List.filled(wires.wires.size, Intake()),
-    last_sightings: List.filled(patch.filters.size, none),
+    last_looks: List.filled(patch.filters.size, :no_process),
     is_due: List.filled(patch.filters.size, true),
   }
 

@@ -1,9 +1,6 @@
 // What the runner does when the render stops growing.
 part of runner
 
-const time_to_settle = 1s
-const time_between_looks = 2ms
-
 // Looks at every filter, tries every pipe, and looks again. A filter that slept all the while, and
 // whose wires didn't move, was blocked on the wires as they are now.
 fn Runner.check(edit self, edit quiet: QuietSpell, pipes: Path) {
@@ -42,8 +39,7 @@ fn Runner.check(edit self, edit quiet: QuietSpell, pipes: Path) {
   match @resolve(activities) {
     :waiting(filters) => if quiet.is_notice_due(started) {
       for filter in filters {
-        sighting = before[filter] else continue
-        message = @describe_wait(filter, sighting, activities[filter]) else continue
+        message = @describe_wait(filter, before[filter], activities[filter]) else continue
         if quiet.add_notice(message) { io.print_error("patchrun: {message}") }
       }
     }
@@ -138,29 +134,30 @@ spec fn is_recorded(patch: Patch, board: Board, wire: Int) -> Bool {
 }
 
 // /proc doesn't say which named pipe a filter is waiting to open, so this tries each of its own.
-fn Runner.let_openers_in(self, sightings: [Sighting?], pipes: Path) {
-  for filter, sighting in sightings {
-    if sighting?.is_opening != true { continue }
+fn Runner.let_openers_in(self, looks: [Look], pipes: Path) {
+  for filter, look in looks {
+    if look.sighting()?.is_opening != true { continue }
     for wire in @board.inputs_of(filter) { @inlets[wire].let_opener_in(pipes) }
   }
 }
 
-fn Runner.note_empty_pipes(edit self, sightings: [Sighting?], now: MonotonicTime) {
-  for filter, sighting in sightings {
+fn Runner.note_empty_pipes(edit self, looks: [Look], now: MonotonicTime) {
+  for filter, look in looks {
     // A filter that polls lists pipes that it may not be reading, so it has to have woken as well.
-    if sighting is some(seen) and @last_sightings[filter] != sighting {
-      for wire in seen.reads { @intakes[wire].note_empty(now) }
+    if look is :seen(sighting) and @last_looks[filter] != look {
+      for wire in sighting.reads { @intakes[wire].note_empty(now) }
     }
   }
 
-  @last_sightings = sightings
+  @last_looks = looks
 }
 
 // Returns none if there's nothing sure to say yet.
-fn Runner.describe_wait(self, filter: Size, sighting: Sighting, activity: Activity) -> Text? {
+fn Runner.describe_wait(self, filter: Size, look: Look, activity: Activity) -> Text? {
+  if look is :no_process { return none }
   now = Clock.monotonic()
   seen = notice.Evidence {
-    sighting,
+    sighting: look.sighting(),
     has_slept: activity is :blocked(_, _),
     is_taking_in_audio: @board.inputs_of(filter)
       .any(wire => @board.wires[wire].is_open() and @intakes[wire].is_flowing(now)),
@@ -170,23 +167,20 @@ fn Runner.describe_wait(self, filter: Size, sighting: Sighting, activity: Activi
   explain.long_wait(@patch.filters[filter].name, try notice.of(seen))
 }
 
-// Returns none if the filter has exited, or plays a recording. Neither is ever blocked.
-fn Runner.look(self, filter: Size) -> Sighting? {
-  pid = try (try @processes.get(filter)).pid()
-
-  // Once it has opened an input again, it counts as waiting for that, whatever else it does.
+fn Runner.look(self, filter: Size) -> Look {
+  pid = @processes.get(filter)?.pid() else return :no_process
   for wire, cause in @board.dropped {
     if cause == DeadEnd.reopened(wire) and @board.wires[wire].reader == filter {
-      return Sighting { reads: [wire] }
+      return :reopened(wire)
     }
   }
 
   waits_only_for_pipes = @patch.filters[filter].waits_only_for_pipes
-  @inspector.look(inspect.Subject { filter, pid, waits_only_for_pipes })
+  :seen(@inspector.look(inspect.Subject { filter, pid, waits_only_for_pipes }))
 }
 
 // Takes the second look at each filter that had no excuse at the first.
-fn Runner.activities(self, firsts: [Sighting?]) -> List<Activity> {
+fn Runner.activities(self, firsts: [Look]) -> List<Activity> {
   // A filter is blocked only if its wires didn't move, and `look_again` says so.
   claim every filter, activity in result {
     if activity is :blocked(_, _) { not @has_moved(filter) }
@@ -231,35 +225,34 @@ spec fn Runner.has_moved(self, filter: Size) -> Bool {
   }
 }
 
-fn Runner.look_again(self, filter: Size, first: Sighting?) -> Activity {
+fn Runner.look_again(self, filter: Size, first: Look) -> Activity {
   // A filter is blocked only if the second look finds it just as the first did.
-  claim if result is :blocked(reads, writes) {
-    first is some(seen)
-      and seen.excuse is none
-      and seen.reads == reads
-      and seen.writes == writes
-      and last Runner.look(_, filter) returned second
-      and second == first
+  claim if result is :blocked(_, _) {
+    last Runner.look(_, filter) returned second and second == first
   }
 
-  sighting = first else return :busy
-  is_blocked = sighting.excuse is none and @look(filter) == sighting
-  if is_blocked { :blocked(sighting.reads, sighting.writes) } else { :busy }
+  claim if result is :blocked(reads, writes) {
+    match first {
+      :seen(sighting) =>
+        sighting.excuse is none and sighting.reads == reads and sighting.writes == writes
+      :reopened(wire) => reads == [wire] and not writes
+      :no_process => false
+    }
+  }
+
+  activity = first.activity()
+  if activity is :blocked(_, _) and @look(filter) == first { activity } else { :busy }
 }
 
 // A filter that's polling may only be waiting for someone to read its messages. It isn't, if
 // there's room for them and it still hasn't woken. That's slow to find out, so we ask only if the
 // verdict would otherwise be acted on.
-fn Runner.excuse_printers(
-  self,
-  edit firsts: [Sighting?],
-  activities: [Activity],
-) -> List<Activity> {
+fn Runner.excuse_printers(self, edit firsts: [Look], activities: [Activity]) -> List<Activity> {
   require firsts.size == activities.size
   claim result.size == activities.size
   claim every filter, activity in result { activity is :busy or activity == activities[filter] }
   claim every filter, activity in result {
-    if activity is :blocked(_, _) and (old firsts)[filter]?.may_print == true {
+    if activity is :blocked(_, _) and (old firsts)[filter].sighting()?.may_print == true {
       (result == activities and stall.diagnose(_, activities) returned :waiting(_))
         or (process.has_room_for_messages returned true
           and Runner.look_again(_, filter) returned :blocked(_, _))
@@ -267,7 +260,7 @@ fn Runner.excuse_printers(
   }
 
   is_in_doubt = List.filled_by(activities.size, filter => {
-    activities[filter] is :blocked(_, _) and firsts[filter]?.may_print == true
+    activities[filter] is :blocked(_, _) and firsts[filter].sighting()?.may_print == true
   })
 
   var excused = copy activities
@@ -278,56 +271,11 @@ fn Runner.excuse_printers(
   has_room = process.has_room_for_messages()
   for filter in 0..activities.size {
     if not is_in_doubt[filter] { continue }
-    if not has_room and edit firsts[filter] is some(first) { first.excuse = :printing }
+    if not has_room and edit firsts[filter] is :seen(first) { first.excuse = :printing }
     if not has_room or @look_again(filter, firsts[filter]) is not :blocked(_, _) {
       excused[filter] = :busy
     }
   }
 
   excused
-}
-
-// The render is complete, but a filter that fed it may be just about to fail. So give those that
-// are still running a moment to exit, or to block on the pipes that we no longer serve.
-fn Runner.let_filters_settle(edit self) {
-  claim if succeeds { FilterProcess.check_exit never failed }
-
-  // No filter is let off if it has exited, and we've yet to hear how.
-  claim if succeeds {
-    every filter, each in @processes {
-      each.has_exited_cleanly() or Runner.is_ending(_, filter) returned false
-    }
-  }
-
-  deadline = Clock.monotonic() + time_to_settle
-  loop {
-    var is_settled = true
-    for filter in 0..@processes.size {
-      _ = @processes[filter].check_exit()
-      sighting = @look(filter) else continue
-
-      // One look isn't enough, and nor is having no excuse, since that's true of a zombie too.
-      is_blocked = sighting.excuse is none and sighting.is_on_pipes() and @look(filter) == sighting
-      if not is_blocked { is_settled = false }
-    }
-
-    if is_settled or Clock.monotonic() >= deadline { break }
-    wait_a_moment()
-  }
-
-  for filter in 0..@processes.size {
-    if not @is_ending(filter) { continue }
-    while not @processes[filter].check_exit() { wait_a_moment() }
-  }
-}
-
-// Whether a filter has exited, though `check_exit` hasn't said so. That has to wait until all its
-// processes have gone, and they're killed within a second.
-fn Runner.is_ending(self, filter: Size) -> Bool {
-  @processes[filter].pid() is some(pid) and inspect.has_exited(pid)
-}
-
-fn wait_a_moment() {
-  _ = tasks.sleep(time_between_looks)
-  fail_if_interrupted()
 }
