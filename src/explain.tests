@@ -9,6 +9,10 @@ test "a notice speaks of a timer, the outside or only-pipes only if that's what 
   if text.contains("timer") { expect excuse is some(:timer) }
   if text.contains("is waiting for something outside") { expect excuse is some(:outside) }
   if text.contains("outside") { expect excuse is some(:outside | :maybe_outside) }
+  if text.contains("messages") {
+    expect excuse is some(:printing) or seen.has_no_room_to_print
+  }
+
   if text.contains("only-pipes") {
     expect seen.sighting?.excuse is some(:timer | :outside | :maybe_outside)
     expect not seen.has_only_pipes
@@ -22,6 +26,7 @@ test "a filter with no excuse gets no notice, unless it slept through both looks
     sighting: inspect.Sighting {},
     has_slept: false,
     is_taking_in_audio: false,
+    has_no_room_to_print: false,
     has_only_pipes: false,
   }
 

@@ -11,6 +11,8 @@ pub data Evidence {
   // A second look found that it hadn't stirred.
   has_slept: Bool,
   is_taking_in_audio: Bool,
+  // It's polling, and standard error was found to be full.
+  has_no_room_to_print: Bool,
   has_only_pipes: Bool,
 }
 
@@ -18,11 +20,16 @@ pub data Evidence {
 pub fn of(seen: Evidence) -> Notice? {
   claim (result?.doing == Doing.taking_in_audio) == seen.is_taking_in_audio
   claim if result?.doing is some(:excused(excuse)) {
-    seen.sighting?.excuse == excuse or seen.sighting?.disregarded == excuse
+    seen.sighting?.excuse == excuse
+      or seen.sighting?.disregarded == excuse
+      or (excuse is :printing and seen.has_no_room_to_print)
   }
 
   claim if result?.doing is some(:asleep) { seen.has_slept }
-  claim if seen.has_slept or seen.sighting?.excuse is not none { result is not none }
+  claim if seen.has_slept or seen.sighting?.excuse is not none or seen.has_no_room_to_print {
+    result is not none
+  }
+
   claim if result is some(notice) and notice.suggests_only_pipes {
     not seen.has_only_pipes
       and seen.sighting?.is_on_pipes() == true
@@ -30,6 +37,7 @@ pub fn of(seen: Evidence) -> Notice? {
   }
 
   if seen.is_taking_in_audio { return Notice { doing: :taking_in_audio } }
+  if seen.has_no_room_to_print { return Notice { doing: :excused(:printing) } }
   if seen.sighting is some(sighting) and sighting.excuse is some(excuse) {
     would_help = excuse is :timer | :outside | :maybe_outside and sighting.is_on_pipes()
     return Notice {

@@ -1,5 +1,5 @@
 // Starts a patch's filters, and carries the audio between them until the render is complete.
-part ending, stalls
+part ending, observation, stalls
 
 import exec
 import io
@@ -403,40 +403,6 @@ fn Runner.feed(edit self, wire: Size) -> Bool {
   }
 
   true
-}
-
-// A write finds out that a reader has closed its pipe, but there may be nothing to write.
-fn Runner.close_abandoned(edit self) {
-  claim @stirred.has_all(old @stirred)
-  claim before Runner.close(_, wire) { last Runner.is_abandoned(_, wire) returned true }
-
-  for wire in 0..@inlets.size {
-    if not (@board.wires[wire].is_empty() and @is_abandoned(wire)) { continue }
-    @inlets[wire].abandon()
-    @close(wire)
-  }
-}
-
-// Whether a wire's reader opened its pipe, and has closed it again.
-fn Runner.is_abandoned(self, wire: Size) -> Bool {
-  claim if result { Net.peek returned :broken | :has_input }
-
-  @inlets[wire].open_end() is some(pipe) and Net.peek(pipe) is not :quiet
-}
-
-// A filter that has opened a named pipe again gets no more from it, and no end.
-fn Runner.drop_reopened(edit self) {
-  claim @stirred.has_all(old @stirred)
-  claim before Board.drop(_, wire, cause) {
-    last Inlet.is_reopened returned true and cause == DeadEnd.reopened(wire)
-  }
-
-  for wire in 0..@inlets.size {
-    if @board.dropped.get(wire) == DeadEnd.reopened(wire) { continue }
-    if not @inlets[wire].is_reopened() { continue }
-    @board.drop(wire, :reopened(wire))
-    @stir_all()
-  }
 }
 
 fn Runner.close(edit self, wire: Size) {

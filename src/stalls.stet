@@ -1,47 +1,25 @@
 // What the runner does when the render stops growing.
 part of runner
 
-// Looks at every filter, tries every pipe, and looks again. A filter that slept all the while, and
-// whose wires didn't move, was blocked on the wires as they are now.
+// Finds out why the render isn't growing, and deals with that or says what it's waiting for.
 fn Runner.check(edit self, edit quiet: QuietSpell, pipes: Path) {
-  // Every pipe is tried between the two looks, and the verdict rests on what those saw.
-  claim before Runner.sweep { Runner.look.calls.size == old @patch.filters.size }
-  claim before Runner.activities(now, firsts) {
-    Runner.look.calls.size == old @patch.filters.size
-      and (every filter, first in firsts { Runner.look(_, filter) returned first })
-      and last Runner.sweep(swept, _) returned _
-      and now.stirred.has_all(swept.stirred)
-  }
-
+  // The verdict rests on what was just observed, and each observation gets one.
   claim before Runner.resolve(_, given) {
-    last Runner.activities returned seen and last Runner.excuse_printers(_, _, seen) returned given
+    last Runner.observe returned some(found) and given == found.activities
   }
 
   claim if succeeds { Runner.activities.calls.size == Runner.resolve.calls.size }
   claim if succeeds { FilterProcess.check_exit never failed }
 
   started = Clock.monotonic()
-  var before = List.filled_by(@patch.filters.size, filter => @look(filter))
-  @note_empty_pipes(before, started)
   if not @stirred.is_empty() { quiet.note_movement(started) }
-  @stirred.clear()
-  @sweep(pipes)
-  @close_abandoned()
-  @drop_reopened()
-  @let_openers_in(before, pipes)
-
-  // The render has something to take, so it isn't stalled any more.
-  if not @board.wires[@board.render_wire()].is_empty() { return }
-  activities = @excuse_printers(edit before, @activities(before))
+  found = @observe(pipes, started) else return
 
   // What follows may have to wait for its messages to be read, which is no reason to back off.
   took = Clock.monotonic() - started
-  match @resolve(activities) {
+  match @resolve(found.activities) {
     :waiting(filters) => if quiet.is_notice_due(started) {
-      for filter in filters {
-        message = @describe_wait(filter, before[filter], activities[filter]) else continue
-        if quiet.add_notice(message) { io.print_error("patchrun: {message}") }
-      }
+      @give_notices(edit quiet, filters, found)
     }
     else => quiet = QuietSpell(Clock.monotonic())
   }
@@ -133,149 +111,25 @@ spec fn is_recorded(patch: Patch, board: Board, wire: Int) -> Bool {
   board.wires.get(wire) is some(found) and patch.filters.get(found.source)?.recording is not none
 }
 
-// /proc doesn't say which named pipe a filter is waiting to open, so this tries each of its own.
-fn Runner.let_openers_in(self, looks: [Look], pipes: Path) {
-  for filter, look in looks {
-    if look.sighting()?.is_opening != true { continue }
-    for wire in @board.inputs_of(filter) { @inlets[wire].let_opener_in(pipes) }
+fn Runner.give_notices(self, edit quiet: QuietSpell, filters: [Size], found: Observation) {
+  for filter in filters {
+    message = @describe_wait(filter, found) else continue
+    if quiet.add_notice(message) { io.print_error("patchrun: {message}") }
   }
-}
-
-fn Runner.note_empty_pipes(edit self, looks: [Look], now: MonotonicTime) {
-  for filter, look in looks {
-    // A filter that polls lists pipes that it may not be reading, so it has to have woken as well.
-    if look is :seen(sighting) and @last_looks[filter] != look {
-      for wire in sighting.reads { @intakes[wire].note_empty(now) }
-    }
-  }
-
-  @last_looks = looks
 }
 
 // Returns none if there's nothing sure to say yet.
-fn Runner.describe_wait(self, filter: Size, look: Look, activity: Activity) -> Text? {
-  if look is :no_process { return none }
+fn Runner.describe_wait(self, filter: Size, found: Observation) -> Text? {
+  if found.looks[filter] is :no_process { return none }
   now = Clock.monotonic()
   seen = notice.Evidence {
-    sighting: look.sighting(),
-    has_slept: activity is :blocked(_, _),
+    sighting: found.looks[filter].sighting(),
+    has_slept: found.activities[filter] is :blocked(_, _),
     is_taking_in_audio: @board.inputs_of(filter)
       .any(wire => @board.wires[wire].is_open() and @intakes[wire].is_flowing(now)),
+    has_no_room_to_print: found.printers.has(filter),
     has_only_pipes: @patch.filters[filter].waits_only_for_pipes,
   }
 
   explain.long_wait(@patch.filters[filter].name, try notice.of(seen))
-}
-
-fn Runner.look(self, filter: Size) -> Look {
-  pid = @processes.get(filter)?.pid() else return :no_process
-  for wire, cause in @board.dropped {
-    if cause == DeadEnd.reopened(wire) and @board.wires[wire].reader == filter {
-      return :reopened(wire)
-    }
-  }
-
-  waits_only_for_pipes = @patch.filters[filter].waits_only_for_pipes
-  :seen(@inspector.look(inspect.Subject { filter, pid, waits_only_for_pipes }))
-}
-
-// Takes the second look at each filter that had no excuse at the first.
-fn Runner.activities(self, firsts: [Look]) -> List<Activity> {
-  // A filter is blocked only if its wires didn't move, and `look_again` says so.
-  claim every filter, activity in result {
-    if activity is :blocked(_, _) { not @has_moved(filter) }
-  }
-
-  claim result.size == firsts.size
-  claim before Runner.look_again(_, filter, first) {
-    filter < firsts.size and firsts[filter] == first
-  }
-
-  claim every filter, activity in result {
-    activity is :moving or Runner.look_again(_, filter) returned activity
-  }
-
-  is_moving = @moving_filters(firsts.size)
-  var activities = List<Activity>()
-  for filter, first in firsts {
-    activities.push(if is_moving[filter] { :moving } else { @look_again(filter, first) })
-  }
-
-  activities
-}
-
-fn Runner.moving_filters(self, count: Size) -> List<Bool> {
-  claim result.size == count
-  claim every filter, is_moving in result { is_moving or not @has_moved(filter) }
-
-  var is_moving = List.filled_by(count, filter => @stirred.has(filter))
-  for wire in @board.wires {
-    if wire.is_open() and @stirred.has(wire.source) and wire.reader is some(reader) {
-      is_moving[reader] = true
-    }
-  }
-
-  is_moving
-}
-
-// Whether a filter's own signal has moved since the check began, or one that it reads.
-spec fn Runner.has_moved(self, filter: Size) -> Bool {
-  @stirred.has(filter) or any wire in @board.wires {
-    wire.is_open() and wire.reader == filter and @stirred.has(wire.source)
-  }
-}
-
-fn Runner.look_again(self, filter: Size, first: Look) -> Activity {
-  // A filter is blocked only if the second look finds it just as the first did.
-  claim if result is :blocked(_, _) {
-    last Runner.look(_, filter) returned second and second == first
-  }
-
-  claim if result is :blocked(reads, writes) {
-    match first {
-      :seen(sighting) =>
-        sighting.excuse is none and sighting.reads == reads and sighting.writes == writes
-      :reopened(wire) => reads == [wire] and not writes
-      :no_process => false
-    }
-  }
-
-  activity = first.activity()
-  if activity is :blocked(_, _) and @look(filter) == first { activity } else { :busy }
-}
-
-// A filter that's polling may only be waiting for someone to read its messages. It isn't, if
-// there's room for them and it still hasn't woken. That's slow to find out, so we ask only if the
-// verdict would otherwise be acted on.
-fn Runner.excuse_printers(self, edit firsts: [Look], activities: [Activity]) -> List<Activity> {
-  require firsts.size == activities.size
-  claim result.size == activities.size
-  claim every filter, activity in result { activity is :busy or activity == activities[filter] }
-  claim every filter, activity in result {
-    if activity is :blocked(_, _) and (old firsts)[filter].sighting()?.may_print == true {
-      (result == activities and stall.diagnose(_, activities) returned :waiting(_))
-        or (process.has_room_for_messages returned true
-          and Runner.look_again(_, filter) returned :blocked(_, _))
-    }
-  }
-
-  is_in_doubt = List.filled_by(activities.size, filter => {
-    activities[filter] is :blocked(_, _) and firsts[filter].sighting()?.may_print == true
-  })
-
-  var excused = copy activities
-  if not is_in_doubt.has(true) or stall.diagnose(@board, activities) is :waiting(_) {
-    return excused
-  }
-
-  has_room = process.has_room_for_messages()
-  for filter in 0..activities.size {
-    if not is_in_doubt[filter] { continue }
-    if not has_room and edit firsts[filter] is :seen(first) { first.excuse = :printing }
-    if not has_room or @look_again(filter, firsts[filter]) is not :blocked(_, _) {
-      excused[filter] = :busy
-    }
-  }
-
-  excused
 }
