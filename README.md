@@ -61,11 +61,11 @@ Whether a patch is stopped for its length is independent of timing only if its f
 ## Recordings
 `input NAME FILE` makes a signal from a WAV file. It can be read, primed or rendered like any other, and has to lead to the output. FILE is relative to the patch's folder, and is quoted as in a command. `--in NAME=FILE` is relative to the working folder, and takes the place of the line's file, which may then be left out.
 
-examples/take.patch is the echo above, with `input dry` as its source. To run it over a folder of takes:
+examples/take.patch is the echo above, with `input dry` as its source. To run it over a folder of recordings:
 
     mkdir -p echoed
-    for take in takes/*.wav; do
-      tmp/patchrun render examples/take.patch --in dry="$take" -o "echoed/${take##*/}" || break
+    for file in recordings/*.wav; do
+      tmp/patchrun render examples/take.patch --in dry="$file" -o "echoed/${file##*/}" || break
     done
 
 **Files.** A recording may have 8, 16, 24 or 32-bit integers or 32-bit floats, and a plain or an extensible header. Other chunks are skipped. If it's missing, isn't a regular file, is of another kind, has less audio than its header says or ends inside a frame, patchrun says so and exits with 1 before any filter starts. It does the same for two headers that give too little audio:

@@ -9,13 +9,13 @@ import ./demo { Demo }
 import ./explain
 import ./failure { Failure, mistake }
 import ./patch
-import ./recording
+import ./recording { Player, Recording }
+import ./render_file
 import ./runner { LengthLimit }
-import ./tape { Player, Tape }
 import ./wav
 
 // Nothing else can touch the old render. The claims there say when that may replace it.
-claim never uses files except [files.read, recording.save]
+claim never uses files except [files.read, render_file.save]
 
 // Connects audio filter commands into a patch, and renders it.
 type Patchrun =
@@ -23,11 +23,11 @@ type Patchrun =
   | filter(Demo)                     // run a demonstration filter, as @NAME in a patch does
 
 data Render {
-  out: cli.File,                  // where to save the render: a .wav file, or else bare samples
-  takes: List<(Text, cli.File)>,  // play this WAV file as the input NAME
-  first: Text?,                   // render only this much of the start, such as 5s, 250ms or 64f
-  buffer: Text = "64K",           // how much each connection holds at first
-  ceiling: Text = "256M",         // the most that all of them may hold together
+  out: cli.File,                   // where to save the render: a .wav file, or else bare samples
+  inputs: List<(Text, cli.File)>,  // play this WAV file as the input NAME
+  first: Text?,                    // render only this much of the start, such as 5s, 250ms or 64f
+  buffer: Text = "64K",            // how much each connection holds at first
+  ceiling: Text = "256M",          // the most that all of them may hold together
   // give up on a longer render or loop. With a loop, the default is 1h plus the longest recording
   max_length: Text?,
 }
@@ -36,7 +36,7 @@ Patchrun is cli.Cli
 
 Render is cli.Cli {
   out as "-o --out FILE"
-  takes as "--in NAME=FILE"
+  inputs as "--in NAME=FILE"
   first as "--first LENGTH"
   buffer as "--buffer SIZE"
   ceiling as "--ceiling SIZE"
@@ -86,9 +86,13 @@ fn parse_patch(file: cli.File, text: Str, recorded: [wav.Layout]) -> patch.Patch
 }
 
 // Returns the file of each input. A patch can run any program, so it's trusted to name any file.
-fn paths_of(inputs: [patch.Recording], folder: Str, takes: [(Text, cli.File)]) -> List<Path> {
+fn paths_of(
+  inputs: [patch.RecordingLine],
+  folder: Str,
+  overrides: [(Text, cli.File)],
+) -> List<Path> {
   var given = Map<Text, Path>()
-  for (name, file) in takes {
+  for (name, file) in overrides {
     if not inputs.any(input => input.name == name) {
       fail mistake("--in: no input is named {name}")
     }
@@ -108,7 +112,7 @@ fn paths_of(inputs: [patch.Recording], folder: Str, takes: [(Text, cli.File)]) -
 fn render(file: cli.File, request: Render) {
   // A render is shortened only by --first, to that length in the patch's format, and never to
   // nothing.
-  claim before recording.save(_, loaded, options, _) {
+  claim before render_file.save(_, loaded, options, _) {
     match request.first {
       some(length) =>
         options.first is some(bytes) and bytes > 0 and loaded.format.parse_length(length) == bytes
@@ -123,18 +127,18 @@ fn render(file: cli.File, request: Render) {
   out = request.out.path()
 
   // The patch names the recordings, and its lengths depend on their format, so it's parsed twice.
-  paths = paths_of(parse_patch(file, text, []).recordings, folder, request.takes)
+  paths = paths_of(parse_patch(file, text, []).recordings, folder, request.inputs)
   if paths.any(path => io.is_same_file(out, path)) { fail explain.out_is_a_recording() }
-  tapes = paths.map(path => Tape.open(path))
-  loaded = parse_patch(file, text, tapes.map(each => each.header.layout))
+  opened = paths.map(path => Recording.open(path))
+  loaded = parse_patch(file, text, opened.map(each => each.header.layout))
   var players = List<Player>()
-  for each in take tapes { players.push(Player(each, loaded.format)) }
+  for each in take opened { players.push(Player(each, loaded.format)) }
   limit = length_limit(request.max_length, loaded, players)
   first = request.first.map(length => parse_first(length, loaded.format))
   options = runner.Options { folder: "{folder}", capacity, ceiling, limit, first, players }
   if io.is_same_file(out, file.path()) { fail mistake("--out would overwrite the patch") }
   is_wav = request.out.text().lower_ascii().ends_with(".wav")
-  recording.save(out, loaded, options, is_wav)
+  render_file.save(out, loaded, options, is_wav)
 }
 
 // Runs a command, and reports its failure.

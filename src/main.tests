@@ -5,7 +5,7 @@ fn with_files(scene: fn()) {
   files = [
     ("good", "a = true\noutput a\n"),
     ("bad", "a = true\noutput b\n"),
-    ("takes", "input a gone.wav\ninput b\nc(a, b) = cat \{a} \{b}\noutput c\n"),
+    ("inputs", "input a gone.wav\ninput b\nc(a, b) = cat \{a} \{b}\noutput c\n"),
     ("slow", "rate 100\na = true\noutput a\n"),
     ("unheard", "dry = @pluck 100ms A3\nsoft(dry) = @gain 0.5\noutput dry\n"),
     ("a", "!!##$$"),
@@ -56,14 +56,15 @@ test "--first needs a length of at least one of the patch's frames" with scenari
 
 test "each input needs one file, which isn't the render's" with scenarios {
   with_files(() => {
-    expect run_command("render takes -o out")
+    expect run_command("render inputs -o out")
       == refusal("the input b has no file. Add: --in b=FILE")
-    expect run_command("render takes -o out --in b=x --in b=x") == refusal("--in b was given twice")
-    expect run_command("render takes -o out --in b=x --in c=x")
+    expect run_command("render inputs -o out --in b=x --in b=x")
+      == refusal("--in b was given twice")
+    expect run_command("render inputs -o out --in b=x --in c=x")
       == refusal("--in: no input is named c")
     expect run_command("render good -o out --in a=x") == refusal("--in: no input is named a")
-    expect run_command("render takes -o out --in {each("b", "b=", "=x")}").exit_code == 2
-    expect run_command("render takes -o out --in b=out")
+    expect run_command("render inputs -o out --in {each("b", "b=", "=x")}").exit_code == 2
+    expect run_command("render inputs -o out --in b=out")
       == refusal("--out would overwrite one of the render's recordings")
     expect read_file("out") == "old"
   })

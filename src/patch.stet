@@ -10,11 +10,11 @@ pub data Patch {
   format: Format,
   filters: List<Filter>,
   output: Size,
-  recordings: List<Recording> = [],
+  recordings: List<RecordingLine> = [],
 }
 
 // What an `input` line says.
-pub data Recording { name: Text, file: Text? }
+pub data RecordingLine { name: Text, file: Text? }
 
 pub data Filter {
   name: Text,
@@ -47,14 +47,17 @@ pub fn parse(text: Str, recorded: [wav.Layout] = []) -> Patch {
   lines = split_lines(text)
   signals = lines.filter(line => line.heading is not none) + lines.filter(line => line.is_input())
   names = number_signals(signals)
-  var filters = List<Filter>(), recordings = List<Recording>()
+  var filters = List<Filter>(), recordings = List<RecordingLine>()
   for line in signals {
     if line.heading is some(heading) {
       filters.push(parse_filter(line, heading, names))
     } else {
       filters.push(Filter { name: line.name(), words: [], inputs: [], recording: recordings.size })
       file = line.words.get(2)
-      recordings.push(Recording { name: line.name(), file: if file == "" { none } else { file } })
+      recordings.push(RecordingLine {
+        name: line.name(),
+        file: if file == "" { none } else { file },
+      })
     }
   }
 

@@ -1,111 +1,91 @@
-// Saves a render, as bare samples or as a WAV file.
-import file_changes
-import system
+// A recording that an input plays. It stays open, and each reader's audio is read from it as that's
+// needed.
+import file_details
+import io
+import system { FileTime }
+import tasks
+import unix
 import ./audio { Format }
-import ./explain
+import ./convert { Converter }
 import ./failure
-import ./inlet
-import ./patch { Patch }
-import ./process
-import ./runner
-import ./tape { Player }
+import ./wav
 
-const wav_header_bytes = 44
+// A program can put the modification time back, as `cp -p` does, but not the status time.
+data Stamp { size: Size, modified: FileTime, changed: FileTime }
 
-// The header's sizes have 32 bits, and the first counts all that comes after its own 8 bytes.
-const max_wav_bytes = 0xffff_ffff - (wav_header_bytes - 8)
-
-// The render goes to a hidden file, which takes the place of `out` only if `record` succeeds.
-pub fn save(out: Path, patch: Patch, options: runner.Options, is_wav: Bool) {
-  claim before file_changes.save_by_writer(path, _, _) { path == out }
-  claim before system.Disk.publish { record returned _ }
-  claim before system.Disk.publish {
-    after record returned _ { spare_recordings(out) returned _ }
-  }
-
-  claim before spare_recordings(_, players) { identical(players, options.players) }
-  claim before runner.render(_, given, _) { given.first == options.first }
-  claim if succeeds { record returned _ }
-  claim record.calls.size <= 1
-  claim never uses files except [files.read, file_changes.save_by_writer, record]
-
-  file_changes.save_by_writer(out, (edit draft) => {
-    record(edit draft, patch, options, is_wav)
-    spare_recordings(out, options.players)
-  })
+fn stamp_of(file: io.File) -> Stamp {
+  found = file_details.metadata_of(file)
+  Stamp { size: found.size, modified: found.modified, changed: found.changed }
 }
 
-// A recording may have been moved to `out` while it was being rendered.
-fn spare_recordings(out: Path, players: [Player]) {
-  claim if succeeds { Player.is_at.calls.size == players.size }
-  claim before Player.is_at(player, _) { identical(player, players[Player.is_at.calls.size]) }
-  claim every Player.is_at(_, path) returned is_there { path == out and (fails or not is_there) }
+pub type Recording { file: io.File, stamp: Stamp, pub readonly header: wav.Header }
 
-  for player in players {
-    if player.is_at(out) { fail explain.out_is_a_recording() }
+pub fn Recording.open(path: Path) -> Recording {
+  file = file_details.open_regular_file(path) catch io.Error { path: name, reason: :not_file, .. } {
+    fail failure.broken("{name}: it isn't a regular file")
   }
+
+  stamp = stamp_of(file)
+  header = wav.read_header(stamp.size, (at, count) => {
+    // A damaged file can seem to have millions of chunks.
+    if not tasks.yield_now() { fail failure.interrupted() }
+    read_unchanged(file, stamp, at, count)
+  }) catch wav.Flaw { message } {
+    fail failure.broken("{file.name}: {message}")
+  }
+
+  Recording { file, stamp, header }
 }
 
-fn record(edit draft: file_changes.Writer, patch: Patch, options: runner.Options, is_wav: Bool) {
+// A write sets a file's times before its bytes, so the test has to come after the read.
+fn read_unchanged(file: io.File, stamp: Stamp, at: Size, count: Size) -> List<u8> {
   claim if succeeds {
-    runner.render returned _
-      and runner.render.calls.size == 1
-      and file_changes.Writer.add never failed
+    last io.File.read_exact(_, from, size) returned some(bytes)
+      and from == at
+      and size == count
+      and bytes == result
   }
 
-  // Apart from the draft, it writes only the named pipes and their folder. A filter may do
-  // anything.
-  claim never uses files except [
-    files.read,
-    file_changes.Writer.add,
-    file_changes.Writer.rewrite,
-    file_changes.with_temp_folder_in,
-    inlet.Inlet.named,
-    inlet.Inlet.connect,
-    inlet.Inlet.let_opener_in,
-    process.FilterProcess.start,
-    process.has_room_for_messages,
-  ]
+  claim if succeeds {
+    after io.File.read_exact returned _ { stamp_of returned stamp }
+  }
 
-  if is_wav { draft.add(wav_header(patch.format, 0)) }
-  var size = 0
-  runner.render(patch, options, bytes => {
-    claim if succeeds {
-      file_changes.Writer.add(data: bytes) returned _ and file_changes.Writer.add.calls.size == 1
-    }
+  found = file.read_exact(at, count)
+  if stamp_of(file) == stamp and take found is some(bytes) { return bytes }
+  fail failure.broken("{file.name}: it was changed during the render")
+}
 
-    size += bytes.size
-    if options.limit is some(most) and size > most.bytes { fail explain.render_too_long(most.text) }
-    if is_wav and size > max_wav_bytes {
-      fail failure.broken("a WAV file can't hold more than 4 GiB. Render to a .raw file")
-    }
+// A recording in the patch's format.
+pub type Player { recording: Recording, converter: Converter }
 
-    draft.add(bytes)
+pub fn Player.new(take recording: Recording, format: Format) -> Player {
+  converter = Converter(recording.header, format) catch e {
+    fail failure.mistake("{recording.file.name}: {e.message}")
+  }
+
+  Player { recording, converter }
+}
+
+pub fn Player.size(self) -> Size { @converter.size() }
+
+// Whether `path` leads to the recording now, wherever that was when it was opened.
+pub fn Player.is_at(self, path: Path) -> Bool {
+  io.stat(path) is some(found) and found.is_same_file(@recording.file.stat())
+}
+
+// Returns the bytes that come at `position`: at least one, and at most `most`.
+pub fn Player.bytes_at(self, position: Size, most: Size) -> List<u8> {
+  claim never uses files except [read_unchanged]
+
+  // Nothing is read but the audio.
+  spec audio = @converter.source
+  claim before read_unchanged(_, stamp, at, count) {
+    stamp == @recording.stamp
+      and audio.start <= at
+      and at + count <= audio.start + audio.frames * audio.layout.frame_bytes()
+  }
+
+  @converter.bytes_at(position, most, (at, count) => {
+    read_unchanged(@recording.file, @recording.stamp, at, count)
   })
-
-  if not is_wav { return }
-  if size % patch.format.frame_bytes() != 0 {
-    fail failure.broken("the render ends in the middle of a frame, so it can't be a WAV file")
-  }
-
-  draft.rewrite(0, wav_header(patch.format, u32(size)))
 }
-
-fn wav_header(format: Format, size: u32) -> List<u8> {
-  var header = copy "RIFF".bytes
-  header.put_le32(size + (wav_header_bytes - 8))
-  header.extend("WAVEfmt ")
-  header.put_le32(16)  // the size of this chunk
-  header.put_le16(1)   // PCM
-  header.put_le16(u16(format.channels))
-  header.put_le32(u32(format.rate))
-  header.put_le32(u32(format.rate * format.frame_bytes()))
-  header.put_le16(u16(format.frame_bytes()))
-  header.put_le16(8 * audio.sample_bytes)
-  header.extend("data")
-  header.put_le32(size)
-  header
-}
-
-expect wav_header(Format { rate: 1_000_000, channels: 1024 }, max_wav_bytes).size
-  == wav_header_bytes

@@ -17,8 +17,8 @@ import ./notice
 import ./patch { Patch }
 import ./process { FilterProcess, Launch }
 import ./quiet_spell { QuietSpell }
+import ./recording { Player }
 import ./stall { Activity, DeadEnd }
-import ./tape { Player }
 
 pub data Options {
   // Where the filters run.

@@ -83,8 +83,8 @@ test "a header that says no audio is refused if there's audio after it" {
   expect flaw_in(simple(4096, 1, "") + chunk("LIST", "INFO")) == "none"
 }
 
-// The take is silence, so it needn't be held in memory.
-test "a take of any length is played whole, or else refused" (length: u32, is_finished: Bool) {
+// The recording is silence, so it needn't be held in memory.
+test "a recording of any length is played whole, or else refused" (length: u32, is_finished: Bool) {
   bytes = each(0, 1, 7, 8, Int(length), 0xffff_ffff) + (each(0..3) << 32)
   var start = riff([chunk("fmt ", plain(1, 8, 8000, 1))]) + "data".bytes
   start.put_le32(if is_finished { u32.wrap(bytes) } else { 0 })

@@ -27,12 +27,12 @@ for name in echo round; do
   for each in out.*; do cmp out "$each"; done
 done
 
-# An echo over a folder of takes, as in README.md. Each is three seconds, and keeps its format.
-mkdir takes echoed
-seq 200000 | head -c 864000 | wav 24 48000 2 > 'takes/first one.wav'
-seq 200000 | head -c 24000 | wav 8 8000 1 > takes/second.wav
-for take in takes/*.wav; do
-  "$PROGRAM" render "$(dirname "$0")/../examples/take.patch" --in dry="$take" -o "echoed/${take##*/}"
+# An echo over a folder of recordings, as in README.md. Each is three seconds, and keeps its format.
+mkdir recordings echoed
+seq 200000 | head -c 864000 | wav 24 48000 2 > 'recordings/first one.wav'
+seq 200000 | head -c 24000 | wav 8 8000 1 > recordings/second.wav
+for file in recordings/*.wav; do
+  "$PROGRAM" render "$(dirname "$0")/../examples/take.patch" --in dry="$file" -o "echoed/${file##*/}"
 done
 python3 - <<'END'
 import wave

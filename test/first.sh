@@ -27,14 +27,14 @@ holds '0 0'
 
 # The length is in the recording's format, and the header says what the file holds.
 seq -w 0 1023 | tr -d '\n' > frames
-wav 16 2048 2 < frames > take.wav
-printf 'input dry\nsame(dry) = @gain 1\noutput same\n' > take.patch
+wav 16 2048 2 < frames > voice.wav
+printf 'input dry\nsame(dry) = @gain 1\noutput same\n' > gain.patch
 printf 'input dry\noutput dry\n' > bare.patch
-for patch in take.patch bare.patch; do
-  "$PROGRAM" render $patch -o opening.wav --first 250ms --in dry=take.wav --buffer 101
+for patch in gain.patch bare.patch; do
+  "$PROGRAM" render $patch -o opening.wav --first 250ms --in dry=voice.wav --buffer 101
   head -c 2048 frames | wav 16 2048 2 | cmp - opening.wav
-  "$PROGRAM" render $patch -o opening.wav --first 1m --in dry=take.wav
-  cmp take.wav opening.wav
+  "$PROGRAM" render $patch -o opening.wav --first 1m --in dry=voice.wav
+  cmp voice.wav opening.wav
 done
 
 # A signal that ends sooner isn't padded.

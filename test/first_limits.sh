@@ -71,8 +71,8 @@ output b
 END
 printf 'y\ny\n' | cmp - out
 
-# The opening of the longest take, without converting the rest.
-wav_header 8 48000 1 4000000000 > take.wav
-truncate -s 4000000044 take.wav
-printf 'rate 44100\ninput take take.wav\nsame(take) = cat\noutput same\n' | render 0 --first 5s
+# The opening of the longest recording, without converting the rest.
+wav_header 8 48000 1 4000000000 > voice.wav
+truncate -s 4000000044 voice.wav
+printf 'rate 44100\ninput voice voice.wav\nsame(voice) = cat\noutput same\n' | render 0 --first 5s
 [ "$(wc -c < out)" = 441000 ] || die "the render should last five seconds"

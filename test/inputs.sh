@@ -18,8 +18,8 @@ render_song() {
 {
   printf 'RIFFR\0\0\0WAVEfmt \20\0\0\0\1\0\2\0\0\20\0\0\0`\0\0\6\0\30\0bext\3\0\0\0odd\0'
   printf 'data\22\0\0\0\0\1\0\177\2\0\302\200\1\0\302\277\177\177\177\0\0\0LIST\10\0\0\0INFOnote'
-} > 'song/first take.wav'
-for file in "'first take.wav'" '../song/first\ take.wav' "'$here/song/first take.wav'"; do
+} > 'song/first voice.wav'
+for file in "'first voice.wav'" '../song/first\ voice.wav' "'$here/song/first voice.wav'"; do
   render_song 0 <<END
 input voice $file
 prime voice 1ms
@@ -31,13 +31,13 @@ END
 done
 
 # --in is relative to the working folder, and the line's own file is ignored. These are floats.
-mkdir takes
+mkdir recordings
 {
   printf '\0\0\0?\0\0\0>\0\0\0@\0\0\0\0\0\0\0008\0\0\0\0\0\0\0008\0\0\0009'
   printf '\0\0\302\276\0\0\0\0\0\302\200\177\0\0\0?'
-} | wav float 2048 2 > takes/b=1.wav
+} | wav float 2048 2 > recordings/b=1.wav
 for file in gone.wav ../out ''; do
-  render_song 0 --in voice=takes/b=1.wav <<END
+  render_song 0 --in voice=recordings/b=1.wav <<END
 channels 1
 input voice $file
 check(voice) = sh -c 'echo \$PATCH_RATE \$PATCH_CHANNELS > format; cat'
@@ -60,36 +60,36 @@ renders "5120 2: 52: 1 2 3 4"
 
 # An input may be rendered, and may be empty.
 for audio in abcd ''; do
-  printf "$audio" | wav 16 8000 2 > take.wav
-  printf 'input take take.wav\noutput take\n' > plain
+  printf "$audio" | wav 16 8000 2 > voice.wav
+  printf 'input voice voice.wav\noutput voice\n' > plain
   "$PROGRAM" render plain -o out.wav
-  cmp out.wav take.wav
+  cmp out.wav voice.wav
 done
 
 # The readers are a whole recording apart, and the ceiling has no room for that.
 printf "rate 48000\nchannels 2\nnoise = sh -c 'seq 500000 | head -c 3000000'\noutput noise\n" > make
-"$PROGRAM" render make -o take.wav
+"$PROGRAM" render make -o voice.wav
 render 0 --ceiling 512K <<'END'
-input take take.wav
-twice(take) = cat {take} {take}
+input voice voice.wav
+twice(voice) = cat {voice} {voice}
 output twice
 END
 says_nothing
-md5sum < out | grep -q d9a6ab6c059dbeb1b61d37c8931b9081 || die "the take wasn't played twice"
+md5sum < out | grep -q d9a6ab6c059dbeb1b61d37c8931b9081 || die "the recording wasn't played twice"
 
 # Readers that go at once, in turn and at their own speeds get the same audio, with no room to grow.
 seq 9000 | head -c 30000 | wav 24 48000 2 > short.wav
-printf 'rate 44100\ninput take short.wav\nprime take 3f\noutput take\n' | render 0
+printf 'rate 44100\ninput voice short.wav\nprime voice 3f\noutput voice\n' | render 0
 mv out whole
 for buffer in 1 333 64K; do
   render 0 --buffer $buffer <<'END'
 rate 44100
-input take short.wav
-prime take 3f
-quick(take) = sh -c 'cat > quick'
-slow(take) = sh -c 'sleep 0.2; dd bs=7 status=none > slow'
-start(take) = sh -c 'head -c 5 > start'
-all(quick, slow, start, take) = cat {quick} {slow} {start} {take} {take}
+input voice short.wav
+prime voice 3f
+quick(voice) = sh -c 'cat > quick'
+slow(voice) = sh -c 'sleep 0.2; dd bs=7 status=none > slow'
+start(voice) = sh -c 'head -c 5 > start'
+all(quick, slow, start, voice) = cat {quick} {slow} {start} {voice} {voice}
 output all
 END
   says_nothing
@@ -101,15 +101,15 @@ done
 
 # A buffer further on still grows, and a loop that a recording feeds can still starve.
 render 0 <<'END'
-input take take.wav
-copy(take) = cat
+input voice voice.wav
+copy(voice) = cat
 twice(copy) = cat {copy} {copy}
 output twice
 END
 says "copy -> twice now holds"
 if grep -v "copy -> twice" log; then die "another buffer grew"; fi
 render 3 <<'END'
-input dry take.wav
+input dry voice.wav
 wet(dry, back) = @mix {dry} {back}
 back(wet) = @gain 0.5
 output wet
@@ -120,8 +120,8 @@ says "starved loop: wet -> back -> wet"
 refuses() {
   printf good > out
   render "$1" <<END
-input take $2
-start(take) = sh -c 'touch started; head -c 2'
+input voice $2
+start(voice) = sh -c 'touch started; head -c 2'
 output start
 ${4:-}
 END
@@ -145,5 +145,5 @@ refuses 1 /dev/zero "it isn't a regular file"
 refuses 1 whole "it isn't a WAV file"
 refuses 1 cut.wav "it has 30 bytes of audio, and its header says 40"
 refuses 1 ragged.wav "its audio ends inside a frame"
-refuses 2 take.wav "it has 2 channels, and the patch has 3" "channels 3"
-refuses 2 take.wav "its rate of 48000 and the patch's of 1499 are more than 32 times" "rate 1499"
+refuses 2 voice.wav "it has 2 channels, and the patch has 3" "channels 3"
+refuses 2 voice.wav "its rate of 48000 and the patch's of 1499 are more than 32 times" "rate 1499"

@@ -39,15 +39,15 @@ says "peek opened its input voice again"
 renders good
 
 # The right input is named, even if it's a recording.
-printf abcd | wav 16 8000 1 > take.wav
+printf abcd | wav 16 8000 1 > voice.wav
 render 1 <<'END'
-input take take.wav
+input voice voice.wav
 a = echo
-b(a, take) = sh -c 'cat $0 $1 $1' {a} {take}
+b(a, voice) = sh -c 'cat $0 $1 $1' {a} {voice}
 after(b) = cat
 output after
 END
-says "b opened its input take again"
+says "b opened its input voice again"
 
 # A render that doesn't need the rest of that filter's signal succeeds, whatever its buffers.
 seq 200000 > numbers

@@ -65,9 +65,9 @@ END
   [ -z "$(ls -A "$1")" ] || die "named pipes were left in $1"
 )
 
-mkdir "my takes"
-in_temp_folder "$here/my takes"
-ln -s "my takes" link
+mkdir "my songs"
+in_temp_folder "$here/my songs"
+ln -s "my songs" link
 in_temp_folder "$here/link"
 in_temp_folder pipes
 mkdir "it's;\$HOME"

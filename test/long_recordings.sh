@@ -3,11 +3,11 @@
 set -eu
 . "$(dirname "$0")/common.sh"
 
-# sparse ENCODING RATE CHANNELS BYTES: makes take.wav, which is mostly a hole.
+# sparse ENCODING RATE CHANNELS BYTES: makes voice.wav, which is mostly a hole.
 sparse() {
-  { wav_header "$@"; seq 100; } > take.wav
-  truncate -s $((44 + $4 - 4)) take.wav
-  printf last >> take.wav
+  { wav_header "$@"; seq 100; } > voice.wav
+  truncate -s $((44 + $4 - 4)) voice.wav
+  printf last >> voice.wav
 }
 
 # lean_render < PATCH: no process of the render takes 100 MB.
@@ -23,20 +23,20 @@ END
 }
 
 cat > twice <<'END'
-input take take.wav
-twice(take) = cat {take} {take}
+input voice voice.wav
+twice(voice) = cat {voice} {voice}
 sum(twice) = cksum
 output sum
 END
 sparse 16 48000 2 1073741824
 lean_render < twice
-{ tail -c +45 take.wav; tail -c +45 take.wav; } | cksum | cmp - out
+{ tail -c +45 voice.wav; tail -c +45 voice.wav; } | cksum | cmp - out
 
-# becomes BYTES LINE...: the take is that long in a patch with those lines.
+# becomes BYTES LINE...: the recording is that long in a patch with those lines.
 becomes() {
   bytes=$1
   shift
-  printf '%s\n' 'input take take.wav' 'count(take) = wc -c' 'output count' "$@" | lean_render
+  printf '%s\n' 'input voice voice.wav' 'count(voice) = wc -c' 'output count' "$@" | lean_render
   renders "$bytes"
 }
 
@@ -54,14 +54,14 @@ sparse 8 1500 1 3000
 becomes $((3000 * 32 * 2048)) 'rate 48000' 'channels 1024'
 
 # An interrupt is noticed while a recording is being converted, and while its header is searched.
-printf 'rate 1500\ninput take take.wav\noutput take\n' > patch
+printf 'rate 1500\ninput voice voice.wav\noutput voice\n' > patch
 sparse 8 48000 1 4000000000
 printf 'RIFF\0\0\0\0WAVE' > hollow.wav
 truncate -s 4000000000 hollow.wav
 printf good > out
-for take in take.wav hollow.wav; do
+for file in voice.wav hollow.wav; do
   status=0
-  timeout --preserve-status -k 10 2 "$PROGRAM" render patch -o out --in take=$take 2> log ||
+  timeout --preserve-status -k 10 2 "$PROGRAM" render patch -o out --in voice=$file 2> log ||
     status=$?
   [ $status = 143 ] || die "exit code $status after an interrupt"
   says interrupted

@@ -6,20 +6,20 @@ set -eu
 seq 500000 | head -c 3000000 > first
 seq 500000 | tr 1 7 | head -c 3000000 | wav 16 48000 2 > other.wav
 wav 16 48000 2 < first > original.wav
-cp original.wav take.wav
+cp original.wav voice.wav
 
 mkdir folder
-ln take.wav hard.wav
-ln -s take.wav soft.wav
+ln voice.wav hard.wav
+ln -s voice.wav soft.wav
 ln -s .. folder/up
-for input in take.wav soft.wav; do
+for input in voice.wav soft.wav; do
   printf 'input a other.wav\ninput b %s\nboth(a, b) = cat {a} {b}\noutput both\n' $input > patch
-  for out in ./take.wav "$here/take.wav" folder/../take.wav folder/up/take.wav hard.wav soft.wav; do
+  for out in ./voice.wav "$here/voice.wav" folder/../voice.wav folder/up/voice.wav hard.wav soft.wav; do
     status=0
     "$PROGRAM" render patch -o "$out" 2> log || status=$?
     [ $status = 2 ] || die "exit code $status for -o $out"
     says "--out would overwrite one of the render's recordings"
-    cmp take.wav original.wav
+    cmp voice.wav original.wav
     nothing_is_left
   done
 done
@@ -27,10 +27,10 @@ done
 # The recording becomes the output file after all of it has been read.
 for move in mv ln 'ln -s'; do
   rm -f out
-  cp original.wav take.wav
+  cp original.wav voice.wav
   render 2 <<END
-input take take.wav
-moved(take) = sh -c 'wc -c; $move take.wav out'
+input voice voice.wav
+moved(voice) = sh -c 'wc -c; $move voice.wav out'
 output moved
 END
   cmp out original.wav
@@ -38,33 +38,33 @@ done
 
 # between_readers EXIT_CODE COMMAND: runs it after one reader has had it all, and before the other.
 between_readers() {
-  rm -f out take.wav
-  cp original.wav take.wav
-  touch -r original.wav take.wav
+  rm -f out voice.wav
+  cp original.wav voice.wav
+  touch -r original.wav voice.wav
   printf good > out
   render "$1" <<END
-input take take.wav
-twice(take) = sh -c 'cat {take}; sleep 0.05; $2; cat {take}'
+input voice voice.wav
+twice(voice) = sh -c 'cat {voice}; sleep 0.05; $2; cat {voice}'
 output twice
 END
 }
 
 for change in \
-  'dd if=other.wav of=take.wav conv=notrunc status=none' \
-  'dd if=other.wav of=take.wav conv=notrunc status=none; touch -r original.wav take.wav' \
-  'truncate -s 1000000 take.wav' \
-  'cp other.wav new.wav; mv new.wav take.wav'; do
+  'dd if=other.wav of=voice.wav conv=notrunc status=none' \
+  'dd if=other.wav of=voice.wav conv=notrunc status=none; touch -r original.wav voice.wav' \
+  'truncate -s 1000000 voice.wav' \
+  'cp other.wav new.wav; mv new.wav voice.wav'; do
   between_readers 1 "$change"
-  says "take.wav: it was changed during the render"
+  says "voice.wav: it was changed during the render"
   renders good
 done
 
 # Reading it isn't a change, and nor is pointing a link at another file.
-between_readers 0 'cmp take.wav original.wav'
+between_readers 0 'cmp voice.wav original.wav'
 cat first first | cmp - out
 render 0 <<'END'
-input take soft.wav
-twice(take) = sh -c 'cat {take}; ln -sf other.wav soft.wav; cat {take}'
+input voice soft.wav
+twice(voice) = sh -c 'cat {voice}; ln -sf other.wav soft.wav; cat {voice}'
 output twice
 END
 cat first first | cmp - out

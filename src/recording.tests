@@ -5,8 +5,8 @@ import ./wav_files { simple }
 with Fs, Disk, FileInfo, FileControl = FakeDisk.new()
 
 fn player_of(file: [u8], format: Format = Format {}) -> Player {
-  io.save("take.wav", file)
-  Player(Tape.open("take.wav"), format)
+  io.save("voice.wav", file)
+  Player(Recording.open("voice.wav"), format)
 }
 
 test "a recording can be read from any position, in any order" {
@@ -16,25 +16,25 @@ test "a recording can be read from any position, in any order" {
 }
 
 test "a recording that can't be played is named" {
-  expect Tape.open("gone.wav") fails io.Error { path: "./gone.wav", reason: :missing, .. }
+  expect Recording.open("gone.wav") fails io.Error { path: "./gone.wav", reason: :missing, .. }
   expect player_of("text") fails Failure {
     kind: :broken,
-    message: "./take.wav: it isn't a WAV file",
+    message: "./voice.wav: it isn't a WAV file",
   }
 
   expect player_of(simple(44_100, 2, ""), Format { channels: 3 }) fails Failure {
     kind: :mistake,
-    message: "./take.wav: it has 2 channels, and the patch has 3",
+    message: "./voice.wav: it has 2 channels, and the patch has 3",
   }
 }
 
 test "nothing is played from a recording once it has been rewritten" {
   player = player_of(simple(44_100, 1, "abcdef"))
   _ = tasks.sleep(1s)
-  file = io.open_to_write("take.wav")
+  file = io.open_to_write("voice.wav")
   if each(true, false) { file.write_at(44, "x") } else { file.resize(each(46, 60)) }
   expect player.bytes_at(0, 6) fails Failure {
     kind: :broken,
-    message: "./take.wav: it was changed during the render",
+    message: "./voice.wav: it was changed during the render",
   }
 }
