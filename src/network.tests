@@ -242,7 +242,7 @@ fn run_on_board(
   var known: List<Activity>? = none
   simulation.drain()
   loop {
-    // This is src/recording's part.
+    // This is src/render_file's part.
     if simulation.render.size > longest {
       return Outcome { render: simulation.render[..longest], ending: :too_long(0) }
     }
@@ -279,7 +279,7 @@ fn run_on_board(
         if simulation.board.next_to_render(none).is_empty() { known = activities }
         simulation.drain()
       }
-      :close(wire, cause) => {
+      :drop(wire, cause) => {
         expect simulation.board.wires[wire].reader is some(reader)
           and not simulation.could_go_on(reader)
         simulation.board.drop(wire, cause)

@@ -59,7 +59,7 @@ fn Runner.note_empty_pipes(edit self, looks: [Look], now: MonotonicTime) {
   for filter, look in looks {
     // A filter that polls lists pipes that it may not be reading, so it has to have woken as well.
     if look is :seen(sighting) and @last_looks[filter] != look {
-      for wire in sighting.reads { @intakes[wire].note_empty(now) }
+      for wire in sighting.reads { @meters[wire].note_empty(now) }
     }
   }
 

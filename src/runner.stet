@@ -1,5 +1,5 @@
 // Starts a patch's filters, and carries the audio between them until the render is complete.
-part ending, observation, stalls
+part ending, observation, check
 
 import exec
 import io
@@ -9,9 +9,9 @@ import ./board { Board }
 import ./deadlock { is_unshared }
 import ./explain
 import ./failure
+import ./flow_meter { FlowMeter }
 import ./inlet { Inlet }
 import ./inspect { Inspector }
-import ./intake { Intake }
 import ./look { Look }
 import ./notice
 import ./patch { Patch }
@@ -56,7 +56,7 @@ type Runner {
   // There's one for each wire but the render's.
   inlets: List<Inlet> = [],
   // There's one for each wire.
-  intakes: List<Intake>,
+  meters: List<FlowMeter>,
   // What each filter was doing at the latest check.
   last_looks: List<Look>,
   chunk: List<u8> = [],
@@ -127,7 +127,7 @@ pub fn render<E>(patch: Patch, options: Options, emit: fn([u8]) fails E) {
     inspector: Inspector(),
     players: options.players,
     played: List.filled(patch.filters.size, 0),
-    intakes: List.filled(wires.wires.size, Intake()),
+    meters: List.filled(wires.wires.size, FlowMeter()),
     last_looks: List.filled(patch.filters.size, :no_process),
     is_due: List.filled(patch.filters.size, true),
   }
@@ -393,7 +393,7 @@ fn Runner.feed(edit self, wire: Size) -> Bool {
     :sent(0) => return false
     :sent(count) => {
       @board.deliver(wire, count)
-      @intakes[wire].note_written(count, Clock.monotonic())
+      @meters[wire].note_written(count, Clock.monotonic())
     }
     :closed => {
       @inlets[wire].abandon()

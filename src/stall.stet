@@ -25,7 +25,7 @@ pub type Verdict =
   | waiting(List<Size>)
   | grow(wire: Size)
   // This full wire's reader will never go on.
-  | close(wire: Size, cause: DeadEnd)
+  | drop(wire: Size, cause: DeadEnd)
   // Nor will the render.
   | stop(DeadEnd)
 
@@ -60,9 +60,9 @@ pub fn diagnose(board: Board, activities: [Activity]) -> Verdict {
     board.wires.get(at)?.reader is some(reader) and not is_hopeless(board, activities, :run(reader))
   }
 
-  // A wire grows or is closed only if it's full, its source has more to give, its reader is
+  // A wire grows or is dropped only if it's full, its source has more to give, its reader is
   // blocked, and the render is waiting for its signal.
-  claim if result is :grow(at) | :close(at, _) {
+  claim if result is :grow(at) | :drop(at, _) {
     at < board.wires.size
       and is_holding_back(board, at)
       and has_blocked_reader(board, activities, at)
@@ -70,10 +70,10 @@ pub fn diagnose(board: Board, activities: [Activity]) -> Verdict {
   }
 
   // So neither happens to a wire that has a recording to itself.
-  claim if result is :grow(at) | :close(at, _) { not is_unshared(board, board.wires[at].source) }
+  claim if result is :grow(at) | :drop(at, _) { not is_unshared(board, board.wires[at].source) }
 
-  // A wire is closed only if its reader can never go on, and no larger buffer would help.
-  claim if result is :close(at, cause) {
+  // A wire is dropped only if its reader can never go on, and no larger buffer would help.
+  claim if result is :drop(at, cause) {
     board.wires.get(at)?.reader is some(reader)
       and is_stopped_by(board, activities, :run(reader), cause)
   }
@@ -96,7 +96,7 @@ pub fn diagnose(board: Board, activities: [Activity]) -> Verdict {
     nothing_waits_behind(board, activities, output, at, hops)
   }
 
-  if not seen.is_dry(stuck, output) {
+  if not seen.cannot_flow(stuck, output) {
     return :waiting(seen.waited_for(:deliver(output), everyone).filter_map(goal => match goal {
       :run(filter) if not filters[filter].is_blocked() => filter
       else => none
@@ -109,11 +109,11 @@ pub fn diagnose(board: Board, activities: [Activity]) -> Verdict {
     invariant every done in blockers[..at] { not is_hopeless(board, activities, :run(done.reader)) }
 
     cause = seen.find_dead_end(stuck, :run(blocker.reader)) else continue
-    return :close(blocker.wire, cause)
+    return :drop(blocker.wire, cause)
   }
 
   lasting = seen.find_lasting(stuck)
-  if seen.is_dry(lasting, output) {
+  if seen.cannot_flow(lasting, output) {
     // These are the members of the deadlock, and they include those of any other.
     prove is_deadlock(board, activities, lasting)
 

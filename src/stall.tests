@@ -59,7 +59,7 @@ test "a starved loop is named, though the wire into it is full or its source is 
     == :stop(:starved([1, 2]))
 }
 
-test "a filter that waits for either of two signals is stuck only if both are dry" {
+test "a filter that waits for either of two signals is stuck only if neither can flow" {
   activities: List<Activity> = [:busy, :blocked([0, 1], false), reading(2)]
   expect diagnose(board_of(echo), activities) == :waiting([0])
 }
@@ -70,13 +70,13 @@ test "a starved loop that the render isn't waiting for stops nothing" {
   expect diagnose(board, [:busy, reading(0), reading(2)]) == :stop(:starved([1]))
 }
 
-test "a full wire is closed at once, and doesn't grow, if its reader is in a starved loop" {
+test "a full wire is dropped at once, and doesn't grow, if its reader is in a starved loop" {
   // The wires are 0: a -> b, 1: b -> b, 2: b -> slow, 3: a -> c, and 4: slow -> c.
   text = "a = x\nb(a, b) = x \{a}\nslow(b) = x\nc(a, slow) = x \{a}\noutput c"
   var board = board_of(text, filled: [0])
   board.deliver(3, 1)
   slow = each(Activity.busy, reading(2))
-  expect diagnose(board, [writing(), reading(1), slow, reading(3)]) == :close(0, :starved([1]))
+  expect diagnose(board, [writing(), reading(1), slow, reading(3)]) == :drop(0, :starved([1]))
 }
 
 test "a loop isn't starved while a full wire is holding back its audio" {
@@ -125,13 +125,13 @@ test "a signal that's cut off stops the render only once the render is waiting f
   expect diagnose(cut_ring(), [ring, writing(), reading(1), reading(3)]) == :stop(:too_long(0))
 }
 
-test "a full wire is closed, and doesn't grow, if its reader needs more of a cut-off signal" {
+test "a full wire is dropped, and doesn't grow, if its reader needs more of a cut-off signal" {
   var board = cut_ring()
-  expect diagnose(board, [:busy, writing(), reading(1), reading(4)]) == :close(2, :too_long(0))
+  expect diagnose(board, [:busy, writing(), reading(1), reading(4)]) == :drop(2, :too_long(0))
 
   // A filter that waits for either of two signals may get by without the one that's cut off.
   either = Activity.blocked([3, 4], false)
-  expect diagnose(board, [:busy, writing(), reading(1), either]) == :close(2, :too_long(0))
+  expect diagnose(board, [:busy, writing(), reading(1), either]) == :drop(2, :too_long(0))
   board.drop(2, :too_long(0))
   board.deliver(4, 1)
   expect diagnose(board, [:busy, :busy, reading(1), either]) == :waiting([1])

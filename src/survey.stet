@@ -157,7 +157,7 @@ fn blockers_of(board: Board, filter: Size) -> List<Blocker> {
 }
 
 // Whether no more of a filter's signal can come.
-pub fn Survey.is_dry(self, stuck: [Bool], filter: Size) -> Bool {
+pub fn Survey.cannot_flow(self, stuck: [Bool], filter: Size) -> Bool {
   require filter < @filters.size, stuck.size == @filters.size
   claim result == is_held_by(@board, @activities, stuck, filter)
 
@@ -175,8 +175,8 @@ fn Survey.cannot_wake(self, stuck: [Bool], filter: Size) -> Bool {
 
   waits = @filters[filter]
   waits.is_blocked()
-    and waits.needs.all(source => @is_dry(stuck, source))
-    and (not waits.is_writing or @is_dry(stuck, filter))
+    and waits.needs.all(source => @cannot_flow(stuck, source))
+    and (not waits.is_writing or @cannot_flow(stuck, filter))
 }
 
 pub spec fn is_subset(some_filters: [Bool], others: [Bool]) -> Bool {

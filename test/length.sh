@@ -89,7 +89,7 @@ prime ring 100f
 output last
 END
   printf '2000\n5000000\n' | cmp - out
-  if grep -F "long -> both" log; then die "that buffer should have been closed, and not grown"; fi
+  if grep -F "long -> both" log; then die "that buffer should have been dropped, and not grown"; fi
 done
 
 # A watchdog wakes the mix after its other input has been dropped, and it goes on to read that.

@@ -65,7 +65,7 @@ fn Runner.judge(edit self, edit activities: [Activity]) -> stall.Verdict {
   }
 
   claim before Board.drop(_, wire, cause) {
-    last stall.diagnose returned :close(chosen, found) and chosen == wire and found == cause
+    last stall.diagnose returned :drop(chosen, found) and chosen == wire and found == cause
   }
 
   claim if succeeds {
@@ -73,7 +73,7 @@ fn Runner.judge(edit self, edit activities: [Activity]) -> stall.Verdict {
       match verdict {
         :waiting(_) => true
         :grow(wire) => Board.grow(_, wire) returned true
-        :close(wire, _) => Board.drop(_, wire, _) called
+        :drop(wire, _) => Board.drop(_, wire, _) called
         :stop(_) => false
       }
     }
@@ -94,7 +94,7 @@ fn Runner.judge(edit self, edit activities: [Activity]) -> stall.Verdict {
 
       io.print_error("patchrun: {explain.growth(@patch, @board, wire)}")
     }
-    :close(wire, cause) => @board.drop(wire, cause)
+    :drop(wire, cause) => @board.drop(wire, cause)
     :stop(:too_long(signal)) => {
       limit = @limit else panic("only a limit cuts a signal off")
       fail explain.loop_too_long(@patch, signal, limit.text)
@@ -126,7 +126,7 @@ fn Runner.describe_wait(self, filter: Size, found: Observation) -> Text? {
     sighting: found.looks[filter].sighting(),
     has_slept: found.activities[filter] is :blocked(_, _),
     is_taking_in_audio: @board.inputs_of(filter)
-      .any(wire => @board.wires[wire].is_open() and @intakes[wire].is_flowing(now)),
+      .any(wire => @board.wires[wire].is_open() and @meters[wire].is_flowing(now)),
     has_no_room_to_print: found.printers.has(filter),
     has_only_pipes: @patch.filters[filter].waits_only_for_pipes,
   }

@@ -6,36 +6,36 @@ const pipe_bytes = 64 << 10
 // This spans a few checks, since one may well catch a filter between two reads.
 const time_still_flowing = 500ms
 
-pub type Intake {
+pub type FlowMeter {
   // The most that can still be in the pipe.
   unread: Size = 0,
   last_read: MonotonicTime? = none,
 }
 
-pub fn Intake.new() -> Intake { Intake {} }
+pub fn FlowMeter.new() -> FlowMeter { FlowMeter {} }
 
 // If the pipe has taken more than it can hold, some has been read.
-pub fn Intake.note_written(edit self, count: Size, now: MonotonicTime) {
+pub fn FlowMeter.note_written(edit self, count: Size, now: MonotonicTime) {
   if @unread + count > pipe_bytes { @last_read = now }
   @unread = min(@unread + count, pipe_bytes)
 }
 
 // The filter is waiting for this pipe, so it has read all that was there.
-pub fn Intake.note_empty(edit self, now: MonotonicTime) {
+pub fn FlowMeter.note_empty(edit self, now: MonotonicTime) {
   if @unread > 0 { @last_read = now }
   @unread = 0
 }
 
-pub fn Intake.is_flowing(self, now: MonotonicTime) -> Bool {
+pub fn FlowMeter.is_flowing(self, now: MonotonicTime) -> Bool {
   @last_read is some(then) and now - then < time_still_flowing
 }
 
 test "audio counts as taken in only once it must have left the pipe, and not for long" {
-  var intake = Intake()
+  var meter = FlowMeter()
   now = Clock.monotonic()
-  intake.note_empty(now)
-  intake.note_written(pipe_bytes, now)
-  expect not intake.is_flowing(now)
-  if each(true, false) { intake.note_written(1, now) } else { intake.note_empty(now) }
-  expect intake.is_flowing(now) and not intake.is_flowing(now + 1s)
+  meter.note_empty(now)
+  meter.note_written(pipe_bytes, now)
+  expect not meter.is_flowing(now)
+  if each(true, false) { meter.note_written(1, now) } else { meter.note_empty(now) }
+  expect meter.is_flowing(now) and not meter.is_flowing(now + 1s)
 }
