@@ -317,10 +317,25 @@ fn room_for(wires: [Wire], source: Size) -> Size? {
 // How many bytes to take from a filter now. A filter that nobody listens to is left to block.
 pub fn Board.appetite(self, source: Size) -> Size {
   signal = @signals[source]
-  if signal.has_ended or signal.is_cut_off or not signal.held.is_empty() { return 0 }
+  if not signal.can_pass_more() { return 0 }
   room = room_for(@wires, source) else return 0
   max(min(min(room, signal.allowance else room), chunk_bytes), 1)
 }
+
+// For each signal, whether there's any appetite for it. This goes through the wires only once.
+pub fn Board.wanted_signals(self) -> List<Bool> {
+  claim result.size == @signals.size
+  claim every source, is_wanted in result { is_wanted == (@appetite(source) > 0) }
+
+  var is_wanted = List.filled(@signals.size, false)
+  for wire in @wires {
+    if wire.is_open() and @signals[wire.source].can_pass_more() { is_wanted[wire.source] = true }
+  }
+
+  is_wanted
+}
+
+fn Signal.can_pass_more(self) -> Bool { not @has_ended and not @is_cut_off and @held.is_empty() }
 
 // Passes on what a filter has written, or cuts its signal off if that's more than it's allowed.
 pub fn Board.receive(edit self, source: Size, bytes: [u8]) {

@@ -1,5 +1,5 @@
 // Starts a patch's filters, and carries the audio between them until the render is complete.
-part ending, observation, check
+part check, ending, observation
 
 import exec
 import io
@@ -480,8 +480,9 @@ fn pass_on<E>(bytes: [u8], emit: fn([u8]) fails E) { emit(bytes) }
 // Waits until a signal may be due, or for `limit`.
 fn Runner.wait(edit self, limit: Duration) {
   var events = List<exec.Awaited>(), signals = List<Size>()
+  is_wanted = @board.wanted_signals()
   for filter, each in @processes {
-    each.add_events(@board.appetite(filter) > 0, edit events)
+    each.add_events(is_wanted[filter], edit events)
     signals.grow_to(events.size, filter)
   }
 
