@@ -1,10 +1,16 @@
 # Helpers for the scripts in this folder. Each script runs in an empty folder.
-here=$(pwd -P)
-mkdir pipes
-export TMPDIR="$here/pipes"
+tests=$(dirname "$0")
 
-# Every process that a render starts inherits this, so that strays can be found.
-mark="PATCHRUN_TEST=$here"
+# Makes the working folder the one whose renders `nothing_is_left` is about.
+use_this_folder() {
+  here=$(pwd -P)
+  mkdir pipes
+  export TMPDIR="$here/pipes"
+
+  # Every process that a render starts inherits this, so that strays can be found.
+  mark="PATCHRUN_TEST=$here"
+}
+use_this_folder
 
 die() {
   echo "FAILED: $*"
@@ -12,14 +18,45 @@ die() {
   exit 1
 }
 
-# render EXIT_CODE [OPTION...] < PATCH: renders to ./out, with the messages in ./log.
+# A script may change these. `capture` names a function that runs a command, leaves its messages in
+# ./log and returns its exit code.
+time_limit=100
+capture=to_log
+to_log() { "$@" 2> log; }
+
+# try_render FILE [OPTION...]: renders that patch to ./out, and puts the exit code in $status.
+try_render() {
+  status=0
+  $capture timeout $time_limit env "$mark" "$PROGRAM" render "$@" -o out || status=$?
+  nothing_is_left
+}
+
+# render_file EXIT_CODE FILE [OPTION...]
+render_file() {
+  expected=$1
+  shift
+  try_render "$@"
+  [ "$status" = "$expected" ] || die "exit code $status, and not $expected, for: $(cat "$1")"
+}
+
+# render EXIT_CODE [OPTION...] < PATCH
 render() {
   expected=$1
   shift
   cat > patch
-  status=0
-  timeout 100 env "$mark" "$PROGRAM" render patch -o out "$@" 2> log || status=$?
-  [ "$status" = "$expected" ] || die "exit code $status, and not $expected, for: $(cat patch)"
+  render_file "$expected" patch "$@"
+}
+
+# render_until MESSAGE [OPTION...] < PATCH: interrupts the render once it has said that.
+render_until() {
+  awaited=$1
+  shift
+  cat > patch
+  : > log
+  env "$mark" "$PROGRAM" render patch -o out "$@" 2> log &
+  wait_for grep -qF -- "$awaited" log
+  kill $!
+  wait $! || true
   nothing_is_left
 }
 
@@ -45,7 +82,7 @@ wait_for() {
 }
 
 # wav_header ENCODING RATE CHANNELS BYTES
-wav_header() { python3 "$(dirname "$0")/wav.py" "$@"; }
+wav_header() { python3 "$tests/wav.py" "$@"; }
 
 # wav ENCODING RATE CHANNELS < AUDIO: prints a WAV file.
 wav() {
@@ -54,8 +91,11 @@ wav() {
   cat audio
 }
 
-# holds SAMPLES: the render has these samples.
-holds() { [ "$(od -An -v -td2 out | xargs)" = "$1" ] || die "rendered $(od -An -td2 out | head)"; }
+# samples NUMBER...: prints them as audio.
+samples() { perl -e 'print pack "s<*", @ARGV' -- "$@"; }
+
+# holds NUMBER...: the render is just these samples.
+holds() { samples "$@" | cmp - out || die "rendered $(od -An -td2 out | head), and not $*"; }
 
 # cost [OPTION...] < PATCH: renders it, and prints the milliseconds of processor time that it took.
 # Unlike the time on the clock, that hardly depends on what else the machine is doing.

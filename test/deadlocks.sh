@@ -155,11 +155,8 @@ printf good > out
 # A filter with a timer is never blamed, unless the patch says that the timer doesn't matter.
 ticking="python3 -c 'import os, threading, time; threading.Thread(target=time.sleep, args=[600], daemon=True).start(); os.read(0, 1)'"
 printf 'loop(loop) = %s\noutput loop\n' "$ticking" > ticking
-env "$mark" "$PROGRAM" render ticking -o out 2> log &
-wait_for grep -q "add: only-pipes loop" log
+render_until "add: only-pipes loop" < ticking
 says "still waiting for loop, which is waiting for a timer"
-kill $!
-wait $! || true
 echo "only-pipes loop" >> ticking
 render 3 < ticking
 
@@ -173,10 +170,7 @@ renders good
 
 # Nor is one that's opening a named pipe from outside the patch, though its input has ended.
 printf 'a = true\nb(a) = sh -c %s {a}\noutput b\n' "'exec < \$0; cat; cat outside'" > opening
-env "$mark" "$PROGRAM" render opening -o out 2> log &
-wait_for grep -q "still waiting for b, which is waiting to open a named pipe" log
-kill $!
-wait $! || true
+render_until "still waiting for b, which is waiting to open a named pipe" < opening
 
 render 4 --ceiling 3M <<'END'
 a = yes

@@ -2,21 +2,12 @@
 # The patches in examples/, and the largest patches.
 set -eu
 . "$(dirname "$0")/common.sh"
-
-# example EXIT_CODE NAME [OPTION...]: runs it where it is, which isn't in a temporary folder.
-example() {
-  expected=$1
-  file="$(dirname "$0")/../examples/$2.patch"
-  shift 2
-  status=0
-  env "$mark" "$PROGRAM" render "$file" -o out "$@" 2> log || status=$?
-  [ "$status" = "$expected" ] || die "exit code $status, and not $expected, for $file"
-  nothing_is_left
-}
+examples="$tests/../examples"
 
 # All these renders run at once, so that each has different timing.
 for name in echo round; do
-  example 0 $name --buffer 8M
+  file="$examples/$name.patch"
+  render_file 0 "$file" --buffer 8M
   says_nothing
   jobs=
   for buffer in 33 1K 5001 64K; do
@@ -32,7 +23,7 @@ mkdir recordings echoed
 seq 200000 | head -c 864000 | wav 24 48000 2 > 'recordings/first one.wav'
 seq 200000 | head -c 24000 | wav 8 8000 1 > recordings/second.wav
 for file in recordings/*.wav; do
-  "$PROGRAM" render "$(dirname "$0")/../examples/take.patch" --in dry="$file" -o "echoed/${file##*/}"
+  "$PROGRAM" render "$examples/take.patch" --in dry="$file" -o "echoed/${file##*/}"
 done
 python3 - <<'END'
 import wave
@@ -42,11 +33,11 @@ for name, rate, channels in ("first one", 48000, 2), ("second", 8000, 1):
     assert 3.5 < echo.getnframes() / rate < 8, echo.getnframes() / rate
 END
 
-example 0 round
+render_file 0 "$examples/round.patch"
 says "deadlock on a full buffer, so tune -> late now holds"
-example 3 starved
+render_file 3 "$examples/starved.patch"
 says "starved loop: wet -> back -> wet"
-example 4 runaway
+render_file 4 "$examples/runaway.patch"
 says "reached the ceiling of 256.0 MiB, and endless -> twice is still full"
 
 # A hundred filters in a row, with a deadlock at the far end.

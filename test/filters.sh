@@ -3,9 +3,6 @@
 set -eu
 . "$(dirname "$0")/common.sh"
 
-samples() { perl -e 'print pack "s<*", @ARGV' -- "$@"; }
-has_samples() { samples "$@" | cmp - out || die "rendered $(od -An -td2 out), and not $*"; }
-
 samples 100 -100 30000 > short
 render 0 <<'END'
 a = cat short
@@ -14,7 +11,7 @@ inverted(late) = @gain -0.5
 both(a, inverted) = @mix {a} {inverted} {a}
 output both
 END
-has_samples 200 -200 32767 50 -15000
+holds 200 -200 32767 50 -15000
 
 render 0 <<'END'
 rate 1000
@@ -125,7 +122,7 @@ END
 
 for buffer in 1 64K; do
   echoes 0 $buffer "@tail {dry} {wet} --hold 3f" 0.5
-  has_samples 1000 0 500 0 250 0 125 0 62 0 31 0 15 0 7 0 3 0 1 0 0 0 0 0 0 0 0 0 64 0 32 0 16 0 8 0
+  holds 1000 0 500 0 250 0 125 0 62 0 31 0 15 0 7 0 3 0 1 0 0 0 0 0 0 0 0 0 64 0 32 0 16 0 8 0
 done
 
 # A loop that gets louder is faded out, and one that nothing ends is given up.

@@ -23,7 +23,7 @@ done
 
 # The render may be nothing but priming.
 printf 'late = printf ab\nprime late 1s\noutput late\n' | render 0 --first 2f
-holds '0 0'
+holds 0 0
 
 # The length is in the recording's format, and the header says what the file holds.
 seq -w 0 1023 | tr -d '\n' > frames

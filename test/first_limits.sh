@@ -2,7 +2,7 @@
 # How --first goes with the rest: whole renders, the longest length, the ceiling and failures.
 set -eu
 . "$(dirname "$0")/common.sh"
-examples="$(dirname "$0")/../examples"
+examples="$tests/../examples"
 
 # It's the whole render's start, through a loop and through a deadlock that needs growth.
 for name in echo round; do

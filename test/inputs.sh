@@ -3,16 +3,8 @@
 set -eu
 . "$(dirname "$0")/common.sh"
 
-# render_song EXIT_CODE [OPTION...] < PATCH: the patch is in another folder.
+# These patches are in another folder.
 mkdir song
-render_song() {
-  expected=$1
-  shift
-  cat > song/patch
-  status=0
-  "$PROGRAM" render song/patch -o out "$@" 2> log || status=$?
-  [ "$status" = "$expected" ] || die "exit code $status, and not $expected, for: $(cat song/patch)"
-}
 
 # 24-bit stereo, with other chunks before and after it.
 {
@@ -20,13 +12,14 @@ render_song() {
   printf 'data\22\0\0\0\0\1\0\177\2\0\302\200\1\0\302\277\177\177\177\0\0\0LIST\10\0\0\0INFOnote'
 } > 'song/first voice.wav'
 for file in "'first voice.wav'" '../song/first\ voice.wav' "'$here/song/first voice.wav'"; do
-  render_song 0 <<END
+  cat > song/patch <<END
 input voice $file
 prime voice 1ms
 check(voice) = sh -c 'echo \$PATCH_RATE \$PATCH_CHANNELS > format; cat'
 output check
 END
-  holds "0 0 0 0 0 0 0 0 1 2 385 -16446 32639 0"
+  render_file 0 song/patch
+  holds 0 0 0 0 0 0 0 0 1 2 385 -16446 32639 0
   [ "$(cat song/format)" = "4096 2" ] || die "the format was $(cat song/format)"
 done
 
@@ -37,13 +30,14 @@ mkdir recordings
   printf '\0\0\302\276\0\0\0\0\0\302\200\177\0\0\0?'
 } | wav float 2048 2 > recordings/b=1.wav
 for file in gone.wav ../out ''; do
-  render_song 0 --in voice=recordings/b=1.wav <<END
+  cat > song/patch <<END
 channels 1
 input voice $file
 check(voice) = sh -c 'echo \$PATCH_RATE \$PATCH_CHANNELS > format; cat'
 output check
 END
-  holds "10240 32767 1 3 -6208 8192"
+  render_file 0 song/patch --in voice=recordings/b=1.wav
+  holds 10240 32767 1 3 -6208 8192
   [ "$(cat song/format)" = "2048 1" ] || die "the format was $(cat song/format)"
 done
 

@@ -126,10 +126,7 @@ ring(ring) = perl -e 'syswrite STDOUT, "ab" and select undef, undef, undef, 0.01
 level(ring) = python3 -c '$ticking; all(iter(lambda: os.read(0, 4096), b""))'
 output level
 END
-env "$mark" "$PROGRAM" render given -o out --max-length 700f 2> log &
-wait_for grep -qs "add: only-pipes level" log
-kill $!
-wait $! || true
+render_until "add: only-pipes level" --max-length 700f < given
 [ "$(grep "still waiting" log)" = "patchrun: still waiting for level, which is taking in audio
 patchrun: still waiting for level, which is waiting for a timer" ] || die "expected two notices"
 echo "only-pipes level" >> given

@@ -11,15 +11,16 @@ for _ in range(100):
     os.write(1, os.read(0, 2))
 END
 
-# paged EXIT_CODE < PATCH
-paged() {
-  cat > patch
+# The pager reads nothing for $pause seconds.
+capture=to_pager
+to_pager() {
   echo 0 > status
-  { timeout 100 "$PROGRAM" render patch -o out 2>&1 || echo $? > status; } | (sleep 2; cat > log)
-  [ "$(cat status)" = "$1" ] || die "exit code $(cat status), and not $1, for: $(cat patch)"
+  { "$@" 2>&1 || echo $? > status; } | (sleep $pause; cat > log)
+  return "$(cat status)"
 }
 
-paged 0 <<'END'
+pause=2
+render 0 <<'END'
 a(a) = python3 log.py
 prime a 100ms
 output a
@@ -27,7 +28,7 @@ END
 head -c 9020 /dev/zero | cmp - out
 [ "$(wc -c < log)" = 100000 ] || die "expected just the filter's messages"
 
-paged 3 <<'END'
+render 3 <<'END'
 ring(ring) = perl -e '$in = "\1"; select $in, undef, undef, undef; sysread STDIN, $_, 2; print'
 output ring
 END
@@ -35,10 +36,11 @@ says "starved loop: ring -> ring"
 
 # This one fills the pipe and then starves. The runner's notice has to wait for the pager too, and
 # that mustn't put off its next look.
-cat > patch <<'END'
+pause=12
+time_limit=20
+render 3 <<'END'
 ring(ring) = perl -e 'syswrite STDERR, "x" x 65536; $in = "\1"; select $in, undef, undef, undef'
 output ring
 END
-{ timeout 20 "$PROGRAM" render patch -o out 2>&1 || echo $? > status; } | (sleep 12; tr -d x > log)
 says "still waiting for ring, which may be waiting for its messages to be read"
 says "starved loop: ring -> ring"

@@ -15,23 +15,23 @@ alongside() {
     cd "$*"
     . "$helpers"
     place=$2
+    capture=to_slow_reader
     "$@"
   ) &
   jobs="$jobs $!"
 }
 
-# read_slowly EXIT_CODE < PATCH
-read_slowly() {
-  cat > patch
-  status=0
-  python3 ../printer.py "$place" timeout 100 "$PROGRAM" render patch -o out > all || status=$?
+# The messages go to a $place, which is slow to read them.
+to_slow_reader() {
+  code=0
+  python3 ../printer.py "$place" "$@" > all || code=$?
   grep -v '^x*.\?$' all > log || true
-  [ $status = "$1" ] || die "exit code $status, and not $1, with a $place, for: $(cat patch)"
+  return $code
 }
 
 # prints PLACE HOW [only-pipes]: the filter is on an empty loop.
 prints() {
-  read_slowly 0 <<END
+  render 0 <<END
 loop(loop) = python3 ../printer.py filter $2
 ${3:+only-pipes loop}
 output loop
@@ -41,7 +41,7 @@ END
 
 # Here it holds up a signal that it would seem to be waiting for.
 holds_up() {
-  read_slowly 0 <<END
+  render 0 <<END
 a = cat ../numbers
 count(a) = wc -l
 late(a, count) = sh -c 'python3 ../printer.py filter $2; cat {a} > /dev/null; cat'
@@ -53,7 +53,7 @@ END
 }
 
 starves() {
-  read_slowly 3 <<END
+  render 3 <<END
 loop(loop) = sh -c 'python3 ../printer.py filter plain > /dev/null; python3 ../waiter.py read $2 main'
 output loop
 END
@@ -61,7 +61,7 @@ END
 }
 
 grows() {
-  read_slowly 0 <<END
+  render 0 <<END
 a = cat ../numbers
 late(a) = python3 ../waiter.py write $2 main
 both(a, late) = cat {a} {late}

@@ -16,14 +16,13 @@ b(a) = python3 -S ../reopener.py $* {a}
 output b
 END
   printf good > out
-  status=0
-  timeout 30 env "$mark" "$PROGRAM" render patch -o out 2> log || status=$?
+  time_limit=30
+  try_render patch
   case $status in
     0) head -c "$size" ../numbers | cmp - out || die "a false end, for: $(cat patch)" ;;
     1) says "b opened its input a again"; renders good ;;
     *) die "exit code $status, for: $(cat patch)" ;;
   esac
-  nothing_is_left
 }
 
 # The signal is empty, fits in the pipe or doesn't. It's opened again before, during or after that.

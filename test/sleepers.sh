@@ -2,7 +2,7 @@
 # A filter isn't starved while a program outside the patch could get it going, however it would.
 set -eu
 . "$(dirname "$0")/common.sh"
-cp "$(dirname "$0")/sleeper.py" .
+cp "$tests/sleeper.py" .
 mkfifo fifo
 failed=0
 

@@ -77,7 +77,7 @@ in_temp_folder "$here/it's;\$HOME"
 mkdir folder
 printf here > folder/file
 printf 'a = cat file\noutput a\n' > folder/patch
-"$PROGRAM" render folder/patch -o out
+render_file 0 folder/patch
 renders here
 
 # A .wav file has the same samples, and a header that another program can read.
