@@ -18,7 +18,7 @@ branch(a) = sh -c 'head -c $early numbers; cat {a} > /dev/null; cat {a}'
 last(a, branch) = sh -c '$pause; $closing; cat {a}'
 output last
 END
-        cmp out numbers
+        cmp out numbers || die "the render is wrong"
         says_nothing
       ) || failed=1
     done

@@ -81,6 +81,51 @@ wait_for() {
   die "still not true: $*"
 }
 
+# alongside COMMAND...: runs it in the background, in a new folder inside this one.
+jobs=
+job_count=0
+alongside() {
+  job_count=$((job_count + 1))
+  mkdir "job$job_count"
+  (
+    cd "job$job_count"
+    use_this_folder
+    job_words=$*
+    trap '[ $? = 0 ] || echo "That was in: $job_words"' EXIT
+    "$@"
+  ) &
+  jobs="$jobs $!"
+}
+
+# Waits for all that `alongside` has started, and then ends the script if any of it failed.
+wait_for_jobs() {
+  has_failed=
+  for each in $jobs; do wait "$each" || has_failed=yes; done
+  jobs=
+  [ -z "$has_failed" ] || exit 1
+}
+
+# starves COMMAND: it's the only filter of a loop that isn't primed, and the loop is named.
+starves() {
+  render 3 <<END
+loop(loop) = $1
+output loop
+END
+  says "starved loop: loop -> loop"
+}
+
+# grows COMMAND: it writes ../numbers before it reads its input, so a buffer has to grow.
+grows() {
+  render 0 <<END
+a = cat ../numbers
+late(a) = $1
+both(a, late) = cat {a} {late}
+output both
+END
+  says "now holds"
+  cat ../numbers ../numbers | cmp - out
+}
+
 # wav_header ENCODING RATE CHANNELS BYTES
 wav_header() { python3 "$tests/wav.py" "$@"; }
 

@@ -2,34 +2,19 @@
 # A filter that has failed fails the render, though the render had all that it needed from it. It
 # makes no difference how it failed, when, or what it left running.
 set -eu
-helpers="$(dirname "$0")/common.sh"
-count=0
-jobs=
-failed=0
+. "$(dirname "$0")/common.sh"
 
 # fails JOB ENDING READER MESSAGE: each takes a second, so they run side by side.
 fails() {
-  count=$((count + 1))
-  mkdir $count
-  (
-    cd $count
-    . "$helpers"
-    printf good > out
-    render 1 <<END
+  printf good > out
+  render 1 <<END
 idle(idle) = cat
 a(idle) = sh -c 'printf abc; $1 touch ending; $2' {idle}
 b(a) = sh -c 'until [ -e ending ]; do sleep 0.01; done; $3'
 output b
 END
-    says "$4"
-    renders good
-  ) &
-  jobs="$jobs $!"
-}
-
-wait_for_jobs() {
-  for each in $jobs; do wait "$each" || failed=1; done
-  jobs=
+  says "$4"
+  renders good
 }
 
 for job in '' 'sleep 600 &' 'yes &' 'cat $0 &' '(setsid yes &);' 'sleep 0.2 &'; do
@@ -37,15 +22,13 @@ for job in '' 'sleep 600 &' 'yes &' 'cat $0 &' '(setsid yes &);' 'sleep 0.2 &'; 
   for timing in '0 0.3' '0 0' '0.1 0'; do
     pause="sleep ${timing% *}"
     reader="sleep ${timing#* }; head -c 3"
-    fails "$job" "$pause; exit 5" "$reader" "a failed with exit code 5"
-    fails "$job" "$pause; kill -9 \$\$" "$reader" "a was killed by SIGKILL"
+    alongside fails "$job" "$pause; exit 5" "$reader" "a failed with exit code 5"
+    alongside fails "$job" "$pause; kill -9 \$\$" "$reader" "a was killed by SIGKILL"
   done
   wait_for_jobs
 done
 
 for job in 'sleep 600 &' 'yes &'; do
-  fails "$job" "exit 0" "sleep 0.3; head -c 3" "a exited, but left processes running"
+  alongside fails "$job" "exit 0" "sleep 0.3; head -c 3" "a exited, but left processes running"
 done
-
 wait_for_jobs
-exit $failed

@@ -1,22 +1,19 @@
 #!/bin/sh
 # The notice of a long wait says only what's true of the filter that it names.
 set -eu
-helpers="$(dirname "$0")/common.sh"
-jobs=
+. "$(dirname "$0")/common.sh"
 
 # notice NAME PATTERN < PATCH: the patch has to give a notice, and every line of its messages has to
-# match the pattern. Each takes over five seconds, so they run side by side in folders of their own.
+# match the pattern. Each takes over five seconds, so they run side by side.
 notice() {
-  mkdir "$1"
-  cat > "$1/given"
-  (
-    cd "$1"
-    . "$helpers"
-    render 0 < given
-    says "still waiting for"
-    if grep -qvxE "(patchrun: still waiting for )?($2)" log; then die "$1 should only say: $2"; fi
-  ) &
-  jobs="$jobs $!"
+  cat > "$1.patch"
+  alongside says_only "$@"
+}
+
+says_only() {
+  render 0 < "../$1.patch"
+  says "still waiting for"
+  if grep -qvxE "(patchrun: still waiting for )?($2)" log; then die "$1 should only say: $2"; fi
 }
 
 flowing="level, which is taking in audio|voice, which is running"
@@ -118,9 +115,6 @@ END
 
 # A slow loop runs out only after the first notice. The last filter's timer leaves it in doubt
 # whether that needs any more, so the render waits, and has to say why.
-mkdir doubt
-cd doubt
-. "$helpers"
 cat > given <<END
 ring(ring) = perl -e 'syswrite STDOUT, "ab" and select undef, undef, undef, 0.01 for 1..1000'
 level(ring) = python3 -c '$ticking; all(iter(lambda: os.read(0, 4096), b""))'
@@ -133,6 +127,4 @@ echo "only-pipes level" >> given
 render 4 --max-length 10f < given
 says "ring is longer than 10f"
 
-failed=0
-for job in $jobs; do wait "$job" || failed=1; done
-exit $failed
+wait_for_jobs
