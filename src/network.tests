@@ -30,6 +30,13 @@ fn program_of(design: Design, count: Size) -> Program {
   Program { sources, steps }
 }
 
+// Returns the programs and the priming of a network, which has at least one of the designs.
+fn network_of(designs: [Design], count: u8, most_silence: Size) -> (List<Program>, List<Size>) {
+  used = designs[..1 + Int(count) % designs.size]
+  silences: List<Size> = used.map(design => Int(design.silence) % (most_silence + 1))
+  (used.map(design => program_of(design, used.size)), silences)
+}
+
 // A filter that has no third input writes instead.
 fn Program.wanted_input(self) -> Size? {
   match try @steps.first() {
@@ -301,9 +308,7 @@ test "any schedule and buffer size render what endless buffers would, and grow o
   capacity: u8,
   seed: u64,
 ) {
-  used = designs[..1 + Int(count) % 5]
-  programs = used.map(design => program_of(design, used.size))
-  silences: List<Size> = used.map(design => Int(design.silence) % 3)
+  (programs, silences) = network_of(designs, count, most_silence: 2)
   expect run_on_board(programs, silences, no_limit, 1 + Int(capacity) % 3, seed)
     == run_plainly(programs, silences, no_limit)
 }
@@ -313,9 +318,7 @@ test "with any schedule and buffer size, a render stops just when it needs too m
   count: u8,
   seed: u64,
 ) {
-  used = designs[..1 + Int(count) % 5]
-  programs = used.map(design => program_of(design, used.size))
-  silences: List<Size> = used.map(design => Int(design.silence) % 5)
+  (programs, silences) = network_of(designs, count, most_silence: 4)
   for longest in 0..10 {
     for capacity in [1, 2, 100] {
       expect run_on_board(programs, silences, longest, capacity, seed)
@@ -329,9 +332,7 @@ test "under a low ceiling, a render is the same, or stops in a deadlock with a t
   count: u8,
   seed: u64,
 ) {
-  used = designs[..1 + Int(count) % 5]
-  programs = used.map(design => program_of(design, used.size))
-  silences: List<Size> = used.map(design => Int(design.silence) % 3)
+  (programs, silences) = network_of(designs, count, most_silence: 2)
   for longest in [4, no_limit] {
     plain = run_plainly(programs, silences, longest)
     for room_to_grow in [0, 1, 2, 5] {
@@ -350,9 +351,7 @@ test "with any schedule and buffer size, --first gives just the start of the who
   count: u8,
   seed: u64,
 ) {
-  used = designs[..1 + Int(count) % 5]
-  programs = used.map(design => program_of(design, used.size))
-  silences: List<Size> = used.map(design => Int(design.silence) % 5)
+  (programs, silences) = network_of(designs, count, most_silence: 4)
   for longest in [4, no_limit] {
     whole = run_plainly(programs, silences, longest)
     for first in [1, 3, max(whole.render.size, 1), whole.render.size + 1] {

@@ -62,3 +62,20 @@ output all
 END
 says "reached the ceiling of 16.0 MiB"
 renders good
+
+# An endless signal never fits, and nor does priming that is larger than the ceiling.
+render 4 --ceiling 3M <<'END'
+a = yes
+b(a) = cat
+both(a, b) = cat {a} {b}
+output both
+END
+says "reached the ceiling of 3.0 MiB"
+renders good
+
+render 4 --ceiling 1M <<'END'
+a = true
+prime a 1h
+output a
+END
+says "don't fit under the ceiling"

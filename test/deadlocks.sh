@@ -168,34 +168,6 @@ END
 says "starved loop: ring -> ring"
 renders good
 
-# Nor is one that's opening a named pipe from outside the patch, though its input has ended.
+# A filter isn't blamed for opening a named pipe from outside the patch, though its input has ended.
 printf 'a = true\nb(a) = sh -c %s {a}\noutput b\n' "'exec < \$0; cat; cat outside'" > opening
 render_until "still waiting for b, which is waiting to open a named pipe" < opening
-
-render 4 --ceiling 3M <<'END'
-a = yes
-b(a) = cat
-both(a, b) = cat {a} {b}
-output both
-END
-says "reached the ceiling of 3.0 MiB"
-renders good
-
-render 4 --ceiling 1M <<'END'
-a = true
-prime a 1h
-output a
-END
-says "don't fit under the ceiling"
-
-# A filter that fails counts, even if the render had all that it needed from it. The short pauses
-# have it exit at about the moment when the runner looks.
-for pause in 0.1 $(seq -f 0.00%g 0 9) $(seq -f 0.00%g5 0 9); do
-  render 1 <<END
-voice = sh -c 'printf abcd; sleep $pause; exit 5'
-start(voice) = head -c 4
-output start
-END
-  says "voice failed with exit code 5"
-  renders good
-done

@@ -32,3 +32,15 @@ for job in 'sleep 600 &' 'yes &'; do
   alongside fails "$job" "exit 0" "sleep 0.3; head -c 3" "a exited, but left processes running"
 done
 wait_for_jobs
+
+# The short pauses have it exit at about the moment when the runner looks.
+printf good > out
+for pause in 0.1 $(seq -f 0.00%g 0 9) $(seq -f 0.00%g5 0 9); do
+  render 1 <<END
+voice = sh -c 'printf abcd; sleep $pause; exit 5'
+start(voice) = head -c 4
+output start
+END
+  says "voice failed with exit code 5"
+  renders good
+done

@@ -1,4 +1,4 @@
-# For printers.sh: filters that print more than their reader has room for.
+# For print_every_way.sh: filters that print more than their reader has room for.
 #   printer.py filter HOW        is the filter, which prints 400 lines and then writes "go"
 #   printer.py PLACE PROGRAM...  runs a program, and is slow to read its messages from PLACE
 import os, pty, select, socket, subprocess, sys, termios, threading, time

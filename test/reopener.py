@@ -1,4 +1,4 @@
-# For reopenings.sh: a filter that copies a named pipe, and opens it again part of the way through.
+# For reopen_every_way.sh: a filter that copies a named pipe, and opens it again on the way.
 #   reopener.py HOW FIRST OLD PAUSE PIPE
 # It reads FIRST bytes, and then closes or keeps the OLD descriptor for PAUSE seconds.
 import os, select, sys, threading, time

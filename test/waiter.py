@@ -1,4 +1,4 @@
-# A filter that waits for its pipes in a chosen way, for waits.sh.
+# A filter that waits for its pipes in a chosen way, for waits.sh and print_every_way.sh.
 #   waiter.py read HOW WHERE    waits for standard input
 #   waiter.py write HOW WHERE   writes the file ../numbers, and then discards standard input
 import ctypes, os, select, signal, sys, threading, time

@@ -1,5 +1,6 @@
 #!/bin/sh
-# A filter that opens a named pipe again never gets a false end, and never hangs the render.
+# A filter that opens a named pipe again is named, if the render needs more from it. Otherwise the
+# render succeeds.
 set -eu
 . "$(dirname "$0")/common.sh"
 
