@@ -1,41 +1,10 @@
 // Looks in /proc at every thread of every process that a filter has started.
 import io
 import unix
-import ./descriptors { Descriptors, field }
+import ./descriptors { Descriptors, Role, field }
 import ./failure
+import ./sighting { Sighting, ThreadWait, wait_on }
 import ./system_call { Processor }
-
-// Why a filter may get going again without the patch's help.
-pub table Excuse | phrase: Str {
-  running        | "is running"
-  stopped        | "has been stopped by a signal"
-  timer          | "is waiting for a timer"
-  outside        | "is waiting for something outside the patch"
-  maybe_outside  | "may be waiting for something outside the patch"
-  printing       | "may be waiting for its messages to be read"
-  signal         | "is waiting for a signal"
-  opening        | "is waiting to open a named pipe"
-  hidden         | "can't be seen in /proc"
-}
-
-// What a filter was doing at one look. If two looks are equal and have no excuse, it slept through
-// all the time between them.
-pub data Sighting {
-  excuse: Excuse? = none,
-  // What would have been an excuse, but for `only-pipes`.
-  disregarded: Excuse? = none,
-  reads: List<Size> = [],
-  writes: Bool = false,
-  is_opening: Bool = false,
-  // It's polling, and may be waiting for room in standard error. /proc can't tell us.
-  may_print: Bool = false,
-  // Each thread's id, and how many times it has left the processor.
-  switches: List<(Int, Int)> = [],
-  // How many bytes its disregarded threads have written, from when it `may_print`.
-  written: Int = 0,
-}
-
-pub fn Sighting.is_on_pipes(self) -> Bool { @writes or not @reads.is_empty() }
 
 pub data Subject { filter: Size, pid: Int, waits_only_for_pipes: Bool }
 
@@ -61,137 +30,96 @@ pub fn has_exited(pid: Int) -> Bool {
 
 // Any doubt counts as an excuse. A later look will do better, and a wrong verdict can't be undone.
 pub fn Inspector.look(self, subject: Subject) -> Sighting {
-  var sighting = Sighting {}
-  @add_processes(edit sighting, subject) catch e {
+  @look_at_threads(subject) catch e {
     // A process that's exiting makes its files vanish or fail.
-    return Sighting { excuse: if e.reason is :denied { :hidden } else { :running } }
+    Sighting { excuses: [if e.reason is :denied { :hidden } else { :running }] }
   }
-
-  sighting
 }
 
-fn Inspector.add_processes(self, edit sighting: Sighting, subject: Subject) {
+fn Inspector.look_at_threads(self, subject: Subject) -> Sighting {
   // The filter's parent is the helper that tracks it, which also adopts its orphans.
   tracker = number_in(read_status("/proc/{subject.pid}/status"), "PPid")
-  var pids = children_of(tracker, tracker)
-  if pids.is_empty() { sighting.excuse = :running }
+  var pids = children_of(tracker, tracker), found = Sighting {}
+  if pids.is_empty() { return Sighting { excuses: [:running] } }
   while pids.pop() is some(pid) {
-    for thread in io.list_names("/proc/{pid}/task").filter_map(name => name.to_int()) {
-      pids.append(@add_thread(edit sighting, subject, pid, thread))
-      if sighting.excuse is some(:running) { return }
+    for id in io.list_names("/proc/{pid}/task").filter_map(name => name.to_int()) {
+      thread = Thread.read(pid, id) else continue
+      wait = @wait_of(thread, subject.filter)
+      if subject.waits_only_for_pipes and wait.is_housekeeping() {
+        found.add_disregarded(wait, () => bytes_written(pid, id))
+      } else {
+        found.add(wait, id, thread.switches())
+      }
+
+      if wait.excuse is some(:running) { return found }
+      pids.extend(thread.children)
     }
   }
+
+  found
 }
 
-// Returns the thread's children.
-fn Inspector.add_thread(
-  self,
-  edit sighting: Sighting,
-  subject: Subject,
-  pid: Int,
-  thread: Int,
-) -> List<Int> {
+// A thread's files in /proc. Its descriptors are looked up by its own id, since its process's id
+// shows none once the first thread has exited.
+data Thread { id: Int, call: Text, place: Text, status: Text, children: List<Int> }
+
+// Returns none if it has exited, and we may not read its files.
+fn Thread.read(pid: Int, id: Int) -> Thread? {
   // The count of switches is read after the call, so a thread that woke in between can't look idle.
-  call = io.read_text("/proc/{pid}/task/{thread}/syscall") catch e {
+  call = io.read_text("/proc/{pid}/task/{id}/syscall") catch e {
     // Only root may read this file of a process that has exited.
-    if state_in(read_status("/proc/{pid}/task/{thread}/status")) == "Z" { return [] }
+    if state_in(read_status("/proc/{pid}/task/{id}/status")) == "Z" { return none }
     fail e
   }
 
   // Some kernels don't have this file, and some just say 0.
-  place = io.read_text("/proc/{pid}/task/{thread}/wchan") catch io.Error { reason: :missing, .. } {
-    ""
-  }
-
-  status = read_status("/proc/{pid}/task/{thread}/status")
-  children = children_of(pid, thread)
-  excuse: Excuse? = match state_in(status) {
-    "Z" => none
-    "T" | "t" => :stopped
-    "S" => match system_call.decode(call, @processor, place) {
-      :running => :running
-      :transfer(numbers) => @add_pipes(edit sighting, subject, thread, numbers, :transfer)
-      :poll(is_timed) => {
-        numbers = descriptors.all_of(thread)
-        or_timer(@add_pipes(edit sighting, subject, thread, numbers, :poll), is_timed)
-      }
-      :epoll(epoll, is_timed) => {
-        numbers = descriptors.watched_by(thread, epoll)
-        or_timer(@add_pipes(edit sighting, subject, thread, numbers, :epoll), is_timed)
-      }
-      :timer => :timer
-      :colleague => none
-      :lock(address) => {
-        maps = io.read("/proc/{thread}/maps").utf8_lossy()
-        if system_call.is_shared(address, maps) { :maybe_outside } else { none }
-      }
-      // A shell waits for its children this way. Without any, it's likely waiting for an alarm.
-      :signal => if children.is_empty() { :signal } else { none }
-      :open => {
-        sighting.is_opening = true
-        :opening
-      }
-      :unknown => :outside
-    }
-    else => :running
-  }
-
-  // Such a filter's timers are housekeeping, so it doesn't count as waking when they tick. It does
-  // if it prints.
-  if subject.waits_only_for_pipes and excuse is some(:timer | :outside | :maybe_outside | :signal) {
-    sighting.disregarded = excuse
-    if sighting.may_print { sighting.written += bytes_written(pid, thread) }
-    return children
-  }
-
-  if excuse is not none { sighting.excuse = excuse }
-  switches =
-    number_in(status, "voluntary_ctxt_switches") + number_in(status, "nonvoluntary_ctxt_switches")
-  sighting.switches.push((thread, switches))
-  children
+  place = io.read_text("/proc/{pid}/task/{id}/wchan") catch io.Error { reason: :missing, .. } { "" }
+  status = read_status("/proc/{pid}/task/{id}/status")
+  Thread { id, call, place, status, children: children_of(pid, id) }
 }
 
-fn or_timer(excuse: Excuse?, is_timed: Bool) -> Excuse? {
-  if is_timed { :timer } else { excuse }
+fn Thread.switches(self) -> Int {
+  number_in(@status, "voluntary_ctxt_switches") + number_in(@status, "nonvoluntary_ctxt_switches")
 }
 
-type Way = transfer | poll | epoll
-
-// Adds those of the descriptors that are the filter's wires or its output. For a :poll, they
-// are all that the thread has open, and it's only waiting for some. They're looked up by the
-// thread's id, since the process's own id shows none once its first thread has exited.
-fn Inspector.add_pipes(
-  self,
-  edit sighting: Sighting,
-  subject: Subject,
-  thread: Int,
-  numbers: [Int],
-  way: Way,
-) -> Excuse? {
-  var excuse: Excuse? = none, has_wire = false
-  for number in numbers {
-    match @descriptors.role_of(thread, number) {
-      :wire(wire) => {
-        sighting.reads.push_unique(wire)
-        has_wire = true
-      }
-      :output(filter) => if filter == subject.filter {
-        sighting.writes = true
-      } else {
-        excuse = :outside
-      }
-      :private => {}
-      :standard_error if way is :transfer => return :printing
-      :standard_error => {
-        sighting.may_print = true
-        if way is :epoll { excuse = :outside }
-      }
-      :outside => excuse = :outside
-    }
+fn Inspector.wait_of(self, thread: Thread, filter: Size) -> ThreadWait {
+  match state_in(thread.status) {
+    "S" => @wait_of_sleeper(thread, filter)
+    "Z" => ThreadWait {}
+    "T" | "t" => ThreadWait { excuse: :stopped }
+    else => ThreadWait { excuse: :running }
   }
+}
 
-  // It could just as well be polling only the wire.
-  if excuse is not none and way is :poll and has_wire { :maybe_outside } else { excuse }
+fn Inspector.wait_of_sleeper(self, thread: Thread, filter: Size) -> ThreadWait {
+  match system_call.decode(thread.call, @processor, thread.place) {
+    :transfer(numbers) => wait_on(@roles_of(thread, numbers), :transfer, filter)
+    :poll(is_timed) => {
+      numbers = descriptors.all_of(thread.id)
+      wait_on(@roles_of(thread, numbers), :poll, filter).with_timer(is_timed)
+    }
+    :epoll(epoll, is_timed) => {
+      numbers = descriptors.watched_by(thread.id, epoll)
+      wait_on(@roles_of(thread, numbers), :epoll, filter).with_timer(is_timed)
+    }
+    :lock(address) => {
+      maps = io.read("/proc/{thread.id}/maps").utf8_lossy()
+      ThreadWait {
+        excuse: if system_call.is_shared(address, maps) { :maybe_outside } else { none },
+      }
+    }
+    // A shell waits for its children this way. Without any, it's likely waiting for an alarm.
+    :signal => ThreadWait { excuse: if thread.children.is_empty() { :signal } else { none } }
+    :colleague => ThreadWait {}
+    :running => ThreadWait { excuse: :running }
+    :timer => ThreadWait { excuse: :timer }
+    :open => ThreadWait { excuse: :opening }
+    :unknown => ThreadWait { excuse: :outside }
+  }
+}
+
+fn Inspector.roles_of(self, thread: Thread, numbers: [Int]) -> List<Role> {
+  numbers.map(number => @descriptors.role_of(thread.id, number))
 }
 
 // A process's name is in there, and may be any bytes.

@@ -1,5 +1,5 @@
 // What the runner finds at one look at a filter.
-import ./inspect { Sighting }
+import ./sighting { Sighting }
 import ./stall { Activity }
 
 pub type Look =
@@ -17,7 +17,8 @@ pub fn Look.sighting(self) -> read Sighting? {
 pub fn Look.activity(self) -> Activity {
   match self {
     :reopened(wire) => :blocked([wire], false)
-    :seen(sighting) if sighting.excuse is none => :blocked(sighting.reads, sighting.writes)
+    :seen(sighting) if sighting.excuse() is none =>
+      :blocked(sighting.pipes.reads, sighting.pipes.writes)
     :seen(_) | :no_process => :busy
   }
 }

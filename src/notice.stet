@@ -1,5 +1,5 @@
 // Decides what can truly be said of a filter that the render has been waiting for.
-import ./inspect { Excuse, Sighting }
+import ./sighting { Excuse, Sighting }
 
 pub type Doing = taking_in_audio | excused(Excuse) | asleep
 
@@ -20,13 +20,13 @@ pub data Evidence {
 pub fn of(seen: Evidence) -> Notice? {
   claim (result?.doing == Doing.taking_in_audio) == seen.is_taking_in_audio
   claim if result?.doing is some(:excused(excuse)) {
-    seen.sighting?.excuse == excuse
+    seen.sighting?.excuse() == excuse
       or seen.sighting?.disregarded == excuse
       or (excuse is :printing and seen.has_no_room_to_print)
   }
 
   claim if result?.doing is some(:asleep) { seen.has_slept }
-  claim if seen.has_slept or seen.sighting?.excuse is not none or seen.has_no_room_to_print {
+  claim if seen.has_slept or seen.sighting?.excuse() is not none or seen.has_no_room_to_print {
     result is not none
   }
 
@@ -38,7 +38,7 @@ pub fn of(seen: Evidence) -> Notice? {
 
   if seen.is_taking_in_audio { return Notice { doing: :taking_in_audio } }
   if seen.has_no_room_to_print { return Notice { doing: :excused(:printing) } }
-  if seen.sighting is some(sighting) and sighting.excuse is some(excuse) {
+  if seen.sighting is some(sighting) and sighting.excuse() is some(excuse) {
     would_help = excuse is :timer | :outside | :maybe_outside and sighting.is_on_pipes()
     return Notice {
       doing: :excused(excuse),

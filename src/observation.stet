@@ -59,7 +59,7 @@ fn Runner.note_empty_pipes(edit self, looks: [Look], now: MonotonicTime) {
   for filter, look in looks {
     // A filter that polls lists pipes that it may not be reading, so it has to have woken as well.
     if look is :seen(sighting) and @last_looks[filter] != look {
-      for wire in sighting.reads { @meters[wire].note_empty(now) }
+      for wire in sighting.pipes.reads { @meters[wire].note_empty(now) }
     }
   }
 
@@ -103,7 +103,7 @@ fn Runner.drop_reopened(edit self) {
 // /proc doesn't say which named pipe a filter is waiting to open, so this tries each of its own.
 fn Runner.let_openers_in(self, looks: [Look], pipes: Path) {
   for filter, look in looks {
-    if look.sighting()?.is_opening != true { continue }
+    if look.sighting()?.excuses.has(:opening) != true { continue }
     for wire in @board.inputs_of(filter) { @inlets[wire].let_opener_in(pipes) }
   }
 }
@@ -162,8 +162,9 @@ fn Runner.look_again(self, filter: Size, first: Look) -> Activity {
 
   claim if result is :blocked(reads, writes) {
     match first {
-      :seen(sighting) =>
-        sighting.excuse is none and sighting.reads == reads and sighting.writes == writes
+      :seen(sighting) => sighting.excuse() is none
+        and sighting.pipes.reads == reads
+        and sighting.pipes.writes == writes
       :reopened(wire) => reads == [wire] and not writes
       :no_process => false
     }
@@ -184,7 +185,8 @@ fn Runner.excuse_printers(self, firsts: [Look], activities: [Activity]) -> Obser
   }
 
   claim every filter, activity in result.activities {
-    if activity is :blocked(_, _) and firsts[filter].sighting()?.may_print == true {
+    if activity is :blocked(_, _)
+        and firsts[filter].sighting()?.pipes.polls_standard_error == true {
       (result.activities == activities and stall.diagnose(_, activities) returned :waiting(_))
         or (process.has_room_for_messages returned true
           and Runner.look_again(_, filter) returned :blocked(_, _))
@@ -194,7 +196,8 @@ fn Runner.excuse_printers(self, firsts: [Look], activities: [Activity]) -> Obser
   claim result.printers.is_empty() or process.has_room_for_messages returned false
 
   is_in_doubt = List.filled_by(activities.size, filter => {
-    activities[filter] is :blocked(_, _) and firsts[filter].sighting()?.may_print == true
+    activities[filter] is :blocked(_, _)
+      and firsts[filter].sighting()?.pipes.polls_standard_error == true
   })
 
   var found = Observation { looks: firsts, activities }
