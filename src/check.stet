@@ -12,7 +12,7 @@ fn Runner.check(edit self, edit quiet: QuietSpell, pipes: Path) {
   claim if succeeds { FilterProcess.check_exit never failed }
 
   started = Clock.monotonic()
-  if not @stirred.is_empty() { quiet.note_movement(started) }
+  if @movement.has_any_moved() { quiet.note_movement(started) }
   found = @observe(pipes, started) else return
 
   // What follows may have to wait for its messages to be read, which is no reason to back off.

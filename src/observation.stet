@@ -19,7 +19,7 @@ fn Runner.observe(edit self, pipes: Path, started: MonotonicTime) -> Observation
     Runner.look.calls.size == old @patch.filters.size
       and (every filter, first in firsts { Runner.look(_, filter) returned first })
       and last Runner.sweep(swept, _) returned _
-      and now.stirred.has_all(swept.stirred)
+      and now.movement.keeps_moves_of(swept.movement)
   }
 
   claim if succeeds and result is some(found) {
@@ -34,7 +34,7 @@ fn Runner.observe(edit self, pipes: Path, started: MonotonicTime) -> Observation
 
   firsts = List.filled_by(@patch.filters.size, filter => @look(filter))
   @note_empty_pipes(firsts, started)
-  @stirred.clear()
+  @movement.forget_moves()
   @sweep(pipes)
   @close_abandoned()
   @drop_reopened()
@@ -68,7 +68,7 @@ fn Runner.note_empty_pipes(edit self, looks: [Look], now: MonotonicTime) {
 
 // A write finds out that a reader has closed its pipe, but there may be nothing to write.
 fn Runner.close_abandoned(edit self) {
-  claim @stirred.has_all(old @stirred)
+  claim @movement.keeps_moves_of(old @movement)
   claim before Runner.close(_, wire) { last Runner.is_abandoned(_, wire) returned true }
 
   for wire in 0..@inlets.size {
@@ -87,7 +87,7 @@ fn Runner.is_abandoned(self, wire: Size) -> Bool {
 
 // A filter that has opened a named pipe again gets no more from it, and no end.
 fn Runner.drop_reopened(edit self) {
-  claim @stirred.has_all(old @stirred)
+  claim @movement.keeps_moves_of(old @movement)
   claim before Board.drop(_, wire, cause) {
     last Inlet.is_reopened returned true and cause == DeadEnd.reopened(wire)
   }
@@ -96,7 +96,7 @@ fn Runner.drop_reopened(edit self) {
     if @board.dropped.get(wire) == DeadEnd.reopened(wire) { continue }
     if not @inlets[wire].is_reopened() { continue }
     @board.drop(wire, :reopened(wire))
-    @stir_all()
+    @movement.note_all()
   }
 }
 
@@ -137,9 +137,9 @@ fn Runner.moving_filters(self, count: Size) -> List<Bool> {
   claim result.size == count
   claim every filter, is_moving in result { is_moving or not @has_moved(filter) }
 
-  var is_moving = List.filled_by(count, filter => @stirred.has(filter))
+  var is_moving = List.filled_by(count, filter => @movement.has_moved(filter))
   for wire in @board.wires {
-    if wire.is_open() and @stirred.has(wire.source) and wire.reader is some(reader) {
+    if wire.is_open() and @movement.has_moved(wire.source) and wire.reader is some(reader) {
       is_moving[reader] = true
     }
   }
@@ -149,8 +149,8 @@ fn Runner.moving_filters(self, count: Size) -> List<Bool> {
 
 // Whether a filter's own signal has moved since the check began, or one that it reads.
 spec fn Runner.has_moved(self, filter: Size) -> Bool {
-  @stirred.has(filter) or any wire in @board.wires {
-    wire.is_open() and wire.reader == filter and @stirred.has(wire.source)
+  @movement.has_moved(filter) or any wire in @board.wires {
+    wire.is_open() and wire.reader == filter and @movement.has_moved(wire.source)
   }
 }
 

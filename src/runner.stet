@@ -13,6 +13,7 @@ import ./flow_meter { FlowMeter }
 import ./inlet { Inlet }
 import ./inspect { Inspector }
 import ./look { Look }
+import ./movement { Movement }
 import ./notice
 import ./patch { Patch }
 import ./process { FilterProcess, Launch }
@@ -60,10 +61,7 @@ type Runner {
   // What each filter was doing at the latest check.
   last_looks: List<Look>,
   chunk: List<u8> = [],
-  // For each signal, whether it has just moved or one of its pipes is ready. Only those are pumped.
-  is_due: List<Bool>,
-  // The signals that have moved since the latest check began.
-  stirred: Set<Size> = Set(),
+  movement: Movement,
 }
   claim every signal, filter in @patch.filters {
     if filter.recording is not none { is_unshared(@board, signal) }
@@ -129,7 +127,7 @@ pub fn render<E>(patch: Patch, options: Options, emit: fn([u8]) fails E) {
     played: List.filled(patch.filters.size, 0),
     meters: List.filled(wires.wires.size, FlowMeter()),
     last_looks: List.filled(patch.filters.size, :no_process),
-    is_due: List.filled(patch.filters.size, true),
+    movement: Movement(patch.filters.size),
   }
 
   inlet.with_folder(pipes => {
@@ -191,11 +189,11 @@ fn Runner.run<E>(edit self, options: Options, pipes: Path, emit: fn([u8]) fails 
     }
 
     if @drain_render(emit) {
-      @is_due[@patch.output] = true
+      @movement.make_due(@patch.output)
       quiet = QuietSpell(Clock.monotonic())
     } else if Clock.monotonic() >= quiet.next_check {
       @check(edit quiet, pipes)
-    } else if not @is_due.has(true) {
+    } else if not @movement.is_any_due() {
       // Only a sweep notices a pipe that has been opened, so there's one before any long wait.
       until = if is_sweep { quiet.next_check } else { min(quiet.next_check, next_sweep) }
       @wait(until - Clock.monotonic())
@@ -232,7 +230,7 @@ fn Runner.make_pipes(edit self, at: Size, pipes: Path) -> Launch {
 
 // Notices the named pipes that have been opened, and gives every pipe one turn.
 fn Runner.sweep(edit self, pipes: Path) {
-  claim before Runner.pump(now) { now.is_due == List.filled(now.patch.filters.size, true) }
+  claim before Runner.pump(now) { now.movement.are_all_due() }
   claim if succeeds {
     Runner.pump returned _ and FilterProcess.check_exit never failed
   }
@@ -241,7 +239,7 @@ fn Runner.sweep(edit self, pipes: Path) {
     if @board.wires[wire].is_open() { @inlets[wire].connect(pipes) }
   }
 
-  @is_due = List.filled(@patch.filters.size, true)
+  @movement.make_all_due()
   @pump()
 }
 
@@ -249,7 +247,7 @@ fn Runner.sweep(edit self, pipes: Path) {
 fn Runner.pump(edit self) {
   claim if succeeds { FilterProcess.check_exit never failed }
 
-  was_due = replace(edit @is_due, List.filled(@patch.filters.size, false))
+  was_due = @movement.take_due()
   for filter in 0..@patch.filters.size {
     if not was_due[filter] { continue }
     has_moved = match @patch.filters[filter].recording {
@@ -257,12 +255,12 @@ fn Runner.pump(edit self) {
       none => @collect(filter)
     }
 
-    if has_moved { @stir(filter) }
+    if has_moved { @movement.note(filter) }
   }
 
   for wire in 0..@inlets.size {
     source = @board.wires[wire].source
-    if was_due[source] and @feed(wire) { @stir(source) }
+    if was_due[source] and @feed(wire) { @movement.note(source) }
   }
 }
 
@@ -307,7 +305,7 @@ fn Runner.collect(edit self, filter: Size) -> Bool {
     @processes[filter].read(appetite, edit @chunk)
     @board.receive(filter, @chunk)
     if not @chunk.is_empty() { moved = true }
-    if @board.signals[filter].is_cut_off { @stir_all() }
+    if @board.signals[filter].is_cut_off { @movement.note_all() }
   }
 
   if not @processes[filter].is_finished() { return moved }
@@ -406,24 +404,14 @@ fn Runner.feed(edit self, wire: Size) -> Bool {
 }
 
 fn Runner.close(edit self, wire: Size) {
-  claim @stirred.has_all(old @stirred)
+  claim @movement.keeps_moves_of(old @movement)
   claim before Board.close(_, at) { at == wire }
 
   if not @board.wires[wire].is_open() { return }
   @board.close(wire)
-  @stir_all()
-}
 
-fn Runner.stir(edit self, signal: Size) {
-  @stirred.add(signal)
-  @is_due[signal] = true
-}
-
-// Closing a wire can close others too, and so let any signal move.
-fn Runner.stir_all(edit self) {
-  claim @stirred.has_all(old @stirred)
-
-  for filter in 0..@patch.filters.size { @stir(filter) }
+  // That can close other wires too, and so let any signal move.
+  @movement.note_all()
 }
 
 // Returns whether the render grew.
@@ -497,7 +485,7 @@ fn Runner.wait(edit self, limit: Duration) {
   is_opening = @inlets.any(each => each.is_unopened())
   duration = if is_opening { min(limit, time_between_opens) } else { limit }
   match tasks.limit_waits(duration, () => Exec.wait_for_any(events)) {
-    :ready(found) => for at in found { @is_due[signals[at]] = true }
+    :ready(found) => for at in found { @movement.make_due(signals[at]) }
     :unknown => _ = tasks.sleep(1ms)
     else => {}
   }
