@@ -126,7 +126,7 @@ fn Runner.describe_wait(self, filter: Size, found: Observation) -> Text? {
     sighting: found.looks[filter].sighting(),
     has_slept: found.activities[filter] is :blocked(_, _),
     is_taking_in_audio: @board.inputs_of(filter)
-      .any(wire => @board.wires[wire].is_open() and @meters[wire].is_flowing(now)),
+      .any(wire => @board.wires[wire].is_open() and @inlets[wire].meter.is_flowing(now)),
     has_no_room_to_print: found.printers.has(filter),
     has_only_pipes: @patch.filters[filter].waits_only_for_pipes,
   }

@@ -5,6 +5,7 @@ import file_details
 import io
 import net
 import ./failure
+import ./flow_meter { FlowMeter }
 import ./patch { PipePath }
 
 type Stage =
@@ -24,6 +25,7 @@ pub type Inlet {
   // Once a named pipe has been opened, this takes its place at the filter's path. It gives neither
   // audio nor an end, and has a reader only if the filter opens that path again.
   decoy: net.Conn? = none,
+  pub meter: FlowMeter = FlowMeter(),
 }
   // Nothing else can give the filter an end.
   claim every method except [end, release] { (@pipe is none) == (old @pipe is none) }
@@ -94,6 +96,13 @@ pub fn Inlet.connect(edit self, folder: Path) {
 // mustn't be closed, or the filter would wait in `open` forever.
 pub fn Inlet.open_end(self) -> net.ConnId? {
   if @stage is :open and @pipe is some(pipe) { pipe.id() } else { none }
+}
+
+// Whether its filter has closed it, though we've yet to `abandon` it.
+pub fn Inlet.has_lost_reader(self) -> Bool {
+  claim if result { Net.peek returned :broken | :has_input }
+
+  @open_end() is not none and not has_reader(@pipe)
 }
 
 pub fn Inlet.abandon(edit self) { @stage = :abandoned }

@@ -36,7 +36,7 @@ fn Runner.observe(edit self, pipes: Path, started: MonotonicTime) -> Observation
   @note_empty_pipes(firsts, started)
   @movement.forget_moves()
   @sweep(pipes)
-  @close_abandoned()
+  @close_readerless()
   @drop_reopened()
   @let_openers_in(firsts, pipes)
   if not @board.wires[@board.render_wire()].is_empty() { return none }
@@ -59,7 +59,7 @@ fn Runner.note_empty_pipes(edit self, looks: [Look], now: MonotonicTime) {
   for filter, look in looks {
     // A filter that polls lists pipes that it may not be reading, so it has to have woken as well.
     if look is :seen(sighting) and @last_looks[filter] != look {
-      for wire in sighting.pipes.reads { @meters[wire].note_empty(now) }
+      for wire in sighting.pipes.reads { @inlets[wire].meter.note_empty(now) }
     }
   }
 
@@ -67,22 +67,19 @@ fn Runner.note_empty_pipes(edit self, looks: [Look], now: MonotonicTime) {
 }
 
 // A write finds out that a reader has closed its pipe, but there may be nothing to write.
-fn Runner.close_abandoned(edit self) {
+fn Runner.close_readerless(edit self) {
   claim @movement.keeps_moves_of(old @movement)
-  claim before Runner.close(_, wire) { last Runner.is_abandoned(_, wire) returned true }
+  claim before Runner.close(now, wire) {
+    last Inlet.has_lost_reader(asked) returned true
+      and wire < now.inlets.size
+      and identical(asked, now.inlets[wire])
+  }
 
   for wire in 0..@inlets.size {
-    if not (@board.wires[wire].is_empty() and @is_abandoned(wire)) { continue }
-    @inlets[wire].abandon()
+    if not (@board.wires[wire].is_empty() and @inlets[wire].has_lost_reader()) { continue }
     @close(wire)
+    @inlets[wire].abandon()
   }
-}
-
-// Whether a wire's reader opened its pipe, and has closed it again.
-fn Runner.is_abandoned(self, wire: Size) -> Bool {
-  claim if result { Net.peek returned :broken | :has_input }
-
-  @inlets[wire].open_end() is some(pipe) and Net.peek(pipe) is not :quiet
 }
 
 // A filter that has opened a named pipe again gets no more from it, and no end.

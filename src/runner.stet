@@ -9,7 +9,6 @@ import ./board { Board }
 import ./deadlock { is_unshared }
 import ./explain
 import ./failure
-import ./flow_meter { FlowMeter }
 import ./inlet { Inlet }
 import ./inspect { Inspector }
 import ./look { Look }
@@ -56,8 +55,6 @@ type Runner {
   played: List<Size>,
   // There's one for each wire but the render's.
   inlets: List<Inlet> = [],
-  // There's one for each wire.
-  meters: List<FlowMeter>,
   // What each filter was doing at the latest check.
   last_looks: List<Look>,
   chunk: List<u8> = [],
@@ -89,7 +86,7 @@ pub fn render<E>(patch: Patch, options: Options, emit: fn([u8]) fails E) {
   claim never uses Board.deliver except [Runner.feed, Runner.render_next]
   claim never uses pass_on except [Runner.render_next]
   claim never uses Board.grow except [Runner.judge]
-  claim never uses Runner.close except [Runner.collect, Runner.feed, Runner.close_abandoned]
+  claim never uses Runner.close except [Runner.collect, Runner.feed, Runner.close_readerless]
   claim never uses Board.close except [Board.new, Board.receive, Runner.close, Board.drop]
   claim never uses Board.drop except [Runner.judge, Runner.drop_reopened]
 
@@ -125,7 +122,6 @@ pub fn render<E>(patch: Patch, options: Options, emit: fn([u8]) fails E) {
     inspector: Inspector(),
     players: options.players,
     played: List.filled(patch.filters.size, 0),
-    meters: List.filled(wires.wires.size, FlowMeter()),
     last_looks: List.filled(patch.filters.size, :no_process),
     movement: Movement(patch.filters.size),
   }
@@ -391,7 +387,7 @@ fn Runner.feed(edit self, wire: Size) -> Bool {
     :sent(0) => return false
     :sent(count) => {
       @board.deliver(wire, count)
-      @meters[wire].note_written(count, Clock.monotonic())
+      @inlets[wire].meter.note_written(count, Clock.monotonic())
     }
     :closed => {
       @inlets[wire].abandon()
