@@ -11,16 +11,18 @@ fn Runner.let_filters_settle(edit self) {
 
   // No filter is let off if it has exited, and we've yet to hear how.
   claim if succeeds {
-    every filter, each in @processes {
-      each.has_exited_cleanly() or Runner.is_ending(_, filter) returned false
+    every filter, source in @sources {
+      if source is :command(each, _) {
+        each.has_exited_cleanly() or Runner.is_ending(_, filter) returned false
+      }
     }
   }
 
   deadline = Clock.monotonic() + time_to_settle
   loop {
     var are_settled = true
-    for filter in 0..@processes.size {
-      _ = @processes[filter].check_exit()
+    for filter in 0..@sources.size {
+      if edit @sources[filter] is :command(each, _) { _ = each.check_exit() }
       if not @is_settled(filter) { are_settled = false }
     }
 
@@ -28,9 +30,9 @@ fn Runner.let_filters_settle(edit self) {
     wait_a_moment()
   }
 
-  for filter in 0..@processes.size {
+  for filter in 0..@sources.size {
     if not @is_ending(filter) { continue }
-    while not @processes[filter].check_exit() { wait_a_moment() }
+    while not @sources[filter].process().check_exit() { wait_a_moment() }
   }
 }
 
@@ -43,7 +45,7 @@ fn Runner.is_settled(self, filter: Size) -> Bool {
 // Whether a filter has exited, though `check_exit` hasn't said so. That has to wait until all its
 // processes have gone, and they're killed within a second.
 fn Runner.is_ending(self, filter: Size) -> Bool {
-  @processes[filter].pid() is some(pid) and inspect.has_exited(pid)
+  @sources[filter].pid() is some(pid) and inspect.has_exited(pid)
 }
 
 fn wait_a_moment() {

@@ -44,7 +44,7 @@ fn Runner.observe(edit self, pipes: Path, started: MonotonicTime) -> Observation
 }
 
 fn Runner.look(self, filter: Size) -> Look {
-  pid = @processes.get(filter)?.pid() else return :no_process
+  pid = @sources[filter].pid() else return :no_process
   for wire, cause in @board.dropped {
     if cause == DeadEnd.reopened(wire) and @board.wires[wire].reader == filter {
       return :reopened(wire)
@@ -57,13 +57,15 @@ fn Runner.look(self, filter: Size) -> Look {
 
 fn Runner.note_empty_pipes(edit self, looks: [Look], now: MonotonicTime) {
   for filter, look in looks {
+    :command(_, last_look) = edit @sources[filter] else continue
+
     // A filter that polls lists pipes that it may not be reading, so it has to have woken as well.
-    if look is :seen(sighting) and @last_looks[filter] != look {
+    if look is :seen(sighting) and last_look != look {
       for wire in sighting.pipes.reads { @inlets[wire].meter.note_empty(now) }
     }
-  }
 
-  @last_looks = looks
+    last_look = look
+  }
 }
 
 // A write finds out that a reader has closed its pipe, but there may be nothing to write.

@@ -4,8 +4,7 @@ import shlex
 import ./audio { Format }
 import ./wav
 
-// A filter is known by its position in `filters`, and so is the signal that it writes. Those that
-// run commands come first, and those that play recordings after them.
+// A filter is known by its position in `filters`, and so is the signal that it writes.
 pub data Patch {
   format: Format,
   filters: List<Filter>,

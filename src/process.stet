@@ -171,7 +171,7 @@ pub fn FilterProcess.add_events(self, wants_output: Bool, edit events: List<exec
 }
 
 // Asks all the filters to exit at once, and kills what's left after the grace period.
-pub fn stop_all(processes: [FilterProcess]) {
+pub fn stop_all(processes: [read FilterProcess]) {
   claim exec.stop.calls.size == processes.count(process => not process.has_exited_cleanly())
 
   deadline = Clock.monotonic() + grace
@@ -196,7 +196,7 @@ pub fn stop_all(processes: [FilterProcess]) {
   }
 }
 
-fn stop_each(processes: [FilterProcess], deadline: MonotonicTime) {
+fn stop_each(processes: [read FilterProcess], deadline: MonotonicTime) {
   claim exec.stop.calls.size == processes.count(process => not process.has_exited_cleanly())
 
   for process in processes {

@@ -18,6 +18,7 @@ import ./patch { Patch }
 import ./process { FilterProcess, Launch }
 import ./quiet_spell { QuietSpell }
 import ./recording { Player }
+import ./source { Playback, Source }
 import ./stall { Activity, DeadEnd }
 
 pub data Options {
@@ -48,17 +49,12 @@ type Runner {
   wanted: Size?,
   board: Board,
   inspector: Inspector,
-  // There's one for each filter that has started a command.
-  processes: List<FilterProcess> = [],
-  players: [Player],
-  // For each signal that plays a recording, how much of that has been passed on.
-  played: List<Size>,
+  // There's one for each signal.
+  sources: List<Source>,
   // There's one for each wire but the render's.
   inlets: List<Inlet> = [],
-  // What each filter was doing at the latest check.
-  last_looks: List<Look>,
-  chunk: List<u8> = [],
   movement: Movement,
+  chunk: List<u8> = [],
 }
   claim every signal, filter in @patch.filters {
     if filter.recording is not none { is_unshared(@board, signal) }
@@ -120,9 +116,10 @@ pub fn render<E>(patch: Patch, options: Options, emit: fn([u8]) fails E) {
     wanted: options.first,
     board: wires,
     inspector: Inspector(),
-    players: options.players,
-    played: List.filled(patch.filters.size, 0),
-    last_looks: List.filled(patch.filters.size, :no_process),
+    sources: patch.filters.map(filter => match filter.recording {
+      some(recording) => Source.recording(Playback { player: options.players[recording] })
+      none => Source.unstarted
+    }),
     movement: Movement(patch.filters.size),
   }
 
@@ -130,15 +127,20 @@ pub fn render<E>(patch: Patch, options: Options, emit: fn([u8]) fails E) {
     runner.run(options, pipes, emit) catch e {
       // An interrupt makes whatever was under way fail, such as starting a filter.
       was_interrupted = tasks.is_canceled()
-      process.stop_all(runner.processes)
+      process.stop_all(runner.processes())
       if was_interrupted { fail failure.interrupted() }
       fail e
     }
 
-    process.stop_all(runner.processes)
+    process.stop_all(runner.processes())
   })
 
   fail_if_interrupted()
+}
+
+// The processes of the filters that have been started.
+fn Runner.processes(self) -> List<read FilterProcess> {
+  @sources.filter_map(source => if source is :command(each, _) { each } else { none })
 }
 
 fn fail_if_interrupted() {
@@ -157,19 +159,7 @@ fn Runner.run<E>(edit self, options: Options, pipes: Path, emit: fn([u8]) fails 
   claim before Runner.wait(now, _) { now.wanted != 0 }
   claim before Runner.check(now, _, _) { now.wanted != 0 }
 
-  // All the pipes are made first, since starting a filter opens others that could be taken for
-  // them.
-  var launches = List<Launch>()
-  for at in 0..@patch.filters.size {
-    if @patch.filters[at].recording is none { launches.push(@make_pipes(at, pipes)) }
-  }
-
-  for launch in take launches {
-    fail_if_interrupted()
-    name = @patch.filters[@processes.size].name
-    @processes.push(FilterProcess.start(name, launch, options.folder, @patch.format))
-  }
-
+  @start_commands(options.folder, pipes)
   var quiet = QuietSpell(Clock.monotonic()), next_sweep = Clock.monotonic()
   while not @board.is_render_complete(@wanted) {
     fail_if_interrupted()
@@ -197,6 +187,21 @@ fn Runner.run<E>(edit self, options: Options, pipes: Path, emit: fn([u8]) fails 
   }
 
   @let_filters_settle()
+}
+
+fn Runner.start_commands(edit self, folder: Path, pipes: Path) {
+  // All the pipes are made first, since starting a filter opens others that could be taken for
+  // them.
+  var launches = List<(Size, Launch)>()
+  for filter in 0..@sources.size {
+    if @sources[filter] is :unstarted { launches.push((filter, @make_pipes(filter, pipes))) }
+  }
+
+  for (filter, launch) in take launches {
+    fail_if_interrupted()
+    started = FilterProcess.start(@patch.filters[filter].name, launch, folder, @patch.format)
+    @sources[filter] = :command(started, :no_process)
+  }
 }
 
 fn Runner.make_pipes(edit self, at: Size, pipes: Path) -> Launch {
@@ -246,11 +251,7 @@ fn Runner.pump(edit self) {
   was_due = @movement.take_due()
   for filter in 0..@patch.filters.size {
     if not was_due[filter] { continue }
-    has_moved = match @patch.filters[filter].recording {
-      some(recording) => @play(filter, @players[recording])
-      none => @collect(filter)
-    }
-
+    has_moved = if @sources[filter] is :recording(_) { @play(filter) } else { @collect(filter) }
     if has_moved { @movement.note(filter) }
   }
 
@@ -266,7 +267,9 @@ fn Runner.collect(edit self, filter: Size) -> Bool {
     source == filter and last FilterProcess.is_finished returned true
   }
 
-  claim if Board.end_signal called { @processes.get(filter) is some(own) and own.is_finished() }
+  claim if Board.end_signal called {
+    @sources.get(filter) is some(:command(own, _)) and own.is_finished()
+  }
 
   claim before Runner.close(_, wire) {
     last FilterProcess.check_exit returned true
@@ -287,7 +290,7 @@ fn Runner.collect(edit self, filter: Size) -> Bool {
 
   if @board.signals[filter].has_ended { return false }
   var moved = false
-  if @processes[filter].check_exit() {
+  if @sources[filter].process().check_exit() {
     for wire in @board.inputs_of(filter) {
       @inlets[wire].release()
       @close(wire)
@@ -298,52 +301,59 @@ fn Runner.collect(edit self, filter: Size) -> Bool {
 
   appetite = @board.appetite(filter)
   if appetite > 0 {
-    @processes[filter].read(appetite, edit @chunk)
+    @sources[filter].process().read(appetite, edit @chunk)
     @board.receive(filter, @chunk)
     if not @chunk.is_empty() { moved = true }
     if @board.signals[filter].is_cut_off { @movement.note_all() }
   }
 
-  if not @processes[filter].is_finished() { return moved }
+  if not @sources[filter].process().is_finished() { return moved }
   @board.end_signal(filter)
   true
 }
 
 // Passes on as much more of a recording as its signal's wire will take.
-fn Runner.play(edit self, signal: Size, player: Player) -> Bool {
+fn Runner.play(edit self, signal: Size) -> Bool {
   // The signal gets just the recording's next bytes, and ends only after the last.
   claim before Board.receive(_, source, bytes) {
     source == signal
       and last Player.bytes_at(_, position, _) returned found
-      and position == old @played[signal]
+      and (old self).played(signal) == position
       and found == bytes
   }
 
   claim Player.bytes_at.calls.size <= 1, Board.receive.calls.size <= 1
   claim if succeeds { Player.bytes_at.calls.size == Board.receive.calls.size }
   claim every Board.receive(_, _, bytes) returned _ {
-    @played[signal] == old @played[signal] + bytes.size
+    (old self).played(signal) is some(earlier) and @played(signal) == earlier + bytes.size
   }
 
-  claim every at, count in old @played {
-    @played[at] == count or (at == signal and Board.receive called)
+  claim every at in 0..old @sources.size {
+    @played(at) == (old self).played(at) or (at == signal and Board.receive called)
   }
 
   claim before Board.end_signal(_, source) {
-    source == signal and old @played[signal] == player.size()
+    source == signal
+      and (old @sources).get(signal) is some(:recording(own))
+      and own.played == own.player.size()
   }
 
   appetite = @board.appetite(signal)
   if appetite == 0 { return false }
-  if @played[signal] == player.size() {
+  edit playback = @sources[signal].playback()
+  if playback.played == playback.player.size() {
     @board.end_signal(signal)
     return true
   }
 
-  bytes = player.bytes_at(@played[signal], appetite)
+  bytes = playback.player.bytes_at(playback.played, appetite)
   @board.receive(signal, bytes)
-  @played[signal] += bytes.size
+  playback.played += bytes.size
   true
+}
+
+spec fn Runner.played(self, signal: Int) -> Size? {
+  if @sources.get(signal) is some(:recording(playback)) { playback.played } else { none }
 }
 
 // Gives a wire's reader as much as its pipe will take, and then the end of its signal.
@@ -465,7 +475,8 @@ fn pass_on<E>(bytes: [u8], emit: fn([u8]) fails E) { emit(bytes) }
 fn Runner.wait(edit self, limit: Duration) {
   var events = List<exec.Awaited>(), signals = List<Size>()
   is_wanted = @board.wanted_signals()
-  for filter, each in @processes {
+  for filter, source in @sources {
+    :command(each, _) = source else continue
     each.add_events(is_wanted[filter], edit events)
     signals.grow_to(events.size, filter)
   }
