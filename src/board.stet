@@ -339,7 +339,8 @@ fn Signal.can_pass_more(self) -> Bool { not @has_ended and not @is_cut_off and @
 
 // Passes on what a filter has written, or cuts its signal off if that's more than it's allowed.
 pub fn Board.receive(edit self, source: Size, bytes: [u8]) {
-  require source < @signals.size, bytes.size <= @appetite(source)
+  require source < @signals.size
+  proved require bytes.size <= @appetite(source)
   claim @is_after_step(old self, source)
   claim if not (old @signals[source]).is_overrun_by(bytes) {
     every at, wire in old @wires { @wires[at].capacity == wire.capacity }

@@ -110,6 +110,7 @@ pub fn FilterProcess.read(edit self, max_bytes: Size, edit into: List<u8>) {
   claim before Net.read_some(_, so_far, _) { so_far.is_empty() }
   claim every Net.read_some(_, got, _) returned _ { got == into }
   claim Net.read_some called or into.is_empty()
+  claim if succeeds { into.size <= max_bytes }
 
   into.clear()
   pipe = @output else return

@@ -76,6 +76,7 @@ pub fn Player.is_at(self, path: Path) -> Bool {
 // Returns the bytes that come at `position`: at least one, and at most `most`.
 pub fn Player.bytes_at(self, position: Size, most: Size) -> List<u8> {
   claim never uses files except [read_unchanged]
+  claim if succeeds { result.size <= most }
 
   // Nothing is read but the audio.
   spec audio = @converter.source
