@@ -120,7 +120,7 @@ test "audio fits just if what's waiting does, in whatever order it comes and goe
   }
 }
 
-// Each growth costs a check of every filter, so there mustn't be one for every few bytes.
+// Each growth costs a verdict and prints a line, so there mustn't be one for every few bytes.
 test "wires that fill together share the last of the room in a few growths" {
   piece = each(100, 100_000)
   var board = Board(patch.parse(copies), 1, 5 * 100_000 + 6), growths = 0

@@ -1,7 +1,6 @@
 // Saves a render, as bare samples or as a WAV file.
 import file_changes
 import system
-import ./audio { Format }
 import ./explain
 import ./failure
 import ./inlet
@@ -9,11 +8,7 @@ import ./patch { Patch }
 import ./process
 import ./recording { Player }
 import ./runner
-
-const wav_header_bytes = 44
-
-// The header's sizes have 32 bits, and the first counts all that comes after its own 8 bytes.
-const max_wav_bytes = 0xffff_ffff - (wav_header_bytes - 8)
+import ./wav
 
 // The render goes to a hidden file, which takes the place of `out` only once it's complete.
 pub fn save(out: Path, patch: Patch, options: runner.Options, is_wav: Bool) {
@@ -72,7 +67,7 @@ fn write_render(
     process.has_room_for_messages,
   ]
 
-  if is_wav { draft.add(wav_header(patch.format, 0)) }
+  if is_wav { draft.add(wav.header_for(patch.format, 0)) }
   var size = 0
   runner.render(patch, options, bytes => {
     claim if succeeds {
@@ -81,7 +76,7 @@ fn write_render(
 
     size += bytes.size
     if options.limit is some(most) and size > most.bytes { fail explain.render_too_long(most.text) }
-    if is_wav and size > max_wav_bytes {
+    if is_wav and size > wav.max_audio_bytes {
       fail failure.broken("a WAV file can't hold more than 4 GiB. Render to a .raw file")
     }
 
@@ -93,24 +88,5 @@ fn write_render(
     fail failure.broken("the render ends in the middle of a frame, so it can't be a WAV file")
   }
 
-  draft.rewrite(0, wav_header(patch.format, u32(size)))
+  draft.rewrite(0, wav.header_for(patch.format, u32(size)))
 }
-
-fn wav_header(format: Format, size: u32) -> List<u8> {
-  var header = copy "RIFF".bytes
-  header.put_le32(size + (wav_header_bytes - 8))
-  header.extend("WAVEfmt ")
-  header.put_le32(16)  // the size of this chunk
-  header.put_le16(1)   // PCM
-  header.put_le16(u16(format.channels))
-  header.put_le32(u32(format.rate))
-  header.put_le32(u32(format.rate * format.frame_bytes()))
-  header.put_le16(u16(format.frame_bytes()))
-  header.put_le16(8 * audio.sample_bytes)
-  header.extend("data")
-  header.put_le32(size)
-  header
-}
-
-expect wav_header(Format { rate: 1_000_000, channels: 1024 }, max_wav_bytes).size
-  == wav_header_bytes

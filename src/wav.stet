@@ -1,4 +1,6 @@
-// Finds the audio in a WAV file, and says how it's stored.
+// The layout of a WAV file: where a recording's audio is and how it's stored, and a render's
+// header.
+import ./audio { Format, sample_bytes }
 
 // 8-bit samples are unsigned, and the other integers are signed.
 pub table Encoding | bytes: Size {
@@ -28,6 +30,15 @@ const chunk_header_bytes = 8
 const plain_format_bytes = 16
 const extensible_format_bytes = 40
 
+// A header's lengths have 32 bits, so none can be as much as 4 GiB.
+const length_limit = 1 << 32
+
+const render_header_bytes = riff_header_bytes + 2 * chunk_header_bytes + plain_format_bytes
+
+// The most that a render can hold. The file is one chunk, whose length counts the other headers
+// too.
+pub const max_audio_bytes = length_limit - 1 - (render_header_bytes - chunk_header_bytes)
+
 const integer_tag = 1
 const float_tag = 3
 const extensible_tag = 0xfffe
@@ -51,43 +62,68 @@ pub fn read_header<E>(size: Size, read: fn(Size, Size) -> List<u8> fails E) -> H
     fail Flaw { message: "it isn't a WAV file" }
   }
 
-  var at = riff_header_bytes, layout: Layout? = none, audio: (Size, Size)? = none
+  var at = riff_header_bytes, layout: Layout? = none, audio: Chunk? = none
   loop {
-    invariant if audio is some((start, bytes)) { size - (start + bytes) < 1 << 32 }
+    invariant if audio is some(samples) { 0 <= size - samples.end() < length_limit }
 
-    if layout is some(found) and audio is some((start, bytes)) {
-      if bytes % found.frame_bytes() != 0 { fail Flaw { message: "its audio ends inside a frame" } }
-      return Header { layout: found, start, frames: bytes / found.frame_bytes() }
-    }
-
-    body = at + chunk_header_bytes
-    if body > size {
-      fail Flaw { message: "it has no {if layout is none { "format" } else { "audio" }} chunk" }
-    }
-
-    chunk = read(at, chunk_header_bytes)
-    length: Size = chunk.le32(4) else panic("a chunk's header has its length")
-    if chunk.starts_with("fmt ") and layout is none {
-      layout = parse_layout(read(body, min(min(length, size - body), extensible_format_bytes)))
-    } else if chunk.starts_with("data") and audio is none {
-      if length > size - body {
-        fail Flaw { message: "it has {size - body} bytes of audio, and its header says {length}" }
+    if layout is some(found) and audio is some(samples) {
+      if samples.length % found.frame_bytes() != 0 {
+        fail Flaw { message: "its audio ends inside a frame" }
       }
 
-      // A recorder fills in the length last, and in 32 bits.
-      if size - (body + length) >= 1 << 32 {
-        fail Flaw { message: "4 GiB or more of it lies past the audio that its header gives" }
+      return Header {
+        layout: found,
+        start: samples.start,
+        frames: samples.length / found.frame_bytes(),
       }
-
-      if length == 0 and not has_only_chunks(body, size, read) {
-        fail Flaw { message: "its header says that it has no audio, but there's more in the file" }
-      }
-
-      audio = (body, length)
     }
 
-    // A chunk of an odd length is followed by a byte of padding.
-    at = body + length + length % 2
+    chunk = read_chunk(at, size, read) else fail Flaw {
+      message: "it has no {if layout is none { "format" } else { "audio" }} chunk",
+    }
+
+    if chunk.name == "fmt ".bytes and layout is none {
+      present = min(chunk.end(), size) - chunk.start
+      layout = parse_layout(read(chunk.start, min(present, extensible_format_bytes)))
+    } else if chunk.name == "data".bytes and audio is none {
+      check_audio_length(chunk, size, read)
+      audio = chunk
+    }
+
+    at = chunk.next()
+  }
+}
+
+// `start` is where its body is in the file. That may not have all of its `length`.
+data Chunk { name: [u8; 4], start: Size, length: Size }
+
+fn Chunk.end(self) -> Size { @start + @length }
+
+// A chunk of an odd length is followed by a byte of padding.
+fn Chunk.next(self) -> Size { @end() + @length % 2 }
+
+// Returns none if the file ends before a chunk's header would.
+fn read_chunk<E>(at: Size, size: Size, read: fn(Size, Size) -> List<u8> fails E) -> Chunk? {
+  start = at + chunk_header_bytes
+  if start > size { return none }
+  header = read(at, chunk_header_bytes)
+  Chunk { name: [header[0], header[1], header[2], header[3]], start, length: header.load_le32(4) }
+}
+
+fn check_audio_length<E>(audio: Chunk, size: Size, read: fn(Size, Size) -> List<u8> fails E) {
+  if audio.end() > size {
+    fail Flaw {
+      message: "it has {size - audio.start} bytes of audio, and its header says {audio.length}",
+    }
+  }
+
+  // A recorder fills in the length last, and it may have wrapped round.
+  if size - audio.end() >= length_limit {
+    fail Flaw { message: "4 GiB or more of it lies past the audio that its header gives" }
+  }
+
+  if audio.length == 0 and not has_only_chunks(audio.start, size, read) {
+    fail Flaw { message: "its header says that it has no audio, but there's more in the file" }
   }
 }
 
@@ -96,12 +132,9 @@ pub fn read_header<E>(size: Size, read: fn(Size, Size) -> List<u8> fails E) -> H
 fn has_only_chunks<E>(start: Size, size: Size, read: fn(Size, Size) -> List<u8> fails E) -> Bool {
   var at = start
   while at < size {
-    body = at + chunk_header_bytes
-    if body > size { return false }
-    chunk = read(at, chunk_header_bytes)
-    length: Size = chunk.le32(4) else panic("a chunk's header has its length")
-    if length > size - body or not chunk[..4].all(byte => byte is ' '..='~') { return false }
-    at = body + length + length % 2
+    chunk = read_chunk(at, size, read) else return false
+    if chunk.end() > size or not chunk.name.all(byte => byte is ' '..='~') { return false }
+    at = chunk.next()
   }
 
   true
@@ -133,4 +166,21 @@ table encoding_of(tag: Int, bits: Int) -> Encoding? {
   wav.integer_tag | 32 => :int32
   wav.float_tag   | 32 => :float32
   _               | _  => none
+}
+
+// The header of a render that has `size` bytes of audio.
+pub fn header_for(format: Format, size: u32) -> List<u8> {
+  var header = copy "RIFF".bytes
+  header.put_le32(size + (render_header_bytes - chunk_header_bytes))
+  header.extend("WAVEfmt ")
+  header.put_le32(plain_format_bytes)
+  header.put_le16(integer_tag)
+  header.put_le16(u16(format.channels))
+  header.put_le32(u32(format.rate))
+  header.put_le32(u32(format.rate * format.frame_bytes()))
+  header.put_le16(u16(format.frame_bytes()))
+  header.put_le16(8 * sample_bytes)
+  header.extend("data")
+  header.put_le32(size)
+  header
 }

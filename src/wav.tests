@@ -132,3 +132,14 @@ test "empty audio is believed just when all that follows it is whole chunks" (
 test "any other header is believed, whatever follows its audio" (rest: List<u8>) {
   expect header_of(simple(8000, 1, "ab") + rest).frames == 1
 }
+
+test "a render's header is the plain one for its format" (format: Format, frames: u8) {
+  samples = List.filled(Int(frames) * format.frame_bytes(), u8(1))
+  expect header_for(format, u32(samples.size)) + samples
+    == simple(format.rate, format.channels, samples)
+}
+
+test "the largest render just fills its header's first length" {
+  header = header_for(Format { rate: 1_000_000, channels: 1024 }, max_audio_bytes)
+  expect header.size == 44 and header.load_le32(4) == 0xffff_ffff
+}
