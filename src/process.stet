@@ -119,6 +119,9 @@ pub fn FilterProcess.read(edit self, max_bytes: Size, edit into: List<u8>) {
     :closed => @output = none
     :broken => fail failure.broken("can't read from {@name}")
   }
+
+  // The library promises this only of a read that succeeds.
+  if into.size > max_bytes { panic("a read gives no more than it was asked for") }
 }
 
 pub spec fn FilterProcess.has_exited_cleanly(self) -> Bool { @child is none }

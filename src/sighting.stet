@@ -92,7 +92,11 @@ pub data Sighting {
 }
 
 // The excuse that stands for the whole filter.
-pub fn Sighting.excuse(self) -> Excuse? { @excuses.last() }
+pub fn Sighting.excuse(self) -> Excuse? {
+  claim if result is some(excuse) { @excuses.has(excuse) } else { @excuses.is_empty() }
+
+  @excuses.last()
+}
 
 pub fn Sighting.is_on_pipes(self) -> Bool { @pipes.writes or not @pipes.reads.is_empty() }
 
