@@ -323,16 +323,16 @@ pub fn Board.appetite(self, source: Size) -> Size {
 }
 
 // For each signal, whether there's any appetite for it. This goes through the wires only once.
-pub fn Board.wanted_signals(self) -> List<Bool> {
+pub fn Board.signals_to_collect(self) -> List<Bool> {
   claim result.size == @signals.size
-  claim every source, is_wanted in result { is_wanted == (@appetite(source) > 0) }
+  claim every source, has_appetite in result { has_appetite == (@appetite(source) > 0) }
 
-  var is_wanted = List.filled(@signals.size, false)
+  var has_appetite = List.filled(@signals.size, false)
   for wire in @wires {
-    if wire.is_open() and @signals[wire.source].can_pass_more() { is_wanted[wire.source] = true }
+    if wire.is_open() and @signals[wire.source].can_pass_more() { has_appetite[wire.source] = true }
   }
 
-  is_wanted
+  has_appetite
 }
 
 fn Signal.can_pass_more(self) -> Bool { not @has_ended and not @is_cut_off and @held.is_empty() }

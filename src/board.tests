@@ -13,7 +13,7 @@ test "a split signal goes at the pace of its slowest reader" {
   expect board.appetite(0) == 1
   board.receive(0, "c")
   expect board.appetite(0) == 0 and board.wires[0].is_empty() and board.wires[1].is_full()
-  expect board.wanted_signals() == [false, true, true]
+  expect board.signals_to_collect() == [false, true, true]
   board.deliver(1, 1)
   expect board.front_of(0) == "c" and board.front_of(1) == "bc"
 }
@@ -141,7 +141,7 @@ test "a filter that's no longer heard stops holding up its source" {
   board.close(2)
   expect board.wires.map(wire => wire.is_open()) == [false, true, false, true]
   expect board.front_of(1) == "b" and board.appetite(1) == 0 and board.spare() == 2
-  expect board.wanted_signals() == [true, false, true]
+  expect board.signals_to_collect() == [true, false, true]
 }
 
 // The wires are 0: a -> ring, 1: ring -> ring, 2: ring -> c, 3: a -> c, and 4: c -> the render.

@@ -112,7 +112,7 @@ fn play_tone(from: wav.Rate, to: audio.Rate, pitch: F64) -> List<(F64, F64)> {
   })
 }
 
-// This is 80 dB below full scale. The ticket allows 70, and 0.1 dB in the level besides.
+// This is 80 dB below full scale. README.md allows 70, and 0.1 dB in the level besides.
 const faint = 0.0001
 
 fn is_tone_at(level: F64, played: [(F64, F64)]) -> Bool {

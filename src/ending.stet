@@ -1,4 +1,5 @@
-// The render is complete, but a filter that fed it may be just about to fail.
+// The last second of a render. Its audio is complete, but a filter that fed it may be just about to
+// fail.
 part of runner
 
 const time_to_settle = 1s

@@ -13,7 +13,8 @@ type Stage =
   // it without blocking would see a false end.
   | unopened
   | open
-  // Its filter has closed it. We still hold it, in case a second opening was already under way.
+  // We've noticed that its filter has closed it. We still hold it, in case a second opening was
+  // already under way.
   | abandoned
   | ended
 

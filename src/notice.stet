@@ -8,7 +8,7 @@ pub data Notice { doing: Doing, suggests_only_pipes: Bool = false }
 pub data Evidence {
   // This is none for a filter that has opened a named pipe again.
   sighting: Sighting?,
-  // A second look found that it hadn't stirred.
+  // A second look found that it hadn't woken.
   has_slept: Bool,
   is_taking_in_audio: Bool,
   // It's polling, and standard error was found to be full.

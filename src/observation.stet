@@ -5,7 +5,7 @@ data Observation {
   // The first look at each filter.
   looks: List<Look>,
   activities: List<Activity>,
-  // The filters that would be blocked, but that they're polling while standard error is full.
+  // The filters that don't count as blocked only because they're polling a full standard error.
   printers: List<Size> = [],
 }
 

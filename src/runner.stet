@@ -474,10 +474,10 @@ fn pass_on<E>(bytes: [u8], emit: fn([u8]) fails E) { emit(bytes) }
 // Waits until a signal may be due, or for `limit`.
 fn Runner.wait(edit self, limit: Duration) {
   var events = List<exec.Awaited>(), signals = List<Size>()
-  is_wanted = @board.wanted_signals()
+  has_appetite = @board.signals_to_collect()
   for filter, source in @sources {
     :command(each, _) = source else continue
-    each.add_events(is_wanted[filter], edit events)
+    each.add_events(has_appetite[filter], edit events)
     signals.grow_to(events.size, filter)
   }
 

@@ -15,7 +15,7 @@ import ./survey { Goal, Survey }
 pub type Activity =
   // Audio went into or out of one of its wires while we were looking.
   | moving
-  // It's computing or sleeping or has exited, or we can't tell.
+  // It's computing or sleeping, has exited or plays a recording, or we can't tell.
   | busy
   // It won't wake until it can read one of these wires or, if `writes`, write its output.
   | blocked(reads: List<Size>, writes: Bool)
