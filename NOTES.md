@@ -13,7 +13,7 @@ There are none.
 7. **No process is left behind,** however the render ends, short of a SIGKILL aimed at one of patchrun's own helpers.
 8. **A loop that never ends, and that the render needs all of, is stopped with an explanation.** It's a runaway, and by default it gets an hour plus the longest recording.
 9. **Whether a patch is stopped for its length never depends on timing or buffer sizes, if its filters try to read the same amount each time.** `sh -c 'cat | head -c 882000'` doesn't, so near the limit it may exit with 0 or 4.
-10. **A notice says only what's true of the filter that it names.** A filter is said to wait for a timer or for something outside the patch only if it was seen doing so. One that's polling with a file or a socket open "may be" waiting for the outside. Only those filters get the advice to add `only-pipes`, and never one that has it already.
+10. **A notice says only what's true of the filter that it names.** A filter is said to wait for a timer or for something outside the patch only if it was seen doing so. One that's polling with a file or a socket open "may be" waiting for the outside. Only those filters get the advice to add `only-pipes`, and never one that has it already. README.md's Limits has two known exceptions.
 11. **Every reader of an input gets the same audio,** whatever the timing or buffer sizes: my recording, converted as README.md says, with nothing from its header or other chunks. If the file changes before they've all been given it, the render fails.
 12. **No buffer that a recording feeds directly ever grows,** and memory doesn't rise with a recording's length.
 13. **A render never replaces one of its own recordings.**

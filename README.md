@@ -1,13 +1,37 @@
 # Feedback Patch Runner
-`patchrun` connects audio filter commands into a patch, loops and all, and renders it to a file. It carries every connection through a buffer of its own. When the audio stops, it looks at the pipes and /proc to see why: it waits for a slow filter, grows a full buffer that's to blame, or names a starved loop and stops.
+`patchrun` lets you wire audio commands together like studio gear, and renders the result to a file. You can split a signal, delay one branch and mix it back in, or feed a filter's output round to its own input. The wiring is called a *patch*, and each command in it is a *filter*.
 
-It needs Linux 5.14 or later, on x86-64. (It has arm64's system calls too, but hasn't been run there.) In one case it uses Perl: see Waiting to print, in Limits.
+Patches like that tend to hang when they're built from shell pipes. patchrun carries every connection through a buffer of its own, and when the audio stops it finds out why. It waits for a filter that's only slow, grows a buffer that's too small, or names a loop that has no audio to start on. If a render fails or is interrupted, your last good one is kept.
 
-    stet build -o tmp/patchrun
-    tmp/patchrun render examples/echo.patch -o tmp/echo.wav     # a feedback loop that winds down
-    tmp/patchrun render examples/round.patch -o tmp/round.wav   # a deadlock that growth resolves
-    tmp/patchrun render examples/starved.patch -o tmp/no.wav    # stops, and names the loop
-    tmp/patchrun render examples/runaway.patch -o tmp/no.wav    # stops at the ceiling
+## Render a patch
+You need Linux 5.14 or later on x86-64, and the Stet compiler. Run this in the project's folder. It builds the program, writes a patch that plays three notes into an echo, and renders that to tmp/echo.wav.
+
+```sh
+stet build -o tmp/patchrun
+
+cat > tmp/echo.patch <<'END'
+dry             = @pluck 200ms A3 C4 E4
+wet(dry, back)  = @mix {dry} {back}
+heard(dry, wet) = @tail {dry} {wet} --hold 500ms
+back(heard)     = @gain 0.5
+prime back 300ms
+output heard
+END
+
+tmp/patchrun render tmp/echo.patch -o tmp/echo.wav
+```
+
+Each of the first four lines names a signal, lists the signals that it's made from, and gives the command that makes it. `wet` mixes the notes with `back`, which is the result again at half its level. `prime` starts that loop with 300 ms of silence, which becomes the echo's delay, and `@tail` ends it once it has died away.
+
+The patches in examples/ show what happens when the audio stops. The last two are meant to fail.
+
+```sh
+tmp/patchrun render examples/round.patch -o tmp/round.wav   # grows the buffers that it needs
+tmp/patchrun render examples/starved.patch -o tmp/no.wav    # names a loop that isn't primed
+tmp/patchrun render examples/runaway.patch -o tmp/no.wav    # stops at the memory ceiling
+```
+
+`patchrun render` has these options.
 
 | Option | Default | Meaning |
 |-|-|-|
@@ -21,12 +45,7 @@ It needs Linux 5.14 or later, on x86-64. (It has arm64's system calls too, but h
 It exits with 1 if a filter or a file fails, 2 for a mistake in the patch or the options, 3 for a starved loop, and 4 at the ceiling or the longest length. After an interrupt it cleans up, and ends by that signal.
 
 ## Patches
-    dry             = @pluck 200ms A3 C4 E4
-    wet(dry, back)  = @mix {dry} {back}
-    heard(dry, wet) = @tail {dry} {wet} --hold 500ms
-    back(heard)     = @gain 0.5
-    prime back 300ms
-    output heard
+A patch is a text file made of these lines.
 
 | Line | Meaning |
 |-|-|
@@ -61,7 +80,7 @@ Whether a patch is stopped for its length is independent of timing only if its f
 ## Recordings
 `input NAME FILE` makes a signal from a WAV file. It can be read, primed or rendered like any other, and has to lead to the output. FILE is relative to the patch's folder, and is quoted as in a command. `--in NAME=FILE` is relative to the working folder, and takes the place of the line's file, which may then be left out.
 
-examples/take.patch is the echo above, with `input dry` as its source. To run it over a folder of recordings:
+examples/take.patch is the echo above, with `input dry` as its source. This runs it over a folder of your recordings.
 
     mkdir -p echoed
     for file in recordings/*.wav; do
@@ -84,7 +103,7 @@ Any other header is believed, so one that gives only part of the audio plays onl
 **Safety.** If `-o` is one of the recordings, by any path or link, patchrun exits with 2. If a recording is rewritten or replaced during a render, either every reader gets it as it was, or the render fails with 1. That goes by the open file's size and times.
 
 ## The first seconds
-To hear a patch's opening without waiting for the rest, or to get so much of a drone:
+Use `--first` to hear a patch's opening without waiting for the rest, or to get a set length of an endless drone.
 
     tmp/patchrun render examples/echo.patch -o tmp/opening.wav --first 1.5s
 
@@ -92,7 +111,7 @@ The render is the first LENGTH of the output signal, in the patch's format, coun
 
 Once it has that much, the render is complete, so this works on an endless source or loop, and on a loop that would starve later. It finishes as any other does: filters that are still busy get a second in which a failure counts, and are then stopped.
 
-`--max-length` still applies, to the shortened render and to as much of a loop as that needs. `--first` doesn't raise its default, so a drone of over an hour needs both options.
+`--max-length` still applies, to the shortened render and to as much of a loop as that needs. `--first` doesn't raise its default, so a drone of over an hour needs both options. However short the render, every filter is started, and all the priming has to fit under the ceiling.
 
 ## Stalls
 When the render stops growing, patchrun looks at every thread of every filter, tries every pipe, and looks again. A filter is blocked only if it slept throughout, waiting for nothing but the patch's pipes. Then patchrun follows the waits back from the output.
@@ -117,6 +136,7 @@ Close to the ceiling, whether a patch fits can still depend on `--buffer` and on
 - The kernel's pipes and the filters themselves hold some audio outside the ceiling, and how much depends on how it was written and read.
 
 ## Limits
+- **Other machines.** patchrun has arm64's system calls too, but hasn't been run there. It has only been tested as root.
 - **Polling.** /proc doesn't say which descriptors a filter is polling. If it has a file or a socket open as well as an input, it never counts as blocked. The notice says that it "may be" waiting for something outside the patch, and advises `only-pipes`.
 - **Waiting to print.** For the same reason, no polling filter counts as blocked while standard error is full. If it's really starved or deadlocked, that's found once the messages are read. Unless they go to a file, patchrun runs `perl` to ask whether there's room, just before it would act. Without Perl, such a stall is only a long wait, and `2> log` gets round that.
 - **A busy filter.** A full buffer doesn't grow while a busy filter might make that needless by exiting. If that filter never exits or blocks, the render waits forever, with a notice, though growing would have finished it.
@@ -126,60 +146,36 @@ Close to the ceiling, whether a patch fits can still depend on `--buffer` and on
   - A deadlocked filter on a loop has already written past the longest length, but that audio is still in its pipe.
 - **A second opening that isn't noticed.** If a filter opens a named pipe again within a few milliseconds of first opening it, or closed it again that soon without reading, it may read on. It also reads on if it goes by way of a descriptor that's still open, as with /dev/stdin. Nothing is lost, and it never gets a false end.
 - **Killing a helper.** patchrun tracks each filter with a helper process. If that gets SIGKILL, as from `kill -9 $PPID`, the render fails, but the filter's descendants run on.
+- **Two notices can be untrue.** A `sleep` that was stopped and continued "is waiting for something outside the patch". A filter that enlarges its pipe and never reads "is taking in audio". Neither affects the render.
+- **A script's own braces.** In `y(x) = sh -c 'x=1; echo ${x} >&2; cat'`, the script's `${x}` is taken for the input x. So its standard input is empty, and there's no warning. Give the variable another name.
+- **A child that writes the last audio.** A filter that exits while its child is still writing, as `bash -c 'cat voice.raw > >(cat)'` does, can fail for leaving a process running. That happens with `--first` or a slow reader, which hold the child up.
+- **A late failure.** Whether a filter's failure counts, if it comes after the last audio that the render needs, can depend on `--buffer`, even without `--first`. A larger buffer lets the filter get further before it's stopped.
+- **An interrupt while messages are unread.** With standard error full and unread, an interrupt takes about 15 seconds. It leaves the pipes' folder and the hidden unfinished render behind.
+- **`stty tostop`.** Under that setting, a filter that prints is stopped, and the render waits.
 
 ## What's proved, and what's tested
-The proofs are about calls that return, and they rely on the claims of Stet's own libraries.
+Stet's compiler proves some of patchrun's rules for every possible input. The proofs are about patchrun's own decisions. They assume that it doesn't crash, and that Stet's libraries do what they promise. What Linux does with the pipes and processes can only be tested.
 
-**Proved of the audio**
-- A connection starts with its signal's priming and nothing else. It then gives its reader the bytes that it was handed, in order, through any splitting and growth, until it's closed.
-- Just what's read from a filter is handed to its connections, and just what a reader's pipe took leaves one. What the pipes do with it, and that each is joined to the right filter, are only tested.
-- A reader counts as having had its whole signal exactly when that has ended, wasn't cut off, and none of it is left. A filter's signal ends only once it has exited with 0 and its output has been read to the end.
-- The render's connection is never closed, which is checked on every call. Another is closed only if its reader has had the whole signal, has closed it, has exited, has been cut off or no longer leads to the render, or else if it's dropped, in a stall as below or because its pipe was seen to be opened again.
-- The step that gives a running filter the end of an input is run only once that connection's whole signal has been handed over. That it ends the right pipe, and that a second opening gets no false end, are only tested.
-- No buffer holds more than its capacity, and the capacities never add up to more than the ceiling. Outside the buffers, at most one byte of each signal is held back. This counts audio, and patchrun's memory is somewhat more.
-- A growth enlarges only the chosen buffer, and at most doubles it. It takes room from another only at the ceiling, and never leaves that with less than it holds or started with. It's refused exactly when the buffers are at the ceiling and no other has room to spare.
-- A signal on a loop is cut off exactly when it goes past the longest length, counting its priming. No other signal is cut off. Finding the loops, and limiting the render's own length, are only tested.
+**These are proved.** Each one also says what it leaves to the tests.
+- **A connection never repeats, reorders or skips audio.** It passes on its priming and then just what its filter wrote, however it's split or grown. It's given up early only if its reader has closed it, has exited, has opened it again, can never go on or no longer matters to the render. That each pipe is joined to the right filter is only tested.
+- **A filter is told that an input has ended only after it has had all of it,** and a filter's signal ends only if it exited with 0. That opening a pipe again gives no false end is only tested.
+- **The buffers never pass the ceiling,** though patchrun's memory is somewhat more. A growth at most doubles one buffer, and is refused only when the ceiling is reached and no other has room to spare.
+- **A buffer grows only in a deadlock,** and only if it's full and the render is waiting for its signal. None grows for a reader that a starved or runaway loop has stopped for good. Limits, above, has two ways in which a growth can still be needless.
+- **Whenever patchrun checks, it finds any deadlock that's holding up the render,** unless a busy filter could still end that by exiting. It stops for a starved or runaway loop only if no larger buffer would help. A loop that it calls starved is one, but that it's the one that the render is waiting for is only tested.
+- **A filter counts as blocked only if two looks at it were the same,** neither showed a reason to wait for it, and none of its audio was seen to move in between. Seeing that correctly is only tested, so it isn't proved that a slow filter is never mistaken for a deadlock.
+- **A signal on a loop is cut off exactly when it passes the longest length,** and no other signal is. Finding the loops, and limiting the render's own length, are only tested.
+- **Your old render is replaced only by a complete one.** It's kept if a write failed, a filter was seen to fail, an interrupt was noticed, or the file was found to be one of the recordings. Noticing each of those is only tested.
+- **patchrun writes no files but the render and its named pipes.** A filter can still write wherever it likes.
+- **A recording is played in order, to its end, and only while the file looks unchanged.** No buffer that it feeds directly ever grows, which rests on a check that's made as each render starts. Finding the right part of the file, converting it and noticing a change are only tested.
+- **With `--first`, the render gets the start of its signal, and never more than you asked for.** That the finished file is just that long, and is how the whole render starts, is only tested.
+- **A notice gives only a reason that was seen,** and never advises `only-pipes` for a filter that has it. That what was seen is true is only tested, and Limits has two cases where it isn't.
 
-**Proved of recordings**
-- No buffer that a recording feeds directly grows, or is dropped for being full. That rests on each reader having a signal of its own, which is checked as every render starts.
-- Each reader has its own place in the recording. Each piece that it's handed was converted for that place, and moves the place on by as much. Its signal ends only when the place is at the recording's end, rounded up to a frame. The conversion itself, and that the pieces add up to the whole of the right recording, are only tested.
-- The audio that a header is taken to describe lies within the file, with less than 4 GiB after it, and playing reads nothing outside it. That it's the right part of the file is only tested, and so is what may follow empty audio.
-- After each read, the file is looked at again, and the audio is used only if it looks unchanged. That this notices a rewrite or a replacement since it was opened is only tested.
+**These are only tested.**
+- A whole render comes to an end, and has the bytes that endless buffers would give. Generated patches are compared with a simple model, under random timing, small buffers and low ceilings.
+- Slow filters are waited for, and stuck ones are found. The tests use real shells, threads, polls, locks, timers, signals and pagers.
+- No process or file is left behind, whether a render succeeds, fails or is interrupted from a real terminal.
+- Recordings are converted as described above, and long ones take little memory.
+- The smallest buffer is the one that grows, and a patch with hundreds of filters or connections isn't much slower than the same work done another way.
+- Patches, options and WAV headers are read and written correctly, messages have the right words, and the demonstration filters and tails do what they should.
 
-**Proved of `--first`**
-- The render starts with a count of the audio that it wants: the given length in the patch's format, which is never 0. Without the option it wants its whole signal.
-- Each piece that's handed to the render is the next audio of the output signal, is no more than is still wanted, and comes off that count. Once the count is 0, the runner doesn't wait for audio or look for a stall.
-- That the finished file has exactly that length, and is the start of what a run without the option gives, is only tested. src/network.tests compares generated networks with a plain model, and test/first_limits.sh compares real renders.
-
-**Proved of stalls**
-
-These rules start from what each filter was seen doing. Seeing that correctly is only tested, so it isn't proved that a slow filter is never mistaken for a deadlock.
-
-A *deadlock* here is a group of blocked filters that the render is waiting for. Each waits only for the others, for a signal that was cut off or for a buffer that was dropped. Each also leads to the render by way of the others, so filters that are stuck behind a busy one don't count (see Limits). src/deadlock.stet has the exact words.
-- A check finds every such deadlock. The runner then grows a buffer, drops one or stops.
-- A buffer grows only in a deadlock, and only if it's full, its source has more to give, its reader is in the deadlock, and the render is waiting for its signal.
-- One check may grow several buffers, each on a verdict of its own. A filter whose held-back audio a growth let through, or whose empty buffer it added to, no longer counts as blocked in the verdicts that follow.
-- No other filter can end a deadlock: whatever it reads, writes or closes, and even if it exits, the render gets nothing. This assumes that each filter reads only its own inputs. It leaves out audio that's still in a deadlocked filter's pipe (see Needless growth, in Limits).
-- No buffer grows for a reader whose waits all lead, by empty buffers, to a starved loop, a signal that was cut off or a buffer that was dropped. A buffer is dropped for being full only for such a reader, which no larger buffer would let go on.
-- The render is stopped for a starved or runaway loop only if no larger buffer would let it go on.
-- A signal that's named as too long was cut off, and the render is waiting for it. In a loop that's called starved, each filter was blocked on an empty buffer from the one before. That it's the loop that the render is waiting for is only tested. If the render is waiting for a buffer that was dropped, the reason for the drop may be given instead.
-- A filter counts as blocked only if two looks at it were the same, and neither noted a reason to wait for it, such as a timer. Between them, the step that tries the pipes was run, and none of its signals was noted as moving. A look at a filter that has opened a named pipe again says just that it's waiting for that pipe.
-- Before a stall is acted on, a filter that was noted as perhaps waiting to print stays blocked only if the test for room in standard error passed, and a further look found it unchanged. That test itself is only tested.
-- The reason that's chosen for a notice is one that was seen. The advice to add `only-pipes` is never chosen for a filter that has it, or that's taking in audio. Gathering those facts for the right filter is only tested.
-
-**Proved of the ending**
-- The old render is replaced only after the whole output signal, or as much as `--first` wants, has been handed over to be written.
-- It isn't replaced if a write of the audio failed, a filter was seen to fail, or a last test found an interrupt. Each filter that was seen to have exited did so cleanly. One that's still running is stopped, and how it ends doesn't count.
-- It isn't replaced unless, once the render was complete, it was compared with each recording and found to be none of them. The comparison itself is only tested, and can't see a recording that's moved there while the render is being synced to disk.
-- The runner writes no other file, except to make and open the named pipes, and to start the filters and Perl's test for room. A filter can still write wherever it likes.
-- The step that stops the filters is run whether a render succeeds or fails. That it's given all of them is only tested.
-
-**Only tested**
-- That a whole render gives what endless buffers would, that it comes to an end, and that it's stopped just when it needs too much of a loop. Also that at the ceiling it has rendered a true start of that. src/network.tests compares generated networks with a plain model, under random schedules and low ceilings, and with recordings.
-- That the checks for a stall keep coming while the render stands still, that the smallest buffer is the one to grow, that sharing out the last of the room takes few growths, and which filters a notice names.
-- Speed. test/clips.sh, idlers.sh, taps.sh and many_buffers.sh compare the processor time of wide patches with that of the same work done another way.
-- Reading /proc and noting what has moved, and so whether a filter really is blocked, or is taking in audio. The scripts in test/ use real shells, threads, polls, splices, locks, timers and signals.
-- That a reader's closing of an input is noticed before a buffer grows for it. Limits, above, has an exception.
-- That an interrupt or a filter's failure is noticed, and that no process or file is left behind. test/terminal.sh sends Ctrl-C, Ctrl-\ and a hang-up from a real terminal.
-- Converting recordings. src/convert.tests compares integers with exact arithmetic and resampled tones with true ones, and checks that the audio is the same in pieces of any size. Also the choice of the format, of each input's file and of the default longest length, and the memory that a long recording takes.
-- Reading patches and options, with their LENGTHs and SIZEs, and listing a patch's connections. Also the words of messages, tails, reading and writing WAV headers, and the demonstration filters, with their refusal to give help in a patch.
+To check all of this, run `stet prove --thorough`, and then `stet test --thorough --scripts`. The tests need Perl and Python 3.

@@ -1,5 +1,4 @@
-// The last second of a render. Its audio is complete, but a filter that fed it may be just about to
-// fail.
+// The end of a render, whose audio is complete. A filter that fed it may be just about to fail.
 part of runner
 
 const time_to_settle = 1s
