@@ -59,5 +59,5 @@ There are none.
 - Channels are averaged in 64-bit floats. That's exact for integers, and for floats unless a frame's channels differ vastly in size, which takes over 160 dB in stereo.
 - Resampling takes a recording to have silence before and after it. "The ends" are 32 frames at the lower rate.
 - A recording counts as changed if its size or its modification or status time is. So renaming it, linking to it or changing its permissions fails a render that's still reading it.
-- `-o` is compared with the recordings again just before it's replaced, and the render exits with 2 if it has become one. A file that `--in` has taken the place of isn't one of the render's recordings.
+- `-o` is compared with the recordings again just before it's replaced, and the render exits with 2 if it has become one. That can't see a recording that's moved there while the render is being synced to disk. A file that `--in` has taken the place of isn't one of the render's recordings.
 - The longest recording is measured in the patch's format, without its priming.

@@ -160,15 +160,15 @@ Stet's compiler proves some of patchrun's rules for every possible input. The pr
 - **A connection never repeats, reorders or skips audio.** It passes on its priming and then just what its filter wrote, however it's split or grown. It's given up early only if its reader has closed it, has exited, has opened it again, can never go on or no longer matters to the render. That each pipe is joined to the right filter is only tested.
 - **A filter is told that an input has ended only after it has had all of it,** and a filter's signal ends only if it exited with 0. That opening a pipe again gives no false end is only tested.
 - **The buffers never pass the ceiling,** though patchrun's memory is somewhat more. A growth at most doubles one buffer, and is refused only when the ceiling is reached and no other has room to spare.
-- **A buffer grows only in a deadlock,** and only if it's full and the render is waiting for its signal. None grows for a reader that a starved or runaway loop has stopped for good. Limits, above, has two ways in which a growth can still be needless.
-- **Whenever patchrun checks, it finds any deadlock that's holding up the render,** unless a busy filter could still end that by exiting. It stops for a starved or runaway loop only if no larger buffer would help. A loop that it calls starved is one, but that it's the one that the render is waiting for is only tested.
 - **A filter counts as blocked only if two looks at it were the same,** neither showed a reason to wait for it, and none of its audio was seen to move in between. Seeing that correctly is only tested, so it isn't proved that a slow filter is never mistaken for a deadlock.
+- **A buffer grows only in a deadlock among such filters,** and only if it's full and the render is waiting for its signal. None grows for a reader that a starved or runaway loop has stopped for good. Limits, above, has two ways in which a growth can still be needless.
+- **Whenever patchrun checks, it finds any such deadlock that's holding up the render,** unless a busy filter could still end that by exiting. It stops for a starved or runaway loop only if no larger buffer would help. A loop that it calls starved is one, but that it's the one that the render is waiting for is only tested.
 - **A signal on a loop is cut off exactly when it passes the longest length,** and no other signal is. Finding the loops, and limiting the render's own length, are only tested.
 - **Your old render is replaced only by a complete one.** It's kept if a write failed, a filter was seen to fail, an interrupt was noticed, or the file was found to be one of the recordings. Noticing each of those is only tested.
-- **patchrun writes no files but the render and its named pipes.** A filter can still write wherever it likes.
-- **A recording is played in order, to its end, and only while the file looks unchanged.** No buffer that it feeds directly ever grows, which rests on a check that's made as each render starts. Finding the right part of the file, converting it and noticing a change are only tested.
+- **patchrun writes no files but the render and its folder of named pipes.** A filter can still write wherever it likes.
+- **A recording is played in order, never ends early, and is used only while its file looks unchanged.** No buffer that it feeds directly ever grows, which rests on a check that's made as each render starts. Finding the right part of the right file, converting it and noticing a change are only tested.
 - **With `--first`, the render gets the start of its signal, and never more than you asked for.** That the finished file is just that long, and is how the whole render starts, is only tested.
-- **A notice gives only a reason that was seen,** and never advises `only-pipes` for a filter that has it. That what was seen is true is only tested, and Limits has two cases where it isn't.
+- **A notice gives only a reason that was seen,** and never advises `only-pipes` for a filter that has it. That what was seen is true of the filter that it names is only tested, and Limits has two cases where it isn't.
 
 **These are only tested.**
 - A whole render comes to an end, and has the bytes that endless buffers would give. Generated patches are compared with a simple model, under random timing, small buffers and low ceilings.
